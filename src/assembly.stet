@@ -1,0 +1,173 @@
+// Turns the camera's lines into the picture's rows, holding only as many lines as the delays span.
+import ./camera { Arrangement, Color, Delays }
+import ./shuffle
+
+pub const bytes_per_pixel = 4
+const complete_alpha: u8 = 255
+const incomplete_alpha: u8 = 0
+
+// Lines are counted from the scan's first intact one, and the count includes those that were lost.
+pub type LineNumber = u32
+
+// The colors that a row lacks.
+pub data Missing { red: Bool, green: Bool, blue: Bool }
+
+pub fn Missing.has(self, color: Color) -> Bool {
+  match color {
+    :red => @red
+    :green => @green
+    :blue => @blue
+  }
+}
+
+fn Missing.is_empty(self) -> Bool { not (@red or @green or @blue) }
+
+pub data IncompleteRows { first: Size, last: Size, missing: Missing }
+
+// `planes` is the line's red row, then its green and then its blue.
+type Line { number: LineNumber, planes: List<u8> }
+
+// A ring of the latest lines. Each keeps its own number, so the stale line in a lost one's slot
+// can't be taken for it.
+type History { slots: List<Line?> } where slots.size > 0
+
+fn History.get(self, number: Int) -> read Line? {
+  if number >= 0 and @slots[number % @slots.size] is some(line) and line.number == number {
+    return line
+  }
+
+  none
+}
+
+// Puts a line in its slot, and reuses the memory of the line that was there.
+fn History.put(edit self, number: LineNumber, samples: [u8], arrangement: Arrangement) {
+  edit slot = @slots[Int(number) % @slots.size]
+  var line = slot.take() else Line { number, planes: List.filled(samples.size, u8(0)) }
+  line.number = number
+  shuffle.split(samples, arrangement.outputs, arrangement.zone_width, edit line.planes)
+  slot = line
+}
+
+// Row 0 is the place that the most delayed color saw on line 0, so no sample falls above it.
+fn source_line(row: Size, color: Color, delays: Delays) -> Int {
+  row - delays.longest() + delays.of(color)
+}
+
+// The place on the tape that a color saw on a line, as a row of the picture.
+spec fn place_seen(line: Int, color: Color, delays: Delays) -> Int {
+  match color {
+    :red => line - delays.red + delays.longest()
+    :green => line - delays.green + delays.longest()
+    :blue => line - delays.blue + delays.longest()
+  }
+}
+
+// Whether `pixels` has one color of a line, with every value unchanged and in its own column.
+spec fn shows(pixels: [u8], line: Line, color: Color, width: Int) -> Bool {
+  pixels.size == 4 * width and line.planes.size == 3 * width and every x in 0..width {
+    pixels[4 * x + Int(color)] == line.planes[Int(color) * width + x]
+  }
+}
+
+// Returns one color of a line, or `blank` if there's no line.
+inline fn plane_or(line: read Line?, color: Color, blank: [u8]) -> [u8] {
+  require if line is some(found) { found.planes.size == 3 * blank.size }
+
+  found = line else return blank
+  found.planes[Int(color) * blank.size..(Int(color) + 1) * blank.size]
+}
+
+// `blank` is a plane of zeros, which stands in for each missing color.
+fn History.draw(self, row: Size, delays: Delays, blank: [u8], edit pixels: [u8]) -> Missing {
+  require pixels.size == bytes_per_pixel * blank.size
+
+  // Each color that isn't reported missing is a copy from a line that saw this place on the tape.
+  claim every color: Color {
+    result.has(color)
+      or (@get(source_line(row, color, delays)) is some(line)
+        and place_seen(line.number, color, delays) == row
+        and shows(pixels, line, color, blank.size))
+  }
+
+  // A color is only missing if the line that saw this place isn't here.
+  claim every color: Color {
+    every number: LineNumber {
+      if result.has(color) and place_seen(number, color, delays) == row { @get(number) is none }
+    }
+  }
+
+  // Every pixel is transparent if a color is missing, and otherwise opaque.
+  claim every x in 0..blank.size {
+    pixels[4 * x + 3] == if result.red or result.green or result.blue { 0 } else { 255 }
+  }
+
+  red = @get(source_line(row, :red, delays))
+  green = @get(source_line(row, :green, delays))
+  blue = @get(source_line(row, :blue, delays))
+  missing = Missing { red: red is none, green: green is none, blue: blue is none }
+  shuffle.weave(
+    plane_or(red, :red, blank),
+    plane_or(green, :green, blank),
+    plane_or(blue, :blue, blank),
+    if missing.is_empty() { complete_alpha } else { incomplete_alpha },
+    edit pixels,
+  )
+
+  missing
+}
+
+// The picture has a row for every place that any color saw, or would have seen on a lost line.
+pub fn picture_height(lines: Size, delays: Delays) -> Size { lines + delays.spread() }
+
+pub type Assembler {
+  arrangement: Arrangement,
+  history: History,
+  blank: List<u8>,
+  pixels: List<u8>,
+  next_row: Size = 0,
+  incomplete: List<IncompleteRows> = [],
+}
+
+pub fn Assembler.new(take arrangement: Arrangement) -> Assembler {
+  width = arrangement.layout().width()
+  Assembler {
+    history: History { slots: List.filled_by(arrangement.delays.spread() + 1, _ => none) },
+    blank: List.filled(width, u8(0)),
+    pixels: List.filled(bytes_per_pixel * width, u8(0)),
+    arrangement,
+  }
+}
+
+// Takes the next line that arrived, and passes each row that no later line can add to, to `emit`.
+pub fn Assembler.add<E>(edit self, number: LineNumber, samples: [u8], emit: fn([u8]) fails E) {
+  require number >= @next_row, samples.size == @arrangement.layout().samples_per_line()
+
+  // After a gap, the rows above this line may still need the line that it replaces.
+  @emit_rows(number, emit)
+  @history.put(number, samples, @arrangement)
+  @emit_rows(Int(number) + 1, emit)
+}
+
+// Emits the rows at the bottom, which the last color to see the tape never reached. Returns all the
+// picture's incomplete rows.
+pub fn Assembler.finish<E>(take self, emit: fn([u8]) fails E) -> List<IncompleteRows> {
+  @emit_rows(picture_height(@next_row, @arrangement.delays), emit)
+  @incomplete
+}
+
+fn Assembler.emit_rows<E>(edit self, end: Size, emit: fn([u8]) fails E) {
+  while @next_row < end {
+    missing = @history.draw(@next_row, @arrangement.delays, @blank, edit @pixels)
+    if not missing.is_empty() { note_incomplete(edit @incomplete, @next_row, missing) }
+    emit(@pixels)
+    @next_row += 1
+  }
+}
+
+fn note_incomplete(edit runs: List<IncompleteRows>, row: Size, missing: Missing) {
+  if runs.last() is some(run) and run.last + 1 == row and run.missing == missing {
+    runs[runs.size - 1].last = row
+  } else {
+    runs.push(IncompleteRows { first: row, last: row, missing })
+  }
+}
