@@ -1,4 +1,5 @@
 // A simulated camera for the other modules' tests, written from README.md's words.
+import crc
 import random
 import ./camera { Arrangement, Color, Delays, Direction, Route }
 
@@ -39,3 +40,30 @@ pub fn read_line(camera: Arrangement, line: Int, tape: fn(Int, Int, Color) -> u8
 
   samples
 }
+
+pub fn scan_header(outputs: Int, zone_width: Int) -> List<u8> {
+  concat(["ZIPSCAN1", u16(outputs).le_bytes(), u16(zone_width).le_bytes()])
+}
+
+// Returns all that sound outputs send on a line: their test samples, and then these.
+pub fn with_test_samples(outputs: Int, samples: [u8]) -> List<u8> {
+  concat([List.filled(outputs, u8(0x55)), List.filled(outputs, u8(0xaa)), samples])
+}
+
+pub fn record(counter: Int, sent: [u8]) -> List<u8> {
+  var bytes = concat([u32.wrap(counter).le_bytes(), sent])
+  bytes.put_le32(crc.crc32(0, bytes))
+  bytes
+}
+
+// Returns a scan file that has these lines.
+pub fn scan(camera: Arrangement, arrived: [Int], tape: fn(Int, Int, Color) -> u8) -> List<u8> {
+  var bytes = scan_header(camera.outputs.size, camera.zone_width)
+  for line in arrived {
+    bytes.extend(record(line, with_test_samples(camera.outputs.size, read_line(camera, line, tape))))
+  }
+
+  bytes
+}
+
+pub fn lines(first: Int, end: Int) -> List<Int> { List.filled_by(end - first, i => first + i) }

@@ -1,0 +1,89 @@
+import system { FakeDisk }
+import ./camera { Delays }
+import ./rig
+
+with Fs, Disk, FileInfo, FileControl = FakeDisk.new()
+
+const small_record_size = 4 + 6 + 6 + 4
+
+fn small_scan(counters: [Int]) -> List<u8> {
+  rig.scan(rig.any_camera(1, 2, Delays { red: 0, green: 0, blue: 0 }, 1), counters, rig.noise_tape)
+}
+
+data Contents { numbers: List<u32>, losses: Losses = Losses {} }
+
+fn contents(bytes: [u8], max_gap: u32 = 100) -> Contents {
+  io.save("scan", bytes)
+  var numbers = List<u32>()
+  losses = open("scan").each_line(max_gap, line => numbers.push(line.number))
+  Contents { numbers, losses }
+}
+
+test "a record, worked by hand" {
+  record: [u8] = [7, 0, 0, 0, 0x55, 0x55, 0x55, 0xaa, 0xaa, 0xaa, 1, 2, 3, 0x80, 0x6a, 0xd2, 0x2c]
+  io.save("scan", concat(["ZIPSCAN1", [u8(3), 0, 1, 0], record]))
+  scan = open("scan")
+  expect scan.layout == Layout { zones: 1, zone_width: 1 } and scan.lines() == 1
+  var sent = List<u8>()
+  _ = scan.each_line(0, line => sent.extend(concat([line.samples, line.test_samples])))
+  expect sent == [1, 2, 3, 0x55, 0x55, 0x55, 0xaa, 0xaa, 0xaa]
+}
+
+test "a gap in the counter is lost lines, even where the counter wraps around" {
+  start = each(0, 5000, (1 << 32) - 1, (1 << 32) - 3)
+  expect contents(small_scan([0, 1, 4, 6].map(line => start + line))) == Contents {
+    numbers: [0, 1, 4, 6],
+    losses: Losses { lines: [LostLines { first: 2, last: 3 }, LostLines { first: 5, last: 5 }] },
+  }
+}
+
+test "a record with any one bit flipped is a lost line" {
+  for bit in 0..8 * small_record_size {
+    var bytes = small_scan([10, 11, 12])
+    bytes[header_size + small_record_size + bit / 8] ^= u8(1) << (bit % 8)
+    expect contents(bytes) == Contents {
+      numbers: [0, 2],
+      losses: Losses { lines: [LostLines { first: 1, last: 1 }], damaged_records: 1 },
+    }
+  }
+}
+
+test "damaged records at the ends are counted, and have no line numbers" {
+  var bytes = small_scan([10, 11, 12, 13, 14])
+  bytes[header_size] ^= 1
+  bytes[header_size + 3 * small_record_size] ^= 1
+  bytes.truncate(bytes.size - each(1, small_record_size - 1))
+  expect contents(bytes) == Contents { numbers: [0, 1], losses: Losses { damaged_records: 3 } }
+}
+
+test "a counter that repeats, goes back or leaps is refused" {
+  expect contents(small_scan([5, 6, 6])) fails :out_of_order(6, 6)
+  expect contents(small_scan([5, 8, 7, 9])) fails :out_of_order(8, 7)
+  expect contents(small_scan([5, 6, 0, 1])) fails :long_gap(6, 0)
+  expect contents(small_scan([5, 107])) fails :long_gap(5, 107)
+  expect contents(small_scan([5, 106])).numbers == [0, 101]
+}
+
+test "a file with no line to read is refused" {
+  expect contents("ZIPSCAN1") fails :not_a_scan
+  expect contents("P6 1 1 255 abc") fails :not_a_scan
+  expect contents(rig.scan_header(4, 8)) fails :impossible_layout(4, 8)
+  expect contents(rig.scan_header(0, 8)) fails :impossible_layout(0, 8)
+  expect contents(rig.scan_header(3, 0)) fails :impossible_layout(3, 0)
+  expect contents(rig.scan_header(65_535, 65_535) + [0]) fails :no_intact_line
+  expect contents(rig.scan_header(3, 2) + List.filled(100, u8(0))) fails :no_intact_line
+}
+
+test "a scan that takes several reads" {
+  sent = rig.with_test_samples(3, List.filled(3 * 20_000, u8(9)))
+  bytes = rig.scan_header(3, 20_000) + rig.lines(0, 11).flat_map(line => rig.record(line, sent))
+  expect contents(bytes) == Contents { numbers: List.filled_by(11, i => u32(i)) }
+}
+
+test "a scan that's rewritten after it was opened is refused" {
+  io.save("scan", small_scan([0, 1, 2]))
+  scan = open("scan")
+  writer = io.open_to_write("scan")
+  if each(true, false) { writer.resize(20) } else { writer.write_at(0, small_scan([0, 1, 3])) }
+  expect scan.each_line(9, _ => {}) fails :changed
+}
