@@ -60,7 +60,9 @@ pub fn record(counter: Int, sent: [u8]) -> List<u8> {
 pub fn scan(camera: Arrangement, arrived: [Int], tape: fn(Int, Int, Color) -> u8) -> List<u8> {
   var bytes = scan_header(camera.outputs.size, camera.zone_width)
   for line in arrived {
-    bytes.extend(record(line, with_test_samples(camera.outputs.size, read_line(camera, line, tape))))
+    bytes.extend(
+      record(line, with_test_samples(camera.outputs.size, read_line(camera, line, tape)))
+    )
   }
 
   bytes
