@@ -5,6 +5,7 @@ import json
 import system
 import ./assembly { Assembler }
 import ./camera { Arrangement }
+import ./faults { Monitor }
 import ./picture
 import ./report
 import ./scan_file
@@ -52,7 +53,7 @@ fn assemble(scan_path: Path, profile: Path, out: Path, max_gap: u32) -> u8 {
     fail unusable(scan_path, "{e}{hint}")
   }
 
-  io.write_stdout(found.text())
+  io.write_stdout(found.text(arrangement))
   if found.is_clean() { exit_clean } else { exit_flawed_scan }
 }
 
@@ -74,8 +75,13 @@ fn save_picture(
 
   io.save_with(out, add => {
     add(picture.pam_header(found.width, found.height))
-    var assembler = Assembler.new(arrangement)
-    found.losses = scan.each_line(max_gap, line => assembler.add(line.number, line.samples, add))
+    var assembler = Assembler.new(arrangement), monitor = Monitor.new(scan.layout)
+    found.losses = scan.each_line(max_gap, line => {
+      monitor.see(line)
+      assembler.add(line.number, line.samples, add)
+    })
+
+    found.faults = monitor.finish()
     found.incomplete = assembler.finish(add)
   })
 

@@ -73,6 +73,33 @@ test "lost lines are reported, and the picture is still saved" with scenarios {
   })
 }
 
+test "faulty outputs are reported, and their values are kept" with scenarios {
+  with_scan([], () => {
+    outputs: List<camera.Route> = [
+      camera.Route { color: :blue, zone: 0, direction: :forward },
+      camera.Route { color: :red, zone: 0, direction: :backward },
+      camera.Route { color: :green, zone: 0, direction: :forward },
+    ]
+
+    delays = Delays { red: 0, green: 0, blue: 0 }
+    write_file("camera.json", Arrangement { zone_width: 2, delays, outputs }.to_profile())
+    sent: [u8] = [0x55, 0x51, 0x55, 0xaa, 0xaa, 0xaa, 1, 2, 77, 3, 8, 77]
+    records = rig.lines(0, 64).flat_map(line => rig.record(line, sent))
+    write_file("tape.scan", rig.scan_header(3, 2) + records)
+    expect run_command(assemble_tape) == CommandResult {
+      exit_code: 1,
+      stdout: """
+        picture: 2 x 64, with 0 incomplete rows
+        faulty: output 1 (red, columns 0-1) has bit 2 stuck low on lines 0-63
+        faulty: output 2 (green, columns 0-1) is frozen at 77 on lines 0-63
+
+        """,
+    }
+
+    expect saved("tape.pam").ends_with([8, 77, 1, 255, 2, 77, 3, 255])
+  })
+}
+
 test "a scan that's refused partway leaves the old picture" with scenarios {
   with_scan([0, 1, 2, 50], () => {
     write_file("tape.pam", "old")

@@ -1,6 +1,7 @@
 // What the commands tell the operator.
 import ./assembly { IncompleteRows }
-import ./camera { Color }
+import ./camera { Arrangement, Color }
+import ./faults { BadBits, Fault, FaultyOutput, Lines }
 import ./scan_file { Losses }
 
 pub data Assembly {
@@ -8,14 +9,22 @@ pub data Assembly {
   height: Size,
   losses: Losses = Losses {},
   incomplete: List<IncompleteRows> = [],
+  faults: List<FaultyOutput> = [],
 }
 
 // Color delays leave incomplete rows at the top and bottom of every picture, so those don't count.
-pub fn Assembly.is_clean(self) -> Bool { @losses.is_empty() }
+pub fn Assembly.is_clean(self) -> Bool { @losses.is_empty() and @faults.is_empty() }
 
-pub fn Assembly.text(self) -> Text {
+pub fn Assembly.text(self, arrangement: Arrangement) -> Text {
   incomplete_rows = @incomplete.sum(run => run.last - run.first + 1)
-  var text = "picture: {@width} x {@height}, with {incomplete_rows.with_noun("incomplete row", "incomplete rows")}\n"
+  counted = incomplete_rows.with_noun("incomplete row", "incomplete rows")
+  var text = "picture: {@width} x {@height}, with {counted}\n"
+  for faulty in @faults {
+    text.add(
+      "faulty: {describe_output(faulty.output, arrangement)} {describe_fault(faulty.fault)}\n"
+    )
+  }
+
   for lost in @losses.lines { text.add("lost: {span("line", lost.first, lost.last)}\n") }
   if @losses.damaged_records > 0 {
     text.add("damaged: {@losses.damaged_records.with_noun("record", "records")}\n")
@@ -29,6 +38,46 @@ pub fn Assembly.text(self) -> Text {
   text
 }
 
+fn describe_output(output: Size, arrangement: Arrangement) -> Text {
+  route = arrangement.outputs[output]
+  left = route.zone * arrangement.zone_width
+  "output {output} ({route.color.name}, {span("column", left, left + arrangement.zone_width - 1)})"
+}
+
+fn describe_fault(fault: Fault) -> Text {
+  match fault {
+    :bad_bits(bits) => "has {describe_bits(bits)} on {describe_lines(bits.lines)}"
+    :frozen(freeze) => "is frozen at {freeze.value} on {describe_lines(freeze.lines)}"
+  }
+}
+
+fn describe_bits(bits: BadBits) -> Text {
+  var parts = List<Text>()
+  for (mask, state) in [
+    (bits.read_low & ~bits.read_high, "stuck low"),
+    (bits.read_high & ~bits.read_low, "stuck high"),
+    (bits.read_low & bits.read_high, "flipping"),
+  ] {
+    numbers = [0, 1, 2, 3, 4, 5, 6, 7].filter(bit => (mask >> bit) & 1 == 1).map(bit => "{bit}")
+    if not numbers.is_empty() {
+      parts.push("{if numbers.size == 1 { "bit" } else { "bits" }} {numbers.join(",")} {state}")
+    }
+  }
+
+  parts.join(" and ")
+}
+
+fn describe_lines(lines: Lines) -> Text {
+  whole = span("line", lines.first, lines.last)
+  if lines.count == Int(lines.last) - lines.first + 1 { whole } else { "{lines.count} of {whole}" }
+}
+
 fn span(noun: Str, first: Int, last: Int) -> Text {
   if first == last { "{noun} {first}" } else { "{noun}s {first}-{last}" }
 }
+
+expect describe_fault(:bad_bits(BadBits {
+  read_low: 0b1000_0101,
+  read_high: 0b1000_0010,
+  lines: Lines { first: 7, last: 90, count: 2 },
+})) == "has bits 0,2 stuck low and bit 1 stuck high and bit 7 flipping on 2 of lines 7-90"
