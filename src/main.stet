@@ -4,15 +4,25 @@ import io
 import json
 import system
 import ./assembly { Assembler }
-import ./camera { Arrangement }
+import ./camera { Arrangement, Layout, ZoneWidth }
 import ./faults { Monitor }
 import ./picture
 import ./report
 import ./scan_file
+import ./target
 
 // Rebuilds true pictures from a line camera's interleaved outputs.
 type Command =
+  | target(Target)                      // draw a calibration target for a camera
   | assemble(scan: cli.File, Assemble)  // turn a scan into a picture
+
+data Target {
+  outputs: Outputs,       // how many outputs the camera has, in all three colors
+  zone_width: ZoneWidth,  // how many pixels each output reads on a line
+  out: cli.File,          // where to save the target, as a PPM
+}
+
+type Outputs = u16 where it > 0 and it % 3 == 0, "must be 3, 6, 9 or another multiple of 3"
 
 data Assemble {
   profile: cli.File,       // the camera's arrangement
@@ -21,6 +31,7 @@ data Assemble {
 }
 
 Command is cli.Cli
+Target is cli.Cli { out as "-o --out" }
 
 Assemble is cli.Cli {
   profile as "-p --profile", out as "-o --out", max_gap as "--max-gap LINES"
@@ -39,6 +50,11 @@ fn unusable(file: Path, reason: Str) -> Unusable {
 
 fn refuse_to_overwrite(input: Path, out: Path) {
   if io.is_same_file(input, out) { fail unusable(out, "--out is one of the inputs") }
+}
+
+fn draw_target(layout: Layout, out: Path) -> u8 {
+  io.save(out, target.standard(layout).to_ppm())
+  exit_clean
 }
 
 fn assemble(scan_path: Path, profile: Path, out: Path, max_gap: u32) -> u8 {
@@ -90,6 +106,10 @@ fn save_picture(
 
 fn run(command: Command) -> u8 {
   match command {
+    :target(options) => {
+      layout = Layout { zones: Int(options.outputs) / 3, zone_width: options.zone_width }
+      draw_target(layout, options.out.path())
+    }
     :assemble(scan, options) =>
       assemble(scan.path(), options.profile.path(), options.out.path(), options.max_gap)
   }

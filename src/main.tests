@@ -154,3 +154,13 @@ test "whatever fails, the picture is the old one or the whole new one" with scen
     check_all_or_nothing(assemble_tape)
   })
 }
+
+test "a target is as wide as the camera" with scenarios {
+  with_scan([], () => {
+    expect run_command("target --outputs 9 --zone-width 35 -o target.ppm") == CommandResult {}
+    drawn = picture.from_ppm(saved("target.ppm"))
+    expect (drawn.width, drawn.height) == (105, 64)
+    refused = run_command("target --outputs {each(0, 4)} --zone-width 35 -o target.ppm")
+    expect refused.exit_code == 2 and refused.stderr.contains("multiple of 3")
+  })
+}
