@@ -2,6 +2,7 @@
 import crc
 import random
 import ./camera { Arrangement, Color, Delays, Direction, Route }
+import ./picture { Picture }
 
 // Returns a camera whose outputs are in a random order, and run in random directions.
 pub fn any_camera(zones: Int, zone_width: Int, delays: Delays, seed: Int) -> Arrangement {
@@ -69,3 +70,13 @@ pub fn scan(camera: Arrangement, arrived: [Int], tape: fn(Int, Int, Color) -> u8
 }
 
 pub fn lines(first: Int, end: Int) -> List<Int> { List.filled_by(end - first, i => first + i) }
+
+// A gray tape with a picture on it, whose first row is at the place 0.
+pub fn tape_with(print: Picture, place: Int, column: Int, color: Color) -> u8 {
+  if 0 <= place < print.height { print.pixels[3 * (place * print.width + column) + Int(color)] } else { 128 }
+}
+
+pub fn picture_of(width: Int, height: Int, tape: fn(Int, Int, Color) -> u8) -> Picture {
+  pixels = List.filled_by(3 * width * height, i => tape(i / 3 / width, i / 3 % width, Color.all[i % 3]))
+  Picture { width, height, pixels }
+}

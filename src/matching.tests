@@ -1,0 +1,118 @@
+import random
+import ./camera { Delays }
+import ./rig
+import ./target
+
+// Records a print as it passes. Each output has its own gain and black level, and there's noise.
+fn record(wiring: Arrangement, print: Picture, lines: [Int]) -> Recording {
+  var recording = Recording.new(wiring.layout()), rng = random.new(lines.size)
+  for line in lines {
+    var samples = rig.read_line(wiring, line, (y, x, color) => rig.tape_with(print, y, x, color))
+    for i, edit sample in samples {
+      output = i % wiring.outputs.size
+      sample = u8(Int(sample) * (4 + output % 5) / 10 + 7 * (output % 4) + rng.below(16))
+    }
+
+    recording.add(u32(line - lines[0]), samples)
+  }
+
+  recording
+}
+
+fn plant_camera() -> Arrangement {
+  rig.any_camera(2, 12, Delays { red: 0, green: 2, blue: 4 }, 3)
+}
+
+// Scans a target of 24 by 8 pixels with `plant_camera`, and calibrates from that.
+fn calibrate_on(tape: fn(Int, Int, Color) -> u8) -> Arrangement {
+  print = rig.picture_of(24, 8, tape)
+  record(plant_camera(), print, rig.lines(-3, 15)).calibrate(print)
+}
+
+type SmallDelay = u16 where it <= 9
+
+test "calibration finds any camera's arrangement" (
+  delay: SmallDelay,
+  other: SmallDelay,
+  seed: u16,
+) {
+  var sorted = [0, delay, other], rng = random.new(seed)
+  rng.shuffle(edit sorted)
+  wiring = rig.any_camera(
+    1 + seed % 3,
+    8,
+    Delays { red: sorted[0], green: sorted[1], blue: sorted[2] },
+    seed,
+  )
+  print =
+    rig.picture_of(wiring.layout().width(), 8, (y, x, color) => rig.noise_tape(y + seed, x, color))
+  expect record(wiring, print, rig.lines(-1, 18)).calibrate(print) == wiring
+}
+
+test "the standard target calibrates a camera, even with zones narrower than its cells would be" {
+  (zones, zone_width) = each((1, 2), (2, 7), (3, 43))
+  wiring = rig.any_camera(zones, zone_width, Delays { red: 6, green: 3, blue: 0 }, zones)
+  print = target.standard(wiring.layout())
+  expect record(wiring, print, rig.lines(-2, 72)).calibrate(print) == wiring
+}
+
+test "a gray target can't tell the colors apart" {
+  expect calibrate_on((y, x, _) => rig.noise_tape(y, x, :red)) fails :ambiguous(_, _, _)
+}
+
+test "a target with a symmetric zone can't tell its direction" {
+  expect calibrate_on((y, x, color) => {
+    rig.noise_tape(y, if color is :blue and x < 12 { min(x, 11 - x) } else { x }, color)
+  }) fails :ambiguous(_, _, _)
+}
+
+test "a target with two zones alike can't tell them apart" {
+  expect calibrate_on((y, x, color) => rig.noise_tape(y, x % 12, color)) fails :ambiguous(_, _, _)
+  expect calibrate_on((y, x, color) => rig.noise_tape(y, min(x, 23 - x), color)) fails :ambiguous(
+    _, _, _,
+  )
+}
+
+test "a target that repeats along the tape can't tell the delays" {
+  period = each(1, 4)
+  teeth = rig.picture_of(24, 16, (y, x, color) => rig.noise_tape(y % period, x, color))
+  print = rig.picture_of(24, 8, (y, x, color) => rig.tape_with(teeth, y, x, color))
+  expect record(plant_camera(), teeth, rig.lines(-3, 23)).calibrate(print) fails :ambiguous(_, _, _)
+}
+
+test "a target with a blank zone is refused" {
+  expect calibrate_on((y, x, color) => if color is :green and x >= 12 {
+    9
+  } else {
+    rig.noise_tape(y, x, color)
+  }) fails :blank_zone(:green, 1)
+}
+
+test "a scan of something else is refused" {
+  other = rig.picture_of(24, 8, (y, x, color) => rig.noise_tape(y + 100, x, color))
+  expect record(plant_camera(), other, rig.lines(-3, 15))
+    .calibrate(rig.picture_of(24, 8, rig.noise_tape)) fails :no_fit(0, _)
+}
+
+test "a scan that doesn't have the whole target is refused" {
+  // Each row of this print is much like the next, so a start that's one line off fits well.
+  print = rig.picture_of(24, 16, (y, x, color) => rig.noise_tape(y / 8, x, color))
+  expect record(plant_camera(), print, each(rig.lines(1, 30), rig.lines(-9, 19)))
+    .calibrate(print) fails :at_edge(_)
+  expect record(plant_camera(), print, rig.lines(0, 17)).calibrate(print) fails :short_scan(17, 18)
+  expect record(plant_camera(), print, [0, 1, 3]) fails :lost_line(2)
+}
+
+fn score(a: [u8], b: [u8]) -> Score { correlation(sums_of(a), sums_of(b), dot(a, b)) }
+
+test "correlations, worked by hand" {
+  expect score([1, 2, 3], [10, 30, 50]) == 10_000
+  expect score([1, 2, 3], [9, 8, 7]) == -10_000
+  expect score([1, 2, 3], [1, 3, 2]) == 5000
+  expect score([4, 4, 4], [1, 3, 2]) == 0
+}
+
+test "the largest products don't overflow a block" {
+  bright = List.filled(2 * dot_block + 5, u8(255))
+  expect dot(bright, bright) == bright.size * 255 * 255
+}
