@@ -4,8 +4,10 @@ import io
 import json
 import system
 import ./assembly { Assembler }
+import ./calibration
 import ./camera { Arrangement, Layout, ZoneWidth }
 import ./faults { Monitor }
+import ./matching { Recording }
 import ./picture
 import ./report
 import ./scan_file
@@ -13,8 +15,9 @@ import ./target
 
 // Rebuilds true pictures from a line camera's interleaved outputs.
 type Command =
-  | target(Target)                      // draw a calibration target for a camera
-  | assemble(scan: cli.File, Assemble)  // turn a scan into a picture
+  | target(Target)                        // draw a calibration target for a camera
+  | calibrate(scan: cli.File, Calibrate)  // find a camera's arrangement from a scan of a target
+  | assemble(scan: cli.File, Assemble)    // turn a scan into a picture
 
 data Target {
   outputs: Outputs,       // how many outputs the camera has, in all three colors
@@ -23,6 +26,11 @@ data Target {
 }
 
 type Outputs = u16 where it > 0 and it % 3 == 0, "must be 3, 6, 9 or another multiple of 3"
+
+data Calibrate {
+  target: cli.File,  // the picture that was scanned, as a PPM
+  out: cli.File,     // where to save the camera's profile
+}
 
 data Assemble {
   profile: cli.File,       // the camera's arrangement
@@ -33,6 +41,8 @@ data Assemble {
 Command is cli.Cli
 Target is cli.Cli { out as "-o --out" }
 
+Calibrate is cli.Cli { target as "-t --target", out as "-o --out" }
+
 Assemble is cli.Cli {
   profile as "-p --profile", out as "-o --out", max_gap as "--max-gap LINES"
 }
@@ -40,6 +50,7 @@ Assemble is cli.Cli {
 const exit_clean: u8 = 0
 const exit_flawed_scan: u8 = 1
 const exit_failed: u8 = 2
+const exit_refused: u8 = 3
 
 // An input or an argument that the command can't work with.
 data Unusable { message: Text }
@@ -55,6 +66,42 @@ fn refuse_to_overwrite(input: Path, out: Path) {
 fn draw_target(layout: Layout, out: Path) -> u8 {
   io.save(out, target.standard(layout).to_ppm())
   exit_clean
+}
+
+fn calibrate(scan_path: Path, target_path: Path, out: Path) -> u8 {
+  // The only thing that it changes is the profile, and only once an arrangement has been accepted.
+  claim before io.save(_, _) { Recording.calibrate returned _ }
+  claim never uses files except [files.read, io.save]
+
+  refuse_to_overwrite(scan_path, out)
+  refuse_to_overwrite(target_path, out)
+  print = picture.from_ppm(io.read(target_path)) catch picture.BadPpm(e) {
+    fail unusable(target_path, e.message)
+  }
+
+  recording = record(scan_path, print.width) catch scan_file.Invalid(e) {
+    fail unusable(scan_path, "{e}")
+  }
+
+  arrangement = recording.calibrate(print)
+  io.save(out, arrangement.to_profile())
+  io.write_stdout(report.calibration(arrangement))
+  exit_clean
+}
+
+fn record(scan_path: Path, target_width: Size) -> Recording {
+  scan = scan_file.open(scan_path)
+  if scan.layout.width() != target_width {
+    fail unusable(
+      scan_path,
+      "it's {scan.layout.width()} pixels wide, but the target is {target_width}",
+    )
+  }
+
+  // The recording itself refuses a gap of any length.
+  var recording = Recording.new(scan.layout)
+  _ = scan.each_line(u32.max_value(), line => recording.add(line.number, line.samples))
+  recording
 }
 
 fn assemble(scan_path: Path, profile: Path, out: Path, max_gap: u32) -> u8 {
@@ -110,6 +157,7 @@ fn run(command: Command) -> u8 {
       layout = Layout { zones: Int(options.outputs) / 3, zone_width: options.zone_width }
       draw_target(layout, options.out.path())
     }
+    :calibrate(scan, options) => calibrate(scan.path(), options.target.path(), options.out.path())
     :assemble(scan, options) =>
       assemble(scan.path(), options.profile.path(), options.out.path(), options.max_gap)
   }
@@ -124,6 +172,7 @@ fn main() -> u8 {
   run(command) catch failure {
     match failure {
       Unusable(e) => complain(exit_failed, e.message)
+      calibration.Refusal(e) => complain(exit_refused, "calibration refused: {e}")
       io.Error(e) => complain(exit_failed, e.unquoted())
     }
   }

@@ -164,3 +164,81 @@ test "a target is as wide as the camera" with scenarios {
     expect refused.exit_code == 2 and refused.stderr.contains("multiple of 3")
   })
 }
+
+// Runs a test on a machine that has this target, a scan of it, and an old profile.
+fn with_target(wiring: Arrangement, print: picture.Picture, lines: [Int], scene: fn()) {
+  scenarios.run(main, autostart: false, () => {
+    write_file("target.ppm", print.to_ppm())
+    write_file(
+      "target.scan",
+      rig.scan(wiring, lines, (y, x, color) => rig.tape_with(print, y, x, color)),
+    )
+    write_file("camera.json", "old")
+    scene()
+  })
+}
+
+const calibrate_camera = "calibrate target.scan -t target.ppm -o camera.json"
+
+test "calibration saves a profile, and prints it" with scenarios {
+  outputs: List<camera.Route> = [
+    camera.Route { color: :green, zone: 0, direction: :backward },
+    camera.Route { color: :blue, zone: 0, direction: :forward },
+    camera.Route { color: :red, zone: 0, direction: :backward },
+  ]
+
+  wiring = Arrangement { zone_width: 16, delays: Delays { red: 4, green: 2, blue: 0 }, outputs }
+  with_target(wiring, target.standard(wiring.layout()), rig.lines(-2, 70), () => {
+    expect run_command(calibrate_camera) == CommandResult {
+      stdout: """
+        delays in lines: red 4, green 2, blue 0
+        output 0 (green, columns 0-15) runs backward
+        output 1 (blue, columns 0-15) runs forward
+        output 2 (red, columns 0-15) runs backward
+
+        """,
+    }
+
+    expect Arrangement.from_profile(saved("camera.json")) == wiring
+  })
+}
+
+fn refusal(message: Str) -> CommandResult {
+  CommandResult { exit_code: 3, stderr: "zipscan: calibration refused: {message}\n" }
+}
+
+test "an ambiguous target is refused, and the old profile is kept" with scenarios {
+  print = rig.picture_of(32, 8, (y, x, color) => rig.noise_tape(y, x % 16, color))
+  with_target(plant_camera(), print, rig.lines(-2, 15), () => {
+    expect run_command(calibrate_camera) == refusal(
+      "the target is ambiguous: output 0 fits green zone 0 forward from line 4 (100.0%) and green zone 1 forward from line 4 (100.0%) equally well"
+    )
+    expect saved("camera.json") == "old".bytes
+  })
+}
+
+test "inputs that can't be calibrated from" with scenarios {
+  with_target(plant_camera(), rig.picture_of(32, 8, rig.noise_tape), [0, 1, 5], () => {
+    expect run_command(calibrate_camera) == refusal("line 2 of the scan is lost")
+    expect run_command("calibrate target.ppm -t target.ppm -o camera.json")
+      == failure("target.ppm: it isn't a scan, since it doesn't begin with a ZIPSCAN1 header")
+    expect run_command("calibrate target.scan -t target.scan -o camera.json")
+      == failure("target.scan: it isn't a binary PPM picture (P6)")
+    for input in ["target.scan", "target.ppm"] {
+      expect run_command("calibrate target.scan -t target.ppm -o {input}")
+        == failure("{input}: --out is one of the inputs")
+    }
+
+    write_file("target.ppm", rig.picture_of(31, 8, rig.noise_tape).to_ppm())
+    expect run_command(calibrate_camera)
+      == failure("target.scan: it's 32 pixels wide, but the target is 31")
+    expect saved("camera.json") == "old".bytes
+  })
+}
+
+test "whatever fails, the profile is the old one or the whole new one" with scenarios {
+  wiring = rig.any_camera(1, 8, Delays { red: 0, green: 1, blue: 2 }, 1)
+  with_target(wiring, rig.picture_of(8, 4, rig.noise_tape), rig.lines(-1, 7), () => {
+    check_all_or_nothing(calibrate_camera)
+  })
+}

@@ -4,6 +4,16 @@ import ./camera { Arrangement, Color }
 import ./faults { BadBits, Fault, FaultyOutput, Lines }
 import ./scan_file { Losses }
 
+pub fn calibration(arrangement: Arrangement) -> Text {
+  delays = Color.all.map(color => "{color.name} {arrangement.delays.of(color)}")
+  var text = "delays in lines: {delays.join(", ")}\n"
+  for output, route in arrangement.outputs {
+    text.add("{describe_output(output, arrangement)} runs {route.direction.name}\n")
+  }
+
+  text
+}
+
 pub data Assembly {
   width: Size,
   height: Size,

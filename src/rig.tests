@@ -73,10 +73,15 @@ pub fn lines(first: Int, end: Int) -> List<Int> { List.filled_by(end - first, i 
 
 // A gray tape with a picture on it, whose first row is at the place 0.
 pub fn tape_with(print: Picture, place: Int, column: Int, color: Color) -> u8 {
-  if 0 <= place < print.height { print.pixels[3 * (place * print.width + column) + Int(color)] } else { 128 }
+  if 0 <= place < print.height {
+    print.pixels[3 * (place * print.width + column) + Int(color)]
+  } else {
+    128
+  }
 }
 
 pub fn picture_of(width: Int, height: Int, tape: fn(Int, Int, Color) -> u8) -> Picture {
-  pixels = List.filled_by(3 * width * height, i => tape(i / 3 / width, i / 3 % width, Color.all[i % 3]))
+  pixels =
+    List.filled_by(3 * width * height, i => tape(i / 3 / width, i / 3 % width, Color.all[i % 3]))
   Picture { width, height, pixels }
 }
