@@ -1,6 +1,7 @@
 #!/bin/sh
-# Tests the output and exit codes of the built program, $PROGRAM. It runs in an empty folder.
+# Runs README.md's example with the built program, $PROGRAM. It runs in an empty folder.
 set -eu
+project=$(dirname "$0")/..
 
 # Runs a command, saves what it prints in the files out and err, and checks its exit code.
 expect_exit() {
@@ -17,6 +18,19 @@ expect_exit() {
 expect_text() {
   grep -qF -- "$2" "$1" || { echo "expected '$2' in $1, but got: $(cat "$1")"; exit 1; }
 }
+
+expect_exit 0 "$PROGRAM" target --outputs 12 --zone-width 128 -o target.ppm
+python3 "$project/demo/camera.py" target.ppm .
+
+expect_exit 0 "$PROGRAM" calibrate target.scan -t target.ppm -o camera.json
+expect_text out 'delays in lines: red 0, green 4, blue 8'
+
+expect_exit 1 "$PROGRAM" assemble zipper.scan -p camera.json -o zipper.pam
+expect_text out 'picture: 512 x 408, with 25 incomplete rows'
+expect_text out 'has bit 5 stuck high on 397 of lines 0-399'
+expect_text out 'lost: lines 250-252'
+
+expect_exit 3 "$PROGRAM" calibrate zipper.scan -t target.ppm -o camera.json
 
 expect_exit 2 "$PROGRAM" assemble missing.scan -p missing.json -o tape.pam
 expect_text err 'no such file or folder'

@@ -1,0 +1,80 @@
+#!/usr/bin/env python3
+"""Calibrates and assembles at real sizes with the built program, and checks every byte.
+
+The other tests run vector code a lane at a time, so this is what tries the real shuffles.
+"""
+
+import json
+import os
+import random
+import subprocess
+import sys
+
+sys.path.insert(0, os.path.join(os.path.dirname(__file__), "..", "demo"))
+from camera import COLORS, Camera, record, target_tape
+
+PERIOD = 61  # The tape repeats, so that a long scan is quick to make.
+
+
+def run(expected_code, arguments):
+    done = subprocess.run([os.environ["PROGRAM"], *arguments.split()], capture_output=True, text=True)
+    assert done.returncode == expected_code, done
+    return done.stdout
+
+
+def calibrate(camera):
+    run(0, f"target --outputs {len(camera.outputs)} --zone-width {camera.zone_width} -o target.ppm")
+    tape = target_tape("target.ppm", camera.width)
+    with open("target.scan", "wb") as file:
+        file.write(camera.header())
+        file.writelines(record(line, camera.send(line, tape)) for line in range(-10, 100))
+    run(0, "calibrate target.scan -t target.ppm -o camera.json")
+    with open("camera.json") as file:
+        assert json.load(file) == {
+            "zone_width": camera.zone_width,
+            "delays": dict(zip(COLORS, camera.delays)),
+            "outputs": [
+                {"color": COLORS[color], "zone": zone, "direction": "backward" if back else "forward"}
+                for color, zone, back in camera.outputs
+            ],
+        }
+
+
+def assemble(camera, lines, lost):
+    rng = random.Random(lines)
+    tape = [rng.randbytes(3 * camera.width) for _ in range(PERIOD)]
+    sent = [camera.send(line, lambda place: tape[place % PERIOD]) for line in range(PERIOD)]
+    with open("tape.scan", "wb") as file:
+        file.write(camera.header())
+        file.writelines(record(n - 50, sent[n % PERIOD]) for n in range(lines) if n not in lost)
+    run(1 if lost else 0, "assemble tape.scan -p camera.json -o tape.pam")
+
+    places = range(-max(camera.delays), lines)
+    with open("tape.pam", "rb") as file:
+        header = b"".join(file.readline() for _ in range(7))
+        assert f"WIDTH {camera.width}\nHEIGHT {len(places)}\n".encode() in header
+        for place in places:
+            seen = [0 <= place + d < lines and place + d not in lost for d in camera.delays]
+            expected = bytearray(4 * camera.width)
+            for color in range(3):
+                if seen[color]:
+                    expected[color::4] = tape[place % PERIOD][color::3]
+            if all(seen):
+                expected[3::4] = b"\xff" * camera.width
+            assert file.read(len(expected)) == expected, f"place {place} differs"
+        assert file.read() == b""
+
+
+for zones, zone_width, delays, lines, lost in [
+    (1, 2048, (0, 0, 0), 300, set()),
+    (1, 65535, (0, 1, 2), 100, {50}),
+    (2, 1001, (16, 8, 0), 300, {1, 100, 108}),
+    (3, 37, (3, 0, 20), 300, set(range(40, 200))),
+    (5, 33, (0, 2, 4), 300, set()),
+    (6, 100, (0, 2, 4), 300, set()),
+    (16, 1024, (0, 8, 16), 300, {7}),
+    (4, 1024, (0, 4, 8), 20_000, {5000, 5001, 19_998}),
+]:
+    camera = Camera(zones, zone_width, delays, seed=zone_width)
+    calibrate(camera)
+    assemble(camera, lines, lost)
