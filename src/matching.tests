@@ -80,6 +80,34 @@ test "a target that repeats along the tape can't tell the delays" {
   expect record(plant_camera(), teeth, rig.lines(-3, 23)).calibrate(print) fails :ambiguous(_, _, _)
 }
 
+// Scans the standard target as a real one would lie: two pixels to the side, and with the green row
+// seeing each place this many quarters of a line later than its delay says.
+fn calibrate_askew(wiring: Arrangement, quarters: Int) -> Arrangement {
+  print = target.standard(wiring.layout())
+  seen = rig.picture_of(print.width, print.height + 1, (y, x, color) => {
+    late = if color is :green { quarters } else { 0 }
+    here = Int(rig.tape_with(print, y, max(x - 2, 0), color))
+    before = Int(rig.tape_with(print, y - 1, max(x - 2, 0), color))
+    u8((here * (4 - late) + before * late) / 4)
+  })
+
+  record(wiring, seen, rig.lines(-2, 70)).calibrate(print)
+}
+
+test "a delay goes to the nearest line, and one halfway between two is refused" {
+  wiring = rig.any_camera(1, 160, Delays { red: 0, green: 1, blue: 3 }, 4)
+  expect calibrate_askew(wiring, 1) == wiring
+  expect calibrate_askew(wiring, 2) fails :ambiguous(_, _, _)
+  expect calibrate_askew(wiring, 3).delays == Delays { red: 0, green: 2, blue: 3 }
+}
+
+test "a dead output is named" {
+  print = rig.picture_of(24, 8, rig.noise_tape)
+  var recording = record(plant_camera(), print, rig.lines(-3, 15))
+  recording.streams[4].fill(0)
+  expect recording.calibrate(print) fails :no_fit(4, 0)
+}
+
 test "a target with a blank zone is refused" {
   expect calibrate_on((y, x, color) => if color is :green and x >= 12 {
     9
