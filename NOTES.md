@@ -14,5 +14,5 @@ SPEC.md is a short brief, so these were decided without the owner.
 2. A row's red, green and blue come from the same place on the tape, or the row is marked incomplete.
 3. A lost or damaged line never shifts the rows after it, and is never filled in from its neighbors.
 4. Calibration is refused when the target fits more than one arrangement equally well.
-5. A scan with lost lines or a faulty output never passes as clean.
-6. A run that fails or is refused leaves the old picture or profile as it was, and no run overwrites its own input.
+5. Assembly never passes a scan as clean if it has lost lines or a faulty output.
+6. A picture or profile is never left half written. A refusal keeps the old one, and no run overwrites its own input.

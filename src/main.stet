@@ -63,6 +63,12 @@ fn refuse_to_overwrite(input: Path, out: Path) {
   if io.is_same_file(input, out) { fail unusable(out, "--out is one of the inputs") }
 }
 
+fn print_report(text: Str, saved: Path) {
+  io.write_stdout(text) catch e {
+    fail unusable(saved, "it was saved, but its report couldn't be printed: {e.unquoted()}")
+  }
+}
+
 fn draw_target(layout: Layout, out: Path) -> u8 {
   io.save(out, target.standard(layout).to_ppm())
   exit_clean
@@ -85,7 +91,7 @@ fn calibrate(scan_path: Path, target_path: Path, out: Path) -> u8 {
 
   arrangement = recording.calibrate(print)
   io.save(out, arrangement.to_profile())
-  io.write_stdout(report.calibration(arrangement))
+  print_report(report.calibration(arrangement), out)
   exit_clean
 }
 
@@ -116,7 +122,7 @@ fn assemble(scan_path: Path, profile: Path, out: Path, max_gap: u32) -> u8 {
     fail unusable(scan_path, "{e}{hint}")
   }
 
-  io.write_stdout(found.text(arrangement))
+  print_report(found.text(arrangement), out)
   if found.is_clean() { exit_clean } else { exit_flawed_scan }
 }
 

@@ -1,6 +1,6 @@
 // These tests run the real main on a simulated machine.
 import server/scenarios {
-  CommandResult, check_all_or_nothing, read_file_bytes, run_command, write_file,
+  CommandResult, check_all_or_nothing, read_file_bytes, run_command, start_command, write_file,
 }
 import ./camera { Delays }
 import ./rig
@@ -109,6 +109,15 @@ test "a scan that's refused partway leaves the old picture" with scenarios {
 
     expect saved("tape.pam") == "old".bytes
     expect run_command("{assemble_tape} --max-gap 47").exit_code == 1
+  })
+}
+
+test "a run whose report is lost doesn't pass as clean" with scenarios {
+  with_scan([0], () => {
+    process = start_command(assemble_tape)
+    process.close_output()
+    expect process.wait_for_exit(1m) == 2
+    expect saved("tape.pam").starts_with("P7")
   })
 }
 
