@@ -16,3 +16,12 @@ SPEC.md is a short brief, so these were decided without the owner.
 4. Calibration is refused when the target fits more than one arrangement equally well.
 5. Assembly never passes a scan as clean if it has lost lines or a faulty output.
 6. A picture or profile is never left half written. A refusal keeps the old one, and no run overwrites its own input.
+
+## Other rules
+- A damaged record before the first intact line or after the last is counted, but gets no rows, since its place on the tape is unknown.
+- Records have a fixed size, and there's no search for the next one. If bytes are missing from the middle of a file, all the records after them are reported as damaged.
+- Lost lines don't end an output's frozen run, and don't count toward its 64 lines.
+- A scan that's still being written is assembled as far as it went when it was opened.
+- A scan has to be a file, and a picture has to go to one. Pipes are refused.
+- A profile may be written by hand. Only the differences between its delays matter, and each delay is at most 65,535 lines.
+- If the report can't be printed, the exit code is 2, though the picture or profile has been saved.
