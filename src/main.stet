@@ -75,7 +75,7 @@ fn draw_target(layout: Layout, out: Path) -> u8 {
 }
 
 fn calibrate(scan_path: Path, target_path: Path, out: Path) -> u8 {
-  // The only thing that it changes is the profile, and only once an arrangement has been accepted.
+  // No file changes until an arrangement has been accepted.
   claim before io.save(_, _) { Recording.calibrate returned _ }
   claim never uses files except [files.read, io.save]
 
