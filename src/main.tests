@@ -1,4 +1,5 @@
 // These tests run the real main on a simulated machine.
+import codec
 import server/scenarios {
   CommandResult, check_all_or_nothing, read_file_bytes, run_command, start_command, write_file,
 }
@@ -249,5 +250,205 @@ test "whatever fails, the profile is the old one or the whole new one" with scen
   wiring = rig.any_camera(1, 8, Delays { red: 0, green: 1, blue: 2 }, 1)
   with_target(wiring, rig.picture_of(8, 4, rig.noise_tape), rig.lines(-1, 7), () => {
     check_all_or_nothing(calibrate_camera)
+  })
+}
+
+// A target of 24 rows. Each word of `cells` is two rows, in hex, with a bit for each sample.
+fn cell_target(cells: Str) -> picture.Picture {
+  rows = cells.words().map(word => codec.from_hex(word) else panic("it's hex"))
+  rig.picture_of(rows[0].size * 8 / 3, 24, (y, x, color) => {
+    bit = 3 * x + Int(color)
+    if (rows[y / 2][bit / 8] >> (7 - bit % 8)) & 1 == 1 { 112 } else { 48 }
+  })
+}
+
+// Calibrates from 42 lines, whose test samples are letters. Each of `outputs` is a color, a zone
+// and a direction. `starts` is when red, green and blue see the target, in hundredths of a line.
+fn calibrate_between_lines(
+  cells: Str,
+  outputs: [(camera.Color, Int, camera.Direction)],
+  starts: [Int; 3],
+) -> CommandResult {
+  print = cell_target(cells)
+  wiring = Arrangement {
+    zone_width: 16,
+    delays: Delays { red: 0, green: 0, blue: 0 },
+    outputs: outputs.map(((color, zone, direction)) => camera.Route { color, zone, direction }),
+  }
+
+  var scan = rig.scan_header(outputs.size, 16)
+  for line in 0..42 {
+    samples = rig.read_line(wiring, line, (y, x, color) => {
+      rig.blend(100 * y - starts[Int(color)], row => {
+        if 0 <= row < 24 { print.value(x, row, color) } else { 80 }
+      })
+    })
+
+    scan.extend(rig.record(32 + line, concat(["Ua".repeat(outputs.size), samples])))
+  }
+
+  write_file("target.ppm", print.to_ppm())
+  write_file("target.scan", scan)
+  write_file("camera.json", "old")
+  outcome = run_command(calibrate_camera)
+  if outcome.exit_code == 0 {
+    expect outcome.stdout == report.calibration(Arrangement.from_profile(saved("camera.json")))
+  } else {
+    expect saved("camera.json") == "old".bytes
+  }
+
+  outcome
+}
+
+test "delays of 3.9 and 7.8 are 4 and 8, on a line or between two" with scenarios {
+  cells = """
+    b2c471b9de47 5e1b0d6fee70 645453cb3817 ce356d1c9511 1f2ebcc1928b 26b6b360e26a
+    199e60a2298d 59367a1b846a 7a633c09c2fe b070741bac5f d53d7cd3bfc3 f9d15f15625a
+    """
+
+  with_scan([], () => {
+    expect calibrate_between_lines(
+      cells,
+      [(:blue, 0, :forward), (:red, 0, :backward), (:green, 0, :forward)],
+      each([455, 845, 1235], [400, 790, 1180]),
+    )
+      == CommandResult {
+        stdout: """
+          delays in lines: red 0, green 4, blue 8
+          output 0 (blue, columns 0-15) runs forward
+          output 1 (red, columns 0-15) runs backward
+          output 2 (green, columns 0-15) runs forward
+
+          """,
+      }
+  })
+}
+
+test "delays of 4.2 and 8.3 are 4 and 8" with scenarios {
+  cells = """
+    7e8265f6b3ff 10692686e113 28070699e8b7 30192d09fe43 46a11ef5b1cd f2c8d5f8b151
+    5ed9e6a18f5d ecf1b84e6f1a 2ef769d79f2d bd399074458f 8f2918b675ae 6086f8169653
+    """
+
+  with_scan([], () => {
+    expect calibrate_between_lines(
+      cells,
+      [(:blue, 0, :backward), (:green, 0, :forward), (:red, 0, :forward)],
+      [440, 860, 1270],
+    )
+      == CommandResult {
+        stdout: """
+          delays in lines: red 0, green 4, blue 8
+          output 0 (blue, columns 0-15) runs backward
+          output 1 (green, columns 0-15) runs forward
+          output 2 (red, columns 0-15) runs forward
+
+          """,
+      }
+  })
+}
+
+test "delays count from blue, when it sees the tape first" with scenarios {
+  cells = """
+    5e6087252a7ebef15a74dfbd 3cb9769c857f90c536b8359e 309e6f5114d3c8fe28f0ccd0
+    c18e5728cb9a2108c26a6bb7 3d36e61fc66dde81f28b3a25 2c8ba9d7ffac2593544c8e20
+    6790dbdc31ff858a6c24b958 6476382649511dcaba41b609 f962da55f45ff85820365c90
+    e369870d9feedae113f85cb1 4cb4bbf5bacb19584ba291f2 b295f135ac3f8afbbd1470b0
+    """
+
+  with_scan([], () => {
+    expect calibrate_between_lines(
+      cells,
+      [
+        (:red, 1, :forward),
+        (:blue, 1, :backward),
+        (:blue, 0, :forward),
+        (:green, 0, :backward),
+        (:green, 1, :forward),
+        (:red, 0, :backward),
+      ],
+      [1245, 855, 465],
+    )
+      == CommandResult {
+        stdout: """
+          delays in lines: red 8, green 4, blue 0
+          output 0 (red, columns 16-31) runs forward
+          output 1 (blue, columns 16-31) runs backward
+          output 2 (blue, columns 0-15) runs forward
+          output 3 (green, columns 0-15) runs backward
+          output 4 (green, columns 16-31) runs forward
+          output 5 (red, columns 0-15) runs backward
+
+          """,
+      }
+  })
+}
+
+test "a target that begins halfway between two lines isn't ambiguous" with scenarios {
+  cells = """
+    a5622f4fd8754ceee394797d 3cc291052aeb1a2c55b92dcf 6d99c98d6c4ce2756b4e4952
+    1d2395c299c4bfdb28aacf10 251306bc937ca54bea7909f1 14f4da4ed218638df805002c
+    121613c3683e95b834419245 a28a5ef17734326aeb35bc6a 9b253284be659ce5e7806a6e
+    2e4e4b62dff2b5f9f8605448 7caa5ed7ff4844e981ef7a6c ea7e2b9a5c66f9111f9bd557
+    """
+
+  with_scan([], () => {
+    expect calibrate_between_lines(
+      cells,
+      [
+        (:blue, 0, :backward),
+        (:green, 1, :backward),
+        (:blue, 1, :backward),
+        (:red, 1, :backward),
+        (:red, 0, :backward),
+        (:green, 0, :backward),
+      ],
+      [450, 850, 1250],
+    )
+      == CommandResult {
+        stdout: """
+          delays in lines: red 0, green 4, blue 8
+          output 0 (blue, columns 0-15) runs backward
+          output 1 (green, columns 16-31) runs backward
+          output 2 (blue, columns 16-31) runs backward
+          output 3 (red, columns 16-31) runs backward
+          output 4 (red, columns 0-15) runs backward
+          output 5 (green, columns 0-15) runs backward
+
+          """,
+      }
+  })
+}
+
+test "a delay of 4.5 is refused, and its color is named" with scenarios {
+  cells = """
+    c017298083f1 7f5d0d85e7f8 2bd25d2f4b99 2b6efafbff32 e9b3432de558 4e3cbabf753d
+    32ee49dbf7ae 0f023d368451 10a9daf6b239 f1a79a441276 d5ad380086a6 d01b2f692a13
+    """
+
+  with_scan([], () => {
+    expect calibrate_between_lines(
+      cells,
+      [(:green, 0, :forward), (:red, 0, :forward), (:blue, 0, :forward)],
+      [425, 875, 1325],
+    ) == refusal("a delay is too near halfway between two lines: green 4.50")
+  })
+}
+
+test "a symmetric target is still ambiguous between two lines" with scenarios {
+  cells = """
+    0ffc26743eb4 280dfcbdf27d be392d90cd34 f90497f923f6 14e881810704 a12ee8a12e88
+    f0e24d06dd2a 50912822d962 76d6e891f02e 3cbee5853514 ddb90ad24cdf baf2135cdf19
+    """
+
+  with_scan([], () => {
+    expect calibrate_between_lines(
+      cells,
+      [(:blue, 0, :backward), (:red, 0, :forward), (:green, 0, :forward)],
+      [455, 845, 1235],
+    )
+      == refusal(
+        "the target is ambiguous: output 2 fits green zone 0 forward from line 8 (100.0%) and green zone 0 backward from line 8 (100.0%) equally well"
+      )
   })
 }

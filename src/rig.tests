@@ -80,6 +80,12 @@ pub fn tape_with(print: Picture, place: Int, column: Int, color: Color) -> u8 {
   }
 }
 
+// What a line sees at a place that's given in hundredths: a blend of the rows on either side.
+pub fn blend(hundredths: Int, row: fn(Int) -> u8) -> u8 {
+  (place, part) = (hundredths.floor_div(100), hundredths.floor_mod(100))
+  u8((Int(row(place)) * (100 - part) + Int(row(place + 1)) * part + 50) / 100)
+}
+
 pub fn picture_of(width: Int, height: Int, tape: fn(Int, Int, Color) -> u8) -> Picture {
   pixels =
     List.filled_by(3 * width * height, i => tape(i / 3 / width, i / 3 % width, Color.all[i % 3]))
