@@ -3,11 +3,11 @@ import ./camera { Delays }
 import ./rig
 import ./target
 
-// Records a print as it passes. Each output has its own gain and black level, and there's noise.
-fn record(wiring: Arrangement, print: Picture, lines: [Int]) -> Recording {
+// Records a tape as it passes. Each output has its own gain and black level, and there's noise.
+fn record_tape(wiring: Arrangement, lines: [Int], tape: fn(Int, Int, Color) -> u8) -> Recording {
   var recording = Recording.new(wiring.layout()), rng = random.new(lines.size)
   for line in lines {
-    var samples = rig.read_line(wiring, line, (y, x, color) => rig.tape_with(print, y, x, color))
+    var samples = rig.read_line(wiring, line, tape)
     for i, edit sample in samples {
       output = i % wiring.outputs.size
       sample = u8(Int(sample) * (4 + output % 5) / 10 + 7 * (output % 4) + rng.below(16))
@@ -17,6 +17,10 @@ fn record(wiring: Arrangement, print: Picture, lines: [Int]) -> Recording {
   }
 
   recording
+}
+
+fn record(wiring: Arrangement, print: Picture, lines: [Int]) -> Recording {
+  record_tape(wiring, lines, (y, x, color) => rig.tape_with(print, y, x, color))
 }
 
 fn plant_camera() -> Arrangement {
@@ -99,6 +103,120 @@ test "a delay goes to the nearest line, and one halfway between two is refused" 
   expect calibrate_askew(wiring, 1) == wiring
   expect calibrate_askew(wiring, 2) fails :ambiguous(_, _, _)
   expect calibrate_askew(wiring, 3).delays == Delays { red: 0, green: 2, blue: 3 }
+}
+
+// The tests below give times in hundredths of a line.
+type Phase = Int where 0 <= it < 100
+type TrueDelay = Int where 0 <= it <= 600
+type Tape = gray | black | white | woven
+type Print = standard | fine | coarse | dim
+
+fn draw(print: Print, width: Int, seed: Int) -> Picture {
+  rig.picture_of(width, 32, (y, x, color) => match print {
+    :standard => if rig.noise_tape(seed + y / 2, x / 2, color) < 128 { 32 } else { 224 }
+    :fine => rig.noise_tape(seed + y, x, color)
+    :coarse => rig.noise_tape(seed + y / 4, x, color)
+    :dim => if rig.noise_tape(seed + y / 2, x, color) < 128 { 0 } else { 110 }
+  })
+}
+
+fn on_tape(tape: Tape, print: Picture, place: Int, column: Int, color: Color) -> u8 {
+  if 0 <= place < print.height { return print.value(column, place, color) }
+  match tape {
+    :gray => 128
+    :black => 0
+    :white => 255
+    :woven => rig.noise_tape(place - 999, column, color)
+  }
+}
+
+fn camera_without_delays(zones: Int, seed: Int) -> Arrangement {
+  rig.any_camera(zones, 32, Delays { red: 0, green: 0, blue: 0 }, seed)
+}
+
+// Calibrates from a scan on which red, green and blue see the tape's place 0 at `starts`.
+fn calibrate_at(
+  wiring: Arrangement,
+  print: Picture,
+  starts: [Int],
+  tape: fn(Int, Int, Color) -> u8,
+) -> Arrangement {
+  lines = rig.lines(0, (starts.max() else 0) / 100 + print.height + 3)
+  record_tape(wiring, lines, (y, x, color) => {
+    rig.blend(100 * y - starts[Int(color)], place => tape(place, x, color))
+  }).calibrate(print)
+}
+
+// Expects what README.md promises of a good scan.
+fn expect_nearest_delays(
+  wiring: Arrangement,
+  print: Picture,
+  starts: [Int],
+  tape: fn(Int, Int, Color) -> u8,
+) {
+  delays = starts.map(start => start - (starts.min() else 0))
+  misses = delays.map(delay => min(delay % 100, 100 - delay % 100))
+  found = calibrate_at(wiring, print, starts, tape) catch refusal {
+    expect misses.any(miss => miss > 35)
+    named = Color.all.filter(color => "{refusal}".contains(color.name))
+    expect "{refusal}".contains("halfway") and not named.is_empty()
+    expect named.all(color => misses[Int(color)] > 35)
+    expect Color.all.all(color => misses[Int(color)] < 45 or named.has(color))
+    return
+  }
+
+  expect misses.all(miss => miss < 45)
+  expect Color.all.map(color => found.delays.of(color)) == delays.map(delay => (delay + 50) / 100)
+  expect found.outputs == wiring.outputs
+}
+
+test "each delay is the line nearest to the true one, wherever the target begins" (
+  phase: Phase,
+  delay: TrueDelay,
+  other: TrueDelay,
+  kind: Print,
+  tape: Tape,
+  seed: u16,
+) {
+  wiring = camera_without_delays(1 + seed % 2, seed)
+  print = draw(kind, wiring.layout().width(), seed)
+  var starts = [0, delay, other].map(late => 100 + phase + late), rng = random.new(seed)
+  rng.shuffle(edit starts)
+  expect_nearest_delays(wiring, print, starts, (y, x, color) => on_tape(tape, print, y, x, color))
+}
+
+test "0.35 from a line is accepted and 0.45 is refused, wherever the target begins" {
+  wiring = camera_without_delays(1, 7)
+  print = target.standard(wiring.layout())
+  start = 100 + 10 * each(0..10)
+  (green, blue) = each((135, 265), (145, 200), (100, 255), (150, 250))
+  expect_nearest_delays(wiring, print, [start, start + green, start + blue], (y, x, color) => {
+    rig.tape_with(print, y, x, color)
+  })
+}
+
+test "a lens that blurs the rows together doesn't move a delay" {
+  wiring = camera_without_delays(1, 7)
+  print = draw(:standard, 32, 0)
+  start = 200 + 10 * each(0..10)
+  (green, blue) = each((135, 265), (145, 255))
+  expect_nearest_delays(wiring, print, [start, start + green, start + blue], (y, x, color) => {
+    u8([-1, 0, 0, 1].sum(step => Int(rig.tape_with(print, y + step, x, color))) / 4)
+  })
+}
+
+test "a target that passes twice is ambiguous, wherever each pass begins" (
+  phase: Phase,
+  shift: Phase,
+  kind: Print,
+  tape: Tape,
+) {
+  wiring = camera_without_delays(1, 7)
+  print = draw(kind, 32, 0)
+  expect record_tape(wiring, rig.lines(0, 76), (y, x, color) => {
+    start = if y < 38 { 200 + phase } else { 4000 + phase + shift }
+    rig.blend(100 * y - start, place => on_tape(tape, print, place, x, color))
+  }).calibrate(print) fails :ambiguous(_, _, _)
 }
 
 test "a dead output is named" {
