@@ -1,13 +1,7 @@
 # Notes
 
 ## Open questions
-SPEC.md is a short brief, so these were decided without the owner.
-
-- **What does the camera really send?** No format is given, so README.md defines one: 8-bit samples, and on each line a counter, two test samples for each output and a checksum. The plant's frame grabber has to write it, or needs a converter.
-- **What does one output read?** Taken to be one zone of neighboring pixels in one color row, with all zones equally wide. A camera whose outputs take odd and even pixels isn't handled.
-- **How close is "equally well"?** Noise breaks exact ties, so fits whose correlations are less than 0.02 apart count as equal. Each output has to be placed by its own samples: a target that would only settle an output by elimination is refused too.
-- **Is a delay always a whole number of lines?** Taken to be so, since correcting part of a line would alter pixel values.
-- **Should a faulty output make its rows incomplete?** Taken not to. Its values are kept as they came, and the report and the exit code tell of it.
+None.
 
 ## Rules that must always hold
 1. Assembly only moves pixel values. Every sample of an intact line is in the picture once, unchanged.
@@ -16,8 +10,14 @@ SPEC.md is a short brief, so these were decided without the owner.
 4. Calibration is refused when the target fits more than one arrangement equally well.
 5. Assembly never passes a scan as clean if it has lost lines or a faulty output.
 6. A picture or profile is never left half written. A refusal keeps the old one, and no run overwrites its own input.
+7. An accepted delay is the whole line nearest to the true one, wherever the target began.
 
 ## Other rules
+- Each output has to be placed by its own samples. A target that would only settle an output by elimination is refused.
+- A refusal gives a fit's start as its nearest line. A start whose nearest line leaves no line to spare at an end of the scan is refused.
+- If several delays are too near halfway, the refusal names them all.
+- A target of one row has to begin on a line. Otherwise it fits both lines equally well, since gain doesn't matter.
+- A faulty output doesn't make its rows incomplete.
 - A damaged record before the first intact line or after the last is counted, but gets no rows, since its place on the tape is unknown.
 - Records have a fixed size, and there's no search for the next one. If bytes are missing from the middle of a file, all the records after them are reported as damaged.
 - Lost lines don't end an output's frozen run, and don't count toward its 64 lines.

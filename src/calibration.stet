@@ -11,15 +11,35 @@ const min_score = 7000
 // Noise breaks exact ties, so scores that are closer than this count as equal.
 const margin = 200
 
+// Neither a target's start nor a delay is ever quite whole, so both are measured in thousandths of
+// a line. Only a finished delay is rounded, since two rounded starts can be a line too far apart.
+pub type Time = Size
+pub const one_line = 1000
+const half_line = one_line / 2
+
+// A delay that's farther than this from a whole line is too near halfway.
+const max_rounding = 400
+
+fn nearest_line(time: Time) -> Size { (time + half_line) / one_line }
+
 // How well an output's samples fit one guess: that it reads `route`, and that it saw the target's
-// first row on the line `start`.
-pub data Fit { route: Route, start: Size, score: Score }
+// first row at `start`.
+pub data Fit { route: Route, start: Time, score: Score }
 
 Fit is Shown {
-  fn text(self) -> Text { "{@route} from line {@start} ({percent(@score)})" }
+  fn text(self) -> Text {
+    "{@route} from line {nearest_line(@start)} ({percent(@score)})"
+  }
 }
 
 fn percent(score: Score) -> Text { "{(F64(score) / 100.0).to_fixed(1)}%" }
+
+// A color's delay, before it's rounded.
+pub data Measured { color: Color, delay: Time }
+
+Measured is Shown {
+  fn text(self) -> Text { "{@color.name} {(F64(@delay) / F64(one_line)).to_fixed(2)}" }
+}
 
 pub type Refusal =
   | lost_line(Size)
@@ -30,6 +50,7 @@ pub type Refusal =
   | at_edge(output: Size)
   | shared_zone
   | uneven_delay(Color)
+  | halfway(List<Measured>)
   | delay_too_long
 
 pub Refusal is Shown {
@@ -46,13 +67,15 @@ pub Refusal is Shown {
       :at_edge(output) => "output {output} saw the target at the very start or end of the scan, so part may be cut off"
       :shared_zone => "two outputs fit the same zone of the same color"
       :uneven_delay(color) => "the {color.name} outputs saw the target on different lines"
+      :halfway(delays) =>
+        "a delay is too near halfway between two lines: {delays.map(delay => "{delay}").join(", ")}"
       :delay_too_long => "two colors saw the target more than 65,535 lines apart"
     }
   }
 }
 
-// Picks the guess that an output clearly fits best. `fits` has every route, with every start from 0
-// to `last_start`.
+// Picks the guess that an output clearly fits best. `fits` has every route, on every line from 0 to
+// `last_start`, and between the lines where that may fit better.
 pub fn locate(output: Size, fits: [Fit], last_start: Size) -> Fit {
   require fits.size > 0
 
@@ -65,29 +88,46 @@ pub fn locate(output: Size, fits: [Fit], last_start: Size) -> Fit {
     every fit in fits { not is_clear_winner(fit, fits, last_start) }
   }
 
-  // It never chooses between two guesses that share the best score.
+  // It never chooses between two different guesses that share the best score.
   claim every a in fits {
     every b in fits {
-      if a != b and a.score == b.score and every c in fits { c.score <= a.score } { fails }
+      if are_different(a, b) and a.score == b.score and every c in fits { c.score <= a.score } {
+        fails
+      }
     }
   }
 
-  best = fits.max_by(fit => fit.score) else panic("there's at least one fit")
+  best = fits.max_by(fit => (fit.score, -fit.start)) else panic("there's at least one fit")
   if best.score < min_score { fail Refusal.no_fit(output, best.score) }
-  if fits.first_where(fit => fit != best and best.score - fit.score < margin) is some(rival) {
+  if fits.first_where(fit => fit.is_rival_of(best) and best.score - fit.score < margin)
+      is some(rival) {
     fail Refusal.ambiguous(output, best, rival)
   }
 
   // If the target runs off the scan, its true start wasn't tried, and the nearest one would win.
-  if best.start == 0 or best.start >= last_start { fail Refusal.at_edge(output) }
+  if not (0 < nearest_line(best.start) < last_start) { fail Refusal.at_edge(output) }
   best
 }
 
-// The numbers are README.md's: a fit of 70%, and a lead of 2 points.
+// A target that begins between two lines fits both, so starts that are that close are one guess.
+fn Fit.is_rival_of(self, other: Fit) -> Bool {
+  @route != other.route or (@start - other.start).abs() >= one_line
+}
+
+spec fn are_different(a: Fit, b: Fit) -> Bool {
+  a.route != b.route or a.start + 1000 <= b.start or b.start + 1000 <= a.start
+}
+
+// The numbers are README.md's: a fit of 70%, a lead of 2 points, and half a line to spare. Of fits
+// with the same score, the earliest is the one that's judged.
 spec fn is_clear_winner(winner: Fit, fits: [Fit], last_start: Int) -> Bool {
-  winner.score >= 7000
-    and 0 < winner.start < last_start
-    and every other in fits { other == winner or other.score + 200 <= winner.score }
+  winner.score >= 7000 and 500 <= winner.start < 1000 * last_start - 500 and every other in fits {
+    if are_different(other, winner) {
+      other.score + 200 <= winner.score
+    } else {
+      other.score < winner.score or (other.score == winner.score and other.start >= winner.start)
+    }
+  }
 }
 
 // Makes one arrangement from the fit that `locate` picked for each output, if they agree.
@@ -98,13 +138,20 @@ pub fn combine(fits: [Fit], zone_width: ZoneWidth) -> Arrangement {
       and every output in 0..fits.size { result.outputs[output] == fits[output].route }
   }
 
-  // Once the delays are taken off, all the outputs saw the target at the same moment.
+  // A color's outputs saw the target within half a line of each other.
   claim if succeeds {
     every a in fits {
       every b in fits {
-        a.start - result.delays.of(a.route.color) == b.start - result.delays.of(b.route.color)
+        if a.route.color == b.route.color { a.start - b.start < 500 }
       }
     }
+  }
+
+  // No zone would line up better with another delay, so none has a fringe that could be avoided.
+  claim if succeeds {
+    is_lined_up(fits, :red, result.delays)
+      or is_lined_up(fits, :green, result.delays)
+      or is_lined_up(fits, :blue, result.delays)
   }
 
   outputs = fits.map(fit => fit.route)
@@ -112,27 +159,83 @@ pub fn combine(fits: [Fit], zone_width: ZoneWidth) -> Arrangement {
   red = common_start(fits, :red)
   green = common_start(fits, :green)
   blue = common_start(fits, :blue)
-  earliest = min(red, min(green, blue))
-  delays = Delays {
-    red: u16.of(red - earliest) else fail Refusal.delay_too_long,
-    green: u16.of(green - earliest) else fail Refusal.delay_too_long,
-    blue: u16.of(blue - earliest) else fail Refusal.delay_too_long,
-  }
-
+  delays = whole_delays(red, green, blue)
+  first: Color = if red <= min(green, blue) { :red } else if green <= blue { :green } else { :blue }
+  check_each_zone(fits, first, delays)
   Arrangement { zone_width, delays, outputs }
 }
 
-fn common_start(fits: [Fit], color: Color) -> Size {
+// In each zone, every color's delay is the whole line nearest to its distance from `first`.
+spec fn is_lined_up(fits: [Fit], first: Color, delays: Delays) -> Bool {
+  every a in fits {
+    every b in fits {
+      if a.route.color == first and a.route.zone == b.route.zone {
+        -500 < b.start - a.start - 1000 * delays.of(b.route.color) < 500
+      }
+    }
+  }
+}
+
+// When a color's outputs saw the target, on average.
+fn common_start(fits: [Fit], color: Color) -> Time {
   claim if succeeds {
-    every fit in fits {
-      if fit.route.color == color { fit.start == result }
+    every a in fits {
+      every b in fits {
+        if a.route.color == color and b.route.color == color { a.start - b.start < 500 }
+      }
     }
   }
 
-  first = fits.first_where(fit => fit.route.color == color) else panic("every color has an output")
-  if fits.any(fit => fit.route.color == color and fit.start != first.start) {
-    fail Refusal.uneven_delay(color)
+  starts = fits.filter(fit => fit.route.color == color).map(fit => fit.start)
+  earliest = starts.min() else panic("every color has an output")
+  if starts.any(start => start - earliest >= half_line) { fail Refusal.uneven_delay(color) }
+  starts.sum() / starts.size
+}
+
+// Turns the times at which the colors saw the target into their delays.
+fn whole_delays(red: Time, green: Time, blue: Time) -> Delays {
+  spec first = min(red, min(green, blue))
+
+  // Each delay counts from the first color, and is within 0.4 of a line of what was measured.
+  claim if succeeds {
+    -400 <= red - first - 1000 * result.red <= 400
+      and -400 <= green - first - 1000 * result.green <= 400
+      and -400 <= blue - first - 1000 * result.blue <= 400
   }
 
-  first.start
+  // It refuses only if there are no such delays that a profile can hold.
+  claim succeeds
+    == (can_round(red - first) and can_round(green - first) and can_round(blue - first))
+
+  earliest = min(red, min(green, blue))
+  halfway = [
+    Measured { color: :red, delay: red - earliest },
+    Measured { color: :green, delay: green - earliest },
+    Measured { color: :blue, delay: blue - earliest },
+  ].filter(
+    measured => (measured.delay - one_line * nearest_line(measured.delay)).abs() > max_rounding
+  )
+  if not halfway.is_empty() { fail Refusal.halfway(halfway) }
+  Delays {
+    red: u16.of(nearest_line(red - earliest)) else fail Refusal.delay_too_long,
+    green: u16.of(nearest_line(green - earliest)) else fail Refusal.delay_too_long,
+    blue: u16.of(nearest_line(blue - earliest)) else fail Refusal.delay_too_long,
+  }
+}
+
+spec fn can_round(delay: Int) -> Bool { delay <= 65_535_400 and not (400 < delay % 1000 < 600) }
+
+// An average could hide a zone whose own delay is nearer to another line. Comparing within a zone
+// leaves out the slant of a target that lies askew.
+fn check_each_zone(fits: [Fit], first: Color, delays: Delays) {
+  claim succeeds == is_lined_up(fits, first, delays)
+
+  for leader in fits {
+    if leader.route.color != first { continue }
+    for fit in fits {
+      if fit.route.zone != leader.route.zone { continue }
+      miss = fit.start - leader.start - one_line * delays.of(fit.route.color)
+      if miss.abs() >= half_line { fail Refusal.uneven_delay(fit.route.color) }
+    }
+  }
 }

@@ -1,5 +1,9 @@
-fn fit(color: Color, zone: Zone, start: Size, score: Score = 9000) -> Fit {
+fn fit_at(color: Color, zone: Zone, start: Time, score: Score = 9000) -> Fit {
   Fit { route: Route { color, zone, direction: :forward }, start, score }
+}
+
+fn fit(color: Color, zone: Zone, line: Size, score: Score = 9000) -> Fit {
+  fit_at(color, zone, 1000 * line, score)
 }
 
 test "a winner needs a lead of 2 points, wherever it is in the list" {
@@ -40,4 +44,50 @@ test "outputs that disagree are refused" {
     left + [fit(:red, 1, 5), fit(:green, 1, 6), fit(:blue, 1, 5)],
     8,
   ) fails :uneven_delay(:green)
+}
+
+test "starts that are less than a line apart aren't rivals" {
+  winner = fit_at(:red, 0, 4500)
+  expect locate(0, [fit(:red, 0, 4, 8999), winner, fit(:red, 0, 5, 8999)], 9) == winner
+  rival = each(fit_at(:red, 0, 3500, 8801), fit_at(:red, 0, 5500, 8801), fit(:blue, 0, 4, 8801))
+  expect locate(0, [winner, rival], 9) fails :ambiguous(0, _, _)
+  expect locate(0, [winner, fit(:red, 0, 4), fit(:red, 0, 5)], 9) fails :ambiguous(0, _, _)
+}
+
+test "a start between lines is at the edge if its nearest line is" {
+  expect locate(2, [fit_at(:red, 0, each(499, 8500))], 9) fails :at_edge(2)
+  expect locate(2, [fit_at(:red, 0, each(500, 8499))], 9).score == 9000
+}
+
+test "a delay is rounded if it's within 0.4 of a line" {
+  start = each(0, 300, 500, 999)
+  expect whole_delays(start + 3600, start, start + 7400) == Delays { red: 4, green: 0, blue: 7 }
+  expect whole_delays(start + 3599, start, start + 7401) fails :halfway([
+    Measured { color: :red, delay: 3599 },
+    Measured { color: :blue, delay: 7401 },
+  ])
+}
+
+// Two zones, which each color saw at these times.
+fn two_zones(red: [Time; 2], green: [Time; 2], blue: [Time; 2]) -> Arrangement {
+  combine(
+    [0, 1].flat_map(zone => {
+      [
+        fit_at(:red, zone, red[zone]),
+        fit_at(:green, zone, green[zone]),
+        fit_at(:blue, zone, blue[zone]),
+      ]
+    }),
+    8,
+  )
+}
+
+test "a color's outputs may be a little apart, and are averaged" {
+  // The target lies askew, so one zone sees it later.
+  expect two_zones([1300, 1799], [4950, 5449], [9650, 10_149]).delays
+    == Delays { red: 0, green: 4, blue: 8 }
+  expect two_zones([1300, 1800], [5300, 5800], [9300, 9800]) fails :uneven_delay(:red)
+  expect two_zones([1000, 1000], [5300, 5450], [9000, 9000]).delays.green == 4
+  expect two_zones([1000, 1000], [5380, 5450], [9000, 9000]) fails :halfway(_)
+  expect two_zones([1000, 1000], [5150, 5550], [9000, 9000]) fails :uneven_delay(:green)
 }

@@ -1,7 +1,7 @@
-// Scores each output against each part of the target, on each line of the scan. The score is a
-// correlation, so an output's gain and black level don't matter.
+// Scores each output against each part of the target, on each line of the scan and between lines.
+// The score is a correlation, so an output's gain and black level don't matter.
 import parallel
-import ./calibration { Fit, Refusal, Score }
+import ./calibration { Fit, Refusal, Score, one_line }
 import ./camera { Arrangement, Color, Direction, Layout, Route }
 import ./picture { Picture }
 import ./shuffle
@@ -61,7 +61,27 @@ fn all_routes(layout: Layout) -> List<Route> {
 }
 
 // What an output with this route would send while the target passed, if it had no noise.
-type Template { route: Route, samples: List<u8>, sums: Sums }
+type Template {
+  route: Route,
+  width: Size,
+  height: Size,
+  padded: List<u8>,      // the target's rows, with a row of their mean gray before and after
+  sums: Sums,            // of the target's rows
+  telling: List<Lines>,  // the lines that show where between two lines the target begins
+}
+
+fn Template.samples(self) -> [u8] { @padded[@width..@padded.size - @width] }
+
+// A target that begins between two lines covers one more line than it has rows. What those lines
+// see is a blend of these two.
+fn Template.on_line(self) -> [u8] { @padded[@width..] }
+fn Template.on_next_line(self) -> [u8] { @padded[..@padded.size - @width] }
+
+// How well it fits itself a line later.
+fn Template.likeness(self) -> Score {
+  later = @on_next_line()[..@sums.count]
+  correlation(sums_of(later), @sums, dot(later, @samples()))
+}
 
 fn template(target: Picture, route: Route, zone_width: Size) -> Template {
   left = route.zone * zone_width
@@ -75,7 +95,25 @@ fn template(target: Picture, route: Route, zone_width: Size) -> Template {
 
   sums = sums_of(samples)
   if sums.scatter() == 0 { fail Refusal.blank_zone(route.color, route.zone) }
-  Template { route, samples, sums }
+  gray = List.filled(zone_width, u8(sums.values / sums.count))
+  padded = concat([gray, samples, gray])
+  telling = telling_lines(padded, zone_width, target.height)
+  Template { route, width: zone_width, height: target.height, padded, sums, telling }
+}
+
+// The lines inside the target are best, since they see no tape. But if it's very short, or its rows
+// are all alike, its ends tell more. Those are compared a line at a time, so that the tape's
+// brightness drops out.
+fn telling_lines(padded: [u8], width: Size, height: Size) -> List<Lines> {
+  ends: List<Lines> = [Lines { first: 0, end: 2 }, Lines { first: height - 1, end: height + 1 }]
+  if height < 3 { return ends }
+  inside: List<Lines> = [Lines { first: 1, end: height }]
+  if sharpness(padded, width, inside) > sharpness(padded, width, ends) { inside } else { ends }
+}
+
+// The lateness of a template that's a whole line late.
+fn sharpness(padded: [u8], width: Size, over: [Lines]) -> F64 {
+  lateness(padded, padded[width..], width, over)
 }
 
 fn all_fits(stream: [u8], templates: [Template], zone_width: Size, height: Size) -> List<Fit> {
@@ -85,16 +123,108 @@ fn all_fits(stream: [u8], templates: [Template], zone_width: Size, height: Size)
   starts = stream.size / zone_width - height + 1
   window_sums =
     parallel.filled_by(starts, start => sums_of(stream[start * zone_width..][..window_size]))
-  parallel.filled_by(templates.size * starts, i => {
+  var on_lines = parallel.filled_by(templates.size * starts, i => {
     expected = templates[i / starts]
     start = i % starts
-    products = dot(stream[start * zone_width..][..window_size], expected.samples)
+    products = dot(stream[start * zone_width..][..window_size], expected.samples())
     Fit {
       route: expected.route,
-      start,
+      start: start * one_line,
       score: correlation(window_sums[start], expected.sums, products),
     }
   })
+
+  var gaps = List<Size>()
+  for i in 0..on_lines.size - 1 {
+    if max(on_lines[i].score, on_lines[i + 1].score) >= min_near_score and (i + 1) % starts > 0 {
+      gaps.push(i)
+    }
+  }
+
+  between_lines = parallel.filled_by(gaps.size, gap => {
+    fits_between(stream, templates[gaps[gap] / starts], gaps[gap] % starts)
+  })
+
+  for fits in between_lines { on_lines.extend(fits) }
+  on_lines
+}
+
+// A target that fits between two lines gets far more than this on one of them. Skipping the other
+// gaps saves most of the work.
+const min_near_score = 2500
+
+// If the target seems to begin between `line` and the next, returns that fit and its nearest rival,
+// which is a whole line away.
+fn fits_between(stream: [u8], template: Template, line: Size) -> List<Fit> {
+  seen = stream[line * template.width..][..template.on_line().size]
+  after = lateness(seen, template.on_line(), template.width, template.telling)
+  before = -lateness(seen, template.on_next_line(), template.width, template.telling)
+  if after <= 0.0 or before <= 0.0 { return [] }
+  part = after / (after + before)
+  thousandths = (part * F64(one_line)).round().to_int(0, one_line) else panic("it's from 0 to 1")
+
+  start = line * one_line + thousandths
+  fit = Fit { route: template.route, start, score: blended_score(stream, template, line, part) }
+
+  // Blended rows are more alike than the target's own. So the rival is scored as it would be if the
+  // target began on a line, or a coarse target would be ambiguous just for beginning between two.
+  likeness = max(template.likeness(), 0)
+  [fit, Fit { ..fit, start: start + one_line, score: fit.score * likeness / 10_000 }]
+}
+
+// Some lines, counted from the one on which the target begins.
+data Lines { first: Size, end: Size }
+
+// How much better `seen` matches `expected` a line earlier than a line later. That's 0 when they're
+// in step, and grows evenly over the next line. Noise and blur affect both matches alike, so they
+// don't pull it to either side.
+fn lateness(seen: [u8], expected: [u8], width: Size, over: [Lines]) -> F64 {
+  var sum = 0.0
+  for lines in over {
+    (from, size) = (lines.first * width, (lines.end - lines.first - 1) * width)
+    sum += covariance(seen[from + width..][..size], expected[from..][..size])
+      - covariance(seen[from..][..size], expected[from + width..][..size])
+  }
+
+  sum
+}
+
+// Scores the guess that the target begins `part` of the way from `line` to the next, so that each
+// line sees a blend of two rows. As for any guess, it compares the lines nearest to the rows.
+fn blended_score(stream: [u8], template: Template, line: Size, part: F64) -> Score {
+  (width, height) = (template.width, template.height)
+  skipped = Int(part > 0.5)
+  seen = stream[(line + skipped) * width..][..height * width]
+  early = template.on_line()[skipped * width..]
+  late = template.on_next_line()[skipped * width..]
+
+  // The first or the last of those lines is partly tape, which may be of any brightness. A line
+  // beyond the target shows how bright, so that it can be made as gray as the template's.
+  (edge, tape_part) = if skipped == 0 { (0, part) } else { (height - 1, 1.0 - part) }
+  after = line + height + 1
+  is_before = line > 0 and (edge == 0 or after * width >= stream.size)
+  tape = mean(stream[(if is_before { line - 1 } else { after }) * width..][..width])
+  gray = mean(seen)
+  glare = tape_part * (tape - gray)
+
+  var x = 0.0, y = 0.0, xx = 0.0, yy = 0.0, xy = 0.0
+  for row in 0..height {
+    level = if row == edge { gray + glare } else { gray }
+    for i in row * width..(row + 1) * width {
+      got = F64(seen[i]) - level
+      expected = F64(early[i]) + part * F64(Int(late[i]) - early[i]) - F64(template.padded[0])
+      x += got
+      y += expected
+      xx += got * got
+      yy += expected * expected
+      xy += got * expected
+    }
+  }
+
+  n = F64(seen.size)
+  (x_scatter, y_scatter) = (n * xx - x * x, n * yy - y * y)
+  if x_scatter <= 0.0 or y_scatter <= 0.0 { return 0 }
+  to_score((n * xy - x * y) / (x_scatter * y_scatter).sqrt())
 }
 
 data Sums { count: Size, values: Int, squares: Int }
@@ -112,10 +242,20 @@ fn Sums.scatter(self) -> i128 {
 // Samples that never vary fit nothing.
 fn correlation(a: Sums, b: Sums, products: Int) -> Score {
   if a.scatter() == 0 or b.scatter() == 0 { return 0 }
-  covariance = i128(a.count) * i128(products) - i128(a.values) * i128(b.values)
-  ratio = F64(covariance) / (F64(a.scatter()) * F64(b.scatter())).sqrt()
+  shared = i128(a.count) * i128(products) - i128(a.values) * i128(b.values)
+  to_score(F64(shared) / (F64(a.scatter()) * F64(b.scatter())).sqrt())
+}
+
+fn to_score(ratio: F64) -> Score {
   (10_000.0 * ratio).round().to_int(-10_000, 10_000) else panic("a correlation is from -1 to 1")
 }
+
+// The covariance, times the count.
+fn covariance(a: [u8], b: [u8]) -> F64 {
+  F64(i128(a.size) * i128(dot(a, b)) - i128(total(a)) * i128(total(b))) / F64(a.size)
+}
+
+fn mean(samples: [u8]) -> F64 { F64(total(samples)) / F64(samples.size) }
 
 simd fn total(samples: [u8]) -> Int {
   var sum = 0

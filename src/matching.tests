@@ -101,7 +101,7 @@ fn calibrate_askew(wiring: Arrangement, quarters: Int) -> Arrangement {
 test "a delay goes to the nearest line, and one halfway between two is refused" {
   wiring = rig.any_camera(1, 160, Delays { red: 0, green: 1, blue: 3 }, 4)
   expect calibrate_askew(wiring, 1) == wiring
-  expect calibrate_askew(wiring, 2) fails :ambiguous(_, _, _)
+  expect calibrate_askew(wiring, 2) fails :halfway([calibration.Measured { color: :green, .. }])
   expect calibrate_askew(wiring, 3).delays == Delays { red: 0, green: 2, blue: 3 }
 }
 
@@ -217,6 +217,35 @@ test "a target that passes twice is ambiguous, wherever each pass begins" (
     start = if y < 38 { 200 + phase } else { 4000 + phase + shift }
     rig.blend(100 * y - start, place => on_tape(tape, print, place, x, color))
   }).calibrate(print) fails :ambiguous(_, _, _)
+}
+
+test "whether a target is too coarse doesn't depend on where it begins" {
+  wiring = camera_without_delays(1, 7)
+  start = 200 + 25 * each(0..4)
+  starts = [start, start + 100, start + 200]
+
+  // Being a line off costs the first of these about 3.5 points, and the second 1.6.
+  coarse = rig.picture_of(32, 72, (y, x, color) => rig.noise_tape(y / 24, x, color))
+  expect calibrate_at(
+    wiring,
+    coarse,
+    starts,
+    (y, x, color) => rig.tape_with(coarse, y, x, color),
+  ).delays == Delays { red: 0, green: 1, blue: 2 }
+  stripes = rig.picture_of(32, 32, (_, x, color) => rig.noise_tape(0, x, color))
+  expect calibrate_at(wiring, stripes, starts, (y, x, color) => {
+    rig.tape_with(stripes, y, x, color)
+  }) fails :ambiguous(_, _, _)
+}
+
+test "a short target is measured by its ends" {
+  print = rig.picture_of(128, 2, rig.noise_tape)
+  wiring = rig.any_camera(1, 128, Delays { red: 0, green: 0, blue: 0 }, 7)
+  start = 100 + 20 * each(0..5)
+  tape = each(Tape.all)
+  expect_nearest_delays(wiring, print, [start, start + 130, start + 270], (y, x, color) => {
+    on_tape(tape, print, y, x, color)
+  })
 }
 
 test "a dead output is named" {
