@@ -248,6 +248,23 @@ test "a short target is measured by its ends" {
   })
 }
 
+// Scans a target of 4 by 8 pixels, which is too small to average out this much noise.
+fn calibrate_in_noise(starts: [Int], noise: Int, seed: Int) -> Delays {
+  wiring = rig.any_camera(1, 4, Delays { red: 0, green: 0, blue: 0 }, seed)
+  print = rig.picture_of(4, 8, (y, x, color) => rig.noise_tape(seed + y, x, color))
+  record_tape(wiring, rig.lines(0, 20), (y, x, color) => {
+    seen = rig.blend(100 * y - starts[Int(color)], place => rig.tape_with(print, place, x, color))
+    u8(Int(seen) / 2 + Int(rig.noise_tape(seed + y - 999, x, color)) * noise / 255)
+  }).calibrate(print).delays
+}
+
+test "noise doesn't get a delay of 4.55 saved as 4" {
+  for seed in 0..200 {
+    delays = calibrate_in_noise([230, 685, 930], 40, seed) catch _ { continue }
+    expect delays.green == 5
+  }
+}
+
 test "a dead output is named" {
   print = rig.picture_of(24, 8, rig.noise_tape)
   var recording = record(plant_camera(), print, rig.lines(-3, 15))
