@@ -265,6 +265,20 @@ test "noise doesn't get a delay of 4.55 saved as 4" {
   }
 }
 
+type Noise = Int where 0 <= it <= 127
+
+test "however noisy the scan, an accepted delay is the line nearest to the true one" (
+  phase: Phase,
+  delay: TrueDelay,
+  noise: Noise,
+  seed: u16,
+) {
+  start = 100 + phase
+  found = calibrate_in_noise([start, start + delay, start], noise, seed) catch _ { return }
+  expect (100 * Int(found.green) - delay).abs() < 50
+  expect (found.red, found.blue) == (0, 0)
+}
+
 test "a dead output is named" {
   print = rig.picture_of(24, 8, rig.noise_tape)
   var recording = record(plant_camera(), print, rig.lines(-3, 15))
