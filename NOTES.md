@@ -16,7 +16,8 @@ None.
 - Each output has to be placed by its own samples. A target that would only settle an output by elimination is refused.
 - A refusal gives a fit's start as its nearest line. A start whose nearest line leaves no line to spare at an end of the scan is refused.
 - If several delays are too near halfway, the refusal names them all.
-- A target of one row has to begin on a line. Otherwise it fits both lines equally well, since gain doesn't matter.
+- A scan is too noisy if, in any zone, halfway between two lines is within about 3.5 standard errors of the measured delay.
+- A target of one row is usually refused unless it begins on a line. Since gain doesn't matter, it fits both lines equally well.
 - A faulty output doesn't make its rows incomplete.
 - A damaged record before the first intact line or after the last is counted, but gets no rows, since its place on the tape is unknown.
 - Records have a fixed size, and there's no search for the next one. If bytes are missing from the middle of a file, all the records after them are reported as damaged.

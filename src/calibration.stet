@@ -23,8 +23,8 @@ const max_rounding = 400
 fn nearest_line(time: Time) -> Size { (time + half_line) / one_line }
 
 // How well an output's samples fit one guess: that it reads `route`, and that it saw the target's
-// first row at `start`.
-pub data Fit { route: Route, start: Time, score: Score }
+// first row at `start`. For a winner, `doubt` is how far off that start may be.
+pub data Fit { route: Route, start: Time, score: Score, doubt: Time = 0 }
 
 Fit is Shown {
   fn text(self) -> Text {
@@ -51,6 +51,7 @@ pub type Refusal =
   | shared_zone
   | uneven_delay(Color)
   | halfway(List<Measured>)
+  | too_noisy(Color)
   | delay_too_long
 
 pub Refusal is Shown {
@@ -69,6 +70,8 @@ pub Refusal is Shown {
       :uneven_delay(color) => "the {color.name} outputs saw the target on different lines"
       :halfway(delays) =>
         "a delay is too near halfway between two lines: {delays.map(delay => "{delay}").join(", ")}"
+      :too_noisy(color) =>
+        "the scan is too noisy to tell the {color.name} delay to the nearest line"
       :delay_too_long => "two colors saw the target more than 65,535 lines apart"
     }
   }
@@ -110,7 +113,7 @@ pub fn locate(output: Size, fits: [Fit], last_start: Size) -> Fit {
 }
 
 // A target that begins between two lines fits both, so starts that are that close are one guess.
-fn Fit.is_rival_of(self, other: Fit) -> Bool {
+pub fn Fit.is_rival_of(self, other: Fit) -> Bool {
   @route != other.route or (@start - other.start).abs() >= one_line
 }
 
@@ -165,12 +168,14 @@ pub fn combine(fits: [Fit], zone_width: ZoneWidth) -> Arrangement {
   Arrangement { zone_width, delays, outputs }
 }
 
-// In each zone, every color's delay is the whole line nearest to its distance from `first`.
+// In each zone, every color's delay is the whole line nearest to its distance from `first`,
+// wherever the true starts are within their doubts.
 spec fn is_lined_up(fits: [Fit], first: Color, delays: Delays) -> Bool {
   every a in fits {
     every b in fits {
       if a.route.color == first and a.route.zone == b.route.zone {
-        -500 < b.start - a.start - 1000 * delays.of(b.route.color) < 500
+        (b.start + b.doubt) - (a.start - a.doubt) < 1000 * delays.of(b.route.color) + 500
+          and (b.start - b.doubt) - (a.start + a.doubt) > 1000 * delays.of(b.route.color) - 500
       }
     }
   }
@@ -225,8 +230,8 @@ fn whole_delays(red: Time, green: Time, blue: Time) -> Delays {
 
 spec fn can_round(delay: Int) -> Bool { delay <= 65_535_400 and not (400 < delay % 1000 < 600) }
 
-// An average could hide a zone whose own delay is nearer to another line. Comparing within a zone
-// leaves out the slant of a target that lies askew.
+// An average could hide a zone whose own delay is nearer to another line, or may be. Comparing
+// within a zone leaves out the slant of a target that lies askew.
 fn check_each_zone(fits: [Fit], first: Color, delays: Delays) {
   claim succeeds == is_lined_up(fits, first, delays)
 
@@ -236,6 +241,9 @@ fn check_each_zone(fits: [Fit], first: Color, delays: Delays) {
       if fit.route.zone != leader.route.zone { continue }
       miss = fit.start - leader.start - one_line * delays.of(fit.route.color)
       if miss.abs() >= half_line { fail Refusal.uneven_delay(fit.route.color) }
+      if miss.abs() + fit.doubt + leader.doubt >= half_line {
+        fail Refusal.too_noisy(fit.route.color)
+      }
     }
   }
 }

@@ -91,3 +91,11 @@ test "a color's outputs may be a little apart, and are averaged" {
   expect two_zones([1000, 1000], [5380, 5450], [9000, 9000]) fails :halfway(_)
   expect two_zones([1000, 1000], [5150, 5550], [9000, 9000]) fails :uneven_delay(:green)
 }
+
+test "a delay is refused if noise leaves its nearest line in doubt" {
+  red = Fit { ..fit(:red, 0, 1), doubt: 100 }
+  green = fit_at(:green, 0, each(4700, 5300))
+  blue = fit(:blue, 0, 9)
+  expect combine([red, Fit { ..green, doubt: 99 }, blue], 8).delays.green == 4
+  expect combine([red, Fit { ..green, doubt: 100 }, blue], 8) fails :too_noisy(:green)
+}

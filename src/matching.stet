@@ -1,7 +1,7 @@
 // Scores each output against each part of the target, on each line of the scan and between lines.
 // The score is a correlation, so an output's gain and black level don't matter.
 import parallel
-import ./calibration { Fit, Refusal, Score, one_line }
+import ./calibration { Fit, Refusal, Score, Time, one_line }
 import ./camera { Arrangement, Color, Direction, Layout, Route }
 import ./picture { Picture }
 import ./shuffle
@@ -42,8 +42,12 @@ pub fn Recording.calibrate(self, target: Picture) -> Arrangement {
 
   var winners = List<Fit>()
   for output, stream in @streams {
-    fits = all_fits(stream, templates, @layout.zone_width, target.height)
-    winners.push(calibration.locate(output, fits, last_start))
+    var fits = fits_on_lines(stream, templates, @layout.zone_width, target.height)
+    between = fits_between_lines(stream, templates, fits)
+    for found in between { fits.extend([found.fit, found.rival]) }
+    winner = calibration.locate(output, fits, last_start)
+    expected = templates.first_where(one => one.route == winner.route) else panic("it was scored")
+    winners.push(refine(winner, expected, between))
   }
 
   calibration.combine(winners, @layout.zone_width)
@@ -102,13 +106,17 @@ fn template(target: Picture, route: Route, zone_width: Size) -> Template {
 }
 
 // The lines inside the target are best, since they see no tape. But if it's very short, or its rows
-// are all alike, its ends tell more. Those are compared a line at a time, so that the tape's
+// are all alike, its ends are needed too. Those are compared a line at a time, so that the tape's
 // brightness drops out.
 fn telling_lines(padded: [u8], width: Size, height: Size) -> List<Lines> {
   ends: List<Lines> = [Lines { first: 0, end: 2 }, Lines { first: height - 1, end: height + 1 }]
   if height < 3 { return ends }
   inside: List<Lines> = [Lines { first: 1, end: height }]
-  if sharpness(padded, width, inside) > sharpness(padded, width, ends) { inside } else { ends }
+  if sharpness(padded, width, inside) > sharpness(padded, width, ends) {
+    inside
+  } else {
+    inside + ends
+  }
 }
 
 // The lateness of a template that's a whole line late.
@@ -116,14 +124,14 @@ fn sharpness(padded: [u8], width: Size, over: [Lines]) -> F64 {
   lateness(padded, padded[width..], width, over)
 }
 
-fn all_fits(stream: [u8], templates: [Template], zone_width: Size, height: Size) -> List<Fit> {
+fn fits_on_lines(stream: [u8], templates: [Template], zone_width: Size, height: Size) -> List<Fit> {
   require zone_width > 0
 
   window_size = height * zone_width
   starts = stream.size / zone_width - height + 1
   window_sums =
     parallel.filled_by(starts, start => sums_of(stream[start * zone_width..][..window_size]))
-  var on_lines = parallel.filled_by(templates.size * starts, i => {
+  parallel.filled_by(templates.size * starts, i => {
     expected = templates[i / starts]
     start = i % starts
     products = dot(stream[start * zone_width..][..window_size], expected.samples())
@@ -133,7 +141,17 @@ fn all_fits(stream: [u8], templates: [Template], zone_width: Size, height: Size)
       score: correlation(window_sums[start], expected.sums, products),
     }
   })
+}
 
+// A start that was measured between two lines, and its nearest rival, which is a whole line away.
+data Between { fit: Fit, rival: Fit }
+
+// A target that fits between two lines gets far more than this on one of them. Skipping the other
+// gaps saves most of the work.
+const min_near_score = 2500
+
+fn fits_between_lines(stream: [u8], templates: [Template], on_lines: [Fit]) -> List<Between> {
+  starts = on_lines.size / templates.size
   var gaps = List<Size>()
   for i in 0..on_lines.size - 1 {
     if max(on_lines[i].score, on_lines[i + 1].score) >= min_near_score and (i + 1) % starts > 0 {
@@ -141,35 +159,61 @@ fn all_fits(stream: [u8], templates: [Template], zone_width: Size, height: Size)
     }
   }
 
-  between_lines = parallel.filled_by(gaps.size, gap => {
-    fits_between(stream, templates[gaps[gap] / starts], gaps[gap] % starts)
-  })
-
-  for fits in between_lines { on_lines.extend(fits) }
-  on_lines
+  parallel
+    .filled_by(gaps.size, gap => {
+      measure(stream, templates[gaps[gap] / starts], gaps[gap] % starts)
+    })
+    .filter_map(found => found)
 }
 
-// A target that fits between two lines gets far more than this on one of them. Skipping the other
-// gaps saves most of the work.
-const min_near_score = 2500
-
-// If the target seems to begin between `line` and the next, returns that fit and its nearest rival,
-// which is a whole line away.
-fn fits_between(stream: [u8], template: Template, line: Size) -> List<Fit> {
+// Returns none unless the target seems to begin between `line` and the next.
+fn measure(stream: [u8], template: Template, line: Size) -> Between? {
   seen = stream[line * template.width..][..template.on_line().size]
   after = lateness(seen, template.on_line(), template.width, template.telling)
   before = -lateness(seen, template.on_next_line(), template.width, template.telling)
-  if after <= 0.0 or before <= 0.0 { return [] }
+  if after <= 0.0 or before <= 0.0 { return none }
   part = after / (after + before)
-  thousandths = (part * F64(one_line)).round().to_int(0, one_line) else panic("it's from 0 to 1")
-
-  start = line * one_line + thousandths
+  start = line * one_line + to_time(part)
   fit = Fit { route: template.route, start, score: blended_score(stream, template, line, part) }
 
   // Blended rows are more alike than the target's own. So the rival is scored as it would be if the
   // target began on a line, or a coarse target would be ambiguous just for beginning between two.
-  likeness = max(template.likeness(), 0)
-  [fit, Fit { ..fit, start: start + one_line, score: fit.score * likeness / 10_000 }]
+  score = fit.score * max(template.likeness(), 0) / 10_000
+  Between { fit, rival: Fit { ..fit, start: start + one_line, score } }
+}
+
+fn to_time(part_of_line: F64) -> Time {
+  (part_of_line * F64(one_line)).round().to_int(0, one_line) else panic("it's from 0 to 1")
+}
+
+// Scores hardly tell nearby starts apart, so a whole line can win by chance. This gives the winner
+// the start that was measured near it, and is as doubtful as such measurements disagree.
+fn refine(winner: Fit, template: Template, between: [Between]) -> Fit {
+  least = winner.score - max(10_000 - winner.score, 1)  // Noise could account for this much.
+  near = between
+    .map(found => found.fit)
+    .filter(fit => fit.score >= least and not fit.is_rival_of(winner))
+  best = near.max_by(fit => fit.score) else winner
+  disagreement = near.map(fit => (fit.start - best.start).abs()).max() else 0
+  Fit { ..best, doubt: noise_doubt(best, template) + disagreement }
+}
+
+// Two starts' doubts add up to about 3.5 standard errors of the delay between them.
+const standard_errors = 2.5
+
+// How far noise may have moved a fit's start.
+fn noise_doubt(fit: Fit, template: Template) -> Time {
+  slope = sharpness(template.padded, template.width, template.telling)
+  if slope <= 0.0 { return one_line }
+
+  // Whatever keeps the score below 100% is taken to be noise. It's compared with rows that blending
+  // has made fainter, so between lines it's weaker than the score suggests.
+  ratio = F64(fit.score) / 10_000.0
+  variance = F64(template.sums.scatter()) / F64(template.sums.count).powi(2)
+  noise = variance * (1.0 - ratio * ratio) / (ratio * ratio)
+  part = F64(fit.start % one_line) / F64(one_line)
+  fading = 1.0 - 2.0 * part * (1.0 - part) * (1.0 - F64(max(template.likeness(), 0)) / 10_000.0)
+  to_time(min(standard_errors * fading * (2.0 * noise / slope).sqrt(), 1.0))
 }
 
 // Some lines, counted from the one on which the target begins.

@@ -239,8 +239,8 @@ test "whether a target is too coarse doesn't depend on where it begins" {
 }
 
 test "a short target is measured by its ends" {
-  print = rig.picture_of(128, 2, rig.noise_tape)
-  wiring = rig.any_camera(1, 128, Delays { red: 0, green: 0, blue: 0 }, 7)
+  print = rig.picture_of(512, 2, rig.noise_tape)
+  wiring = rig.any_camera(1, 512, Delays { red: 0, green: 0, blue: 0 }, 7)
   start = 100 + 20 * each(0..5)
   tape = each(Tape.all)
   expect_nearest_delays(wiring, print, [start, start + 130, start + 270], (y, x, color) => {
@@ -248,10 +248,20 @@ test "a short target is measured by its ends" {
   })
 }
 
-// Scans a target of 4 by 8 pixels, which is too small to average out this much noise.
-fn calibrate_in_noise(starts: [Int], noise: Int, seed: Int) -> Delays {
-  wiring = rig.any_camera(1, 4, Delays { red: 0, green: 0, blue: 0 }, seed)
-  print = rig.picture_of(4, 8, (y, x, color) => rig.noise_tape(seed + y, x, color))
+test "a target whose rows hardly change is measured by its ends too" {
+  wiring = camera_without_delays(1, 7)
+  rows_alike = each(6, 12)
+  print = rig.picture_of(32, 12, (y, x, color) => rig.noise_tape(y / rows_alike, x, color))
+  start = 100 + 10 * each(0..10)
+  expect_nearest_delays(wiring, print, [start, start + 110, start + 290], (y, x, color) => {
+    rig.tape_with(print, y, x, color)
+  })
+}
+
+// Scans a target of 8 rows. If it's narrow, it has too few pixels to average out much noise.
+fn calibrate_in_noise(width: Int, starts: [Int], noise: Int, seed: Int) -> Delays {
+  wiring = rig.any_camera(1, width, Delays { red: 0, green: 0, blue: 0 }, seed)
+  print = rig.picture_of(width, 8, (y, x, color) => rig.noise_tape(seed + y, x, color))
   record_tape(wiring, rig.lines(0, 20), (y, x, color) => {
     seen = rig.blend(100 * y - starts[Int(color)], place => rig.tape_with(print, place, x, color))
     u8(Int(seen) / 2 + Int(rig.noise_tape(seed + y - 999, x, color)) * noise / 255)
@@ -259,10 +269,38 @@ fn calibrate_in_noise(starts: [Int], noise: Int, seed: Int) -> Delays {
 }
 
 test "noise doesn't get a delay of 4.55 saved as 4" {
+  var saved = List<Int>()
   for seed in 0..200 {
-    delays = calibrate_in_noise([230, 685, 930], 40, seed) catch _ { continue }
-    expect delays.green == 5
+    delays = calibrate_in_noise(4, [230, 685, 930], 40, seed) catch _ { continue }
+    saved.push(delays.green)
   }
+
+  expect saved.all(delay => delay == 5)
+}
+
+test "a noisy scan is accepted if the target is large enough to average out the noise" {
+  (starts, seed) = ([230, 650, 930], each(0..5))
+  expect calibrate_in_noise(4, starts, 40, seed) fails _
+  expect calibrate_in_noise(128, starts, 40, seed) == Delays { red: 0, green: 4, blue: 7 }
+}
+
+test "a target of one row fits two lines alike, and still gets no wrong delay" {
+  wiring = rig.any_camera(1, 128, Delays { red: 0, green: 0, blue: 0 }, 7)
+  print = rig.picture_of(128, 1, rig.noise_tape)
+  var misses = List<Int>()
+  for start in 100..200 by 5 {
+    for delay in 400..500 by 5 {
+      found = calibrate_at(wiring, print, [start, start + delay, start], (y, x, color) => {
+        rig.tape_with(print, y, x, color)
+      }) catch _ {
+        continue
+      }
+
+      misses.push((100 * Int(found.delays.green) - delay).abs())
+    }
+  }
+
+  expect not misses.is_empty() and misses.all(miss => miss < 50)
 }
 
 type Noise = Int where 0 <= it <= 127
@@ -274,7 +312,15 @@ test "however noisy the scan, an accepted delay is the line nearest to the true 
   seed: u16,
 ) {
   start = 100 + phase
-  found = calibrate_in_noise([start, start + delay, start], noise, seed) catch _ { return }
+  found = calibrate_in_noise(
+    4 + 12 * (seed % 3),
+    [start, start + delay, start],
+    noise,
+    seed,
+  ) catch _ {
+    return
+  }
+
   expect (100 * Int(found.green) - delay).abs() < 50
   expect (found.red, found.blue) == (0, 0)
 }
