@@ -1,7 +1,8 @@
 # Notes
 
 ## Open questions
-None.
+- **Should a very small target be refused?** With only a few pixels in a zone, the tape can happen to fit better than the print does, and calibration then finds a wrong arrangement. No smallest size is given, so none is enforced. The standard target is far too large for that.
+- **Should a second pass of the target be refused even when it fits worse?** The lead of 2 points decides. Heavy noise or blur can make two passes score further apart than that when they begin at different points within a line.
 
 ## Rules that must always hold
 1. Assembly only moves pixel values. Every sample of an intact line is in the picture once, unchanged.

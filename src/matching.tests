@@ -325,6 +325,33 @@ test "however noisy the scan, an accepted delay is the line nearest to the true 
   expect (found.red, found.blue) == (0, 0)
 }
 
+type Side = Int where 1 <= it <= 6
+
+test "a tiny target of flat or repeated rows is measured without a crash" (
+  height: Side,
+  width: Side,
+  phase: Phase,
+  delay: TrueDelay,
+  tape: Tape,
+  seed: u16,
+) {
+  wiring = rig.any_camera(1, width, Delays { red: 0, green: 0, blue: 0 }, seed)
+  print = rig.picture_of(width, height, (y, x, color) => {
+    if rig.noise_tape(seed + y, x, color) < 128 { 0 } else { 255 }
+  })
+
+  start = 100 + phase
+  found = calibrate_at(wiring, print, [start, start + delay, start], (y, x, color) => {
+    on_tape(tape, print, y, x, color)
+  }) catch _ {
+    return
+  }
+
+  // The tape itself can look just like a target of fewer pixels, and then nothing tells them apart.
+  if width * height < 16 { return }
+  expect found.outputs == wiring.outputs and (100 * Int(found.delays.green) - delay).abs() < 50
+}
+
 test "a dead output is named" {
   print = rig.picture_of(24, 8, rig.noise_tape)
   var recording = record(plant_camera(), print, rig.lines(-3, 15))

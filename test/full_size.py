@@ -4,6 +4,7 @@
 The other tests run vector code a lane at a time, so this is what tries the real shuffles.
 """
 
+import functools
 import json
 import os
 import random
@@ -22,9 +23,24 @@ def run(expected_code, arguments):
     return done.stdout
 
 
-def calibrate(camera):
+def between_lines(tape, hundredths):
+    """Returns a tape on which each color sees every place this much of a line later."""
+
+    def blended(place):
+        row = bytearray(tape(place))
+        for color, late in enumerate(hundredths):
+            pairs = zip(row[color::3], tape(place - 1)[color::3])
+            row[color::3] = bytes((a * (100 - late) + b * late + 50) // 100 for a, b in pairs)
+        return row
+
+    return functools.cache(blended)
+
+
+def calibrate(camera, hundredths=None):
     run(0, f"target --outputs {len(camera.outputs)} --zone-width {camera.zone_width} -o target.ppm")
     tape = target_tape("target.ppm", camera.width)
+    if hundredths:
+        tape = between_lines(tape, hundredths)
     with open("target.scan", "wb") as file:
         file.write(camera.header())
         file.writelines(record(line, camera.send(line, tape)) for line in range(-10, 100))
@@ -78,3 +94,7 @@ for zones, zone_width, delays, lines, lost in [
     camera = Camera(zones, zone_width, delays, seed=zone_width)
     calibrate(camera)
     assemble(camera, lines, lost)
+
+# Delays of 3.9 and 7.8, and of 4.35 and 7.65, with a target that begins between two lines.
+calibrate(Camera(4, 1024, (0, 4, 8)), hundredths=(55, 45, 35))
+calibrate(Camera(1, 65535, (0, 4, 8)), hundredths=(50, 85, 15))
