@@ -17,7 +17,7 @@
 - Each output has to be placed by its own samples. A target that would only settle an output by elimination is refused.
 - A refusal gives a fit's start as its nearest line. A start whose nearest line leaves no line to spare at an end of the scan is refused.
 - If several delays are too near halfway, the refusal names them all.
-- A scan is too noisy if, in any zone, halfway between two lines is within about 3.5 standard errors of the measured delay.
+- A scan is too noisy if, in any zone, halfway between two lines is within about 4.2 standard errors of the measured delay.
 - A target of one row is usually refused unless it begins on a line. Since gain doesn't matter, it fits both lines equally well.
 - A faulty output doesn't make its rows incomplete.
 - A damaged record before the first intact line or after the last is counted, but gets no rows, since its place on the tape is unknown.

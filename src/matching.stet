@@ -198,8 +198,8 @@ fn refine(winner: Fit, template: Template, between: [Between]) -> Fit {
   Fit { ..best, doubt: noise_doubt(best, template) + disagreement }
 }
 
-// Two starts' doubts add up to about 3.5 standard errors of the delay between them.
-const standard_errors = 2.5
+// Two starts' doubts add up to about 4.2 standard errors of the delay between them.
+const standard_errors = 3.0
 
 // How far noise may have moved a fit's start.
 fn noise_doubt(fit: Fit, template: Template) -> Time {

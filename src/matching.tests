@@ -303,6 +303,10 @@ test "a target of one row fits two lines alike, and still gets no wrong delay" {
   expect not misses.is_empty() and misses.all(miss => miss < 50)
 }
 
+test "a delay of 1.49 is refused, even when noise moves it unusually far" {
+  expect calibrate_in_noise(28, [198, 347, 198], 19, 62_633) fails :too_noisy(:green)
+}
+
 type Noise = Int where 0 <= it <= 127
 
 test "however noisy the scan, an accepted delay is the line nearest to the true one" (
