@@ -16,6 +16,7 @@ pub simd fn split(samples: [u8], routes: [Route], zone_width: ZoneWidth, edit pl
   require samples.size == routes.size * zone_width, planes.size == samples.size
 
   outputs = routes.size
+  if outputs == 3 and zone_width >= tile_clocks { return split_three(samples, routes, edit planes) }
   width = outputs / 3 * zone_width
 
   // A tile always loads 16 samples of a clock. Near the end of the line that would run past it.
@@ -45,6 +46,31 @@ pub simd fn split(samples: [u8], routes: [Route], zone_width: ZoneWidth, edit pl
     for clock in tiled_clocks..zone_width {
       column = if route.direction is :forward { clock } else { zone_width - 1 - clock }
       planes[start + column] = samples[clock * outputs + output]
+    }
+  }
+}
+
+// Three outputs would leave most of a tile empty.
+simd fn split_three(samples: [u8], routes: [Route], edit planes: [u8]) {
+  require routes.size == 3, samples.size >= 3 * tile_clocks
+
+  width = samples.size / 3
+  for next_clock in 0..width by tile_clocks {
+    clock = min(next_clock, width - tile_clocks)
+    sent = samples[3 * clock..][..3 * tile_clocks]
+    var vectors = [[u8(0); tile_clocks]; 3]
+    for k in 0..tile_clocks {
+      vectors[0][k] = sent[3 * k]
+      vectors[1][k] = sent[3 * k + 1]
+      vectors[2][k] = sent[3 * k + 2]
+    }
+
+    for i in 0..3 {
+      start = Int(routes[i].color) * width
+      match routes[i].direction {
+        :forward => store(vectors[i], start + clock, edit planes)
+        :backward => store_reversed(vectors[i], start + width - clock, edit planes)
+      }
     }
   }
 }
