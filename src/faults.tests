@@ -66,3 +66,40 @@ test "one sample that differs shows that an output is alive" {
   live = each(2..6)
   expect faults_of((_, clock, x) => if clock < 2 { x } else { u8(Int(clock == live)) }) == []
 }
+
+// Watches three outputs of two pixels. On each line, output 0 is steady at 0 or 1, or else alive,
+// and for a state of 3 it has a bad bit too.
+fn watch_lines(states: [u8], first: Int, end: Int) -> Monitor {
+  var monitor = Monitor.new(Layout { zones: 1, zone_width: 2 })
+  for number in first..end {
+    state = states[number]
+    test_samples: [u8] = [if state == 3 { 0x54 } else { 0x55 }, 0x55, 0x55, 0xaa, 0xaa, 0xaa]
+    samples: [u8] = [state, 1, 1, state % 2, 2, 2]
+    monitor.see(Line { number: u32(number), test_samples, samples })
+  }
+
+  monitor
+}
+
+test "a scan that's watched in parts has the same faults" (runs: List<(u8, u8)>, sizes: List<u8>) {
+  states = runs.first_items(8).flat_map(((state, count)) => List.filled(count % 100, state % 4))
+  var monitor = watch_lines(states, 0, 0), first = 0
+  for size in sizes {
+    end = min(first + size % 80, states.size)
+    monitor.append(watch_lines(states, first, end))
+    first = end
+  }
+
+  monitor.append(watch_lines(states, first, states.size))
+  expect monitor.finish() == watch_lines(states, 0, states.size).finish()
+}
+
+test "64 steady lines are a freeze, wherever they're cut" {
+  states = concat([[u8(2)], List.filled(64, u8(1)), List.filled(63, u8(0))])
+  for cut in 0..states.size {
+    var monitor = watch_lines(states, 0, cut)
+    monitor.append(watch_lines(states, cut, cut + 1))
+    monitor.append(watch_lines(states, cut + 1, states.size))
+    expect monitor.finish() == [FaultyOutput { ..frozen(1, 1, 64), output: 0 }]
+  }
+}
