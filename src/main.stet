@@ -106,7 +106,12 @@ fn record(scan_path: Path, target_width: Size) -> Recording {
 
   // The recording itself refuses a gap of any length.
   var recording = Recording.new(scan.layout)
-  _ = scan.each_line(u32.max_value(), line => recording.add(line.number, line.samples))
+  _ = scan.each_line(
+    scan.whole(),
+    0,
+    u32.max_value(),
+    line => recording.add(line.number, line.samples),
+  )
   recording
 }
 
@@ -145,7 +150,7 @@ fn save_picture(
   io.save_with(out, add => {
     add(picture.pam_header(found.width, found.height))
     var assembler = Assembler.new(arrangement), monitor = Monitor.new(scan.layout)
-    found.losses = scan.each_line(max_gap, line => {
+    found.losses = scan.each_line(scan.whole(), 0, max_gap, line => {
       monitor.see(line)
       assembler.add(line.number, line.samples, add)
     })

@@ -69,6 +69,29 @@ pub fn scan(camera: Arrangement, arrived: [Int], tape: fn(Int, Int, Color) -> u8
   bytes
 }
 
+// Returns a scan with a record for each event. Most are the next line, and the rest have a trouble.
+pub fn troubled_scan(camera: Arrangement, events: [u8]) -> List<u8> {
+  var bytes = scan_header(camera.outputs.size, camera.zone_width), line = -3
+  for event in events {
+    (step, is_damaged) = match event {
+      10..=29 => (1, true)
+      30..=39 => (0, true)
+      40..=69 => (2 + Int(event) % 7, false)
+      70 => (0, false)
+      71 => (-4, false)
+      72 => (1_000_000, false)
+      else => (1, false)
+    }
+
+    line += step
+    sent = with_test_samples(camera.outputs.size, read_line(camera, line, noise_tape))
+    bytes.extend(record(line, sent))
+    if is_damaged { bytes[bytes.size - 5] ^= 1 }
+  }
+
+  bytes
+}
+
 pub fn lines(first: Int, end: Int) -> List<Int> { List.filled_by(end - first, i => first + i) }
 
 // A gray tape with a picture on it, whose first row is at the place 0.

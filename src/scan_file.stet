@@ -71,6 +71,11 @@ pub data Losses { lines: List<LostLines> = [], damaged_records: Size = 0 }
 
 pub fn Losses.is_empty(self) -> Bool { @lines.is_empty() and @damaged_records == 0 }
 
+pub fn Losses.append(edit self, later: Losses) {
+  @lines.extend(later.lines)
+  @damaged_records += later.damaged_records
+}
+
 pub type Scan {
   file: io.File,
   pub readonly layout: Layout,
@@ -86,21 +91,25 @@ pub fn open(path: Path) -> Scan {
   layout = parse_header(file.read_exact(0, header_size) else fail Invalid.not_a_scan)
   body_size = Size.of(file.size() - header_size) else fail Invalid.changed
   whole_records = body_size / record_size(layout)
-  first_counter = first_intact_counter(file, layout, whole_records, i => i)
-  last_counter = first_intact_counter(file, layout, whole_records, i => whole_records - 1 - i)
+  first_counter =
+    first_intact(file, layout, whole_records, i => i)?.counter else fail Invalid.no_intact_line
+  last_counter = first_intact(file, layout, whole_records, i => whole_records - 1 - i)?.counter
+    else fail Invalid.no_intact_line
   is_cut_short = body_size % record_size(layout) != 0
   Scan { file, layout, whole_records, is_cut_short, first_counter, last_counter }
 }
 
+data Intact { record: Size, counter: u32 }
+
 // Searches the records in the order that `nth` gives.
-fn first_intact_counter(file: io.File, layout: Layout, records: Size, nth: fn(Int) -> Int) -> u32 {
+fn first_intact(file: io.File, layout: Layout, records: Size, nth: fn(Int) -> Int) -> Intact? {
   size = record_size(layout)
   for i in 0..records {
-    record = file.read_exact(header_size + nth(i) * size, size) else fail Invalid.changed
-    if intact_counter(record) is some(counter) { return counter }
+    bytes = file.read_exact(header_size + nth(i) * size, size) else fail Invalid.changed
+    if intact_counter(bytes) is some(counter) { return Intact { record: nth(i), counter } }
   }
 
-  fail Invalid.no_intact_line
+  none
 }
 
 // The camera's counter wraps around at 2^32.
@@ -109,23 +118,65 @@ fn Scan.line_number(self, counter: u32) -> u32 { counter -% @first_counter }
 // How many lines there are from the first intact one to the last, including those that were lost.
 pub fn Scan.lines(self) -> Size { Int(@line_number(@last_counter)) + 1 }
 
-// Passes on each intact line, in rising order of their numbers, and returns what was lost. It fails
-// if more than `max_gap` lines in a row seem to be lost.
-pub fn Scan.each_line<E>(self, max_gap: u32, visit: fn(Line) fails E) -> Losses {
-  var losses = Losses { damaged_records: Int(@is_cut_short) }
-  var next_number: Size = 0, previous_counter = @first_counter
+// Where one part of a scan ends and the next begins.
+pub data Cut { record: Size, line: Size }
+
+// A stretch of a scan that can be read without the rest.
+pub data Part { start: Cut, end: Cut }
+
+pub fn Scan.whole(self) -> Part {
+  Part { start: Cut { record: 0, line: 0 }, end: Cut { record: @whole_records, line: @lines() } }
+}
+
+// Cuts the scan at intact lines. Every part but the last has at least `min_records`.
+pub fn Scan.parts(self, min_records: Size) -> List<Part> {
+  require min_records > 0
+
+  var parts = List<Part>(), rest = @whole(), from = min_records
+  while from < @whole_records {
+    found = first_intact(@file, @layout, @whole_records - from, i => from + i) else break
+    cut = Cut { record: found.record, line: @line_number(found.counter) }
+    from = cut.record + min_records
+
+    // The counters before this one haven't been checked yet. If it has gone back or leapt ahead,
+    // its line mustn't decide where a part's rows are written.
+    if 0 < cut.line - rest.start.line <= 2 * (cut.record - rest.start.record) {
+      parts.push(Part { ..rest, end: cut })
+      rest.start = cut
+    }
+  }
+
+  parts.push(rest)
+  parts
+}
+
+// Passes on each intact line of a part, in rising order of their numbers, and goes on for at least
+// `overlap` lines after it. Returns what was lost from the part itself. It fails if more than
+// `max_gap` lines in a row seem to be lost.
+pub fn Scan.each_line<E>(
+  self,
+  part: Part,
+  overlap: Size,
+  max_gap: u32,
+  visit: fn(Line) fails E,
+) -> Losses {
+  var losses = Losses { damaged_records: Int(@is_cut_short and part.end.record == @whole_records) }
+  var next_number = part.start.line
+  var previous_counter = @first_counter +% u32(part.start.line)
   samples_start = counter_size + test_pattern.size * @layout.outputs()
 
-  @each_record(record => {
+  reached_end = @each_record(part.start.record, (index, record) => {
     some(counter) = intact_counter(record) else {
-      losses.damaged_records += 1
-      return
+      if index == part.end.record { fail Invalid.changed }
+      losses.damaged_records += Int(index < part.end.record)
+      return true
     }
 
     number = @line_number(counter)
     if number < next_number { fail Invalid.out_of_order(previous_counter, counter) }
     if number - next_number > max_gap { fail Invalid.long_gap(previous_counter, counter) }
-    if number > next_number {
+    if index == part.end.record and number != part.end.line { fail Invalid.changed }
+    if number > next_number and index <= part.end.record {
       losses.lines.push(LostLines { first: u32(next_number), last: number - 1 })
     }
 
@@ -137,19 +188,26 @@ pub fn Scan.each_line<E>(self, max_gap: u32, visit: fn(Line) fails E) -> Losses 
 
     next_number = Int(number) + 1
     previous_counter = counter
+    index < part.end.record or next_number < part.end.line + overlap
   })
 
-  if next_number != @lines() { fail Invalid.changed }
+  if reached_end and next_number != @lines() { fail Invalid.changed }
   losses
 }
 
-fn Scan.each_record<E>(self, visit: fn([u8]) fails E) {
+// Goes on for as long as `visit` returns true, and returns whether it always did.
+fn Scan.each_record<E>(self, start: Size, visit: fn(Size, [u8]) -> Bool fails E) -> Bool {
   size = record_size(@layout)
   records_per_read = min(bytes_per_read.ceil_div(size), @whole_records)
   var buffer = List.filled(records_per_read * size, u8(0))
-  for first in 0..@whole_records by records_per_read {
-    edit batch = buffer[..min(records_per_read, @whole_records - first) * size]
+  for first in start..@whole_records by records_per_read {
+    count = min(records_per_read, @whole_records - first)
+    edit batch = buffer[..count * size]
     if @file.read_at(header_size + first * size, edit batch) < batch.size { fail Invalid.changed }
-    for record in batch.chunks(size) { visit(record) }
+    for i in 0..count {
+      if not visit(first + i, batch.chunk(i, size)) { return false }
+    }
   }
+
+  true
 }

@@ -15,7 +15,8 @@ data Contents { numbers: List<u32>, losses: Losses = Losses {} }
 fn contents(bytes: [u8], max_gap: u32 = 100) -> Contents {
   io.save("scan", bytes)
   var numbers = List<u32>()
-  losses = open("scan").each_line(max_gap, line => numbers.push(line.number))
+  scan = open("scan")
+  losses = scan.each_line(scan.whole(), 0, max_gap, line => numbers.push(line.number))
   Contents { numbers, losses }
 }
 
@@ -25,7 +26,10 @@ test "a record, worked by hand" {
   scan = open("scan")
   expect scan.layout == Layout { zones: 1, zone_width: 1 } and scan.lines() == 1
   var sent = List<u8>()
-  _ = scan.each_line(0, line => sent.extend(concat([line.samples, line.test_samples])))
+  _ = scan.each_line(scan.whole(), 0, 0, line => sent.extend(concat([
+    line.samples,
+    line.test_samples,
+  ])))
   expect sent == [1, 2, 3, 0x55, 0x55, 0x55, 0xaa, 0xaa, 0xaa]
 }
 
@@ -85,5 +89,36 @@ test "a scan that's rewritten after it was opened is refused" {
   scan = open("scan")
   writer = io.open_to_write("scan")
   if each(true, false) { writer.resize(20) } else { writer.write_at(0, small_scan([0, 1, 3])) }
-  expect scan.each_line(9, _ => {}) fails :changed
+  expect scan.each_line(scan.whole(), 0, 9, _ => {}) fails :changed
+}
+
+fn contents_by_parts(bytes: [u8], min_records: Size, overlap: Size) -> Contents {
+  io.save("scan", bytes)
+  scan = open("scan")
+  var found = Contents { numbers: [] }
+  for part in scan.parts(min_records) {
+    losses = scan.each_line(part, overlap, 100, line => {
+      if line.number < part.end.line { found.numbers.push(line.number) }
+    })
+
+    found.losses.append(losses)
+  }
+
+  found
+}
+
+test "a scan that's read in parts has the same lines and losses, or the same refusal" (
+  events: List<u8>,
+  min_records: u8,
+  overlap: u8,
+) {
+  bytes = rig.troubled_scan(rig.any_camera(1, 2, Delays { red: 0, green: 0, blue: 0 }, 1), events)
+  whole = ("{contents(bytes)}") catch e { "{e}" }
+  in_parts = ("{contents_by_parts(bytes, 1 + min_records % 5, overlap % 4)}") catch e { "{e}" }
+  expect in_parts == whole
+}
+
+test "a scan isn't cut where its counter has gone back or leapt ahead" {
+  io.save("scan", small_scan([0, 1, 2, 3, each(1, -9, 900), 901]))
+  expect open("scan").parts(2).map(part => part.start.line) == [0, 2]
 }
