@@ -124,50 +124,64 @@ pub type Assembler {
   history: History,
   blank: List<u8>,
   pixels: List<u8>,
-  next_row: Size = 0,
+  next_line: Size = 0,
+  next_row: Size,
+  end_row: Size,
   incomplete: List<IncompleteRows> = [],
 }
 
-pub fn Assembler.new(take arrangement: Arrangement) -> Assembler {
+// It draws the rows from `first_row` up to `end_row`. A row needs the line with its own number, and
+// as many before it as the delays span.
+pub fn Assembler.new(take arrangement: Arrangement, first_row: Size, end_row: Size) -> Assembler {
   width = arrangement.layout().width()
   Assembler {
     history: History { slots: List.filled_by(arrangement.delays.spread() + 1, _ => none) },
     blank: List.filled(width, u8(0)),
     pixels: List.filled(bytes_per_pixel * width, u8(0)),
     arrangement,
+    next_row: first_row,
+    end_row,
   }
 }
 
 // Takes the next line that arrived, and passes each row that no later line can add to, to `emit`.
 pub fn Assembler.add<E>(edit self, number: LineNumber, samples: [u8], emit: fn([u8]) fails E) {
-  require number >= @next_row, samples.size == @arrangement.layout().samples_per_line()
+  require number >= @next_line, samples.size == @arrangement.layout().samples_per_line()
 
   // After a gap, the rows above this line may still need the line that it replaces.
   @emit_rows(number, emit)
   @history.put(number, samples, @arrangement)
-  @emit_rows(Int(number) + 1, emit)
+  @next_line = Int(number) + 1
+  @emit_rows(@next_line, emit)
 }
 
-// Emits the rows at the bottom, which the last color to see the tape never reached. Returns all the
-// picture's incomplete rows.
+// Emits the rows that are left, such as those that the last color to see the tape never reached.
+// Returns all the incomplete rows that it has drawn.
 pub fn Assembler.finish<E>(take self, emit: fn([u8]) fails E) -> List<IncompleteRows> {
-  @emit_rows(picture_height(@next_row, @arrangement.delays), emit)
+  @emit_rows(@end_row, emit)
   @incomplete
 }
 
 fn Assembler.emit_rows<E>(edit self, end: Size, emit: fn([u8]) fails E) {
-  while @next_row < end {
+  while @next_row < min(end, @end_row) {
     missing = @history.draw(@next_row, @arrangement.delays, @blank, edit @pixels)
-    if not missing.is_empty() { note_incomplete(edit @incomplete, @next_row, missing) }
+    if not missing.is_empty() {
+      note_incomplete(edit @incomplete, IncompleteRows {
+        first: @next_row,
+        last: @next_row,
+        missing,
+      })
+    }
+
     emit(@pixels)
     @next_row += 1
   }
 }
 
-fn note_incomplete(edit runs: List<IncompleteRows>, row: Size, missing: Missing) {
-  if runs.last() is some(run) and run.last + 1 == row and run.missing == missing {
-    runs[runs.size - 1].last = row
+pub fn note_incomplete(edit runs: List<IncompleteRows>, rows: IncompleteRows) {
+  if runs.last() is some(run) and run.last + 1 == rows.first and run.missing == rows.missing {
+    runs[runs.size - 1].last = rows.last
   } else {
-    runs.push(IncompleteRows { first: row, last: row, missing })
+    runs.push(rows)
   }
 }

@@ -3,7 +3,8 @@ import ./rig
 data Assembled { rows: List<List<u8>>, incomplete: List<IncompleteRows> }
 
 fn assemble(camera: Arrangement, lines: [Int]) -> Assembled {
-  var assembler = Assembler.new(camera), rows = List<List<u8>>()
+  height = picture_height(lines[lines.size - 1] + 1, camera.delays)
+  var assembler = Assembler.new(camera, 0, height), rows = List<List<u8>>()
   for line in lines {
     assembler.add(
       u32(line),

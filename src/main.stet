@@ -3,12 +3,11 @@ import cli
 import io
 import json
 import system
-import ./assembly { Assembler }
 import ./calibration
 import ./camera { Arrangement, Layout, ZoneWidth }
-import ./faults { Monitor }
 import ./matching { Recording }
 import ./picture
+import ./picture_file
 import ./report
 import ./scan_file
 import ./target
@@ -142,24 +141,7 @@ fn save_picture(
     fail unusable(scan_path, "it has {scan.layout}, but the profile is for {arrangement.layout()}")
   }
 
-  var found = report.Assembly {
-    width: scan.layout.width(),
-    height: assembly.picture_height(scan.lines(), arrangement.delays),
-  }
-
-  io.save_with(out, add => {
-    add(picture.pam_header(found.width, found.height))
-    var assembler = Assembler.new(arrangement), monitor = Monitor.new(scan.layout)
-    found.losses = scan.each_line(scan.whole(), 0, max_gap, line => {
-      monitor.see(line)
-      assembler.add(line.number, line.samples, add)
-    })
-
-    found.faults = monitor.finish()
-    found.incomplete = assembler.finish(add)
-  })
-
-  found
+  picture_file.save(scan, arrangement, out, max_gap)
 }
 
 fn run(command: Command) -> u8 {

@@ -12,7 +12,7 @@ const checksum_size = 4
 // Before its pixels, every output sends these samples. Between them, each bit is both 0 and 1.
 pub const test_pattern: [u8; 2] = [0x55, 0xaa]
 
-const bytes_per_read = 256 * 1024
+const bytes_per_read = 64 * 1024
 
 pub type Invalid =
   | not_a_scan

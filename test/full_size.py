@@ -4,6 +4,7 @@
 The other tests run vector code a lane at a time, so this is what tries the real shuffles.
 """
 
+import filecmp
 import functools
 import json
 import os
@@ -94,6 +95,17 @@ for zones, zone_width, delays, lines, lost in [
     camera = Camera(zones, zone_width, delays, seed=zone_width)
     calibrate(camera)
     assemble(camera, lines, lost)
+
+# The last of those scans is long enough for several cores. Its picture replaces a file as any does.
+with open("old.pam", "w") as file:
+    os.chmod(file.name, 0o640)
+os.symlink("old.pam", "link.pam")
+for out in ["old.pam", "link.pam", "/dev/null"]:
+    run(1, f"assemble tape.scan -p camera.json -o {out}")
+    run(2, f"assemble tape.scan -p camera.json -o {out} --max-gap 1")
+    assert filecmp.cmp("old.pam", "tape.pam", shallow=False)
+    assert os.stat("old.pam").st_mode & 0o777 == 0o640 and os.path.islink("link.pam")
+    assert not [name for name in os.listdir() if name.startswith(".old")]
 
 # Delays of 3.9 and 7.8, and of 4.35 and 7.65, with a target that begins between two lines.
 calibrate(Camera(4, 1024, (0, 4, 8)), hundredths=(55, 45, 35))

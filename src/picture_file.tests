@@ -1,0 +1,74 @@
+import system { FakeDisk }
+import server/scenarios { check_all_or_nothing, write_file }
+import ./camera { Delays }
+import ./rig
+
+// Saves the picture of "tape.scan", and returns its report.
+fn save_in_parts(camera: Arrangement, min_records: Size) -> Text {
+  scan = scan_file.open("tape.scan")
+  job = Job { scan, arrangement: camera, max_gap: 100 }
+  job.save(scan.parts(min_records), "tape.pam").text(camera)
+}
+
+// Returns the report or the refusal, and the picture.
+fn outcome(camera: Arrangement, min_records: Size) -> (Text, List<u8>) {
+  io.save("tape.pam", "old")
+  text = save_in_parts(camera, min_records) catch scan_file.Invalid(e) { "{e}" }
+  expect io.list_names(".") == ["tape.pam", "tape.scan"]
+  (text, io.read("tape.pam"))
+}
+
+const in_one_part = 1_000_000
+
+type SmallDelay = u16 where it <= 6
+
+test "a scan that's assembled in parts has the same picture and report" (
+  delays: (SmallDelay, SmallDelay, SmallDelay),
+  events: List<u8>,
+  min_records: u8,
+) with Fs, Disk, FileInfo, FileControl = FakeDisk.new() {
+  (red, green, blue) = delays
+  camera = rig.any_camera(2, 2, Delays { red, green, blue }, 1)
+  io.save("tape.scan", rig.troubled_scan(camera, events.first_items(60)))
+  expect outcome(camera, 1 + min_records % 9) == outcome(camera, in_one_part)
+}
+
+test "the order in which the cores finish doesn't matter"
+    with Fs, Disk, FileInfo, FileControl = FakeDisk.new() {
+  camera = rig.any_camera(1, 2, Delays { red: 0, green: 2, blue: 4 }, 1)
+  io.save(
+    "tape.scan",
+    rig.scan(camera, rig.lines(0, 70).filter(line => line != 20), (y, x, color) => {
+      if color is :green { 9 } else { rig.noise_tape(y, x, color) }
+    }),
+  )
+
+  whole = outcome(camera, in_one_part)
+  expect whole.0.contains("is frozen at 9 on 69 of lines 0-69")
+  simulate(only: [], () => { expect outcome(camera, 10) == whole })
+}
+
+test "parts that span several of the file's blocks"
+    with Fs, Disk, FileInfo, FileControl = FakeDisk.new() {
+  camera = rig.any_camera(1, 40_000, Delays { red: 0, green: 1, blue: 0 }, 1)
+  io.save("tape.scan", rig.scan(camera, rig.lines(0, 4), rig.noise_tape))
+  expect outcome(camera, 2) == outcome(camera, in_one_part)
+}
+
+fn small_camera() -> Arrangement {
+  rig.any_camera(1, 2, Delays { red: 0, green: 1, blue: 2 }, 1)
+}
+
+fn assemble_in_parts() -> u8 {
+  _ = save_in_parts(small_camera(), 2) catch _ { return 2 }
+  0
+}
+
+test "whatever fails, a picture that's written in parts is the old one or the whole new one"
+    with scenarios {
+  scenarios.run(assemble_in_parts, autostart: false, () => {
+    write_file("tape.scan", rig.scan(small_camera(), rig.lines(0, 6), rig.noise_tape))
+    write_file("tape.pam", "old")
+    check_all_or_nothing("")
+  })
+}
