@@ -5,11 +5,11 @@ import json
 import system
 import ./calibration
 import ./camera { Arrangement, Layout, ZoneWidth }
-import ./matching { Recording }
 import ./picture
 import ./picture_file
 import ./report
 import ./scan_file
+import ./search
 import ./target
 
 // Rebuilds true pictures from a line camera's interleaved outputs.
@@ -75,7 +75,7 @@ fn draw_target(layout: Layout, out: Path) -> u8 {
 
 fn calibrate(scan_path: Path, target_path: Path, out: Path) -> u8 {
   // No file changes until an arrangement has been accepted.
-  claim before io.save(_, _) { Recording.calibrate returned _ }
+  claim before io.save(_, _) { search.calibrate returned _ }
   claim never uses files except [files.read, io.save]
 
   refuse_to_overwrite(scan_path, out)
@@ -84,34 +84,25 @@ fn calibrate(scan_path: Path, target_path: Path, out: Path) -> u8 {
     fail unusable(target_path, e.message)
   }
 
-  recording = record(scan_path, print.width) catch scan_file.Invalid(e) {
+  arrangement = find_arrangement(scan_path, print) catch scan_file.Invalid(e) {
     fail unusable(scan_path, "{e}")
   }
 
-  arrangement = recording.calibrate(print)
   io.save(out, arrangement.to_profile())
   print_report(report.calibration(arrangement), out)
   exit_clean
 }
 
-fn record(scan_path: Path, target_width: Size) -> Recording {
+fn find_arrangement(scan_path: Path, take print: picture.Picture) -> Arrangement {
   scan = scan_file.open(scan_path)
-  if scan.layout.width() != target_width {
+  if scan.layout.width() != print.width {
     fail unusable(
       scan_path,
-      "it's {scan.layout.width()} pixels wide, but the target is {target_width}",
+      "it's {scan.layout.width()} pixels wide, but the target is {print.width}",
     )
   }
 
-  // The recording itself refuses a gap of any length.
-  var recording = Recording.new(scan.layout)
-  _ = scan.each_line(
-    scan.whole(),
-    0,
-    u32.max_value(),
-    line => recording.add(line.number, line.samples),
-  )
-  recording
+  search.calibrate(scan, print)
 }
 
 fn assemble(scan_path: Path, profile: Path, out: Path, max_gap: u32) -> u8 {

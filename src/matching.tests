@@ -1,11 +1,53 @@
 import random
-import ./camera { Delays }
+import system { FakeDisk }
+import ./calibration { Refusal }
+import ./camera { Arrangement, Color, Delays, Layout }
+import ./picture { Picture }
+import ./plain_matching
 import ./rig
+import ./scan_file
+import ./search
 import ./target
+
+with Fs, Disk, FileInfo, FileControl = FakeDisk.new()
+
+// The lines that arrived, each with its number.
+data Recording { layout: Layout, lines: List<(u32, List<u8>)> = [] }
+
+fn Recording.winners(self, print: Picture) -> List<Fit> {
+  outputs = @layout.outputs()
+  Fs.files["scan"] = rig.scan_header(outputs, @layout.zone_width) + @lines.flat_map(
+    ((number, samples)) => rig.record(number, rig.with_test_samples(outputs, samples))
+  )
+  search.winners(scan_file.open("scan"), print) catch failure {
+    match failure {
+      Refusal(refusal) => fail refusal
+      else => panic("the scan can be read")
+    }
+  }
+}
+
+fn Recording.plain_winners(self, print: Picture) -> List<Fit> {
+  var plain = plain_matching.Recording.new(@layout)
+  for (number, samples) in @lines { plain.add(number, samples) }
+  plain.winners(print)
+}
+
+type Outcome = found(List<Fit>) | refused(Refusal)
+
+// This also expects the plain version's starts, scores and doubts, or its refusal.
+fn Recording.calibrate(self, print: Picture) -> Arrangement {
+  outcome = Outcome.found(@winners(print)) catch e { :refused(e) }
+  expect outcome == (Outcome.found(@plain_winners(print)) catch e { :refused(e) })
+  match outcome {
+    :found(winners) => calibration.combine(winners, @layout.zone_width)
+    :refused(refusal) => fail refusal
+  }
+}
 
 // Records a tape as it passes. Each output has its own gain and black level, and there's noise.
 fn record_tape(wiring: Arrangement, lines: [Int], tape: fn(Int, Int, Color) -> u8) -> Recording {
-  var recording = Recording.new(wiring.layout()), rng = random.new(lines.size)
+  var recording = Recording { layout: wiring.layout() }, rng = random.new(lines.size)
   for line in lines {
     var samples = rig.read_line(wiring, line, tape)
     for i, edit sample in samples {
@@ -13,7 +55,7 @@ fn record_tape(wiring: Arrangement, lines: [Int], tape: fn(Int, Int, Color) -> u
       sample = u8(Int(sample) * (4 + output % 5) / 10 + 7 * (output % 4) + rng.below(16))
     }
 
-    recording.add(u32(line - lines[0]), samples)
+    recording.lines.push((u32(line - lines[0]), samples))
   }
 
   recording
@@ -359,7 +401,10 @@ test "a tiny target of flat or repeated rows is measured without a crash" (
 test "a dead output is named" {
   print = rig.picture_of(24, 8, rig.noise_tape)
   var recording = record(plant_camera(), print, rig.lines(-3, 15))
-  recording.streams[4].fill(0)
+  for edit line in recording.lines {
+    for clock in 0..12 { line.1[6 * clock + 4] = 0 }
+  }
+
   expect recording.calibrate(print) fails :no_fit(4, 0)
 }
 
@@ -383,19 +428,5 @@ test "a scan that doesn't have the whole target is refused" {
   expect record(plant_camera(), print, each(rig.lines(1, 30), rig.lines(-9, 19)))
     .calibrate(print) fails :at_edge(_)
   expect record(plant_camera(), print, rig.lines(0, 17)).calibrate(print) fails :short_scan(17, 18)
-  expect record(plant_camera(), print, [0, 1, 3]) fails :lost_line(2)
-}
-
-fn score(a: [u8], b: [u8]) -> Score { correlation(sums_of(a), sums_of(b), dot(a, b)) }
-
-test "correlations, worked by hand" {
-  expect score([1, 2, 3], [10, 30, 50]) == 10_000
-  expect score([1, 2, 3], [9, 8, 7]) == -10_000
-  expect score([1, 2, 3], [1, 3, 2]) == 5000
-  expect score([4, 4, 4], [1, 3, 2]) == 0
-}
-
-test "the largest products don't overflow a block" {
-  bright = List.filled(2 * dot_block + 5, u8(255))
-  expect dot(bright, bright) == bright.size * 255 * 255
+  expect record(plant_camera(), print, [0, 1, 3]).calibrate(print) fails :lost_line(2)
 }

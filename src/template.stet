@@ -1,0 +1,134 @@
+// What an output would send while the target passed, if it had no noise, for each route that it may
+// have. A row has one value for each strip.
+import ./calibration { Refusal, Score }
+import ./camera { Color, Direction, Layout, Route }
+import ./correlation { Sums, dot, total }
+import ./picture { Picture }
+import ./strips { Sum }
+
+pub data Template {
+  route: Route,
+  zone_width: Size,
+  strips: Size,
+  height: Size,
+  padded: List<u8>,           // the target's rows, with a row of their mean gray before and after
+  row_totals: List<Int>,      // of each of those rows' samples
+  sums: Sums,                 // of the target's rows
+  likeness: Score = 0,        // how well it fits itself a line later
+  telling: List<Lines> = [],  // the lines that show where between two lines the target begins
+  sharpness: F64 = 0.0,       // its lateness over those lines, when it's a whole line late
+}
+
+// Some lines, counted from the one on which the target begins.
+pub data Lines { first: Size, end: Size }
+
+// All that calibration keeps of a target. Each forward template is followed by its mirror image.
+pub data Pattern { height: Size, strip_widths: List<u8>, templates: List<Template> }
+
+pub fn Pattern.of(target: Picture, layout: Layout) -> Pattern {
+  require target.width == layout.width()
+
+  strip_widths = strips.of(target, layout.zone_width)
+  var templates = List<Template>()
+  for color in Color.all {
+    for zone in 0..layout.zones {
+      for direction in Direction.all {
+        route = Route { color, zone, direction }
+        templates.push(Template.of(target, route, layout.zone_width, strip_widths))
+      }
+    }
+  }
+
+  Pattern { height: target.height, strip_widths, templates }
+}
+
+fn Template.of(target: Picture, route: Route, zone_width: Size, widths: [u8]) -> Template {
+  var samples = List<u8>(), sent = List<Sum>()
+  for row in 0..target.height {
+    var clock = 0
+    for width in widths {
+      column = if route.direction is :forward { clock } else { zone_width - 1 - clock }
+      value = target.value(route.zone * zone_width + column, row, route.color)
+      samples.push(value)
+      sent.push(Sum(Int(value) * width))
+      clock += width
+    }
+  }
+
+  count = target.height * zone_width
+  sums = Sums { count, values: total(sent), squares: dot(sent, samples) }
+  if sums.scatter() == 0 { fail Refusal.blank_zone(route.color, route.zone) }
+  gray = List.filled(widths.size, u8(sums.values / count))
+  gray_sent = widths.map(width => Sum(Int(gray[0]) * width))
+  padded_sent = gray_sent + sent + gray_sent
+  var template = Template {
+    route,
+    zone_width,
+    strips: widths.size,
+    height: target.height,
+    padded: concat([gray, samples, gray]),
+    row_totals: padded_sent.chunks(widths.size).map(row => total(row)),
+    sums,
+  }
+
+  later = padded_sent[..samples.size]
+  later_sums = Sums {
+    count,
+    values: total(later),
+    squares: dot(later, template.rows(0, target.height)),
+  }
+
+  template.likeness = correlation.score(later_sums, sums, dot(later, samples))
+  template.telling = template.telling_lines(padded_sent)
+  template.sharpness = template.lateness(padded_sent, on_line, template.telling)
+  template
+}
+
+pub fn Template.rows(self, first: Size, count: Size) -> [u8] {
+  @padded[first * @strips..][..count * @strips]
+}
+
+pub fn Template.samples(self) -> [u8] { @rows(1, @height) }
+
+// A target that begins between two lines covers one more line than it has rows. What those lines
+// see is a blend of the padded rows from these two on.
+pub const on_line = 1
+pub const on_next_line = 0
+
+// The lines inside the target are best, since they see no tape. But if it's very short, or its rows
+// are all alike, its ends are needed too. Those are compared a line at a time, so that the tape's
+// brightness drops out.
+fn Template.telling_lines(self, a_line_late: [Sum]) -> List<Lines> {
+  ends: List<Lines> = [Lines { first: 0, end: 2 }, Lines { first: @height - 1, end: @height + 1 }]
+  if @height < 3 { return ends }
+  inside: List<Lines> = [Lines { first: 1, end: @height }]
+  if @lateness(a_line_late, on_line, inside) > @lateness(a_line_late, on_line, ends) {
+    inside
+  } else {
+    inside + ends
+  }
+}
+
+// How much better `seen` matches the rows from `first_row` a line earlier than a line later. That's
+// 0 when they're in step, and grows evenly over the next line. Noise and blur affect both matches
+// alike, so they don't pull it to either side.
+pub fn Template.lateness(self, seen: [Sum], first_row: Size, over: [Lines]) -> F64 {
+  var sum = 0.0
+  for lines in over {
+    (line, count) = (lines.first, lines.end - lines.first - 1)
+    sum += @covariance(seen[(line + 1) * @strips..], first_row + line, count)
+      - @covariance(seen[line * @strips..], first_row + line + 1, count)
+  }
+
+  sum
+}
+
+// The covariance of the start of `seen` and some rows, times their number of samples.
+fn Template.covariance(self, seen: [Sum], first_row: Size, rows: Size) -> F64 {
+  expected = @rows(first_row, rows)
+  sums = seen[..expected.size]
+  count = rows * @zone_width
+  expected_total = @row_totals[first_row..][..rows].sum()
+  F64(i128(count) * i128(dot(sums, expected)) - i128(total(sums)) * i128(expected_total))
+    / F64(count)
+}
