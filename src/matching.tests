@@ -19,7 +19,8 @@ fn Recording.winners(self, print: Picture) -> List<Fit> {
   Fs.files["scan"] = rig.scan_header(outputs, @layout.zone_width) + @lines.flat_map(
     ((number, samples)) => rig.record(number, rig.with_test_samples(outputs, samples))
   )
-  search.winners(scan_file.open("scan"), print) catch failure {
+  part_size = (3 + @lines.size % 9) * @layout.samples_per_line()
+  search.winners(scan_file.open("scan"), print, part_size) catch failure {
     match failure {
       Refusal(refusal) => fail refusal
       else => panic("the scan can be read")
@@ -429,4 +430,42 @@ test "a scan that doesn't have the whole target is refused" {
     .calibrate(print) fails :at_edge(_)
   expect record(plant_camera(), print, rig.lines(0, 17)).calibrate(print) fails :short_scan(17, 18)
   expect record(plant_camera(), print, [0, 1, 3]).calibrate(print) fails :lost_line(2)
+}
+
+type Scene = passes_once | passes_twice | faint | absent | dead_color
+
+// `calibrate` does the comparing. Wide cells on quiet tape are what let the survey skip a start.
+test "skipping plain tape changes no fit and no refusal" (
+  scene: Scene,
+  tape: Tape,
+  is_noisy: Bool,
+  seed: u16,
+) {
+  var rng = random.new(seed)
+  (zone_width, cell, height) = (40 + rng.below(60), 12 + rng.below(30), 1 + rng.below(12))
+  wiring = rig.any_camera(1, zone_width, Delays { red: 0, green: 1, blue: 2 }, seed)
+  print =
+    rig.picture_of(zone_width, height, (y, x, color) => rig.noise_tape(seed + y, x / cell, color))
+  start = rng.below(4000) - 200
+  var recording = Recording { layout: wiring.layout() }
+  for line in 0..48 {
+    var samples = rig.read_line(wiring, line, (y, x, color) => rig.blend(100 * y - start, place => {
+      seen = on_tape(tape, print, place, x, color)
+      match scene {
+        :passes_once => seen
+        :passes_twice => on_tape(tape, print, place.floor_mod(27), x, color)
+        :faint => 128 + seen / 64
+        :absent => on_tape(tape, print, place + 99, x, color)
+        :dead_color => if color is :green { 7 } else { seen }
+      }
+    }))
+
+    if is_noisy {
+      samples = samples.map(sample => sample / 2 + u8(rng.below(8)))
+    }
+
+    recording.lines.push((u32(line), samples))
+  }
+
+  _ = recording.calibrate(print) catch _ { return }
 }

@@ -1,31 +1,78 @@
-// Searches a scan for the target.
+// Searches a scan for the target, on all cores. They shrink its parts' lines as they read them, a
+// survey keeps the stretches where the target may be, and only those are scored.
+import cores
 import parallel
 import ./calibration { Fit, Refusal }
 import ./camera { Arrangement }
-import ./matching { Stretch }
+import ./matching { Fits }
 import ./picture { Picture }
 import ./scan_file { Part, Scan }
-import ./strips { Adder }
+import ./strips { Adder, Summary }
+import ./survey { Keep, Survey }
 import ./template { Pattern }
 
+const samples_per_part = 2 << 20
+
 pub fn calibrate(scan: Scan, take target: Picture) -> Arrangement {
-  calibration.combine(winners(scan, target), scan.layout.zone_width)
+  calibration.combine(winners(scan, target, samples_per_part), scan.layout.zone_width)
 }
 
 // Returns the fit that's picked for each output.
-pub fn winners(scan: Scan, take target: Picture) -> List<Fit> {
+pub fn winners(scan: Scan, take target: Picture, part_size: Size) -> List<Fit> {
   pattern = pattern_for(scan, target) catch refusal {
     each_line(scan, scan.whole(), _ => {})  // A flaw in the scan itself is reported first.
     fail refusal
   }
 
-  var adder = Adder.new(scan.layout, pattern.strip_widths, 0)
-  each_line(scan, scan.whole(), samples => adder.add(samples))
-  last_start = scan.lines() - pattern.height
-  stretch = Stretch { first: 0, end: last_start + 1, lines: adder.summary }
-  parallel.filled_by(scan.layout.outputs(), output => {
-    matching.fits_in(stretch, output, pattern).winner(output, pattern, last_start)
-  })
+  search = Search {
+    scan,
+    pattern,
+    parts: scan.parts(part_size.ceil_div(scan.layout.samples_per_line())),
+  }
+
+  var found = List<Fit>()
+  for output, near in search.fits(:near_starts, List.filled_by(scan.layout.outputs(), i => i)) {
+    // An output with no near fit is about to be refused, and its best score may be anywhere.
+    fits = if near.has_near() { near } else { search.fits(:all_starts, [output])[0] }
+    found.push(fits.winner(output, pattern, scan.lines() - pattern.height))
+  }
+
+  found
+}
+
+data Search { scan: read Scan, pattern: read Pattern, parts: List<Part> }
+
+// What the survey has kept is scored after about this many sums, which bounds the memory for them.
+const sums_per_batch = 4 << 20
+
+// Returns the fits of each of these outputs.
+fn Search.fits(self, keep: Keep, outputs: [Int]) -> List<Fits> {
+  var fits = List.filled(outputs.size, Fits {})
+  var survey = Survey.new(keep, @scan.layout, @scan.lines(), @pattern)
+  sums_per_part = @parts[0].end.record * @scan.layout.outputs() * @pattern.strip_widths.size
+  for batch in @parts.chunks(sums_per_batch.ceil_div(sums_per_part)) {
+    survey = cores.fold(
+      batch,
+      :in_order,
+      survey,
+      part => @summarize(part),
+      (edit seen, take lines) => seen.add(lines),
+    )
+    stretches = survey.take_stretches()
+    scored = parallel.filled_by(stretches.size * outputs.size, i => {
+      matching.fits_in(stretches[i / outputs.size], outputs[i % outputs.size], @pattern)
+    })
+
+    for i, more in scored { fits[i % outputs.size].append(more) }
+  }
+
+  fits
+}
+
+fn Search.summarize(self, part: Part) -> Summary {
+  var adder = Adder.new(@scan.layout, @pattern.strip_widths, part.start.line)
+  each_line(@scan, part, samples => adder.add(samples))
+  adder.summary
 }
 
 fn pattern_for(scan: Scan, take target: Picture) -> Pattern {
