@@ -24,80 +24,82 @@ pub fn to_score(ratio: F64) -> Score {
 
 pub fn total(sums: [Sum]) -> Int { sums.sum(sum => Int(sum)) }
 
-// This many products fit in a u32, which keeps the vectors' lanes narrow.
-const max_products = 512
-
-// Each lane takes two products in a step.
-const lanes = 16
-const step = 2 * lanes
-const block = lanes * max_products
-
-pub fn dot(seen: [Sum], expected: [u8]) -> Int {
+pub simd fn dot(seen: [Sum], expected: [u8]) -> Int {
   require seen.size == expected.size
 
-  dots<1, 1>(seen, 0, [expected])[0][0]
+  var sum = 0
+  for i in 0..seen.size { sum += Int(seen[i]) * expected[i] }
+  sum
 }
 
-// Multiplies each of `expected` with `seen` from n starts, which are `stride` apart. Doing several
-// at once saves loads.
-pub simd fn dots<m, n>(seen: [Sum], stride: u16, expected: [[u8]; m]) -> [[Int; n]; m] {
+pub const starts_at_once = 4
+
+// In a step, each lane of a vector takes a pair of products. A block's pairs fit in a u32.
+const lanes = 16
+const step = 2 * lanes
+const max_pair = 2 * 32_767 * 255
+const block = 256 * step
+
+type Pair = u32 where it <= max_pair
+
+// Multiplies both `a` and `b` with `seen`, from four starts that are `stride` apart. Doing eight at
+// once saves loads.
+pub simd fn dots(seen: [Sum], stride: u16, a: [u8], b: [u8]) -> [[Int; 2]; starts_at_once] {
+  require b.size == a.size, seen.size >= a.size + (starts_at_once - 1) * Int(stride)
+
   simd512.enable()
-  size = expected[0].size
-  whole = size - size % step
-  var totals = [[0; n]; m]
+  whole = a.size - a.size % step
+  var totals = [[0; 2]; starts_at_once]
   for first in 0..whole by block {
-    var sums = [[[u32(0); lanes]; n]; m]
-    for done in 0..min(whole - first, block) / step {
-      invariant every j in 0..m {
-        every i in 0..n {
-          every k in 0..lanes { sums[j][i][k] <= done * max_pair }
-        }
-      }
-
-      at = first + done * step
-      for j in 0..m {
-        for i in 0..n {
-          sums[j][i] = plus_products(
-            sums[j][i],
-            u8(done),
-            seen[at + i * stride..][..step],
-            expected[j][at..][..step],
-          )
-        }
-      }
-    }
-
-    for j in 0..m {
-      for i in 0..n {
-        var sum = 0
-        for k in 0..lanes { sum += sums[j][i][k] }
-        totals[j][i] += sum
-      }
+    size = min(whole - first, block)
+    sums = block_dots(seen[first..], stride, a[first..][..size], b[first..][..size])
+    for i in 0..2 * starts_at_once {
+      var sum = 0
+      for k in 0..lanes { sum += sums[i * lanes + k] }
+      totals[i / 2][i % 2] += sum
     }
   }
 
-  for at in whole..size {
-    for j in 0..m {
-      for i in 0..n { totals[j][i] += Int(seen[at + i * stride]) * expected[j][at] }
-    }
+  if whole == a.size { return totals }
+  for i in 0..starts_at_once {
+    rest = seen[i * stride..][whole..a.size]
+    totals[i][0] += dot(rest, a[whole..])
+    totals[i][1] += dot(rest, b[whole..])
   }
 
   totals
 }
 
-const max_pair = 2 * 32_767 * 255
+const all_lanes = 2 * starts_at_once * lanes
 
-inline fn plus_products(sums: [u32; lanes], done: u8, a: [Sum], b: [u8]) -> [u32; lanes] {
-  require a.size == step, b.size == step
-  proved require every k in 0..lanes { sums[k] <= Int(done) * max_pair }
-  claim every k in 0..lanes { result[k] <= (Int(done) + 1) * max_pair }
+inline fn block_dots(seen: [Sum], stride: u16, a: [u8], b: [u8]) -> [u32; all_lanes] {
+  require a.size <= block, b.size == a.size
+  require seen.size >= a.size + (starts_at_once - 1) * Int(stride)
 
-  var more = [u32(0); lanes]
-  for k in 0..lanes {
-    invariant every j in 0..lanes { more[j] <= (Int(done) + 1) * max_pair }
+  var sums = [u32(0); all_lanes]
+  for done in 0..a.size / step {
+    invariant every k in 0..all_lanes { sums[k] <= done * max_pair }
 
-    more[k] = sums[k] + u32(i32(a[2 * k]) * b[2 * k] + i32(a[2 * k + 1]) * b[2 * k + 1])
+    at = done * step
+    var pairs = [Pair(0); all_lanes]
+    for i in 0..starts_at_once {
+      part = seen[at + i * stride..][..step]
+      for k in 0..lanes { pairs[2 * i * lanes + k] = pair(part, a[at..][..step], k) }
+      for k in 0..lanes {
+        pairs[(2 * i + 1) * lanes + k] = pair(part, b[at..][..step], k)
+      }
+    }
+
+    for k in 0..all_lanes {
+      invariant every j in 0..all_lanes { sums[j] <= (done + Int(j < k)) * max_pair }
+
+      sums[k] += pairs[k]
+    }
   }
 
-  more
+  sums
+}
+
+inline fn pair(seen: [Sum], expected: [u8], lane: Int) -> Pair {
+  Pair(i32(seen[2 * lane]) * expected[2 * lane] + i32(seen[2 * lane + 1]) * expected[2 * lane + 1])
 }

@@ -1,7 +1,7 @@
 // Scores an output against each part of the target, on each line of a stretch and between lines.
 // The score is a correlation, so an output's gain and black level don't matter.
 import ./calibration { Fit, Score, Time, one_line }
-import ./correlation { Sums, total }
+import ./correlation { Sums, starts_at_once, total }
 import ./strips { Sum, Summary }
 import ./template { Pattern, Template, on_line, on_next_line }
 
@@ -83,8 +83,6 @@ pub fn fits_in(stretch: Stretch, output: Size, pattern: Pattern) -> Fits {
   fits
 }
 
-const starts_at_once = 4
-
 // Each fit comes with its template's index.
 fn fits_on_lines(stream: Stream, stretch: Stretch, pattern: Pattern) -> List<(Size, Fit)> {
   windows = List.filled_by(stretch.end - stretch.first, i => Spread.of(Sums {
@@ -99,15 +97,15 @@ fn fits_on_lines(stream: Stream, stretch: Stretch, pattern: Pattern) -> List<(Si
   var found = List<(Size, Fit)>(), least = -10_000
   for pair in 0..pattern.templates.size by 2 {
     both = pattern.templates[pair..][..2]
-    samples = [both[0].samples(), both[1].samples()]
+    (forward, backward) = (both[0].samples(), both[1].samples())
     expected = Spread.of(both[0].sums)  // A mirror image has the same.
     for first in 0..windows.size by starts_at_once {
-      products = correlation.dots<2, starts_at_once>(seen[first * strips..], u16(strips), samples)
+      products = correlation.dots(seen[first * strips..], u16(strips), forward, backward)
       for i, window in windows[first..].first_items(starts_at_once) {
         too_few = window.too_few_products(expected, least)
         for j in 0..2 {
-          if F64(products[j][i]) < too_few { continue }
-          score = correlation.score(window.sums, expected.sums, products[j][i])
+          if F64(products[i][j]) < too_few { continue }
+          score = correlation.score(window.sums, expected.sums, products[i][j])
           if score < least { continue }
           if found.first() is some((_, best)) and best.score < min_near_score { found.clear() }
           start = (stretch.first + first + i) * one_line
