@@ -25,7 +25,10 @@ fn Stream.of(lines: Summary, output: Size, widths: [u8]) -> Stream {
     end: lines.end,
     widths,
     sums: List.filled_by(count * widths.size, i => lines.sums[i * lines.outputs + output]),
-    squares: List.filled_by(count, i => Int(lines.moments_on(lines.first + i).squares[output])),
+    squares: List.filled_by(
+      count,
+      i => lines.moments[i * lines.outputs + output].squares.to_int() else panic("it's whole"),
+    ),
   }
 }
 

@@ -71,6 +71,7 @@ fn Search.fits(self, keep: Keep, outputs: [Int]) -> List<Fits> {
 
 fn Search.summarize(self, part: Part) -> Summary {
   var adder = Adder.new(@scan.layout, @pattern.strip_widths, part.start.line)
+  adder.summary.reserve(part.end.record - part.start.record)
   each_line(@scan, part, samples => adder.add(samples))
   adder.summary
 }

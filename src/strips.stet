@@ -50,26 +50,22 @@ pub data Summary {
   end: Size,
   outputs: Size,
   strips: Size,
-  sums: List<Sum> = [],     // by line, then strip, then output
-  moments: List<u32> = [],  // each line's `Moments`, field after field
+  sums: List<Sum> = [],         // by line, then strip, then output
+  moments: List<Moments> = [],  // by line, then output
 }
 
-// What each output's samples add up to, on one line.
+// What an output's samples add up to. These are whole numbers, so their own sums stay exact.
 pub data Moments {
-  values: [u32],
-  squares: [u32],
-  smooth_squares: [u32],  // with each sample replaced by its strip's mean, and over by 1/2 or more
+  values: F64 = 0.0,
+  squares: F64 = 0.0,
+  smooth_squares: F64 = 0.0,  // with each sample replaced by its strip's mean, and 1 or 2 over
 }
 
-pub fn Summary.sums_on(self, line: Size) -> [Sum] { @sums.chunk(line - @first, @strips * @outputs) }
+pub fn Summary.moments_on(self, line: Size) -> [Moments] { @moments.chunk(line - @first, @outputs) }
 
-pub fn Summary.moments_on(self, line: Size) -> Moments {
-  all = @moments.chunk(line - @first, 3 * @outputs)
-  Moments {
-    values: all.chunk(0, @outputs),
-    squares: all.chunk(1, @outputs),
-    smooth_squares: all.chunk(2, @outputs),
-  }
+pub fn Summary.reserve(edit self, lines: Size) {
+  @sums.reserve(lines * @strips * @outputs)
+  @moments.reserve(lines * @outputs)
 }
 
 pub fn Summary.empty_at(self, line: Size) -> Summary {
@@ -80,13 +76,13 @@ pub fn Summary.empty_at(self, line: Size) -> Summary {
 pub fn Summary.extend_to(edit self, end: Size, source: Summary) {
   (from, to) = (@end - source.first, end - source.first)
   @sums.extend(source.sums[from * @strips * @outputs..to * @strips * @outputs])
-  @moments.extend(source.moments[from * 3 * @outputs..to * 3 * @outputs])
+  @moments.extend(source.moments[from * @outputs..to * @outputs])
   @end = end
 }
 
 pub fn Summary.drop_before(edit self, line: Size) {
   @sums.remove_range(0, (line - @first) * @strips * @outputs)
-  @moments.remove_range(0, (line - @first) * 3 * @outputs)
+  @moments.remove_range(0, (line - @first) * @outputs)
   @first = line
 }
 
@@ -95,19 +91,17 @@ const lanes = 16
 // There are three colors, so a round is a multiple of three vectors.
 const group = 3 * lanes
 
-// Adds up samples where they lie, with no shuffles. A *round* is the fewest clocks that fill whole
-// vectors, so from one round to the next each lane stays with the same output.
+// Adds up samples where they lie, without sorting them. A *round* is the fewest clocks that fill
+// whole vectors, so from one round to the next each lane stays with the same output.
 pub type Adder {
-  pub readonly summary: Summary,
+  pub summary: Summary,
   widths: [u8],
-  round_clocks: Size,
+  round_clocks: u8,
 
   // Scratch space. Each has room for a vector that begins at its last item.
-  lane_sums: List<u32>,
-  lane_squares: List<u32>,
+  lane_sums: List<u16>,
+  lane_squares: List<F64>,
   sums: List<Sum>,
-  values: List<u32>,
-  smooth_squares: List<F64>,
 }
 
 pub fn Adder.new(layout: Layout, widths: [u8], first_line: Size) -> Adder {
@@ -116,112 +110,131 @@ pub fn Adder.new(layout: Layout, widths: [u8], first_line: Size) -> Adder {
   Adder {
     summary: Summary { first: first_line, end: first_line, outputs, strips: widths.size },
     widths,
-    round_clocks,
-    lane_sums: List.filled(round_clocks * outputs + lanes, u32(0)),
-    lane_squares: List.filled(round_clocks * outputs + lanes, u32(0)),
+    round_clocks: u8(round_clocks),
+    lane_sums: List.filled(round_clocks * outputs + lanes, u16(0)),
+    lane_squares: List.filled(round_clocks * outputs + lanes, 0.0),
     sums: List.filled(widths.size * outputs + lanes, Sum(0)),
-    values: List.filled(outputs + lanes, u32(0)),
-    smooth_squares: List.filled(outputs + lanes, 0.0),
   }
 }
 
-pub simd fn Adder.add(edit self, samples: [u8]) {
-  simd512.enable()
-  outputs = @summary.outputs
-  round = @round_clocks * outputs
-  @lane_squares.fill(0)
-  @values.fill(0)
-  @smooth_squares.fill(1.5)
-
-  var at: Size = 0
-  for strip, width in @widths {
-    sent = samples[at..][..Int(width) * outputs]
-    at += sent.size
-    add_rounds(
-      sent,
-      u8(width >> @round_clocks.trailing_zeros()),
-      edit @lane_sums[..round],
-      edit @lane_squares[..round],
-    )
-    share = 1.0 / F64(width)
-    for first in 0..outputs by lanes {
-      sum = gather(@lane_sums[first..], outputs, min(@round_clocks, width))
-      edit sums = @sums[strip * outputs + first..][..lanes]
-      for k in 0..lanes { sums[k] = Sum(sum[k]) }
-      edit values = @values[first..][..lanes]
-      for k in 0..lanes { values[k] += sum[k] }
-      edit smooth = @smooth_squares[first..][..lanes]
-      for k in 0..lanes { smooth[k] += F64(sum[k]) * F64(sum[k]) * share }
-    }
-  }
-
-  @summary.sums.extend(@sums[..@widths.size * outputs])
-  @summary.moments.extend(@values[..outputs])
-  for first in 0..outputs by lanes {
-    squares = gather(@lane_squares[first..], outputs, @round_clocks)
-    @summary.moments.extend(squares.first_items(outputs - first))
-  }
-
-  for smooth in @smooth_squares[..outputs] {
-    @summary.moments.push(u32(smooth.to_int() else panic("it's finite")))
-  }
-
+pub fn Adder.add(edit self, samples: [u8]) {
+  @add_strips(samples)
+  @summary.sums.extend(@sums[..@sums.size - lanes])
+  @add_moments()
   @summary.end += 1
 }
 
-// Sets each lane's sum, and adds to its squares.
-inline fn add_rounds(samples: [u8], rounds: u8, edit sums: [u32], edit squares: [u32]) {
-  require 0 < sums.size <= lanes * 65_535, squares.size == sums.size
+simd fn Adder.add_strips(edit self, samples: [u8]) {
+  simd512.enable()
+  outputs = u16(@summary.outputs)
+  round = Int(@round_clocks) * outputs
+  for edit square in @lane_squares { square = 0.0 }
 
-  round = sums.size
-  end = rounds * round
-  for first in 0..round by group {
-    (sum, square) = add_group(samples, first, round, rounds)
-    edit to_sums = sums[first..][..group]
-    for k in 0..group { to_sums[k] = sum[k] }
-    edit to_squares = squares[first..][..group]
-    for k in 0..group { to_squares[k] += square[k] }
-  }
-
-  for lane, sample in samples[end..] {
-    sums[lane] += sample
-    squares[lane] += u32(sample) * sample
+  var rest = samples
+  for strip, width in @widths {
+    sent = rest[..Int(width) * outputs]
+    rest = rest[sent.size..]
+    pairs = (width / 2) >> @round_clocks.trailing_zeros()
+    add_rounds(sent, pairs, edit @lane_sums[..round], edit @lane_squares[..round])
+    for first in 0..Int(outputs) by lanes {
+      sum = gather(@lane_sums[first..], outputs, min(@round_clocks, width))
+      edit sums = @sums[strip * outputs + first..][..lanes]
+      for k in 0..lanes { sums[k] = Sum(sum[k]) }
+    }
   }
 }
 
-inline fn add_group(
-  samples: [u8],
-  first: Size,
-  round: Size,
-  rounds: u8,
-) -> ([u32; group], [u32; group]) {
-  var sum = [u32(0); group], square = [u32(0); group], at = first
-  for n in 0..Int(rounds) {
-    invariant every k in 0..group { sum[k] <= 255 * n and square[k] <= 255 * 255 * n }
+// Sets each lane's sum, and adds to its squares. `samples` has this many whole pairs of rounds.
+inline fn add_rounds(samples: [u8], pairs: u8, edit sums: [u16], edit squares: [F64]) {
+  require 0 < sums.size <= lanes * 65_535, squares.size == sums.size, pairs <= max_width / 2
 
-    sent = samples[at..][..group]
+  round = sums.size
+  for first in 0..round by group {
+    (sum, square) = add_group(samples, first, round, pairs)
+    edit to_sums = sums[first..][..group]
+    for k in 0..group { to_sums[k] = u16(sum[k]) }
+    edit to_squares = squares[first..][..group]
+    for k in 0..group { to_squares[k] += F64(square[k]) }
+  }
+
+  for left_over in samples[2 * Int(pairs) * round..].chunks(round) {
+    for lane, sample in left_over {
+      sums[lane] += sample
+      squares[lane] += F64(i32(sample) * sample)
+    }
+  }
+}
+
+type Lanes = [i32; group]
+
+// Two samples' squares are added in one instruction.
+inline fn add_group(samples: [u8], first: Size, round: Size, pairs: u8) -> (Lanes, Lanes) {
+  var sum = [i32(0); group], square = [i32(0); group], at = first
+  for n in 0..Int(pairs) {
+    invariant every k in 0..group { are_within(sum[k], square[k], n) }
+
+    sent = samples[at..at + round + group]
     for k in 0..group {
-      invariant every j in 0..group {
-        sum[j] <= 255 * (n + Int(j < k)) and square[j] <= 255 * 255 * (n + Int(j < k))
-      }
+      invariant every j in 0..group { are_within(sum[j], square[j], n + Int(j < k)) }
 
-      sum[k] += sent[k]
-      square[k] += u32(i32(i16(sent[k])) * i16(sent[k]))
+      (a, b) = (i32(sent[k]), i32(sent[round + k]))
+      sum[k] += a + b
+      square[k] += a * a + b * b
     }
 
-    at += round
+    at += 2 * round
   }
 
   (sum, square)
 }
 
+spec fn are_within(sum: Int, square: Int, pairs: Int) -> Bool {
+  0 <= sum <= 2 * 255 * pairs and 0 <= square <= 2 * 255 * 255 * pairs
+}
+
 // Adds up the lanes that belong to each of 16 outputs.
-inline fn gather(by_lane: [u32], outputs: Size, clocks: Size) -> [u32; lanes] {
+inline fn gather(by_lane: [u16], outputs: u16, clocks: u8) -> [u32; lanes] {
   var sum = [u32(0); lanes]
-  for clock in 0..clocks {
+  for clock in 0..Int(clocks) {
+    invariant every k in 0..lanes { sum[k] <= 65_535 * clock }
+
     more = by_lane[clock * outputs..][..lanes]
-    for k in 0..lanes { sum[k] += more[k] }
+    for k in 0..lanes {
+      invariant every j in 0..lanes { sum[j] <= 65_535 * (clock + Int(j < k)) }
+
+      sum[k] += more[k]
+    }
   }
 
   sum
+}
+
+simd fn Adder.add_moments(edit self) {
+  simd512.enable()
+  outputs = u16(@summary.outputs)
+  for first in 0..Int(outputs) by lanes {
+    var values = [0.0; lanes], squares = [0.0; lanes], smooth = [1.0; lanes]
+    for strip, width in @widths {
+      sums = @sums[strip * outputs + first..][..lanes]
+      share = 1.0 / F64(width)
+      var sum = [0.0; lanes]
+      for k in 0..lanes { sum[k] = F64(i32(sums[k])) }
+      for k in 0..lanes { values[k] += sum[k] }
+      for k in 0..lanes { smooth[k] += sum[k] * sum[k] * share }
+    }
+
+    for clock in 0..Int(@round_clocks) {
+      more = @lane_squares[clock * outputs + first..][..lanes]
+      for k in 0..lanes { squares[k] += more[k] }
+    }
+
+    for k in 0..lanes { smooth[k] = smooth[k].ceil() }
+    for k in 0..min(lanes, outputs - first) {
+      @summary.moments.push(Moments {
+        values: values[k],
+        squares: squares[k],
+        smooth_squares: smooth[k],
+      })
+    }
+  }
 }

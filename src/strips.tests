@@ -26,17 +26,18 @@ fn expect_plain_sums(zones: Int, widths: [u8], sample: fn() -> u8) {
     moments = adder.summary.moments_on(line)
     for output in 0..outputs {
       sent = List.filled_by(layout.zone_width, clock => Int(samples[clock * outputs + output]))
-      expect moments.values[output] == sent.sum()
-      expect moments.squares[output] == sent.sum(x => x * x)
+      expect moments[output].values == F64(sent.sum())
+      expect moments[output].squares == F64(sent.sum(x => x * x))
       var clock = 0, smooth = 0.0
       for strip, width in widths {
         sum = sent[clock..clock + width].sum()
-        expect adder.summary.sums_on(line)[strip * outputs + output] == sum
+        expect adder.summary.sums.chunk(line - 7, widths.size * outputs)[strip * outputs + output]
+          == sum
         smooth += F64(sum * sum) / F64(width)
         clock += width
       }
 
-      expect 0.499 < F64(moments.smooth_squares[output]) - smooth < 1.501
+      expect 0.999 < moments[output].smooth_squares - smooth < 2.001
     }
   }
 }

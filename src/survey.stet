@@ -19,12 +19,12 @@ pub type Survey {
   scan_lines: Size,
   next_start: Size = 0,
   recent: Summary,
-  window: Window,  // over the lines that the target would cover from the last start
+  zone_width: Size,
+  window: List<Moments>,  // each output's, over the lines that the last start covers
   kept: List<Stretch> = [],
 }
 
 pub fn Survey.new(keep: Keep, layout: Layout, scan_lines: Size, pattern: Pattern) -> Survey {
-  zeros = List.filled(layout.outputs(), 0.0)
   Survey {
     keep,
     height: pattern.height,
@@ -35,12 +35,8 @@ pub fn Survey.new(keep: Keep, layout: Layout, scan_lines: Size, pattern: Pattern
       outputs: layout.outputs(),
       strips: pattern.strip_widths.size,
     },
-    window: Window {
-      count: F64(pattern.height * layout.zone_width),
-      values: zeros,
-      squares: zeros,
-      smooth_squares: zeros,
-    },
+    zone_width: layout.zone_width,
+    window: List.filled(layout.outputs(), Moments {}),
   }
 }
 
@@ -49,7 +45,10 @@ pub fn Survey.add(edit self, lines: Summary) {
   @recent.extend_to(lines.end, lines)
   while @next_start + @height <= @scan_lines and @end_of_lines(@next_start) <= @recent.end {
     @move_window(@next_start)
-    if @keep is :all_starts or @window.may_be_near() { @keep_start(@next_start) }
+    if @keep is :all_starts or may_be_near(@window, F64(@height * @zone_width)) {
+      @keep_start(@next_start)
+    }
+
     @next_start += 1
   }
 
@@ -67,10 +66,10 @@ fn Survey.end_of_lines(self, start: Size) -> Size {
 
 fn Survey.move_window(edit self, start: Size) {
   if start == 0 {
-    for line in 0..@height { @window.add(@recent.moments_on(line), 1.0) }
+    for line in 0..@height { add_each(edit @window, @recent.moments_on(line), 1.0) }
   } else {
-    @window.add(@recent.moments_on(start - 1), -1.0)
-    @window.add(@recent.moments_on(start + @height - 1), 1.0)
+    add_each(edit @window, @recent.moments_on(start - 1), -1.0)
+    add_each(edit @window, @recent.moments_on(start + @height - 1), 1.0)
   }
 }
 
@@ -92,29 +91,23 @@ fn Survey.keep_start(edit self, start: Size) {
   stretch.lines.extend_to(end_line, @recent)
 }
 
-// Each output's moments, added up over `count` samples. They're whole numbers, so they stay exact.
-type Window { count: F64, values: List<F64>, squares: List<F64>, smooth_squares: List<F64> }
+simd fn add_each(edit totals: [Moments], line: [Moments], sign: F64) {
+  require line.size == totals.size
 
-simd fn Window.add(edit self, line: Moments, sign: F64) {
-  add_each(edit @values, line.values, sign)
-  add_each(edit @squares, line.squares, sign)
-  add_each(edit @smooth_squares, line.smooth_squares, sign)
+  for i in 0..totals.size {
+    totals[i].values += sign * line[i].values
+    totals[i].squares += sign * line[i].squares
+    totals[i].smooth_squares += sign * line[i].smooth_squares
+  }
 }
 
-inline fn add_each(edit totals: [F64], more: [u32], sign: F64) {
-  require more.size == totals.size
-
-  for i in 0..totals.size { totals[i] += sign * F64(more[i]) }
-}
-
-simd fn Window.may_be_near(self) -> Bool {
-  require @squares.size == @values.size, @smooth_squares.size == @values.size
-
+// Whether any output's `count` samples could get a near score.
+simd fn may_be_near(window: [Moments], count: F64) -> Bool {
   var near = 0
-  for i in 0..@values.size {
-    level = @values[i] / @count * @values[i]
-    variance = @squares[i] - level
-    near += Int((variance != 0.0) & (@smooth_squares[i] - level >= min_share * variance))
+  for seen in window {
+    level = seen.values / count * seen.values
+    variance = seen.squares - level
+    near += Int((variance != 0.0) & (seen.smooth_squares - level >= min_share * variance))
   }
 
   near > 0
