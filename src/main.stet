@@ -80,7 +80,7 @@ fn calibrate(scan_path: Path, target_path: Path, out: Path) -> u8 {
 
   refuse_to_overwrite(scan_path, out)
   refuse_to_overwrite(target_path, out)
-  print = picture.from_ppm(io.read(target_path)) catch picture.BadPpm(e) {
+  print = picture.open_ppm(target_path) catch picture.BadPpm(e) {
     fail unusable(target_path, e.message)
   }
 
@@ -93,7 +93,7 @@ fn calibrate(scan_path: Path, target_path: Path, out: Path) -> u8 {
   exit_clean
 }
 
-fn find_arrangement(scan_path: Path, take print: picture.Picture) -> Arrangement {
+fn find_arrangement(scan_path: Path, print: picture.Rows) -> Arrangement {
   scan = scan_file.open(scan_path)
   if scan.layout.width() != print.width {
     fail unusable(

@@ -20,7 +20,7 @@ fn Recording.winners(self, print: Picture) -> List<Fit> {
     ((number, samples)) => rig.record(number, rig.with_test_samples(outputs, samples))
   )
   part_size = (3 + @lines.size % 9) * @layout.samples_per_line()
-  search.winners(scan_file.open("scan"), print, part_size) catch failure {
+  search.winners(scan_file.open("scan"), print.rows(), part_size) catch failure {
     match failure {
       Refusal(refusal) => fail refusal
       else => panic("the scan can be read")

@@ -1,3 +1,7 @@
+import system { FakeDisk }
+
+with Fs, Disk, FileInfo, FileControl = FakeDisk.new()
+
 test "a PPM with comments, whose first pixel looks like spaces" {
   picture = from_ppm("P6 # made by hand\n#\r2\t1\n255\n\n  abc")
   expect (picture.width, picture.height) == (2, 1)
@@ -25,4 +29,26 @@ test "no damage to a PPM makes the reader panic" (position: u8, new_byte: u8?) {
   if new_byte is some(byte) { file[index] = byte } else { file.truncate(index) }
   picture = from_ppm(file) catch _ { return }
   expect file.ends_with(picture.pixels)
+}
+
+fn all_rows(rows: Rows) -> List<u8> {
+  var pixels = List<u8>()
+  rows.each_row(row => pixels.extend(row))
+  pixels
+}
+
+test "a PPM's rows are its pixels, however long it and its header are" {
+  (comment, height) = ("x".repeat(each(0, 238, 240, 242, 244, 300)), each(1, 9000))
+  pixels = List.filled_by(3 * 3 * height, i => u8(i % 251))
+  io.save("ppm", concat(["P6 #{comment}\n3 {height} 255\n", pixels]))
+  rows = open_ppm("ppm")
+  expect (rows.width, rows.height) == (3, height) and all_rows(rows) == pixels
+}
+
+test "a PPM that's cut short is refused, before it's opened or after" {
+  io.save("ppm", concat(["P6 10 10 255\n", List.filled(300, u8(1))]))
+  rows = open_ppm("ppm")
+  io.open_to_write("ppm").resize(300)
+  expect all_rows(rows) fails io.Error { reason: :changed, .. }
+  expect open_ppm("ppm") fails BadPpm(:wrong_size)
 }

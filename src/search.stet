@@ -5,20 +5,20 @@ import parallel
 import ./calibration { Fit, Refusal }
 import ./camera { Arrangement }
 import ./matching { Fits }
-import ./picture { Picture }
+import ./picture { Rows }
 import ./scan_file { Part, Scan }
 import ./strips { Adder, Summary }
 import ./survey { Keep, Survey }
 import ./template { Pattern }
 
-const samples_per_part = 2 << 20
+const samples_per_part = 1 << 20
 
-pub fn calibrate(scan: Scan, take target: Picture) -> Arrangement {
+pub fn calibrate(scan: Scan, target: Rows) -> Arrangement {
   calibration.combine(winners(scan, target, samples_per_part), scan.layout.zone_width)
 }
 
 // Returns the fit that's picked for each output.
-pub fn winners(scan: Scan, take target: Picture, part_size: Size) -> List<Fit> {
+pub fn winners(scan: Scan, target: Rows, part_size: Size) -> List<Fit> {
   pattern = pattern_for(scan, target) catch refusal {
     each_line(scan, scan.whole(), _ => {})  // A flaw in the scan itself is reported first.
     fail refusal
@@ -76,7 +76,7 @@ fn Search.summarize(self, part: Part) -> Summary {
   adder.summary
 }
 
-fn pattern_for(scan: Scan, take target: Picture) -> Pattern {
+fn pattern_for(scan: Scan, target: Rows) -> Pattern {
   // `locate` needs a line to spare on each side of the target.
   if scan.lines() < target.height + 2 { fail Refusal.short_scan(scan.lines(), target.height + 2) }
   Pattern.of(target, scan.layout)

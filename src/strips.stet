@@ -5,7 +5,7 @@
 // their squares. The standard target has about 8 strips, and a fine one has one for each clock.
 import cpu/simd512
 import ./camera { Layout }
-import ./picture { Picture }
+import ./picture { Rows }
 
 pub type Sum = i16 where it >= 0
 
@@ -13,7 +13,7 @@ pub type Sum = i16 where it >= 0
 const max_width = 128
 
 // Returns the strips' widths, in order.
-pub fn of(target: Picture, zone_width: Size) -> List<u8> {
+pub fn of(target: Rows, zone_width: Size) -> List<u8> {
   var is_edge = List.filled(zone_width + 1, false)
   for i, change in changes_across(target) {
     if change == 0 { continue }
@@ -34,14 +34,16 @@ pub fn of(target: Picture, zone_width: Size) -> List<u8> {
 }
 
 // For each color of each column, the bits that differ in the next column, on any row.
-simd fn changes_across(target: Picture) -> List<u8> {
+fn changes_across(target: Rows) -> List<u8> {
   var changes = List.filled(3 * (target.width - 1), u8(0))
-  for row in target.pixels.chunks(3 * target.width) {
-    (left, right) = (row[..changes.size], row[3..][..changes.size])
-    for i in 0..changes.size { changes[i] |= left[i] ^ right[i] }
-  }
-
+  target.each_row(row => add_changes(row[..row.size - 3], row[3..], edit changes))
   changes
+}
+
+simd fn add_changes(left: [u8], right: [u8], edit changes: [u8]) {
+  require left.size == changes.size, right.size == changes.size
+
+  for i in 0..changes.size { changes[i] |= left[i] ^ right[i] }
 }
 
 // The lines from `first` up to `end`, shrunk.

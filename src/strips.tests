@@ -1,19 +1,23 @@
 import random
+import system { FakeDisk }
 import ./rig
 import ./target
 
+with Fs, Disk, FileInfo, FileControl = FakeDisk.new()
+
 test "the standard target's strips are its cells" {
-  expect of(target.standard(Layout { zones: 2, zone_width: 40 }), 40) == List.filled(8, u8(5))
+  expect of(target.standard(Layout { zones: 2, zone_width: 40 }).rows(), 40)
+    == List.filled(8, u8(5))
 }
 
 test "a change in any zone, row or color is an edge in both directions" {
   (row, changed) = (each(0..3), each(camera.Color.all))
   print = rig.picture_of(20, 3, (y, x, color) => u8(Int(y == row and color == changed and x >= 13)))
-  expect of(print, 10) == [3, 4, 3]
+  expect of(print.rows(), 10) == [3, 4, 3]
 }
 
 test "a strip is never too wide for its sum" {
-  expect of(rig.picture_of(300, 2, (y, _, _) => u8(y)), 300) == [128, 128, 44]
+  expect of(rig.picture_of(300, 2, (y, _, _) => u8(y)).rows(), 300) == [128, 128, 44]
 }
 
 fn expect_plain_sums(zones: Int, widths: [u8], sample: fn() -> u8) {

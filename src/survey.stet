@@ -78,11 +78,13 @@ const starts_per_stretch = 256
 
 fn Survey.keep_start(edit self, start: Size) {
   first_line = first_of_lines(start)
-  continues = @kept.last() is some(last)
-    and last.lines.end >= first_line
-    and start - last.first < starts_per_stretch + @height
+  max_starts = starts_per_stretch + @height
+  continues =
+    @kept.last() is some(last) and last.lines.end >= first_line and start - last.first < max_starts
   if not continues {
-    @kept.push(Stretch { first: start, end: start, lines: @recent.empty_at(first_line) })
+    var lines = @recent.empty_at(first_line)
+    lines.reserve(@end_of_lines(start + max_starts) - first_line)
+    @kept.push(Stretch { first: start, end: start, lines })
   }
 
   end_line = @end_of_lines(start)

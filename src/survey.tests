@@ -5,7 +5,7 @@ import ./strips { Adder }
 test "of slightly noisy tape, only the starts that overlap the target are kept" {
   wiring = rig.any_camera(1, 256, Delays { red: 0, green: 0, blue: 0 }, 1)
   print = rig.picture_of(256, 8, (y, x, color) => rig.noise_tape(y, x / 64, color))
-  pattern = Pattern.of(print, wiring.layout())
+  pattern = Pattern.of(print.rows(), wiring.layout())
   var survey = Survey.new(:near_starts, wiring.layout(), 50, pattern)
   for line in 0..50 {
     var adder = Adder.new(wiring.layout(), pattern.strip_widths, line)

@@ -3,7 +3,7 @@
 import ./calibration { Refusal, Score }
 import ./camera { Color, Direction, Layout, Route }
 import ./correlation { Sums, dot, total }
-import ./picture { Picture }
+import ./picture { Rows }
 import ./strips { Sum }
 
 pub data Template {
@@ -25,63 +25,89 @@ pub data Lines { first: Size, end: Size }
 // All that calibration keeps of a target. Each forward template is followed by its mirror image.
 pub data Pattern { height: Size, strip_widths: List<u8>, templates: List<Template> }
 
-pub fn Pattern.of(target: Picture, layout: Layout) -> Pattern {
+pub fn Pattern.of(target: Rows, layout: Layout) -> Pattern {
   require target.width == layout.width()
 
   strip_widths = strips.of(target, layout.zone_width)
-  var templates = List<Template>()
-  for color in Color.all {
-    for zone in 0..layout.zones {
-      for direction in Direction.all {
-        route = Route { color, zone, direction }
-        templates.push(Template.of(target, route, layout.zone_width, strip_widths))
-      }
+  routes = all_routes(layout)
+  places = routes.map(route => places_in_row(route, layout.zone_width, strip_widths))
+  var samples = List.filled(routes.size, List.filled(target.height * strip_widths.size, u8(0)))
+  var at: Size = 0
+  target.each_row(row => {
+    for i, edit taken in samples {
+      for strip, place in places[i] { taken[at + strip] = row[place] }
     }
-  }
+
+    at += strip_widths.size
+  })
+
+  templates = List.filled_by(routes.size, i => {
+    Template.of(routes[i], replace(edit samples[i], []), layout.zone_width, strip_widths)
+  })
 
   Pattern { height: target.height, strip_widths, templates }
 }
 
-fn Template.of(target: Picture, route: Route, zone_width: Size, widths: [u8]) -> Template {
-  var samples = List<u8>(), sent = List<Sum>()
-  for row in 0..target.height {
-    var clock = 0
-    for width in widths {
-      column = if route.direction is :forward { clock } else { zone_width - 1 - clock }
-      value = target.value(route.zone * zone_width + column, row, route.color)
-      samples.push(value)
-      sent.push(Sum(Int(value) * width))
-      clock += width
+fn all_routes(layout: Layout) -> List<Route> {
+  var routes = List<Route>()
+  for color in Color.all {
+    for zone in 0..layout.zones {
+      for direction in Direction.all { routes.push(Route { color, zone, direction }) }
     }
   }
 
-  count = target.height * zone_width
+  routes
+}
+
+// Where a route finds each strip's value, in a row of pixels.
+fn places_in_row(route: Route, zone_width: Size, widths: [u8]) -> List<Size> {
+  var places = List<Size>(), clock = 0
+  for width in widths {
+    column = if route.direction is :forward { clock } else { zone_width - 1 - clock }
+    places.push(3 * (route.zone * zone_width + column) + Int(route.color))
+    clock += width
+  }
+
+  places
+}
+
+fn Template.of(route: Route, samples: [u8], zone_width: Size, widths: [u8]) -> Template {
+  height = samples.size / widths.size
+  sent = sums_of(samples, widths)
+  count = height * zone_width
   sums = Sums { count, values: total(sent), squares: dot(sent, samples) }
   if sums.scatter() == 0 { fail Refusal.blank_zone(route.color, route.zone) }
   gray = List.filled(widths.size, u8(sums.values / count))
-  gray_sent = widths.map(width => Sum(Int(gray[0]) * width))
-  padded_sent = gray_sent + sent + gray_sent
+  padded = concat([gray, samples, gray])
+  padded_sent = sums_of(padded, widths)
   var template = Template {
     route,
     zone_width,
     strips: widths.size,
-    height: target.height,
-    padded: concat([gray, samples, gray]),
+    height,
+    padded,
     row_totals: padded_sent.chunks(widths.size).map(row => total(row)),
     sums,
   }
 
   later = padded_sent[..samples.size]
-  later_sums = Sums {
-    count,
-    values: total(later),
-    squares: dot(later, template.rows(0, target.height)),
-  }
+  later_sums = Sums { count, values: total(later), squares: dot(later, template.rows(0, height)) }
 
   template.likeness = correlation.score(later_sums, sums, dot(later, samples))
   template.telling = template.telling_lines(padded_sent)
   template.sharpness = template.lateness(padded_sent, on_line, template.telling)
   template
+}
+
+// The strips' sums from an output that sees these rows exactly.
+fn sums_of(rows: [u8], widths: [u8]) -> List<Sum> {
+  var sums = List<Sum>()
+  sums.reserve(rows.size)
+  for row in rows.chunks(widths.size) {
+    for strip, width in widths { sums.push(Sum(u16(row[strip]) * width)) }
+  }
+
+  sums
 }
 
 pub fn Template.rows(self, first: Size, count: Size) -> [u8] {
