@@ -15,29 +15,51 @@ pub const lines_around = 2
 // The starts from `first` up to `end`. `lines` has those around them too, as far as the scan does.
 pub data Stretch { first: Size, end: Size, lines: Summary }
 
-// One output's share of a stretch's lines.
-type Stream { first: Size, end: Size, widths: [u8], sums: List<Sum>, squares: List<Int> }
+// One output's share of a stretch's lines. Zeros follow the sums, to fill the last group of starts.
+type Stream {
+  first: Size,
+  end: Size,
+  widths: [u8],
+  sums: List<Sum>,
+  values: List<Int>,
+  squares: List<Int>,
+}
 
 fn Stream.of(lines: Summary, output: Size, widths: [u8]) -> Stream {
   count = lines.end - lines.first
+  var sums = List.filled((count + starts_at_once) * widths.size, Sum(0))
+  for i in 0..count * widths.size { sums[i] = lines.sums[i * lines.outputs + output] }
   Stream {
     first: lines.first,
     end: lines.end,
     widths,
-    sums: List.filled_by(count * widths.size, i => lines.sums[i * lines.outputs + output]),
-    squares: List.filled_by(
-      count,
-      i => lines.moments[i * lines.outputs + output].squares.to_int() else panic("it's whole"),
-    ),
+    sums,
+    values: running_totals(count, i => lines.moments[i * lines.outputs + output].values),
+    squares: running_totals(count, i => lines.moments[i * lines.outputs + output].squares),
   }
+}
+
+// Item i is the total of the lines before line i.
+fn running_totals(lines: Size, of_line: fn(Int) -> F64) -> List<Int> {
+  var totals = List.filled(lines + 1, 0)
+  for i in 0..lines {
+    totals[i + 1] = totals[i] + (of_line(i).to_int() else panic("it's whole"))
+  }
+
+  totals
 }
 
 fn Stream.lines(self, first: Size, count: Size) -> [Sum] {
   @sums[(first - @first) * @widths.size..][..count * @widths.size]
 }
 
-fn Stream.squares_of(self, first: Size, count: Size) -> Int {
-  @squares[first - @first..][..count].sum()
+fn Stream.sums_over(self, first: Size, lines: Size, zone_width: Size) -> Sums {
+  (from, to) = (first - @first, first - @first + lines)
+  Sums {
+    count: lines * zone_width,
+    values: @values[to] - @values[from],
+    squares: @squares[to] - @squares[from],
+  }
 }
 
 // A start that was measured between two lines, and its nearest rival, which is a whole line away.
@@ -88,15 +110,12 @@ pub fn fits_in(stretch: Stretch, output: Size, pattern: Pattern) -> Fits {
 
 // Each fit comes with its template's index.
 fn fits_on_lines(stream: Stream, stretch: Stretch, pattern: Pattern) -> List<(Size, Fit)> {
-  windows = List.filled_by(stretch.end - stretch.first, i => Spread.of(Sums {
-    count: pattern.templates[0].sums.count,
-    values: total(stream.lines(stretch.first + i, pattern.height)),
-    squares: stream.squares_of(stretch.first + i, pattern.height),
-  }))
+  windows = List.filled_by(stretch.end - stretch.first, i => {
+    Spread.of(stream.sums_over(stretch.first + i, pattern.height, pattern.templates[0].zone_width))
+  })
 
   strips = stream.widths.size
   seen = stream.sums[(stretch.first - stream.first) * strips..]
-    + List.filled(starts_at_once * strips, Sum(0))
   var found = List<(Size, Fit)>(), least = -10_000
   for pair in 0..pattern.templates.size by 2 {
     both = pattern.templates[pair..][..2]
@@ -207,7 +226,7 @@ fn blended_score(stream: Stream, template: Template, line: Size, part: F64) -> S
   glare = tape_part * (tape - gray)
 
   var x = 0.0, y = 0.0, xx = 0.0, yy = 0.0, xy = 0.0
-  var within_strips = F64(stream.squares_of(line + skipped, height))
+  var within_strips = F64(stream.sums_over(line + skipped, height, template.zone_width).squares)
   for row in 0..height {
     level = if row == edge { gray + glare } else { gray }
     for strip, samples in stream.widths {

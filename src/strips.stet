@@ -97,8 +97,11 @@ const group = 3 * lanes
 // whole vectors, so from one round to the next each lane stays with the same output.
 pub type Adder {
   pub summary: Summary,
-  widths: [u8],
   round_clocks: u8,
+
+  // If every strip is one clock, the samples are its sums. They're then added up in wider runs.
+  is_fine: Bool,
+  widths: List<u8>,
 
   // Scratch space. Each has room for a vector that begins at its last item.
   lane_sums: List<u16>,
@@ -109,21 +112,33 @@ pub type Adder {
 pub fn Adder.new(layout: Layout, widths: [u8], first_line: Size) -> Adder {
   outputs = layout.outputs()
   round_clocks = lanes / outputs.gcd(lanes)
+  is_fine = widths.size == layout.zone_width
+  runs: List<u8> = if is_fine { widths.chunks(max_width).map(run => u8(run.size)) } else { widths }
   Adder {
     summary: Summary { first: first_line, end: first_line, outputs, strips: widths.size },
-    widths,
     round_clocks: u8(round_clocks),
+    is_fine,
+    widths: runs,
     lane_sums: List.filled(round_clocks * outputs + lanes, u16(0)),
     lane_squares: List.filled(round_clocks * outputs + lanes, 0.0),
-    sums: List.filled(widths.size * outputs + lanes, Sum(0)),
+    sums: List.filled(runs.size * outputs + lanes, Sum(0)),
   }
 }
 
 pub fn Adder.add(edit self, samples: [u8]) {
   @add_strips(samples)
-  @summary.sums.extend(@sums[..@sums.size - lanes])
   @add_moments()
+  if @is_fine {
+    push_as_sums(samples, edit @summary.sums)
+  } else {
+    @summary.sums.extend(@sums[..@sums.size - lanes])
+  }
+
   @summary.end += 1
+}
+
+simd fn push_as_sums(samples: [u8], edit sums: List<Sum>) {
+  for sample in samples { sums.push(Sum(sample)) }
 }
 
 simd fn Adder.add_strips(edit self, samples: [u8]) {
@@ -230,7 +245,10 @@ simd fn Adder.add_moments(edit self) {
       for k in 0..lanes { squares[k] += more[k] }
     }
 
-    for k in 0..lanes { smooth[k] = smooth[k].ceil() }
+    for k in 0..lanes {
+      smooth[k] = if @is_fine { squares[k] + 1.0 } else { smooth[k].ceil() }
+    }
+
     for k in 0..min(lanes, outputs - first) {
       @summary.moments.push(Moments {
         values: values[k],

@@ -55,3 +55,8 @@ test "a line's sums are those of a plain version" (zones: u8, widths: (u8, u8, u
 test "the widest and brightest line doesn't overflow" {
   expect_plain_sums(1, List.filled(511, u8(128)) + [127], () => 255)
 }
+
+test "a fine target's strips are single clocks" (zones: u8, seed: u8) {
+  var rng = random.new(seed)
+  expect_plain_sums(1 + zones % 6, List.filled(1 + Int(seed), u8(1)), () => u8(rng.below(256)))
+}
