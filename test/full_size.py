@@ -37,14 +37,18 @@ def between_lines(tape, hundredths):
     return functools.cache(blended)
 
 
-def calibrate(camera, hundredths=None):
+def calibrate(camera, hundredths=None, lines=range(-10, 100), is_fine=False):
     run(0, f"target --outputs {len(camera.outputs)} --zone-width {camera.zone_width} -o target.ppm")
+    if is_fine:
+        with open("target.ppm", "wb") as file:
+            pixels = random.Random(1).randbytes(3 * camera.width * 64)
+            file.write(b"P6\n%d 64\n255\n" % camera.width + pixels)
     tape = target_tape("target.ppm", camera.width)
     if hundredths:
         tape = between_lines(tape, hundredths)
     with open("target.scan", "wb") as file:
         file.write(camera.header())
-        file.writelines(record(line, camera.send(line, tape)) for line in range(-10, 100))
+        file.writelines(record(line, camera.send(line, tape)) for line in lines)
     run(0, "calibrate target.scan -t target.ppm -o camera.json")
     with open("camera.json") as file:
         assert json.load(file) == {
@@ -110,3 +114,7 @@ for out in ["old.pam", "link.pam", "/dev/null"]:
 # Delays of 3.9 and 7.8, and of 4.35 and 7.65, with a target that begins between two lines.
 calibrate(Camera(4, 1024, (0, 4, 8)), hundredths=(55, 45, 35))
 calibrate(Camera(1, 65535, (0, 4, 8)), hundredths=(50, 85, 15))
+
+# Long scans are read in parts, and with a target of random pixels they're scored in several batches.
+calibrate(Camera(16, 512, (0, 4, 8)), (40, 50, 30), range(-2468, 2532))
+calibrate(Camera(4, 1024, (0, 4, 8)), (40, 50, 30), range(-650, 400), is_fine=True)
