@@ -78,8 +78,6 @@ inline fn block_dots(seen: [Sum], stride: u16, a: [u8], b: [u8]) -> [u32; all_la
 
   var sums = [u32(0); all_lanes]
   for done in 0..a.size / step {
-    invariant every k in 0..all_lanes { sums[k] <= done * max_pair }
-
     at = done * step
     var pairs = [Pair(0); all_lanes]
     for i in 0..starts_at_once {
@@ -90,11 +88,7 @@ inline fn block_dots(seen: [Sum], stride: u16, a: [u8], b: [u8]) -> [u32; all_la
       }
     }
 
-    for k in 0..all_lanes {
-      invariant every j in 0..all_lanes { sums[j] <= (done + Int(j < k)) * max_pair }
-
-      sums[k] += pairs[k]
-    }
+    for k in 0..all_lanes { sums[k] += pairs[k] }
   }
 
   sums

@@ -97,6 +97,7 @@ const group = 3 * lanes
 // whole vectors, so from one round to the next each lane stays with the same output.
 pub type Adder {
   pub summary: Summary,
+  samples_per_line: Size,
   round_clocks: u8,
 
   // If every strip is one clock, the samples are its sums. They're then added up in wider runs.
@@ -116,6 +117,7 @@ pub fn Adder.new(layout: Layout, widths: [u8], first_line: Size) -> Adder {
   runs: List<u8> = if is_fine { widths.chunks(max_width).map(run => u8(run.size)) } else { widths }
   Adder {
     summary: Summary { first: first_line, end: first_line, outputs, strips: widths.size },
+    samples_per_line: layout.samples_per_line(),
     round_clocks: u8(round_clocks),
     is_fine,
     widths: runs,
@@ -126,6 +128,8 @@ pub fn Adder.new(layout: Layout, widths: [u8], first_line: Size) -> Adder {
 }
 
 pub fn Adder.add(edit self, samples: [u8]) {
+  require samples.size == @samples_per_line
+
   @add_strips(samples)
   @add_moments()
   if @is_fine {
@@ -188,12 +192,11 @@ type Lanes = [i32; group]
 inline fn add_group(samples: [u8], first: Size, round: Size, pairs: u8) -> (Lanes, Lanes) {
   var sum = [i32(0); group], square = [i32(0); group], at = first
   for n in 0..Int(pairs) {
+    // These bounds keep overflow guards out of the vector code.
     invariant every k in 0..group { are_within(sum[k], square[k], n) }
 
     sent = samples[at..at + round + group]
     for k in 0..group {
-      invariant every j in 0..group { are_within(sum[j], square[j], n + Int(j < k)) }
-
       (a, b) = (i32(sent[k]), i32(sent[round + k]))
       sum[k] += a + b
       square[k] += a * a + b * b
@@ -213,14 +216,8 @@ spec fn are_within(sum: Int, square: Int, pairs: Int) -> Bool {
 inline fn gather(by_lane: [u16], outputs: u16, clocks: u8) -> [u32; lanes] {
   var sum = [u32(0); lanes]
   for clock in 0..Int(clocks) {
-    invariant every k in 0..lanes { sum[k] <= 65_535 * clock }
-
     more = by_lane[clock * outputs..][..lanes]
-    for k in 0..lanes {
-      invariant every j in 0..lanes { sum[j] <= 65_535 * (clock + Int(j < k)) }
-
-      sum[k] += more[k]
-    }
+    for k in 0..lanes { sum[k] += more[k] }
   }
 
   sum
