@@ -12,6 +12,7 @@
 5. Assembly never passes a scan as clean if it has lost lines or a faulty output.
 6. A picture or profile is never left half written. A refusal keeps the old one, and no run overwrites its own input.
 7. An accepted delay is the whole line nearest to the true one, wherever the target began.
+8. No picture, profile, report or refusal depends on the number of cores.
 
 ## Other rules
 - Each output has to be placed by its own samples. A target that would only settle an output by elimination is refused.
@@ -24,6 +25,7 @@
 - Records have a fixed size, and there's no search for the next one. If bytes are missing from the middle of a file, all the records after them are reported as damaged.
 - Lost lines don't end an output's frozen run, and don't count toward its 64 lines.
 - A scan that's still being written is assembled as far as it went when it was opened.
+- A target file that changes while it's being read is an error, with exit code 2.
 - A scan has to be a file, and a picture has to go to one. Pipes are refused.
 - A profile may be written by hand. Only the differences between its delays matter, and each delay is at most 65,535 lines.
 - If the report can't be printed, the exit code is 2, though the picture or profile has been saved.
