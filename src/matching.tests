@@ -19,8 +19,14 @@ fn Recording.winners(self, print: Picture) -> List<Fit> {
   Fs.files["scan"] = rig.scan_header(outputs, @layout.zone_width) + @lines.flat_map(
     ((number, samples)) => rig.record(number, rig.with_test_samples(outputs, samples))
   )
-  part_size = (3 + @lines.size % 9) * @layout.samples_per_line()
-  search.winners(scan_file.open("scan"), print.rows(), part_size) catch failure {
+
+  // Even these short scans then have several parts, and most have several batches.
+  portions = search.Portions {
+    samples_per_part: (3 + @lines.size % 9) * @layout.samples_per_line(),
+    sums_per_batch: (1 + @lines.size % 13) * @layout.samples_per_line(),
+  }
+
+  search.winners(scan_file.open("scan"), print.rows(), portions) catch failure {
     match failure {
       Refusal(refusal) => fail refusal
       else => panic("the scan can be read")

@@ -11,14 +11,16 @@ import ./strips { Adder, Summary }
 import ./survey { Keep, Survey }
 import ./template { Pattern }
 
-const samples_per_part = 1 << 20
+// How the work is divided, which never changes its result. What the survey has kept is scored after
+// about `sums_per_batch` sums, which bounds the memory for them.
+pub data Portions { samples_per_part: Size = 1 << 20, sums_per_batch: Size = 4 << 20 }
 
 pub fn calibrate(scan: Scan, target: Rows) -> Arrangement {
-  calibration.combine(winners(scan, target, samples_per_part), scan.layout.zone_width)
+  calibration.combine(winners(scan, target, Portions {}), scan.layout.zone_width)
 }
 
 // Returns the fit that's picked for each output.
-pub fn winners(scan: Scan, target: Rows, part_size: Size) -> List<Fit> {
+pub fn winners(scan: Scan, target: Rows, portions: Portions) -> List<Fit> {
   pattern = pattern_for(scan, target) catch refusal {
     each_line(scan, scan.whole(), _ => {})  // A flaw in the scan itself is reported first.
     fail refusal
@@ -27,7 +29,8 @@ pub fn winners(scan: Scan, target: Rows, part_size: Size) -> List<Fit> {
   search = Search {
     scan,
     pattern,
-    parts: scan.parts(part_size.ceil_div(scan.layout.samples_per_line())),
+    parts: scan.parts(portions.samples_per_part.ceil_div(scan.layout.samples_per_line())),
+    sums_per_batch: portions.sums_per_batch,
   }
 
   var found = List<Fit>()
@@ -40,17 +43,14 @@ pub fn winners(scan: Scan, target: Rows, part_size: Size) -> List<Fit> {
   found
 }
 
-data Search { scan: read Scan, pattern: read Pattern, parts: List<Part> }
-
-// What the survey has kept is scored after about this many sums, which bounds the memory for them.
-const sums_per_batch = 4 << 20
+data Search { scan: read Scan, pattern: read Pattern, parts: List<Part>, sums_per_batch: Size }
 
 // Returns the fits of each of these outputs.
 fn Search.fits(self, keep: Keep, outputs: [Int]) -> List<Fits> {
   var fits = List.filled(outputs.size, Fits {})
   var survey = Survey.new(keep, @scan.layout, @scan.lines(), @pattern)
   sums_per_part = @parts[0].end.record * @scan.layout.outputs() * @pattern.strip_widths.size
-  for batch in @parts.chunks(sums_per_batch.ceil_div(sums_per_part)) {
+  for batch in @parts.chunks(@sums_per_batch.ceil_div(sums_per_part)) {
     survey = cores.fold(
       batch,
       :in_order,

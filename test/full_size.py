@@ -21,7 +21,7 @@ PERIOD = 61  # The tape repeats, so that a long scan is quick to make.
 def run(expected_code, arguments):
     done = subprocess.run([os.environ["PROGRAM"], *arguments.split()], capture_output=True, text=True)
     assert done.returncode == expected_code, done
-    return done.stdout
+    return done.stdout + done.stderr
 
 
 def between_lines(tape, hundredths):
@@ -118,3 +118,12 @@ calibrate(Camera(1, 65535, (0, 4, 8)), hundredths=(50, 85, 15))
 # Long scans are read in parts, and with a target of random pixels they're scored in several batches.
 calibrate(Camera(16, 512, (0, 4, 8)), (40, 50, 30), range(-2468, 2532))
 calibrate(Camera(4, 1024, (0, 4, 8)), (40, 50, 30), range(-650, 400), is_fine=True)
+
+# A second pass of that target is refused, though it's three batches later.
+camera = Camera(4, 1024, (0, 4, 8))
+tape = target_tape("target.ppm", camera.width)
+sent = [camera.send(line, tape) for line in range(-10, 100)]
+with open("target.scan", "wb") as file:
+    file.write(camera.header())
+    file.writelines(record(n, line) for n, line in enumerate(sent + [sent[0]] * 1000 + sent))
+assert "is ambiguous" in run(3, "calibrate target.scan -t target.ppm -o camera.json")
