@@ -19,3 +19,60 @@ test "a second pass of the target is refused, whichever batches the two are in" 
   portions = Portions { samples_per_part: each(1, 4, 9) * 96, sums_per_batch: each(1, 1000) }
   expect winners(scan_file.open("scan"), print.rows(), portions) fails Refusal.ambiguous(0, _, _)
 }
+
+// Each output's fits of 25% or more, on lines and between them.
+fn near_fits(print: picture.Picture, keep: Keep) -> List<List<Fit>> {
+  scan = scan_file.open("scan")
+  pattern = pattern_for(scan, print.rows())
+  search = Search { scan, pattern, parts: scan.parts(7), sums_per_batch: 200 }
+  search.fits(keep, [0, 1, 2]).map(fits => {
+    (
+      fits.on_lines.filter(fit => fit.score >= 2500) + fits.between.map(found => found.fit)
+    ).sorted_by(fit => (fit.start, Int(fit.route.color), Int(fit.route.direction)))
+  })
+}
+
+// A target of two cells to a row.
+fn wide_cells(height: Int) -> picture.Picture {
+  rig.picture_of(32, height, (y, x, color) => rig.noise_tape(y, x / 16, color))
+}
+
+// A faint print on a fine weave. The weave cancels out across each cell, so the print's score is
+// just what the survey takes to be the most that it could be.
+fn faint(sample: u8, contrast: Int, column: Int) -> u8 {
+  u8(128 + (Int(sample) - 128) * contrast / 256 + if column % 2 == 0 { 30 } else { -30 })
+}
+
+test "the survey skips no start that scores 25%, however narrowly" {
+  print = wide_cells(8)
+  var best_scores = List<Int>()
+  for contrast in 15..120 {
+    io.save("scan", rig.scan(small_camera(), rig.lines(-3, 14), (y, x, color) => {
+      faint(rig.tape_with(print, y, x, color), contrast, x)
+    }))
+
+    near = near_fits(print, :all_starts)
+    expect near_fits(print, :near_starts) == near
+    best_scores.push(near.flatten().map(fit => Int(fit.score)).max() else 0)
+  }
+
+  // The contrasts run from too faint to be near, to strong enough to win.
+  expect best_scores[0] == 0 and best_scores.any(score => 2500 <= score < 2600)
+  expect best_scores.any(score => score >= 7000)
+}
+
+test "a faint second pass is a rival, though it couldn't win by itself" {
+  print = wide_cells(8)
+  io.save("scan", rig.scan(small_camera(), rig.lines(-3, 40), (y, x, color) => {
+    if y < 25 {
+      faint(rig.tape_with(print, y, x, color), 96, x)
+    } else {
+      faint(rig.tape_with(print, y - 25, x, color), 92, x)
+    }
+  }))
+
+  refusal = ("{winners(scan_file.open("scan"), print.rows(), Portions {})}") catch e { "{e}" }
+  expect refusal.ends_with(
+    "line 3 (70.1%) and red zone 0 backward from line 28 (68.6%) equally well"
+  )
+}
