@@ -48,6 +48,7 @@ pub type Refusal =
   | no_fit(output: Size, best: Score)
   | ambiguous(output: Size, best: Fit, rival: Fit)
   | at_edge(output: Size)
+  | two_passes(Color)
   | shared_zone
   | uneven_delay(Color)
   | halfway(List<Measured>)
@@ -66,6 +67,7 @@ pub Refusal is Shown {
       :ambiguous(output, best, rival) =>
         "the target is ambiguous: output {output} fits {best} and {rival} equally well"
       :at_edge(output) => "output {output} saw the target at the very start or end of the scan, so part may be cut off"
+      :two_passes(color) => "the target is ambiguous: it passed twice, and {color.name} may have been measured on another pass than the rest"
       :shared_zone => "two outputs fit the same zone of the same color"
       :uneven_delay(color) => "the {color.name} outputs saw the target on different lines"
       :halfway(delays) =>
@@ -114,7 +116,7 @@ pub fn locate(output: Size, fits: [Fit], last_start: Size) -> Fit {
 
 // A target that begins between two lines fits both, so starts that are that close are one guess.
 pub fn Fit.is_rival_of(self, other: Fit) -> Bool {
-  @route != other.route or (@start - other.start).abs() >= one_line
+  @route != other.route or @time_from(other) >= one_line
 }
 
 spec fn are_different(a: Fit, b: Fit) -> Bool {
@@ -132,6 +134,34 @@ spec fn is_clear_winner(winner: Fit, fits: [Fit], last_start: Int) -> Bool {
     }
   }
 }
+
+// Noise can take a pass that begins halfway between two lines from 70% down to about 57%.
+const min_pass_score = 5000
+
+// If the target passes twice, each color may fit a different pass best, and a delay would then take
+// in all the tape between them. So this refuses a winner whose output also saw a target of `height`
+// rows at a time that's nearer to another of the `winners`.
+pub fn check_same_pass(winner: Fit, fits: [Fit], winners: [Fit], height: Size) {
+  claim fails == any fit in fits {
+    fit.route == winner.route
+      and fit.score >= 5000
+      and (fit.start - winner.start).abs() >= 1000 * height
+      and any other in winners {
+        (fit.start - other.start).abs() < (winner.start - other.start).abs()
+      }
+  }
+
+  for fit in fits {
+    is_another_pass = fit.route == winner.route
+      and fit.score >= min_pass_score
+      and fit.time_from(winner) / one_line >= height
+    if is_another_pass and winners.any(other => fit.time_from(other) < winner.time_from(other)) {
+      fail Refusal.two_passes(winner.route.color)
+    }
+  }
+}
+
+fn Fit.time_from(self, other: Fit) -> Time { (@start - other.start).abs() }
 
 // Makes one arrangement from the fit that `locate` picked for each output, if they agree.
 pub fn combine(fits: [Fit], zone_width: ZoneWidth) -> Arrangement {

@@ -59,6 +59,16 @@ test "a start between lines is at the edge if its nearest line is" {
   expect locate(2, [fit_at(:red, 0, each(500, 8499))], 9).score == 9000
 }
 
+test "another pass is only refused if it would give a shorter delay" {
+  (red, green) = (fit(:red, 0, 10), fit(:green, 0, 50))
+  expect check_same_pass(green, [fit(:green, 0, 42, 5000)], [red, green], 8) fails :two_passes(
+    :green
+  )
+  harmless =
+    each(fit(:green, 0, 42, 4999), fit(:green, 0, 43), fit(:green, 0, 90), fit(:blue, 0, 12))
+  expect check_same_pass(green, [green, harmless], [red, green], 8) succeeds
+}
+
 test "a delay is rounded if it's within 0.4 of a line" {
   start = each(0, 300, 500, 999)
   expect whole_delays(start + 3600, start, start + 7400) == Delays { red: 4, green: 0, blue: 7 }

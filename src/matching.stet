@@ -75,15 +75,20 @@ pub fn Fits.append(edit self, other: Fits) {
 
 pub fn Fits.has_near(self) -> Bool { @on_lines.any(fit => fit.score >= min_near_score) }
 
-pub fn Fits.winner(self, output: Size, pattern: Pattern, last_start: Size) -> Fit {
-  // A refusal names the first rival, so the order mustn't depend on how the scan was cut.
+// A refusal names the first rival, so the order mustn't depend on how the scan was cut.
+pub fn Fits.guesses(self) -> List<Fit> {
   var fits = @on_lines.sorted_by(fit => order(fit))
-  between = @between.sorted_by(found => order(found.fit))
-  for found in between { fits.extend([found.fit, found.rival]) }
-  winner = calibration.locate(output, fits, last_start)
+  for found in @between_in_order() { fits.extend([found.fit, found.rival]) }
+  fits
+}
+
+fn Fits.between_in_order(self) -> List<Between> { @between.sorted_by(found => order(found.fit)) }
+
+pub fn Fits.winner(self, output: Size, pattern: Pattern, last_start: Size) -> Fit {
+  winner = calibration.locate(output, @guesses(), last_start)
   expected =
     pattern.templates.first_where(one => one.route == winner.route) else panic("it was scored")
-  refine(winner, expected, between)
+  refine(winner, expected, @between_in_order())
 }
 
 fn order(fit: Fit) -> (Int, Int, Int, Int) {

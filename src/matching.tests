@@ -268,6 +268,33 @@ test "a target that passes twice is ambiguous, wherever each pass begins" (
   }).calibrate(print) fails :ambiguous(_, _, _)
 }
 
+// Scans a target twice, 20 lines and `shift` apart. Green's true delay is 4.35, and blue's is 0.
+fn calibrate_from_two_passes(print: Picture, phase: Int, shift: Int, noise: Int) -> Delays {
+  wiring = rig.any_camera(1, print.width, Delays { red: 0, green: 0, blue: 0 }, 7)
+  record_tape(wiring, rig.lines(0, 40), (y, x, color) => {
+    start = 200 + phase + (if color is :green { 435 } else { 0 })
+    place = 100 * y - start - (if y < 19 { 0 } else { 2000 + shift })
+    seen = rig.blend(place, row => rig.tape_with(print, row, x, color))
+    u8(Int(seen) / 2 + Int(rig.noise_tape(y - 999, x, color)) * noise / 255)
+  }).calibrate(print).delays
+}
+
+test "a delay is never measured from one pass of the target to another" (
+  phase: Phase,
+  shift: Phase,
+  noise: Noise,
+) {
+  print = rig.picture_of(256, 8, rig.noise_tape)
+  found = calibrate_from_two_passes(print, phase, shift, noise) catch _ { return }
+  expect found == Delays { red: 0, green: 4, blue: 0 }
+}
+
+// Noise costs a pass more if it begins between lines, so each color prefers a different one.
+test "colors that fit different passes best are refused" {
+  print = rig.picture_of(256, 8, rig.noise_tape)
+  expect calibrate_from_two_passes(print, 0, each(39, 60), 40) fails :two_passes(_)
+}
+
 test "whether a target is too coarse doesn't depend on where it begins" {
   wiring = camera_without_delays(1, 7)
   start = 200 + 25 * each(0..4)

@@ -39,7 +39,7 @@ pub fn Recording.winners(self, target: Picture) -> List<Fit> {
   last_start = @lines - target.height
   templates = all_routes(@layout).map(route => template(target, route, @layout.zone_width))
 
-  var winners = List<Fit>()
+  var winners = List<Fit>(), all_fits = List<List<Fit>>()
   for output, stream in @streams {
     var fits = fits_on_lines(stream, templates, @layout.zone_width, target.height)
     between = fits_between_lines(stream, templates, fits)
@@ -47,6 +47,11 @@ pub fn Recording.winners(self, target: Picture) -> List<Fit> {
     winner = calibration.locate(output, fits, last_start)
     expected = templates.first_where(one => one.route == winner.route) else panic("it was scored")
     winners.push(refine(winner, expected, between))
+    all_fits.push(fits)
+  }
+
+  for output, fits in all_fits {
+    calibration.check_same_pass(winners[output], fits, winners, target.height)
   }
 
   winners

@@ -34,10 +34,15 @@ pub fn winners(scan: Scan, target: Rows, portions: Portions) -> List<Fit> {
   }
 
   var found = List<Fit>()
-  for output, near in search.fits(:near_starts, List.filled_by(scan.layout.outputs(), i => i)) {
+  near_fits = search.fits(:near_starts, List.filled_by(scan.layout.outputs(), i => i))
+  for output, near in near_fits {
     // An output with no near fit is about to be refused, and its best score may be anywhere.
     fits = if near.has_near() { near } else { search.fits(:all_starts, [output])[0] }
     found.push(fits.winner(output, pattern, scan.lines() - pattern.height))
+  }
+
+  for output, near in near_fits {
+    calibration.check_same_pass(found[output], near.guesses(), found, pattern.height)
   }
 
   found

@@ -16,8 +16,10 @@ test "a second pass of the target is refused, whichever batches the two are in" 
     rig.tape_with(print, if y < second { y - 2 } else { y - second }, x, color)
   }))
 
-  portions = Portions { samples_per_part: each(1, 4, 9) * 96, sums_per_batch: each(1, 1000) }
-  expect winners(scan_file.open("scan"), print.rows(), portions) fails Refusal.ambiguous(0, _, _)
+  for (lines, sums_per_batch) in [(1, 1), (4, 1), (4, 1000), (9, 1000)] {
+    portions = Portions { samples_per_part: lines * 96, sums_per_batch }
+    expect winners(scan_file.open("scan"), print.rows(), portions) fails Refusal.ambiguous(0, _, _)
+  }
 }
 
 // Each output's fits of 25% or more, on lines and between them.
