@@ -45,6 +45,7 @@ pub type Refusal =
   | lost_line(Size)
   | short_scan(lines: Size, needed: Size)
   | blank_zone(Color, Zone)
+  | rows_cancel(Color, Zone)
   | no_fit(output: Size, best: Score)
   | ambiguous(output: Size, best: Fit, rival: Fit)
   | at_edge(output: Size)
@@ -63,6 +64,7 @@ pub Refusal is Shown {
         "the scan has {lines} lines, and this target needs at least {needed}"
       :blank_zone(color, zone) =>
         "{color.name} zone {zone} of the target is blank, so it fits both directions equally well"
+      :rows_cancel(color, zone) => "the target is ambiguous: the rows of {color.name} zone {zone} cancel out when they blend, so a pass between two lines could go unseen"
       :no_fit(output, best) => "output {output} fits no part of the target: its best is {percent(best)}, and {percent(min_score)} is needed"
       :ambiguous(output, best, rival) =>
         "the target is ambiguous: output {output} fits {best} and {rival} equally well"

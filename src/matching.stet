@@ -1,13 +1,17 @@
 // Scores an output against each part of the target, on each line of a stretch and between lines.
 // The score is a correlation, so an output's gain and black level don't matter.
-import ./calibration { Fit, Score, Time, one_line }
+import ./calibration { Fit, Refusal, Score, Time, one_line }
 import ./correlation { Sums, starts_at_once, total }
 import ./strips { Sum, Summary }
 import ./template { Pattern, Template, on_line, on_next_line }
 
-// A target that fits between two lines gets far more than this on one of them, and so does any
-// rival of a winner. Lower scores only matter to a refusal, which gives the best.
+// A target that fits between two lines gets more than this on one of them, and so does any rival of
+// a winner. Lower scores only matter to a refusal, which gives the best.
 pub const min_near_score = 2500
+
+// That's only so if blending leaves enough of the rows. Halfway between lines, a rival that scores
+// 68% gets 68% of the root of (1 + likeness) / 2 on a line, which at this likeness is 25.4%.
+const min_likeness = -7200
 
 // Measuring on both sides of a start takes this many lines before the target, and after it.
 pub const lines_around = 2
@@ -88,6 +92,10 @@ pub fn Fits.winner(self, output: Size, pattern: Pattern, last_start: Size) -> Fi
   winner = calibration.locate(output, @guesses(), last_start)
   expected =
     pattern.templates.first_where(one => one.route == winner.route) else panic("it was scored")
+  if expected.likeness < min_likeness {
+    fail Refusal.rows_cancel(winner.route.color, winner.route.zone)
+  }
+
   refine(winner, expected, @between_in_order())
 }
 

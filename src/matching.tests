@@ -268,12 +268,14 @@ test "a target that passes twice is ambiguous, wherever each pass begins" (
   }).calibrate(print) fails :ambiguous(_, _, _)
 }
 
-// Scans a target twice, 20 lines and `shift` apart. Green's true delay is 4.35, and blue's is 0.
+// Scans a target twice, with 12 lines and `shift` between. Green's delay is 4.35, and blue has
+// none.
 fn calibrate_from_two_passes(print: Picture, phase: Int, shift: Int, noise: Int) -> Delays {
   wiring = rig.any_camera(1, print.width, Delays { red: 0, green: 0, blue: 0 }, 7)
-  record_tape(wiring, rig.lines(0, 40), (y, x, color) => {
+  apart = print.height + 12
+  record_tape(wiring, rig.lines(0, 2 * apart), (y, x, color) => {
     start = 200 + phase + (if color is :green { 435 } else { 0 })
-    place = 100 * y - start - (if y < 19 { 0 } else { 2000 + shift })
+    place = 100 * y - start - (if y < apart { 0 } else { 100 * apart + shift })
     seen = rig.blend(place, row => rig.tape_with(print, row, x, color))
     u8(Int(seen) / 2 + Int(rig.noise_tape(y - 999, x, color)) * noise / 255)
   }).calibrate(print).delays
@@ -293,6 +295,26 @@ test "a delay is never measured from one pass of the target to another" (
 test "colors that fit different passes best are refused" {
   print = rig.picture_of(256, 8, rig.noise_tape)
   expect calibrate_from_two_passes(print, 0, each(39, 60), 40) fails :two_passes(_)
+}
+
+// Each row is the negative of the one before, so halfway between two lines the camera sees gray.
+fn alternating(row: Int, column: Int, color: Color) -> u8 {
+  rig.noise_tape(0, column, color) ^ if row % 2 == 0 { 0 } else { 255 }
+}
+
+test "a target whose rows cancel out is refused, since a pass could go unseen" {
+  print = rig.picture_of(256, 32, alternating)
+  expect calibrate_from_two_passes(print, 15, 35, 0) fails :rows_cancel(_, 0)
+}
+
+test "if a target's rows only nearly cancel out, it can be used, and a pass between lines is seen" {
+  // Neighboring rows have a correlation of about -68%.
+  print = rig.picture_of(256, 32, (y, x, color) => {
+    u8((3 * Int(alternating(y, x, color)) + 2 * Int(rig.noise_tape(y + 1, x, color))) / 5)
+  })
+
+  expect calibrate_from_two_passes(print, 15, 35, 0) fails :two_passes(_)
+  expect calibrate_from_two_passes(print, 0, 25, 0) == Delays { red: 0, green: 4, blue: 0 }
 }
 
 test "whether a target is too coarse doesn't depend on where it begins" {

@@ -46,6 +46,10 @@ pub fn Recording.winners(self, target: Picture) -> List<Fit> {
     for found in between { fits.extend([found.fit, found.rival]) }
     winner = calibration.locate(output, fits, last_start)
     expected = templates.first_where(one => one.route == winner.route) else panic("it was scored")
+    if expected.likeness() < -7200 {
+      fail Refusal.rows_cancel(winner.route.color, winner.route.zone)
+    }
+
     winners.push(refine(winner, expected, between))
     all_fits.push(fits)
   }
