@@ -72,3 +72,25 @@ test "whatever fails, a picture that's written in parts is the old one or the wh
     check_all_or_nothing("")
   })
 }
+
+// A sync that fails drops its writes, and says so only once. The last sync wouldn't notice.
+test "a sync that fails while the cores are writing keeps the old picture"
+    with Fs, Disk, FileInfo, FileControl = FakeDisk.new() {
+  io.save("tape.scan", rig.scan(small_camera(), rig.lines(0, 6), rig.noise_tape))
+  io.save("tape.pam", "old")
+  for _ in 0..each(0..3) { Disk.sync.answer_next(:done) }
+  Disk.sync.answer_next(:failed(:full))
+  expect save_in_parts(small_camera(), 2) fails io.Error { reason: :full, .. }
+  expect io.read("tape.pam") == "old".bytes and io.list_names(".") == ["tape.pam", "tape.scan"]
+}
+
+test "a scan with several flaws is refused for its first, whichever a core reaches first"
+    with Fs, Disk, FileInfo, FileControl = FakeDisk.new() {
+  camera = rig.any_camera(1, 20_000, Delays { red: 0, green: 0, blue: 0 }, 1)
+  sent = rig.with_test_samples(3, List.filled(60_000, u8(9)))
+  counters = [0, 1, 2, 3, 4, 4, 6, 6, 8, 9, 10, 11, 12, 12, 14]
+  io.save("tape.scan", rig.scan_header(3, 20_000) + counters.flat_map(n => rig.record(n, sent)))
+  simulate(only: [], () => {
+    expect outcome(camera, 6) == ("the line counter goes from 4 to 4, out of order", "old".bytes)
+  })
+}
