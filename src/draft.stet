@@ -25,6 +25,8 @@ pub fn begin(path: Path) -> Draft? {
 
 // Saves what `fill` writes. If anything fails first, the old file stays and the draft is removed.
 pub inline fn Draft.save<E>(self, fill: fn() fails E | io.Error) {
+  claim if succeeds { Disk.publish returned :done and io.sync_parent returned _ }
+
   {
     fill()
     @file.sync()
@@ -57,6 +59,8 @@ pub fn Turn.end_turn(edit self) { @is_taken = false }
 
 // Sends what has been written so far to the disk, unless another core is doing that.
 pub fn Draft.keep_disk_busy(self) {
+  claim fails == (Disk.sync returned :failed(_))
+
   if not Syncing.claim_turn() { return }
   outcome = Disk.sync(@file.handle, false)
   Syncing.end_turn()

@@ -58,6 +58,8 @@ fn unusable(file: Path, reason: Str) -> Unusable {
   Unusable { message: "{file.display()}: {reason}" }
 }
 
+spec fn are_apart(input: Path, out: Path) -> Bool { io.is_same_file(input, out) returned false }
+
 fn refuse_to_overwrite(input: Path, out: Path) {
   if io.is_same_file(input, out) { fail unusable(out, "--out is one of the inputs") }
 }
@@ -77,6 +79,11 @@ fn calibrate(scan_path: Path, target_path: Path, out: Path) -> u8 {
   // No file changes until an arrangement has been accepted.
   claim before io.save(_, _) { search.calibrate returned _ }
   claim never uses files except [files.read, io.save]
+
+  // It saves only to `out`, and only once it's known that that isn't an input.
+  claim before io.save(path, _) {
+    path == out and are_apart(scan_path, out) and are_apart(target_path, out)
+  }
 
   refuse_to_overwrite(scan_path, out)
   refuse_to_overwrite(target_path, out)
@@ -106,6 +113,12 @@ fn find_arrangement(scan_path: Path, print: picture.Rows) -> Arrangement {
 }
 
 fn assemble(scan_path: Path, profile: Path, out: Path, max_gap: u32) -> u8 {
+  // It saves only to `out`, and only once it's known that that isn't an input.
+  claim never uses files except [files.read, picture_file.save]
+  claim before picture_file.save(_, _, path, _) {
+    path == out and are_apart(scan_path, out) and are_apart(profile, out)
+  }
+
   refuse_to_overwrite(scan_path, out)
   refuse_to_overwrite(profile, out)
   arrangement = Arrangement.from_profile(io.read(profile)) catch json.Error(e) {

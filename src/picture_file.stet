@@ -19,6 +19,33 @@ const samples_per_part = 6 << 20
 const min_overlaps_per_part = 32
 
 pub fn save(scan: Scan, arrangement: Arrangement, out: Path, max_gap: u32) -> report.Assembly {
+  // There are two ways to save, and each writes to a hidden file that then replaces `out`.
+  claim never uses files except [
+    files.read,
+    io.save_with,
+    draft.begin,
+    Draft.reserve,
+    Draft.write_from,
+    Draft.keep_disk_busy,
+    Draft.save,
+  ]
+  claim before io.save_with(path, _, _) { path == out }
+  claim before draft.begin(path) { path == out }
+
+  // A draft only replaces the old picture if every part was drawn, and it was synced after that.
+  claim before draft.Draft.publish(_) {
+    Job.draw_on_cores returned _ and after Job.draw_on_cores returned _ { io.File.sync returned _ }
+  }
+
+  // No refusal, and no failure to read, write or sync, is passed over.
+  claim if succeeds {
+    scan_file.Scan.each_line never failed
+      and Draft.write_from never failed
+      and Draft.keep_disk_busy never failed
+      and io.save_with never failed
+      and Draft.save never failed
+  }
+
   cores.at_most(useful_cores)
   records = max(
     samples_per_part.ceil_div(scan.layout.samples_per_line()),
