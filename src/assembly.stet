@@ -39,8 +39,27 @@ fn History.get(self, number: Int) -> read Line? {
   none
 }
 
+spec fn is_made_of(line: Line, samples: [u8], arrangement: Arrangement) -> Bool {
+  line.planes.size == samples.size
+    and shuffle.is_split(samples, arrangement.outputs, arrangement.zone_width, line.planes)
+}
+
 // Puts a line in its slot, and reuses the memory of the line that was there.
 fn History.put(edit self, number: LineNumber, samples: [u8], arrangement: Arrangement) {
+  claim @get(number) is some(line) and is_made_of(line, samples, arrangement)
+
+  // It only pushes out a line that's a whole ring away.
+  claim @slots.size == old @slots.size
+  claim every other: Int {
+    if other != number {
+      if other % @slots.size == Int(number) % @slots.size {
+        @get(other) is none
+      } else {
+        @get(other) == (old self).get(other)
+      }
+    }
+  }
+
   edit slot = @slots[Int(number) % @slots.size]
   var line = slot.take() else Line { number, planes: List.filled(samples.size, u8(0)) }
   line.number = number
@@ -96,6 +115,13 @@ fn History.draw(self, row: Size, delays: Delays, blank: [u8], edit pixels: [u8])
     }
   }
 
+  // Nothing else stands in for a missing color.
+  claim every color: Color {
+    if result.has(color) {
+      every x in 0..blank.size { pixels[4 * x + Int(color)] == blank[x] }
+    }
+  }
+
   // Every pixel is transparent if a color is missing, and otherwise opaque.
   claim every x in 0..blank.size {
     pixels[4 * x + 3] == if result.red or result.green or result.blue { 0 } else { 255 }
@@ -119,16 +145,82 @@ fn History.draw(self, row: Size, delays: Delays, blank: [u8], edit pixels: [u8])
 // The picture has a row for every place that any color saw, or would have seen on a lost line.
 pub fn picture_height(lines: Size, delays: Delays) -> Size { lines + delays.spread() }
 
-pub type Assembler {
+// The samples of the lines that have arrived, by their numbers.
+pub type Arrived = SpecMap<Int, List<u8>>
+
+// Whether `pixels` is this row of the picture. Each color has the samples of the line on which it
+// saw that place, unchanged and in their columns, or zeros if that line never arrived. The row is
+// opaque if all three did, and otherwise transparent.
+pub spec fn is_row(pixels: [u8], row: Int, arrived: Arrived, arrangement: Arrangement) -> Bool {
+  opaque
+
+  Arrangement { zone_width, delays, outputs } = arrangement
+  width = outputs.size / 3 * zone_width
+  is_whole = every color: Color { arrived.has(line_that_saw(row, color, delays)) }
+  pixels.size == 4 * width
+    and (every x in 0..width {
+      pixels[4 * x + 3] == if is_whole { 255 } else { 0 }
+    })
+    and every output, route in outputs {
+      every clock in 0..zone_width {
+        pixels.get(4 * shuffle.column_of(route, clock, zone_width) + Int(route.color))
+          == match arrived.get(line_that_saw(row, route.color, delays)) {
+            some(samples) => samples.get(clock * outputs.size + output)
+            none => some(0)
+          }
+      }
+    }
+}
+
+pub spec fn line_that_saw(row: Int, color: Color, delays: Delays) -> Int {
+  claim place_seen(result, color, delays) == row
+
+  row - place_seen(0, color, delays)
+}
+
+// A line adds nothing to the rows above the one with its own number.
+pub proof fn earlier_rows_stay(
+  arrived: Arrived,
+  number: Int,
+  samples: [u8],
   arrangement: Arrangement,
+) {
+  claim every row in 0..number {
+    every pixels: List<u8> {
+      is_row(pixels, row, arrived.with_entry(number, copy samples), arrangement)
+        == is_row(pixels, row, arrived, arrangement)
+    }
+  }
+}
+
+pub type Assembler {
+  pub readonly arrangement: Arrangement,
   history: History,
   blank: List<u8>,
   pixels: List<u8>,
-  next_line: Size = 0,
-  next_row: Size,
-  end_row: Size,
+  pub readonly next_line: Size = 0,
+  pub readonly next_row: Size,
+  pub readonly end_row: Size,
   incomplete: List<IncompleteRows> = [],
+  pub readonly arrived: ProofOnly<Arrived> = proof_only(SpecMap<Int, List<u8>>()),
 }
+  claim @history.slots.size == @arrangement.delays.spread() + 1
+  claim @blank.size == @arrangement.outputs.size / 3 * @arrangement.zone_width
+  claim every value in @blank { value == 0 }
+  claim every number: Int {
+    if @arrived.has(number) { 0 <= number < @next_line }
+  }
+
+  // The ring has no line but those that arrived, and has each one that a row still needs.
+  claim every number: Int {
+    if @history.get(number) is some(line) {
+      @arrived.get(number) is some(samples) and is_made_of(line, samples, @arrangement)
+    } else {
+      not @arrived.has(number)
+        or number < @next_row - @arrangement.delays.spread()
+        or @next_row >= @end_row
+    }
+  }
 
 // It draws the rows from `first_row` up to `end_row`. A row needs the line with its own number, and
 // as many before it as the delays span.
@@ -147,10 +239,28 @@ pub fn Assembler.new(take arrangement: Arrangement, first_row: Size, end_row: Si
 // Takes the next line that arrived, and passes each row that no later line can add to, to `emit`.
 pub fn Assembler.add<E>(edit self, number: LineNumber, samples: [u8], emit: fn([u8]) fails E) {
   require number >= @next_line, samples.size == @arrangement.layout().samples_per_line()
+  spec arrived = (old @arrived).with_entry(Int(number), copy samples)
+
+  // It emits the next rows in order, and none that a later line could add to.
+  claim before emit_row(pixels, _) {
+    row = old @next_row + emit_row.calls.size
+    row <= number and row < old @end_row and is_row(pixels, row, arrived, old @arrangement)
+  }
+
+  claim if succeeds {
+    @next_row == old @next_row + emit_row.calls.size
+      and @next_row == max(old @next_row, min(Int(number) + 1, @end_row))
+      and @next_line == Int(number) + 1
+      and @arrived == arrived
+  }
+
+  claim @end_row == old @end_row and @arrangement == old @arrangement
 
   // After a gap, the rows above this line may still need the line that it replaces.
+  proof earlier_rows_stay(@arrived, number, samples, @arrangement)
   @emit_rows(number, emit)
   @history.put(number, samples, @arrangement)
+  @arrived = proof_only(arrived)
   @next_line = Int(number) + 1
   @emit_rows(@next_line, emit)
 }
@@ -158,25 +268,39 @@ pub fn Assembler.add<E>(edit self, number: LineNumber, samples: [u8], emit: fn([
 // Emits the rows that are left, such as those that the last color to see the tape never reached.
 // Returns all the incomplete rows that it has drawn.
 pub fn Assembler.finish<E>(take self, emit: fn([u8]) fails E) -> List<IncompleteRows> {
+  claim before emit_row(pixels, _) {
+    is_row(pixels, old @next_row + emit_row.calls.size, old @arrived, old @arrangement)
+  }
+
+  claim if succeeds { emit_row.calls.size == max(old @end_row - old @next_row, 0) }
+
   @emit_rows(@end_row, emit)
   @incomplete
 }
 
 fn Assembler.emit_rows<E>(edit self, end: Size, emit: fn([u8]) fails E) {
   while @next_row < min(end, @end_row) {
-    missing = @history.draw(@next_row, @arrangement.delays, @blank, edit @pixels)
-    if not missing.is_empty() {
-      note_incomplete(edit @incomplete, IncompleteRows {
-        first: @next_row,
-        last: @next_row,
-        missing,
-      })
-    }
+    invariant @next_row == old @next_row + emit_row.calls.size
 
-    emit(@pixels)
+    @draw_next_row()
+    emit_row(@pixels, emit)
     @next_row += 1
   }
 }
+
+fn Assembler.draw_next_row(edit self) {
+  proved require @next_row < @end_row
+  claim is_row(@pixels, @next_row, @arrived, @arrangement)
+  claim identical(self, Assembler { ..old self, pixels: @pixels, incomplete: @incomplete })
+
+  missing = @history.draw(@next_row, @arrangement.delays, @blank, edit @pixels)
+  if not missing.is_empty() {
+    note_incomplete(edit @incomplete, IncompleteRows { first: @next_row, last: @next_row, missing })
+  }
+}
+
+// Every row leaves by this, so that claims can name its calls.
+pub inline fn emit_row<E>(pixels: [u8], emit: fn([u8]) fails E) { emit(pixels) }
 
 pub fn note_incomplete(edit runs: List<IncompleteRows>, rows: IncompleteRows) {
   if runs.last() is some(run) and run.last + 1 == rows.first and run.missing == rows.missing {
