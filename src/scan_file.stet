@@ -80,10 +80,10 @@ pub type Scan {
   file: io.File,
   pub readonly layout: Layout,
   whole_records: Size,
-  is_cut_short: Bool,
+  records: Size,  // one more, if the file ends partway through a record
   first_counter: u32,
   last_counter: u32,
-}
+} where whole_records <= records
 
 // A picture's header needs its height, so this looks ahead to the last intact line.
 pub fn open(path: Path) -> Scan {
@@ -95,8 +95,8 @@ pub fn open(path: Path) -> Scan {
     first_intact(file, layout, whole_records, i => i)?.counter else fail Invalid.no_intact_line
   last_counter = first_intact(file, layout, whole_records, i => whole_records - 1 - i)?.counter
     else fail Invalid.no_intact_line
-  is_cut_short = body_size % record_size(layout) != 0
-  Scan { file, layout, whole_records, is_cut_short, first_counter, last_counter }
+  records = body_size.ceil_div(record_size(layout))
+  Scan { file, layout, whole_records, records, first_counter, last_counter }
 }
 
 data Intact { record: Size, counter: u32 }
@@ -125,15 +125,34 @@ pub data Cut { record: Size, line: Size }
 pub data Part { start: Cut, end: Cut }
 
 pub fn Scan.whole(self) -> Part {
-  Part { start: Cut { record: 0, line: 0 }, end: Cut { record: @whole_records, line: @lines() } }
+  Part { start: Cut { record: 0, line: 0 }, end: Cut { record: @records, line: @lines() } }
+}
+
+// A part ends at one of the scan's records, or else where the scan does.
+pub fn Scan.has_part(self, part: Part) -> Bool {
+  part.start.record <= part.end.record and (part.end.record < @records or part.end == @whole().end)
+}
+
+// Whether the parts make up the whole scan, with each beginning where the last one ended.
+pub spec fn Scan.is_cut_into(self, parts: [Part]) -> Bool {
+  parts.size > 0
+    and parts[0].start == Cut { record: 0, line: 0 }
+    and parts[parts.size - 1].end == @whole().end
+    and (every part in parts { @has_part(part) })
+    and every i in 1..parts.size {
+      parts[i].start == parts[i - 1].end and parts[i].start.line > parts[i - 1].start.line
+    }
 }
 
 // Cuts the scan at intact lines. Every part but the last has at least `min_records`.
 pub fn Scan.parts(self, min_records: Size) -> List<Part> {
   require min_records > 0
+  claim if succeeds { @is_cut_into(result) }
 
   var parts = List<Part>(), rest = @whole(), from = min_records
   while from < @whole_records {
+    invariant rest.start.record <= from and @is_cut_into(parts + [rest])
+
     found = first_intact(@file, @layout, @whole_records - from, i => from + i) else break
     cut = Cut { record: found.record, line: @line_number(found.counter) }
     from = cut.record + min_records
@@ -150,9 +169,7 @@ pub fn Scan.parts(self, min_records: Size) -> List<Part> {
   parts
 }
 
-// Passes on each intact line of a part, in rising order of their numbers, and goes on for at least
-// `overlap` lines after it. Returns what was lost from the part itself. It fails if more than
-// `max_gap` lines in a row seem to be lost.
+// Passes on each line that a `Reader` finds, and returns what was lost.
 pub fn Scan.each_line<E>(
   self,
   part: Part,
@@ -160,54 +177,113 @@ pub fn Scan.each_line<E>(
   max_gap: u32,
   visit: fn(Line) fails E,
 ) -> Losses {
-  var losses = Losses { damaged_records: Int(@is_cut_short and part.end.record == @whole_records) }
-  var next_number = part.start.line
-  var previous_counter = @first_counter +% u32(part.start.line)
-  samples_start = counter_size + test_pattern.size * @layout.outputs()
+  var reader = Reader.new(self, part, overlap, max_gap)
+  while reader.advance() { visit(reader.line()) }
+  reader.losses
+}
 
-  reached_end = @each_record(part.start.record, (index, record) => {
-    some(counter) = intact_counter(record) else {
-      if index == part.end.record { fail Invalid.changed }
-      losses.damaged_records += Int(index < part.end.record)
+// Finds each intact line of a part, in rising order of their numbers, and goes on for at least
+// `overlap` lines after it. `losses` has what was lost from the part itself. It fails if more than
+// `max_gap` lines in a row seem to be lost.
+pub type Reader {
+  pub readonly scan: read Scan,
+  pub readonly part: Part,
+  pub readonly overlap: Size,
+  max_gap: u32,
+  batch: Batch,
+  pub readonly next: Cut,
+  previous_counter: u32,
+  pub readonly losses: Losses = Losses {},
+}
+
+pub fn Reader.new(scan: Scan, part: Part, overlap: Size, max_gap: u32) -> Reader {
+  require scan.has_part(part)
+
+  Reader {
+    scan,
+    part,
+    overlap,
+    max_gap,
+    batch: Batch.new(scan),
+    next: part.start,
+    previous_counter: scan.first_counter +% u32(part.start.line),
+  }
+}
+
+// Moves on to the next intact line, and returns whether there was one.
+pub fn Reader.advance(edit self) -> Bool {
+  while @next.record <= @part.end.record or @next.line < @part.end.line + @overlap {
+    if @next.record == @scan.records {
+      if @next.line != @scan.lines() { fail Invalid.changed }
+      break
+    }
+
+    if @next.record == @scan.whole_records {
+      @pass_damaged()
+      continue
+    }
+
+    @batch.load(@scan, @next.record)
+    if intact_counter(@batch.record(@next.record)) is some(counter) {
+      @pass_intact(counter)
       return true
     }
 
-    number = @line_number(counter)
-    if number < next_number { fail Invalid.out_of_order(previous_counter, counter) }
-    if number - next_number > max_gap { fail Invalid.long_gap(previous_counter, counter) }
-    if index == part.end.record and number != part.end.line { fail Invalid.changed }
-    if number > next_number and index <= part.end.record {
-      losses.lines.push(LostLines { first: u32(next_number), last: number - 1 })
-    }
-
-    visit(Line {
-      number,
-      test_samples: record[counter_size..samples_start],
-      samples: record[samples_start..record.size - checksum_size],
-    })
-
-    next_number = Int(number) + 1
-    previous_counter = counter
-    index < part.end.record or next_number < part.end.line + overlap
-  })
-
-  if reached_end and next_number != @lines() { fail Invalid.changed }
-  losses
-}
-
-// Goes on for as long as `visit` returns true, and returns whether it always did.
-fn Scan.each_record<E>(self, start: Size, visit: fn(Size, [u8]) -> Bool fails E) -> Bool {
-  size = record_size(@layout)
-  records_per_read = min(bytes_per_read.ceil_div(size), @whole_records)
-  var buffer = List.filled(records_per_read * size, u8(0))
-  for first in start..@whole_records by records_per_read {
-    count = min(records_per_read, @whole_records - first)
-    edit batch = buffer[..count * size]
-    if @file.read_at(header_size + first * size, edit batch) < batch.size { fail Invalid.changed }
-    for i in 0..count {
-      if not visit(first + i, batch.chunk(i, size)) { return false }
-    }
+    @pass_damaged()
   }
 
-  true
+  false
 }
+
+fn Reader.pass_damaged(edit self) {
+  if @next.record == @part.end.record { fail Invalid.changed }
+  @losses.damaged_records += Int(@next.record < @part.end.record)
+  @next.record += 1
+}
+
+fn Reader.pass_intact(edit self, counter: u32) {
+  number = @scan.line_number(counter)
+  if number < @next.line { fail Invalid.out_of_order(@previous_counter, counter) }
+  if number - @next.line > @max_gap { fail Invalid.long_gap(@previous_counter, counter) }
+  if @next.record == @part.end.record and number != @part.end.line { fail Invalid.changed }
+  if number > @next.line and @next.record <= @part.end.record {
+    @losses.lines.push(LostLines { first: u32(@next.line), last: number - 1 })
+  }
+
+  @next = Cut { record: @next.record + 1, line: Int(number) + 1 }
+  @previous_counter = counter
+}
+
+// The line that `advance` has just found.
+pub fn Reader.line(self) -> Line {
+  record = @batch.record(@next.record - 1)
+  samples_start = counter_size + test_pattern.size * @scan.layout.outputs()
+  Line {
+    number: u32(@next.line - 1),
+    test_samples: record[counter_size..samples_start],
+    samples: record[samples_start..record.size - checksum_size],
+  }
+}
+
+// The records from `first` up to `end`, which were read together.
+type Batch { record_size: Size, bytes: List<u8>, first: Size = 0, end: Size = 0 }
+
+fn Batch.new(scan: Scan) -> Batch {
+  size = record_size(scan.layout)
+  records = min(bytes_per_read.ceil_div(size), scan.whole_records)
+  Batch { record_size: size, bytes: List.filled(records * size, u8(0)) }
+}
+
+// Reads on from a record, unless it's here already.
+fn Batch.load(edit self, scan: Scan, index: Size) {
+  if @first <= index < @end { return }
+  count = min(@bytes.size / @record_size, scan.whole_records - index)
+  edit bytes = @bytes[..count * @record_size]
+  if scan.file.read_at(header_size + index * @record_size, edit bytes) < bytes.size {
+    fail Invalid.changed
+  }
+
+  (@first, @end) = (index, index + count)
+}
+
+fn Batch.record(self, index: Size) -> [u8] { @bytes.chunk(index - @first, @record_size) }
