@@ -71,6 +71,23 @@ pub data Losses { lines: List<LostLines> = [], damaged_records: Size = 0 }
 
 pub fn Losses.is_empty(self) -> Bool { @lines.is_empty() and @damaged_records == 0 }
 
+pub spec fn Losses.has(self, number: Int) -> Bool {
+  any lost in @lines { lost.first <= number <= lost.last }
+}
+
+// Whether these are all the losses of a part, and no others, if `intact` has the numbers of the
+// lines that were found in it. Each of its lines was found or is listed as lost, and each of its
+// records held a line that was found or is counted as damaged.
+pub spec fn Losses.are_of(self, part: Part, intact: [u32]) -> Bool {
+  @damaged_records + intact.size == part.end.record - part.start.record
+    and part.start.line <= part.end.line
+    and (every number in intact { part.start.line <= number < part.end.line })
+    and (every lost in @lines { part.start.line <= lost.first <= lost.last < part.end.line })
+    and every number in part.start.line..part.end.line {
+      @has(number) != intact.any(found => found == number)
+    }
+}
+
 pub fn Losses.append(edit self, later: Losses) {
   @lines.extend(later.lines)
   @damaged_records += later.damaged_records
@@ -194,7 +211,16 @@ pub type Reader {
   pub readonly next: Cut,
   previous_counter: u32,
   pub readonly losses: Losses = Losses {},
+  pub readonly intact: ProofOnly<List<u32>> = proof_only([]),  // the part's own lines so far
 }
+  claim @scan.has_part(@part)
+
+  // If a line comes too early in the file for its number, the part's last record will be refused.
+  claim if @next.record > @part.end.record {
+    @next.line > @part.end.line and @losses.are_of(@part, @intact)
+  } else if @next.line <= @part.end.line {
+    @losses.are_of(Part { start: @part.start, end: @next }, @intact)
+  }
 
 pub fn Reader.new(scan: Scan, part: Part, overlap: Size, max_gap: u32) -> Reader {
   require scan.has_part(part)
@@ -212,6 +238,26 @@ pub fn Reader.new(scan: Scan, part: Part, overlap: Size, max_gap: u32) -> Reader
 
 // Moves on to the next intact line, and returns whether there was one.
 pub fn Reader.advance(edit self) -> Bool {
+  claim @part == old @part and @overlap == old @overlap and identical(@scan, old @scan)
+
+  // It stops at the first record whose checksum is right, and only there.
+  claim before intact_counter(_) { not (intact_counter returned some(_)) }
+  claim if succeeds { result == (intact_counter returned some(_)) }
+  claim if succeeds and result {
+    (last intact_counter(_) returned some(counter) and @next.line - 1 == @scan.line_number(counter))
+      and @next.line > old @next.line
+      and @intact
+        == old @intact + if @next.line <= @part.end.line { [u32(@next.line - 1)] } else { [] }
+  }
+
+  // It only ends when it's past the overlap or the scan's last line, and has found every loss.
+  claim if succeeds and not result {
+    @next.line == old @next.line
+      and @intact == old @intact
+      and @next.line >= min(@part.end.line + @overlap, @scan.lines())
+      and @losses.are_of(@part, @intact)
+  }
+
   while @next.record <= @part.end.record or @next.line < @part.end.line + @overlap {
     if @next.record == @scan.records {
       if @next.line != @scan.lines() { fail Invalid.changed }
@@ -252,6 +298,7 @@ fn Reader.pass_intact(edit self, counter: u32) {
 
   @next = Cut { record: @next.record + 1, line: Int(number) + 1 }
   @previous_counter = counter
+  @intact = proof_only(if number < @part.end.line { @intact + [number] } else { @intact })
 }
 
 // The line that `advance` has just found.
