@@ -1,5 +1,7 @@
 // Watches a scan for faulty outputs. The test samples show a fault between an output and the file,
 // such as a broken wire. A fault in the sensor leaves those right, but freezes the pixels.
+part proofs/faults
+
 import ./camera { Layout }
 import ./scan_file { Line, test_pattern }
 
@@ -25,6 +27,51 @@ pub data Freeze { value: u8, lines: Lines }
 pub type Fault = bad_bits(BadBits) | frozen(Freeze)
 pub data FaultyOutput { output: Size, fault: Fault }
 
+// A copy of a line, for claims.
+pub spec data Seen { number: u32, test_samples: List<u8>, samples: List<u8> }
+
+pub spec fn seen_of(line: Line) -> Seen {
+  Seen { number: line.number, test_samples: copy line.test_samples, samples: copy line.samples }
+}
+
+// Whether an output sent a wrong test sample on any of these lines.
+pub spec fn has_bad_bits(lines: [Seen], output: Int, outputs: Int) -> Bool {
+  any line in lines {
+    line.test_samples.get(output) != some(0x55)
+      or line.test_samples.get(outputs + output) != some(0xaa)
+  }
+}
+
+// Whether all of an output's samples had one value, on 64 of these lines in a row.
+pub spec fn is_frozen(lines: [Seen], output: Int, outputs: Int) -> Bool {
+  has_long_run(levels_of(lines, output, outputs), 0, lines.size)
+}
+
+spec fn levels_of(lines: [Seen], output: Int, outputs: Int) -> [u8?] {
+  lines.map(line => level_of(line.samples, output, outputs))
+}
+
+spec fn level_of(samples: [u8], output: Int, outputs: Int) -> u8? {
+  opaque
+
+  first = try samples.get(output)
+  is_level = outputs > 0
+    and every at, sample in samples { at % outputs != output or sample == first }
+  if is_level { some(first) } else { none }
+}
+
+spec fn has_long_run(levels: [u8?], from: Int, to: Int) -> Bool {
+  any start in from..to - 63 { is_long_run(levels, start) }
+}
+
+spec fn is_long_run(levels: [u8?], start: Int) -> Bool {
+  levels.get(start) is some(some(value)) and is_run(levels, start, start + 64, value)
+}
+
+spec fn is_run(levels: [u8?], from: Int, to: Int, value: u8) -> Bool {
+  0 <= from and to <= levels.size and every i in from..to { levels[i] == some(value) }
+}
+
 // What's known so far of one output. `opening` is the steady run that began on the first line, once
 // it has ended. It's kept however short it is, since it may continue an earlier part of the scan.
 type Watch {
@@ -36,6 +83,9 @@ type Watch {
 }
 
 fn Watch.see_test_samples(edit self, first: u8, second: u8, number: u32) {
+  claim (@bad_bits is none) == (old @bad_bits is none and first == 0x55 and second == 0xaa)
+  claim identical(self, Watch { ..old self, bad_bits: @bad_bits })
+
   read_low = (test_pattern[0] & ~first) | (test_pattern[1] & ~second)
   read_high = (first & ~test_pattern[0]) | (second & ~test_pattern[1])
   if read_low == 0 and read_high == 0 { return }
@@ -52,6 +102,11 @@ fn Watch.add_bad_bits(edit self, later: BadBits) {
 
 // `only_value` is none if the output's samples on this line weren't all the same.
 fn Watch.see_pixels(edit self, only_value: u8?, number: u32) {
+  claim @bad_bits == old @bad_bits
+  claim every levels: List<u8?> {
+    if (old self).has_followed(levels) { @has_followed(levels + [only_value]) }
+  }
+
   value = only_value else return @end_steady_run()
   @add_steady_run(Freeze { value, lines: Lines.one(number) })
 }
@@ -73,6 +128,15 @@ inline fn Watch.end_steady_run(edit self) {
 fn Freeze.is_long(self) -> Bool { @lines.count >= min_frozen_lines }
 
 fn Watch.append(edit self, later: Watch) {
+  claim (@bad_bits is none) == (old @bad_bits is none and later.bad_bits is none)
+  claim every levels: List<u8?> {
+    every more: List<u8?> {
+      if (old self).has_followed(levels) and later.has_followed(more) {
+        @has_followed(levels + more)
+      }
+    }
+  }
+
   if later.bad_bits is some(bits) { @add_bad_bits(bits) }
   if later.opening is some(run) { @add_steady_run(run) }
   if not later.is_opening { @end_steady_run() }
@@ -80,48 +144,115 @@ fn Watch.append(edit self, later: Watch) {
   if later.steady is some(run) { @add_steady_run(run) }
 }
 
+// Returns all the steady runs that were long enough to report.
+fn Watch.freezes(take self) -> List<Freeze> {
+  claim every levels: List<u8?> {
+    if (old self).has_followed(levels) { result.is_empty() != has_long_run(levels, 0, levels.size) }
+  }
+
+  @end_steady_run()
+  if @opening is some(run) and run.is_long() { @frozen.insert(0, run) }
+  @frozen
+}
+
 // Returns the value of all of an output's samples, or none if they differ. With a working output,
 // this stops after a sample or two.
 fn only_value(samples: [u8], output: Size, outputs: Size) -> u8? {
   require output < outputs
+  claim result == level_of(samples, output, outputs)
 
   for at in output + outputs..samples.size by outputs {
+    invariant at % outputs == output
+    invariant every i in 0..min(at, samples.size) {
+      i % outputs != output or samples[i] == samples[output]
+    }
+
     if samples[at] != samples[output] { return none }
   }
 
   samples[output]
 }
 
-pub type Monitor { watches: List<Watch> }
+pub type Monitor { watches: List<Watch>, pub readonly seen: ProofOnly<List<Seen>> = proof_only([]) }
+  claim every output, watch in @watches { watch.has_seen(@seen, output, @watches.size) }
+
+pub fn Monitor.outputs(self) -> Size { @watches.size }
 
 pub fn Monitor.new(layout: Layout) -> Monitor {
   Monitor { watches: List.filled_by(layout.outputs(), _ => Watch {}) }
 }
 
 pub fn Monitor.see(edit self, line: Line) {
+  claim @seen == old @seen + [seen_of(line)] and @outputs() == (old self).outputs()
+
   outputs = @watches.size
+  spec seen = @seen + [seen_of(line)]
   for output, edit watch in @watches {
+    invariant every i, one in @watches {
+      one.has_seen(if i < output { seen } else { @seen }, i, outputs)
+    }
+
     watch.see_test_samples(
       line.test_samples[output],
       line.test_samples[outputs + output],
       line.number,
     )
     watch.see_pixels(only_value(line.samples, output, outputs), line.number)
+    prove levels_of(seen, output, outputs)
+      == levels_of(@seen, output, outputs) + [level_of(line.samples, output, outputs)]
   }
+
+  @seen = proof_only(seen)
 }
 
 // Takes in what another monitor saw of the lines that came next.
 pub fn Monitor.append(edit self, later: Monitor) {
-  for output, edit watch in @watches { watch.append(later.watches[output]) }
+  require later.watches.size == @watches.size
+  claim @seen == old @seen + later.seen and @outputs() == (old self).outputs()
+
+  spec outputs = @watches.size
+  spec seen = @seen + later.seen
+  for output, edit watch in @watches {
+    invariant every i, one in @watches {
+      one.has_seen(if i < output { seen } else { @seen }, i, outputs)
+    }
+
+    spec (levels, more) =
+      (levels_of(@seen, output, outputs), levels_of(later.seen, output, outputs))
+    prove watch.has_followed(levels) and later.watches[output].has_followed(more)
+    watch.append(later.watches[output])
+    prove watch.has_followed(levels + more)
+    prove levels_of(seen, output, outputs) == levels + more
+    prove watch.has_seen(seen, output, outputs)
+  }
+
+  @seen = proof_only(seen)
 }
 
-pub fn Monitor.finish(take self) -> List<FaultyOutput> {
+// Whether `found` names the outputs that were faulty on these lines, and no others, each with the
+// right kinds of fault.
+pub spec fn are_faults_of(found: [FaultyOutput], lines: [Seen], outputs: Int) -> Bool {
+  (every faulty in found { faulty.output < outputs })
+    and every output in 0..outputs { names_faults(found, lines, output, outputs) }
+}
+
+spec fn names_faults(found: [FaultyOutput], lines: [Seen], output: Int, outputs: Int) -> Bool {
+  has_bad_bits(lines, output, outputs)
+      == (any faulty in found { faulty.output == output and faulty.fault is :bad_bits(_) })
+    and is_frozen(lines, output, outputs)
+      == (any faulty in found { faulty.output == output and faulty.fault is :frozen(_) })
+}
+
+pub fn Monitor.finish(self) -> List<FaultyOutput> {
+  claim are_faults_of(result, @seen, @outputs())
+
   var found = List<FaultyOutput>()
-  for output, edit watch in @watches {
-    watch.end_steady_run()
+  for output, watch in @watches {
+    invariant every faulty in found { faulty.output < output }
+    invariant every i in 0..output { names_faults(found, @seen, i, @watches.size) }
+
     if watch.bad_bits is some(bits) { found.push(FaultyOutput { output, fault: :bad_bits(bits) }) }
-    if watch.opening is some(run) and run.is_long() { watch.frozen.insert(0, run) }
-    for run in watch.frozen { found.push(FaultyOutput { output, fault: :frozen(run) }) }
+    found.append((copy watch).freezes().map(run => FaultyOutput { output, fault: :frozen(run) }))
   }
 
   found
