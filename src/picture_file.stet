@@ -5,10 +5,10 @@ import io
 import ./assembly { Assembler, IncompleteRows }
 import ./camera { Arrangement, Layout }
 import ./draft { Draft, Syncing }
-import ./faults { Monitor }
+import ./faults { Monitor, Seen }
 import ./picture
 import ./report
-import ./scan_file { Losses, Part, Scan }
+import ./scan_file { Cut, Losses, Part, Reader, Scan }
 
 // One core waits for the disk while two fill the file. More would only queue for the file's lock.
 const useful_cores = 3
@@ -39,7 +39,7 @@ pub fn save(scan: Scan, arrangement: Arrangement, out: Path, max_gap: u32) -> re
 
   // No refusal, and no failure to read, write or sync, is passed over.
   claim if succeeds {
-    scan_file.Scan.each_line never failed
+    Reader.advance never failed
       and Draft.write_from never failed
       and Draft.keep_disk_busy never failed
       and io.save_with never failed
@@ -63,27 +63,29 @@ fn Job.height(self) -> Size { assembly.picture_height(@scan.lines(), @arrangemen
 fn Job.header(self) -> Text { picture.pam_header(@width(), @height()) }
 
 fn Job.save(self, parts: [Part], out: Path) -> report.Assembly {
+  // However it was drawn, the report is of the whole scan.
+  claim if succeeds {
+    last Findings.report(found, _, _) returned made
+      and found.part == @scan.whole()
+      and made == result
+  }
+
   var found = Findings.new(@scan.layout)
   if parts.size > 1 and draft.begin(out) is some(file) {
     file.save(() => { found = @draw_on_cores(parts, file) })
   } else {
     io.save_with(out, add => {
       add(@header())
-      @draw(@scan.whole(), edit found, add)
+      found = @draw(@scan.whole(), add)
     })
   }
 
-  Findings { losses, incomplete, monitor } = take found
-  report.Assembly {
-    width: @width(),
-    height: @height(),
-    losses,
-    incomplete,
-    faults: monitor.finish(),
-  }
+  found.report(@width(), @height())
 }
 
 fn Job.draw_on_cores(self, parts: [Part], file: Draft) -> Findings {
+  claim if succeeds { result.part == @scan.whole() }
+
   header = @header()
   row_size = @width() * assembly.bytes_per_pixel
 
@@ -94,11 +96,11 @@ fn Job.draw_on_cores(self, parts: [Part], file: Draft) -> Findings {
     _ = cores.map(parts, part => {
       file.keep_disk_busy()
       var found = Findings.new(@scan.layout)
-      file.write_from(
-        header.size + @first_row(part) * row_size,
-        add => @draw(part, edit found, add),
-      )
-      Collecting.hand_in(part, found)
+      file.write_from(header.size + @first_row(part) * row_size, add => {
+        found = @draw(part, add)
+      })
+
+      Collecting.hand_in(found)
       true
     }) catch scan_file.Invalid(reason) {
       // The scan may have an earlier flaw, which another core hadn't reached.
@@ -106,7 +108,9 @@ fn Job.draw_on_cores(self, parts: [Part], file: Draft) -> Findings {
       fail reason
     }
 
-    Collecting.total()
+    total = Collecting.total()
+    if total.part != @scan.whole() { panic("every part was drawn and handed in") }
+    total
   }
 }
 
@@ -115,45 +119,98 @@ fn Job.first_row(self, part: Part) -> Size {
   if part.start.line == 0 { 0 } else { part.start.line + @arrangement.delays.spread() }
 }
 
-fn Job.draw(self, part: Part, edit found: Findings, add: fn([u8]) fails io.Error) {
+fn Job.draw(self, part: Part, add: fn([u8]) fails io.Error) -> Findings {
+  claim if succeeds { result.part == part and Reader.advance never failed }
+
+  // Each line that's read goes as it is to the monitor, if it's one of the part's own.
+  claim before Monitor.see(_, line) { last Reader.line returned found and line == found }
+
   overlap = @arrangement.delays.spread()
   var assembler = Assembler.new(@arrangement, @first_row(part), part.end.line + overlap)
-  found.losses = @scan.each_line(part, overlap, @max_gap, line => {
-    if line.number < part.end.line { found.monitor.see(line) }
+  var reader = Reader.new(@scan, part, overlap, @max_gap)
+  var monitor = Monitor.new(@scan.layout)
+  while reader.advance() {
+    invariant reader.part == part and numbers_of(monitor.seen) == reader.intact
+
+    line = reader.line()
+    if line.number < part.end.line { monitor.see(line) }
     assembler.add(line.number, line.samples, add)
-  })
+  }
 
-  found.incomplete = assembler.finish(add)
+  Findings { part, losses: reader.losses, incomplete: assembler.finish(add), monitor }
 }
 
-// What there is to report of some parts of a scan.
-data Findings {
-  losses: Losses = Losses {},
-  incomplete: List<IncompleteRows> = [],
-  monitor: Monitor,
-}
+// What there is to report of a stretch of a scan.
+type Findings { part: Part, losses: Losses, incomplete: List<IncompleteRows>, monitor: Monitor }
+  // Every line and record of it was either watched for faults, or is among the losses.
+  claim @losses.are_of(@part, numbers_of(@monitor.seen))
 
-fn Findings.new(layout: Layout) -> Findings { Findings { monitor: Monitor.new(layout) } }
+spec fn numbers_of(lines: [Seen]) -> [u32] { lines.map(line => line.number) }
+
+// There's nothing to report before the scan begins.
+fn Findings.new(layout: Layout) -> Findings {
+  start = Cut { record: 0, line: 0 }
+  Findings {
+    part: Part { start, end: start },
+    losses: Losses {},
+    incomplete: [],
+    monitor: Monitor.new(layout),
+  }
+}
 
 fn Findings.append(edit self, later: Findings) {
+  require later.part.start == @part.end
+  claim @part == Part { start: old @part.start, end: later.part.end }
+  claim @monitor.seen == old @monitor.seen + later.monitor.seen
+
+  @part.end = later.part.end
   @losses.append(later.losses)
   for rows in later.incomplete { assembly.note_incomplete(edit @incomplete, rows) }
   @monitor.append(later.monitor)
+}
+
+fn Findings.report(self, width: Size, height: Size) -> report.Assembly {
+  spec seen = @monitor.seen
+  spec outputs = @monitor.outputs()
+
+  // It has every loss and every faulty output, and no others.
+  claim result.losses.are_of(@part, numbers_of(seen))
+  claim faults.are_faults_of(result.faults, seen, outputs)
+
+  // A clean scan had every line, an intact line in every record, and no faulty output.
+  claim result.is_clean()
+    == (seen.size == @part.end.record - @part.start.record
+      and (every number in @part.start.line..@part.end.line {
+        any line in seen { line.number == number }
+      })
+      and every output in 0..outputs {
+        not faults.has_bad_bits(seen, output, outputs)
+          and not faults.is_frozen(seen, output, outputs)
+      })
+
+  prove if @losses.lines.first() is some(lost) {
+    @losses.has(lost.first) and not (any line in seen { line.number == lost.first })
+  }
+
+  found = @monitor.finish()
+  prove if found.first() is some(faulty) {
+    faults.has_bad_bits(seen, faulty.output, outputs)
+      or faults.is_frozen(seen, faulty.output, outputs)
+  }
+
+  report.Assembly { width, height, losses: @losses, incomplete: @incomplete, faults: found }
 }
 
 // Joins the parts' findings in order. `cores.fold` would too, but it stops the other cores when
 // they get ahead of one that's waiting for the disk.
 locked port Collecting = Collector { hand_in, total }
 
-// `found` covers the lines up to `end`. `waiting` has later parts, by their first lines.
-type Collector { found: Findings, end: Size = 0, waiting: Map<Size, (Part, Findings)> = Map() }
+// `waiting` has the parts that came early, by their first lines.
+type Collector { found: Findings, waiting: Map<Size, Findings> = Map() }
 
-fn Collector.hand_in(edit self, part: Part, take found: Findings) {
-  @waiting[part.start.line] = (part, found)
-  while @waiting.swap_remove(@end) is some((next, later)) {
-    @found.append(later)
-    @end = next.end.line
-  }
+fn Collector.hand_in(edit self, take found: Findings) {
+  @waiting[found.part.start.line] = found
+  while @waiting.swap_remove(@found.part.end.line) is some(later) { @found.append(later) }
 }
 
 fn Collector.total(self) -> Findings { @found }
