@@ -119,6 +119,13 @@ fn assemble(scan_path: Path, profile: Path, out: Path, max_gap: u32) -> u8 {
     path == out and are_apart(scan_path, out) and are_apart(profile, out)
   }
 
+  // What was found is printed whole, and decides the exit code.
+  claim if succeeds {
+    last picture_file.save(_, arrangement, _, _) returned found
+      and io.printed() == found.text(arrangement)
+      and result == if found.is_clean() { 0 } else { 1 }
+  }
+
   refuse_to_overwrite(scan_path, out)
   refuse_to_overwrite(profile, out)
   arrangement = Arrangement.from_profile(io.read(profile)) catch json.Error(e) {
@@ -165,6 +172,9 @@ fn complain(exit_code: u8, message: Str) -> u8 {
 }
 
 fn main() -> u8 {
+  // Whatever else goes wrong, a flawed scan never exits with 0.
+  claim every picture_file.save(_, _, _, _) returned found { found.is_clean() or result != 0 }
+
   command = cli.read<Command>("zipscan") catch e { return cli.report(e) }
   run(command) catch failure {
     match failure {

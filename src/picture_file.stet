@@ -46,6 +46,13 @@ pub fn save(scan: Scan, arrangement: Arrangement, out: Path, max_gap: u32) -> re
       and Draft.save never failed
   }
 
+  // Its report is of the whole scan.
+  claim if succeeds {
+    last Findings.report(found, _, _) returned made
+      and found.part == scan.whole()
+      and made == result
+  }
+
   cores.at_most(useful_cores)
   records = max(
     samples_per_part.ceil_div(scan.layout.samples_per_line()),

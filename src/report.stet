@@ -2,7 +2,7 @@
 import ./assembly { IncompleteRows }
 import ./camera { Arrangement, Color }
 import ./faults { BadBits, Fault, FaultyOutput, Lines }
-import ./scan_file { Losses }
+import ./scan_file { Losses, LostLines }
 
 pub fn calibration(arrangement: Arrangement) -> Text {
   delays = Color.all.map(color => "{color.name} {arrangement.delays.of(color)}")
@@ -26,20 +26,17 @@ pub data Assembly {
 pub fn Assembly.is_clean(self) -> Bool { @losses.is_empty() and @faults.is_empty() }
 
 pub fn Assembly.text(self, arrangement: Arrangement) -> Text {
+  // It has a line for each faulty output, each run of lost lines and the damaged records.
+  claim every faulty in @faults { result.contains(fault_entry(faulty, arrangement)) }
+  claim every lost in @losses.lines { result.contains(loss_entry(lost)) }
+  claim if @losses.damaged_records > 0 { result.contains(damage_entry(@losses.damaged_records)) }
+
   incomplete_rows = @incomplete.sum(run => run.last - run.first + 1)
   counted = incomplete_rows.with_noun("incomplete row", "incomplete rows")
   var text = "picture: {@width} x {@height}, with {counted}\n"
-  for faulty in @faults {
-    text.add(
-      "faulty: {describe_output(faulty.output, arrangement)} {describe_fault(faulty.fault)}\n"
-    )
-  }
-
-  for lost in @losses.lines { text.add("lost: {span("line", lost.first, lost.last)}\n") }
-  if @losses.damaged_records > 0 {
-    text.add("damaged: {@losses.damaged_records.with_noun("record", "records")}\n")
-  }
-
+  for faulty in @faults { text.add(fault_entry(faulty, arrangement)) }
+  for lost in @losses.lines { text.add(loss_entry(lost)) }
+  if @losses.damaged_records > 0 { text.add(damage_entry(@losses.damaged_records)) }
   for run in @incomplete {
     colors = Color.all.filter(color => run.missing.has(color)).map(color => color.name)
     text.add("incomplete: {span("row", run.first, run.last)}, without {colors.join(", ")}\n")
@@ -47,6 +44,14 @@ pub fn Assembly.text(self, arrangement: Arrangement) -> Text {
 
   text
 }
+
+fn fault_entry(faulty: FaultyOutput, arrangement: Arrangement) -> Text {
+  "faulty: {describe_output(faulty.output, arrangement)} {describe_fault(faulty.fault)}\n"
+}
+
+fn loss_entry(lost: LostLines) -> Text { "lost: {span("line", lost.first, lost.last)}\n" }
+
+fn damage_entry(records: Size) -> Text { "damaged: {records.with_noun("record", "records")}\n" }
 
 fn describe_output(output: Size, arrangement: Arrangement) -> Text {
   route = arrangement.outputs[output]
