@@ -251,7 +251,8 @@ pub fn Assembler.add<E>(edit self, number: LineNumber, samples: [u8], emit: fn([
     @next_row == old @next_row + emit_row.calls.size
       and @next_row == max(old @next_row, min(Int(number) + 1, @end_row))
       and @next_line == Int(number) + 1
-      and @arrived == arrived
+      and identical(@arrived, arrived)
+      and emit_row never failed
   }
 
   claim @end_row == old @end_row and @arrangement == old @arrangement
@@ -272,7 +273,9 @@ pub fn Assembler.finish<E>(take self, emit: fn([u8]) fails E) -> List<Incomplete
     is_row(pixels, old @next_row + emit_row.calls.size, old @arrived, old @arrangement)
   }
 
-  claim if succeeds { emit_row.calls.size == max(old @end_row - old @next_row, 0) }
+  claim if succeeds {
+    emit_row.calls.size == max(old @end_row - old @next_row, 0) and emit_row never failed
+  }
 
   @emit_rows(@end_row, emit)
   @incomplete

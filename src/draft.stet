@@ -70,26 +70,55 @@ pub fn Draft.keep_disk_busy(self) {
 // The system's cache is quickest when writes are large, and begin at a multiple of their size.
 const block_size = 128 * 1024
 
-// Writes the bytes that `fill` passes on, one after another from `start`.
-pub fn Draft.write_from<E>(
-  self,
-  start: Size,
-  fill: fn(fn([u8]) fails io.Error) fails E | io.Error,
-) {
-  var block = List<u8>(), at = start
-  block.reserve(block_size)
-  fill(bytes => {
-    var rest = bytes
-    while not rest.is_empty() {
-      room = block_size - at % block_size - block.size
-      block.extend(rest.first_items(room))
-      if rest.size < room { break }
-      rest = rest[room..]
-      @file.write_at(at, block)
-      at += block.size
-      block.clear()
-    }
-  })
+// Writes bytes one after another. `block` has those that belong at `at`, and are still to be
+// written.
+pub type Writer { file: read io.File, at: Size, block: List<u8> }
 
-  @file.write_at(at, block)
+pub fn Draft.writer_from(self, start: Size) -> Writer {
+  claim result.at == start and result.block.is_empty()
+
+  var block = List<u8>()
+  block.reserve(block_size)
+  Writer { file: @file, at: start, block }
+}
+
+pub fn Writer.add(edit self, bytes: [u8]) {
+  spec first = old @at
+  spec all = old @block + bytes
+
+  // Each byte is written to its own place, unless it's kept for later.
+  claim before io.File.write_at(_, at, data) {
+    first <= at and at + data.size <= first + all.size and data == all[at - first..][..data.size]
+  }
+
+  claim if succeeds {
+    first <= @at <= first + all.size
+      and @block == all[@at - first..]
+      and every place in first..@at {
+        any io.File.write_at(_, at, data) returned _ { at <= place < at + data.size }
+      }
+  }
+
+  var rest = bytes
+  while not rest.is_empty() {
+    invariant first <= @at <= first + all.size and @block + rest == all[@at - first..]
+    invariant every place in first..@at {
+      any io.File.write_at(_, at, data) returned _ { at <= place < at + data.size }
+    }
+
+    room = block_size - @at % block_size - @block.size
+    @block.extend(rest.first_items(room))
+    if rest.size < room { break }
+    rest = rest[room..]
+    @flush()
+  }
+}
+
+pub fn Writer.flush(edit self) {
+  claim before io.File.write_at(_, at, data) { at == old @at and data == old @block }
+  claim succeeds == (io.File.write_at returned _)
+
+  @file.write_at(@at, @block)
+  @at += @block.size
+  @block.clear()
 }

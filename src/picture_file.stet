@@ -3,8 +3,8 @@
 import cores
 import io
 import ./assembly { Assembler, IncompleteRows }
-import ./camera { Arrangement, Layout }
-import ./draft { Draft, Syncing }
+import ./camera { Arrangement, Color, Layout }
+import ./draft { Draft, Syncing, Writer }
 import ./faults { Monitor, Seen }
 import ./picture
 import ./report
@@ -25,7 +25,8 @@ pub fn save(scan: Scan, arrangement: Arrangement, out: Path, max_gap: u32) -> re
     io.save_with,
     draft.begin,
     Draft.reserve,
-    Draft.write_from,
+    Writer.add,
+    Writer.flush,
     Draft.keep_disk_busy,
     Draft.save,
   ]
@@ -39,12 +40,15 @@ pub fn save(scan: Scan, arrangement: Arrangement, out: Path, max_gap: u32) -> re
 
   // No refusal, and no failure to read, write or sync, is passed over.
   claim if succeeds {
-    Reader.advance never failed
-      and Draft.write_from never failed
+    Job.draw never failed
+      and Writer.flush never failed
       and Draft.keep_disk_busy never failed
       and io.save_with never failed
       and Draft.save never failed
   }
+
+  // Between them, the parts have each row of the picture once.
+  claim before Job.save(job, parts, _) { job.has_each_row_once(parts) }
 
   // Its report is of the whole scan.
   claim if succeeds {
@@ -93,21 +97,15 @@ fn Job.save(self, parts: [Part], out: Path) -> report.Assembly {
 fn Job.draw_on_cores(self, parts: [Part], file: Draft) -> Findings {
   claim if succeeds { result.part == @scan.whole() }
 
-  header = @header()
-  row_size = @width() * assembly.bytes_per_pixel
-
   // The last part is left out, since its size rests on a counter that hasn't been checked.
-  file.reserve(header.size + @first_row(parts[parts.size - 1]) * row_size)
-  file.write_from(0, add => add(header))
+  file.reserve(@offset(parts[parts.size - 1]))
+  var writer = file.writer_from(0)
+  writer.add(@header())
+  writer.flush()
   with Syncing = draft.Turn {}, Collecting = Collector { found: Findings.new(@scan.layout) } {
     _ = cores.map(parts, part => {
       file.keep_disk_busy()
-      var found = Findings.new(@scan.layout)
-      file.write_from(header.size + @first_row(part) * row_size, add => {
-        found = @draw(part, add)
-      })
-
-      Collecting.hand_in(found)
+      Collecting.hand_in(@draw_in_place(part, file))
       true
     }) catch scan_file.Invalid(reason) {
       // The scan may have an earlier flaw, which another core hadn't reached.
@@ -121,23 +119,90 @@ fn Job.draw_on_cores(self, parts: [Part], file: Draft) -> Findings {
   }
 }
 
+fn Job.draw_in_place(self, part: Part, file: Draft) -> Findings {
+  // The part is written from where its first row belongs, and nothing is left in the writer.
+  claim before Draft.writer_from(_, start) {
+    start == @header().size + 4 * @width() * @first_row(part)
+  }
+
+  claim if succeeds {
+    Job.draw(_, part, _) returned _
+      and Job.draw never failed
+      and Writer.flush never failed
+      and after Job.draw returned _ { Writer.flush returned _ }
+  }
+
+  var writer = file.writer_from(@offset(part))
+  found = @draw(part, row => writer.add(row))
+  writer.flush()
+  found
+}
+
+fn Job.offset(self, part: Part) -> Size {
+  @header().size + @first_row(part) * @width() * assembly.bytes_per_pixel
+}
+
 // A part begins with the first row that needs no earlier line.
 fn Job.first_row(self, part: Part) -> Size {
   if part.start.line == 0 { 0 } else { part.start.line + @arrangement.delays.spread() }
 }
 
+fn Job.end_row(self, part: Part) -> Size { part.end.line + @arrangement.delays.spread() }
+
+spec fn Job.has_each_row_once(self, parts: [Part]) -> Bool {
+  parts.size > 0
+    and @first_row(parts[0]) == 0
+    and @end_row(parts[parts.size - 1]) == @height()
+    and every i in 1..parts.size { @first_row(parts[i]) == @end_row(parts[i - 1]) }
+}
+
 fn Job.draw(self, part: Part, add: fn([u8]) fails io.Error) -> Findings {
-  claim if succeeds { result.part == part and Reader.advance never failed }
+  claim if succeeds {
+    result.part == part
+      and result.monitor.outputs() == @scan.layout.outputs()
+      and Reader.advance never failed
+  }
 
   // Each line that's read goes as it is to the monitor, if it's one of the part's own.
   claim before Monitor.see(_, line) { last Reader.line returned found and line == found }
 
-  overlap = @arrangement.delays.spread()
-  var assembler = Assembler.new(@arrangement, @first_row(part), part.end.line + overlap)
-  var reader = Reader.new(@scan, part, overlap, @max_gap)
+  // And each goes to the assembler, before the next is read.
+  claim before Assembler.add(_, number, samples, _) {
+    last Reader.line returned found and number == found.number and samples == found.samples
+  }
+
+  claim before Reader.advance(_) { Assembler.add.calls.size == Reader.advance.calls.size }
+  claim before Assembler.finish(_, _) { last Reader.advance returned false }
+
+  // The lines that are read include every one of the scan's that the part's rows need.
+  claim before Reader.new(_, asked, overlap, _) {
+    every row in @first_row(part)..@end_row(part) {
+      every color: Color {
+        line = assembly.line_that_saw(row, color, @arrangement.delays)
+        line < 0 or asked.start.line <= line < asked.end.line + overlap
+      }
+    }
+  }
+
+  // It draws the part's rows, each once.
+  claim before Assembler.new(arrangement, first, end) {
+    arrangement == @arrangement and first == @first_row(part) and end == @end_row(part)
+  }
+
+  claim if succeeds {
+    assembly.emit_row.calls.size == max(@end_row(part) - @first_row(part), 0)
+  }
+
+  var assembler = Assembler.new(@arrangement, @first_row(part), @end_row(part))
+  var reader = Reader.new(@scan, part, @arrangement.delays.spread(), @max_gap)
   var monitor = Monitor.new(@scan.layout)
   while reader.advance() {
     invariant reader.part == part and numbers_of(monitor.seen) == reader.intact
+    invariant monitor.outputs() == @scan.layout.outputs()
+    invariant Assembler.add.calls.size == Reader.advance.calls.size
+    invariant assembler.end_row == @end_row(part)
+      and assembler.next_row == @first_row(part) + assembly.emit_row.calls.size
+    invariant assembler.next_row <= max(@first_row(part), @end_row(part))
 
     line = reader.line()
     if line.number < part.end.line { monitor.see(line) }
