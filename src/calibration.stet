@@ -127,7 +127,7 @@ spec fn are_different(a: Fit, b: Fit) -> Bool {
 
 // The numbers are README.md's: a fit of 70%, a lead of 2 points, and half a line to spare. Of fits
 // with the same score, the earliest is the one that's judged.
-spec fn is_clear_winner(winner: Fit, fits: [Fit], last_start: Int) -> Bool {
+pub spec fn is_clear_winner(winner: Fit, fits: [Fit], last_start: Int) -> Bool {
   winner.score >= 7000 and 500 <= winner.start < 1000 * last_start - 500 and every other in fits {
     if are_different(other, winner) {
       other.score + 200 <= winner.score

@@ -9,6 +9,13 @@ import ./template { Pattern, Template, on_line, on_next_line }
 // a winner. Lower scores only matter to a refusal, which gives the best.
 pub const min_near_score = 2500
 
+// Leaving out the fits that aren't near neither makes a winner nor loses one.
+pub proof fn only_near_fits_matter(fit: Fit, fits: [Fit], last_start: Int) {
+  spec near = fits.filter(one => one.score >= min_near_score)
+  claim (fits.has(fit) and calibration.is_clear_winner(fit, fits, last_start))
+    == (near.has(fit) and calibration.is_clear_winner(fit, near, last_start))
+}
+
 // That's only so if blending leaves enough of the rows. Halfway between lines, a rival that scores
 // 68% gets 68% of the root of (1 + likeness) / 2 on a line, which at this likeness is 25.4%.
 const min_likeness = -7200
@@ -72,7 +79,13 @@ pub data Between { fit: Fit, rival: Fit }
 // One output's fits.
 pub data Fits { on_lines: List<Fit> = [], between: List<Between> = [] }
 
+pub spec fn Fits.has(self, fit: Fit) -> Bool {
+  @on_lines.has(fit) or any found in @between { found.fit == fit or found.rival == fit }
+}
+
 pub fn Fits.append(edit self, other: Fits) {
+  claim @on_lines == old @on_lines + other.on_lines and @between == old @between + other.between
+
   @on_lines.extend(other.on_lines)
   @between.extend(other.between)
 }
@@ -81,14 +94,36 @@ pub fn Fits.has_near(self) -> Bool { @on_lines.any(fit => fit.score >= min_near_
 
 // A refusal names the first rival, so the order mustn't depend on how the scan was cut.
 pub fn Fits.guesses(self) -> List<Fit> {
+  claim every fit: Fit { result.has(fit) == @has(fit) }
+
   var fits = @on_lines.sorted_by(fit => order(fit))
-  for found in @between_in_order() { fits.extend([found.fit, found.rival]) }
+  between = @between_in_order()
+  for at, found in between {
+    invariant every fit: Fit {
+      fits.has(fit)
+        == (@on_lines.has(fit)
+          or any done in between[..at] { done.fit == fit or done.rival == fit })
+    }
+
+    fits.extend([found.fit, found.rival])
+  }
+
   fits
 }
 
 fn Fits.between_in_order(self) -> List<Between> { @between.sorted_by(found => order(found.fit)) }
 
 pub fn Fits.winner(self, output: Size, pattern: Pattern, last_start: Size) -> Fit {
+  // It has the route of a clear winner among all these fits, and a start within a line of that
+  // one's.
+  claim if succeeds {
+    any clear in @guesses() {
+      calibration.is_clear_winner(clear, @guesses(), last_start)
+        and result.route == clear.route
+        and (result.start - clear.start).abs() < 1000
+    }
+  }
+
   winner = calibration.locate(output, @guesses(), last_start)
   expected =
     pattern.templates.first_where(one => one.route == winner.route) else panic("it was scored")
@@ -105,24 +140,82 @@ fn order(fit: Fit) -> (Int, Int, Int, Int) {
 
 // Returns an output's near fits and those between the lines beside them, or else its best.
 pub fn fits_in(stretch: Stretch, output: Size, pattern: Pattern) -> Fits {
+  // It keeps every fit on a line, and whatever is measured on either side of a near one.
+  claim last fits_on_lines(stream, _, _) returned found and every (index, fit) in found {
+    line = fit.start / 1000
+    result.on_lines.has(fit)
+      and if fit.score >= min_near_score {
+        (line == 0 or result.has_measured(stream, pattern, index, line - 1))
+          and (line + pattern.height >= stream.end
+            or result.has_measured(stream, pattern, index, line))
+      }
+  }
+
   stream = Stream.of(stretch.lines, output, pattern.strip_widths)
-  var fits = Fits {}, gaps = List<(Size, Size)>()
-  for (index, fit) in fits_on_lines(stream, stretch, pattern) {
-    fits.on_lines.push(fit)
+  found = fits_on_lines(stream, stretch, pattern)
+  gaps = gaps_beside(found, stream.end - pattern.height)
+  Fits {
+    on_lines: found.map(((_, fit)) => fit),
+    between: gaps.filter_map(((index, line)) => measure(stream, pattern.templates[index], line)),
+  }
+}
+
+spec fn Fits.has_measured(self, stream: Stream, pattern: Pattern, index: Int, line: Int) -> Bool {
+  pattern.templates.get(index) is some(template)
+    and Size.of(line) is some(start)
+    and if measure(stream, template, start) is some(found) { @between.has(found) }
+}
+
+// Returns the gaps on each side of the near fits, each as a template's index and the line before
+// it.
+fn gaps_beside(fits: [(Size, Fit)], last_start: Int) -> List<(Size, Size)> {
+  claim has_gaps(result, fits, last_start)
+
+  var gaps = List<(Size, Size)>()
+  for at, (index, fit) in fits {
+    invariant has_gaps(gaps, fits[..at], last_start)
+
     if fit.score < min_near_score { continue }
     line = fit.start / one_line
     if line > 0 { gaps.push((index, line - 1)) }
-    if line + pattern.height < stream.end { gaps.push((index, line)) }
+    if line < last_start { gaps.push((index, line)) }
   }
 
   gaps.sort()
   gaps.dedup()
-  fits.between = gaps.filter_map(((index, line)) => measure(stream, pattern.templates[index], line))
-  fits
+  gaps
+}
+
+spec fn has_gaps(gaps: [(Size, Size)], fits: [(Size, Fit)], last_start: Int) -> Bool {
+  every (index, fit) in fits {
+    line = fit.start / 1000
+    if fit.score >= min_near_score {
+      (line == 0 or any gap in gaps { gap.0 == index and gap.1 == line - 1 })
+        and (line >= last_start or any gap in gaps { gap.0 == index and gap.1 == line })
+    }
+  }
+}
+
+// Whether each near score that has been worked out so far is among these fits.
+spec fn has_near_scores(fits: [(Size, Fit)]) -> Bool {
+  every correlation.score returned score {
+    score < min_near_score or any (_, fit) in fits { fit.score == score }
+  }
+}
+
+// Until there's a near fit, only the best is kept. From then on, only near ones are.
+spec fn is_pruning(fits: [(Size, Fit)], least: Int) -> Bool {
+  least <= min_near_score and every (_, fit) in fits {
+    if fit.score >= min_near_score { least == min_near_score } else { fits.size == 1 }
+  }
 }
 
 // Each fit comes with its template's index.
 fn fits_on_lines(stream: Stream, stretch: Stretch, pattern: Pattern) -> List<(Size, Fit)> {
+  // No near score is dropped, and no guess goes unscored for being too far from a higher one.
+  claim has_near_scores(result)
+  claim before Spread.too_few_products(_, _, score) { score <= min_near_score }
+
   windows = List.filled_by(stretch.end - stretch.first, i => {
     Spread.of(stream.sums_over(stretch.first + i, pattern.height, pattern.templates[0].zone_width))
   })
@@ -131,14 +224,22 @@ fn fits_on_lines(stream: Stream, stretch: Stretch, pattern: Pattern) -> List<(Si
   seen = stream.sums[(stretch.first - stream.first) * strips..]
   var found = List<(Size, Fit)>(), least = -10_000
   for pair in 0..pattern.templates.size by 2 {
+    invariant has_near_scores(found) and is_pruning(found, least)
+
     both = pattern.templates[pair..][..2]
     (forward, backward) = (both[0].samples(), both[1].samples())
     expected = Spread.of(both[0].sums)  // A mirror image has the same.
     for first in 0..windows.size by starts_at_once {
+      invariant has_near_scores(found) and is_pruning(found, least)
+
       products = correlation.dots(seen[first * strips..], u16(strips), forward, backward)
       for i, window in windows[first..].first_items(starts_at_once) {
+        invariant has_near_scores(found) and is_pruning(found, least)
+
         too_few = window.too_few_products(expected, least)
         for j in 0..2 {
+          invariant has_near_scores(found) and is_pruning(found, least)
+
           if F64(products[i][j]) < too_few { continue }
           score = correlation.score(window.sums, expected.sums, products[i][j])
           if score < least { continue }
@@ -191,6 +292,13 @@ fn to_time(part_of_line: F64) -> Time {
 // Scores hardly tell nearby starts apart, so a whole line can win by chance. This gives the winner
 // the start that was measured near it, and is as doubtful as such measurements disagree.
 fn refine(winner: Fit, template: Template, between: [Between]) -> Fit {
+  claim result.route == winner.route and (result.start - winner.start).abs() < 1000
+
+  // A start that it takes was measured for that route.
+  claim result.start == winner.start or any found in between {
+    found.fit.route == winner.route and found.fit.start == result.start
+  }
+
   least = winner.score - max(10_000 - winner.score, 1)  // Noise could account for this much.
   near = between
     .map(found => found.fit)
