@@ -4,7 +4,7 @@ import cores
 import parallel
 import ./calibration { Fit, Refusal }
 import ./camera { Arrangement }
-import ./matching { Fits }
+import ./matching { Fits, Stretch }
 import ./picture { Rows }
 import ./scan_file { Part, Scan }
 import ./strips { Adder, Summary }
@@ -21,6 +21,19 @@ pub fn calibrate(scan: Scan, target: Rows) -> Arrangement {
 
 // Returns the fit that's picked for each output.
 pub fn winners(scan: Scan, target: Rows, portions: Portions) -> List<Fit> {
+  // Each output in turn is judged on all that a search found for it.
+  claim before Fits.winner(fits, output, _, _) {
+    output == Fits.winner.calls.size
+      and any Search.fits(_, _, asked) returned all {
+        any i in 0..min(asked.size, all.size) { asked[i] == output and fits == all[i] }
+      }
+  }
+
+  claim if succeeds {
+    result.size == scan.layout.outputs()
+      and every Fits.winner(_, output, _, _) returned winner { result.get(output) == winner }
+  }
+
   pattern = pattern_for(scan, target) catch refusal {
     each_line(scan, scan.whole(), _ => {})  // A flaw in the scan itself is reported first.
     fail refusal
@@ -36,6 +49,9 @@ pub fn winners(scan: Scan, target: Rows, portions: Portions) -> List<Fit> {
   var found = List<Fit>()
   near_fits = search.fits(:near_starts, List.filled_by(scan.layout.outputs(), i => i))
   for output, near in near_fits {
+    invariant found.size == output and Fits.winner.calls.size == output
+    invariant every Fits.winner(_, judged, _, _) returned winner { found.get(judged) == winner }
+
     // An output with no near fit is about to be refused, and its best score may be anywhere.
     fits = if near.has_near() { near } else { search.fits(:all_starts, [output])[0] }
     found.push(fits.winner(output, pattern, scan.lines() - pattern.height))
@@ -51,11 +67,25 @@ pub fn winners(scan: Scan, target: Rows, portions: Portions) -> List<Fit> {
 data Search { scan: read Scan, pattern: read Pattern, parts: List<Part>, sums_per_batch: Size }
 
 // Returns the fits of each of these outputs.
-fn Search.fits(self, keep: Keep, outputs: [Int]) -> List<Fits> {
+fn Search.fits(self, keep: Keep, outputs: [Size]) -> List<Fits> {
+  // It goes through the whole scan, and has what's found in every stretch that the survey kept.
+  claim if succeeds {
+    result.size == outputs.size
+      and last Survey.is_done returned true
+      and every Survey.take_stretches returned stretches {
+        has_fits_in(result, stretches, outputs, @pattern)
+      }
+  }
+
   var fits = List.filled(outputs.size, Fits {})
   var survey = Survey.new(keep, @scan.layout, @scan.lines(), @pattern)
   sums_per_part = @parts[0].end.record * @scan.layout.outputs() * @pattern.strip_widths.size
   for batch in @parts.chunks(@sums_per_batch.ceil_div(sums_per_part)) {
+    invariant fits.size == outputs.size
+      and every Survey.take_stretches returned stretches {
+        has_fits_in(fits, stretches, outputs, @pattern)
+      }
+
     survey = cores.fold(
       batch,
       :in_order,
@@ -63,15 +93,52 @@ fn Search.fits(self, keep: Keep, outputs: [Int]) -> List<Fits> {
       part => @summarize(part),
       (edit seen, take lines) => seen.add(lines),
     )
-    stretches = survey.take_stretches()
-    scored = parallel.filled_by(stretches.size * outputs.size, i => {
-      matching.fits_in(stretches[i / outputs.size], outputs[i % outputs.size], @pattern)
-    })
-
-    for i, more in scored { fits[i % outputs.size].append(more) }
+    add_fits(edit fits, survey.take_stretches(), outputs, @pattern)
   }
 
+  if not survey.is_done() { panic("the survey has had every line") }
   fits
+}
+
+spec fn has_fits_in(fits: [Fits], stretches: [Stretch], outputs: [Size], pattern: Pattern) -> Bool {
+  fits.size == outputs.size and every stretch in stretches {
+    every i, output in outputs {
+      includes(fits[i], matching.fits_in(stretch, output, pattern))
+    }
+  }
+}
+
+spec fn includes(all: Fits, some_of: Fits) -> Bool {
+  (every fit in some_of.on_lines { all.on_lines.has(fit) })
+    and every found in some_of.between { all.between.has(found) }
+}
+
+fn add_fits(edit fits: [Fits], stretches: [Stretch], outputs: [Size], pattern: Pattern) {
+  require fits.size == outputs.size
+  claim has_fits_in(fits, stretches, outputs, pattern)
+  claim every i in 0..fits.size { includes(fits[i], (old fits)[i]) }
+
+  scored = parallel.filled_by(stretches.size * outputs.size, i => {
+    matching.fits_in(stretches[i / outputs.size], outputs[i % outputs.size], pattern)
+  })
+
+  for i, more in scored {
+    invariant every j in 0..fits.size { includes(fits[j], (old fits)[j]) }
+    invariant every j in 0..i { includes(fits[j % outputs.size], scored[j]) }
+
+    fits[i % outputs.size].append(more)
+  }
+
+  prove every s, stretch in stretches {
+    every i, output in outputs {
+      at = s * outputs.size + i
+      0 <= at < scored.size
+        and at / outputs.size == s
+        and at % outputs.size == i
+        and scored[at] == matching.fits_in(stretch, output, pattern)
+        and includes(fits[i], scored[at])
+    }
+  }
 }
 
 fn Search.summarize(self, part: Part) -> Summary {

@@ -23,6 +23,9 @@ pub type Survey {
   window: List<Moments>,  // each output's, over the lines that the last start covers
   kept: List<Stretch> = [],
 }
+  claim every stretch in @kept {
+    stretch.first <= @next_start and stretch.end <= @next_start + 1
+  }
 
 pub fn Survey.new(keep: Keep, layout: Layout, scan_lines: Size, pattern: Pattern) -> Survey {
   Survey {
@@ -42,20 +45,51 @@ pub fn Survey.new(keep: Keep, layout: Layout, scan_lines: Size, pattern: Pattern
 
 // Takes the scan's next lines.
 pub fn Survey.add(edit self, lines: Summary) {
+  // It judges each start in turn, and keeps every one that isn't ruled out.
+  claim every start in old @next_start..@next_start {
+    covers(@kept, start) or Survey.is_promising(_, start) returned false
+  }
+
+  claim every start: Int {
+    if covers(old @kept, start) { covers(@kept, start) }
+  }
+
   @recent.extend_to(lines.end, lines)
   while @next_start + @height <= @scan_lines and @end_of_lines(@next_start) <= @recent.end {
-    @move_window(@next_start)
-    if @keep is :all_starts or may_be_near(@window, F64(@height * @zone_width)) {
-      @keep_start(@next_start)
+    invariant every start in old @next_start..@next_start {
+      covers(@kept, start) or Survey.is_promising(_, start) returned false
     }
 
+    invariant every start: Int {
+      if covers(old @kept, start) { covers(@kept, start) }
+    }
+
+    if @is_promising(@next_start) { @keep_start(@next_start) }
     @next_start += 1
   }
 
   @recent.drop_before(first_of_lines(@next_start))
 }
 
-pub fn Survey.take_stretches(edit self) -> List<Stretch> { replace(edit @kept, []) }
+spec fn covers(stretches: [Stretch], start: Int) -> Bool {
+  any stretch in stretches { stretch.first <= start < stretch.end }
+}
+
+fn Survey.is_promising(edit self, start: Size) -> Bool {
+  claim result or (@keep is :near_starts and may_be_near returned false)
+
+  @move_window(start)
+  @keep is :all_starts or may_be_near(@window, F64(@height * @zone_width))
+}
+
+pub fn Survey.take_stretches(edit self) -> List<Stretch> {
+  claim identical(result, old @kept) and @kept.is_empty()
+
+  replace(edit @kept, [])
+}
+
+// Whether every start has been judged, and all that were kept have been taken.
+pub fn Survey.is_done(self) -> Bool { @next_start + @height > @scan_lines and @kept.is_empty() }
 
 // These bound the lines that are needed to score a start, and to measure on both sides of it.
 fn first_of_lines(start: Size) -> Size { max(start - lines_around, 0) }
@@ -77,6 +111,12 @@ fn Survey.move_window(edit self, start: Size) {
 const starts_per_stretch = 256
 
 fn Survey.keep_start(edit self, start: Size) {
+  proved require start == @next_start
+  claim @next_start == start and covers(@kept, start)
+  claim every other: Int {
+    if covers(old @kept, other) { covers(@kept, other) }
+  }
+
   first_line = first_of_lines(start)
   max_starts = starts_per_stretch + @height
   continues =
