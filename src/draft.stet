@@ -101,10 +101,8 @@ pub fn Writer.add(edit self, bytes: [u8]) {
 
   var rest = bytes
   while not rest.is_empty() {
+    // All that's before `at` has been written, and the rest is still in order.
     invariant first <= @at <= first + all.size and @block + rest == all[@at - first..]
-    invariant every place in first..@at {
-      any io.File.write_at(_, at, data) returned _ { at <= place < at + data.size }
-    }
 
     room = block_size - @at % block_size - @block.size
     @block.extend(rest.first_items(room))

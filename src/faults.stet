@@ -163,9 +163,6 @@ fn only_value(samples: [u8], output: Size, outputs: Size) -> u8? {
 
   for at in output + outputs..samples.size by outputs {
     invariant at % outputs == output
-    invariant every i in 0..min(at, samples.size) {
-      i % outputs != output or samples[i] == samples[output]
-    }
 
     if samples[at] != samples[output] { return none }
   }

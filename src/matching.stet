@@ -230,12 +230,8 @@ fn fits_on_lines(stream: Stream, stretch: Stretch, pattern: Pattern) -> List<(Si
     (forward, backward) = (both[0].samples(), both[1].samples())
     expected = Spread.of(both[0].sums)  // A mirror image has the same.
     for first in 0..windows.size by starts_at_once {
-      invariant has_near_scores(found) and is_pruning(found, least)
-
       products = correlation.dots(seen[first * strips..], u16(strips), forward, backward)
       for i, window in windows[first..].first_items(starts_at_once) {
-        invariant has_near_scores(found) and is_pruning(found, least)
-
         too_few = window.too_few_products(expected, least)
         for j in 0..2 {
           invariant has_near_scores(found) and is_pruning(found, least)

@@ -198,8 +198,6 @@ fn Job.draw(self, part: Part, add: fn([u8]) fails io.Error) -> Findings {
   var monitor = Monitor.new(@scan.layout)
   while reader.advance() {
     invariant reader.part == part and numbers_of(monitor.seen) == reader.intact
-    invariant monitor.outputs() == @scan.layout.outputs()
-    invariant Assembler.add.calls.size == Reader.advance.calls.size
     invariant assembler.end_row == @end_row(part)
       and assembler.next_row == @first_row(part) + assembly.emit_row.calls.size
     invariant assembler.next_row <= max(@first_row(part), @end_row(part))

@@ -168,8 +168,6 @@ pub fn Scan.parts(self, min_records: Size) -> List<Part> {
 
   var parts = List<Part>(), rest = @whole(), from = min_records
   while from < @whole_records {
-    invariant rest.start.record <= from and @is_cut_into(parts + [rest])
-
     found = first_intact(@file, @layout, @whole_records - from, i => from + i) else break
     cut = Cut { record: found.record, line: @line_number(found.counter) }
     from = cut.record + min_records

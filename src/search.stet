@@ -50,7 +50,6 @@ pub fn winners(scan: Scan, target: Rows, portions: Portions) -> List<Fit> {
   near_fits = search.fits(:near_starts, List.filled_by(scan.layout.outputs(), i => i))
   for output, near in near_fits {
     invariant found.size == output and Fits.winner.calls.size == output
-    invariant every Fits.winner(_, judged, _, _) returned winner { found.get(judged) == winner }
 
     // An output with no near fit is about to be refused, and its best score may be anywhere.
     fits = if near.has_near() { near } else { search.fits(:all_starts, [output])[0] }
@@ -123,7 +122,6 @@ fn add_fits(edit fits: [Fits], stretches: [Stretch], outputs: [Size], pattern: P
   })
 
   for i, more in scored {
-    invariant every j in 0..fits.size { includes(fits[j], (old fits)[j]) }
     invariant every j in 0..i { includes(fits[j % outputs.size], scored[j]) }
 
     fits[i % outputs.size].append(more)

@@ -38,8 +38,6 @@ pub proof fn no_place_is_shared(
   claim (place(routes[a], a_clock, zones, zone_width)
       == place(routes[b], b_clock, zones, zone_width))
     == (a == b and a_clock == b_clock)
-
-  if a != b { zones_are_apart(routes[a], routes[b], zones, zone_width) }
 }
 
 // Whether each sample is in its output's color and zone, at the column that its clock gives.
@@ -102,6 +100,7 @@ pub simd fn split(samples: [u8], routes: [Route], zone_width: ZoneWidth, edit pl
   }
 
   for output, route in routes {
+    // The tiles did every output's first clocks, and this does the rest.
     invariant line.are_placed(planes, output, zone_width, tiled_clocks)
 
     start = zone_start(route, width, zone_width)
@@ -127,8 +126,6 @@ simd fn split_three(samples: [u8], routes: [Route], edit planes: [u8]) {
   spec line = Sent { samples, routes, zone_width: width }
   prove line.has_own_zones()
   for next_clock in 0..width by tile_clocks {
-    invariant line.are_placed(planes, 0, 0, next_clock)
-
     clock = min(next_clock, width - tile_clocks)
     sent = samples[3 * clock..][..3 * tile_clocks]
     var vectors = [[u8(0); tile_clocks]; 3]

@@ -56,14 +56,6 @@ pub fn Survey.add(edit self, lines: Summary) {
 
   @recent.extend_to(lines.end, lines)
   while @next_start + @height <= @scan_lines and @end_of_lines(@next_start) <= @recent.end {
-    invariant every start in old @next_start..@next_start {
-      covers(@kept, start) or Survey.is_promising(_, start) returned false
-    }
-
-    invariant every start: Int {
-      if covers(old @kept, start) { covers(@kept, start) }
-    }
-
     if @is_promising(@next_start) { @keep_start(@next_start) }
     @next_start += 1
   }

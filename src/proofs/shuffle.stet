@@ -49,17 +49,5 @@ proof fn placed_more(line: Sent, before: [u8], planes: [u8], output: Int, from: 
   Sent { routes, zone_width, .. } = line
   prove every other in 0..routes.size {
     line.is_placed(planes, other, 0, if other <= output { to } else { from })
-  } by {
-    if other != output {
-      zones_are_apart(routes[other], routes[output], routes.size / 3, zone_width)
-    }
   }
-}
-
-proof fn zones_are_apart(a: Route, b: Route, zones: Int, zone_width: Int) {
-  require a.zone < zones, b.zone < zones, a.color != b.color or a.zone != b.zone, zone_width >= 0
-  claim (
-    (Int(a.color) * (zones * zone_width) + a.zone * zone_width)
-      - (Int(b.color) * (zones * zone_width) + b.zone * zone_width)
-  ).abs() >= zone_width
 }
