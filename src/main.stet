@@ -174,6 +174,7 @@ fn complain(exit_code: u8, message: Str) -> u8 {
 fn main() -> u8 {
   // Whatever else goes wrong, a flawed scan never exits with 0.
   claim every picture_file.save(_, _, _, _) returned found { found.is_clean() or result != 0 }
+  claim every assemble(_, _, _, _) returned code { result == code }
 
   command = cli.read<Command>("zipscan") catch e { return cli.report(e) }
   run(command) catch failure {

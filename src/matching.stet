@@ -1,6 +1,7 @@
 // Scores an output against each part of the target, on each line of a stretch and between lines.
 // The score is a correlation, so an output's gain and black level don't matter.
 import ./calibration { Fit, Refusal, Score, Time, one_line }
+import ./camera { Route }
 import ./correlation { Sums, starts_at_once, total }
 import ./strips { Sum, Summary }
 import ./template { Pattern, Template, on_line, on_next_line }
@@ -196,10 +197,10 @@ spec fn has_gaps(gaps: [(Size, Size)], fits: [(Size, Fit)], last_start: Int) -> 
   }
 }
 
-// Whether each near score that has been worked out so far is among these fits.
-spec fn has_near_scores(fits: [(Size, Fit)]) -> Bool {
-  every correlation.score returned score {
-    score < min_near_score or any (_, fit) in fits { fit.score == score }
+// Whether each near fit that has been scored so far is among these, even if another ties with it.
+spec fn has_near_fits(fits: [(Size, Fit)]) -> Bool {
+  every Spread.fit returned scored {
+    scored.score < min_near_score or any (_, fit) in fits { fit == scored }
   }
 }
 
@@ -212,8 +213,8 @@ spec fn is_pruning(fits: [(Size, Fit)], least: Int) -> Bool {
 
 // Each fit comes with its template's index.
 fn fits_on_lines(stream: Stream, stretch: Stretch, pattern: Pattern) -> List<(Size, Fit)> {
-  // No near score is dropped, and no guess goes unscored for being too far from a higher one.
-  claim has_near_scores(result)
+  // No near fit is dropped, and a guess that could be near is never skipped for a better one.
+  claim has_near_fits(result)
   claim before Spread.too_few_products(_, _, score) { score <= min_near_score }
 
   windows = List.filled_by(stretch.end - stretch.first, i => {
@@ -224,7 +225,7 @@ fn fits_on_lines(stream: Stream, stretch: Stretch, pattern: Pattern) -> List<(Si
   seen = stream.sums[(stretch.first - stream.first) * strips..]
   var found = List<(Size, Fit)>(), least = -10_000
   for pair in 0..pattern.templates.size by 2 {
-    invariant has_near_scores(found) and is_pruning(found, least)
+    invariant has_near_fits(found) and is_pruning(found, least)
 
     both = pattern.templates[pair..][..2]
     (forward, backward) = (both[0].samples(), both[1].samples())
@@ -234,15 +235,15 @@ fn fits_on_lines(stream: Stream, stretch: Stretch, pattern: Pattern) -> List<(Si
       for i, window in windows[first..].first_items(starts_at_once) {
         too_few = window.too_few_products(expected, least)
         for j in 0..2 {
-          invariant has_near_scores(found) and is_pruning(found, least)
+          invariant has_near_fits(found) and is_pruning(found, least)
 
           if F64(products[i][j]) < too_few { continue }
-          score = correlation.score(window.sums, expected.sums, products[i][j])
-          if score < least { continue }
-          if found.first() is some((_, best)) and best.score < min_near_score { found.clear() }
           start = (stretch.first + first + i) * one_line
-          found.push((pair + j, Fit { route: both[j].route, start, score }))
-          least = min(score + 1, min_near_score)
+          fit = window.fit(expected, products[i][j], both[j].route, start)
+          if fit.score < least { continue }
+          if found.first() is some((_, best)) and best.score < min_near_score { found.clear() }
+          found.push((pair + j, fit))
+          least = min(fit.score + 1, min_near_score)
         }
       }
     }
@@ -257,6 +258,10 @@ data Spread { sums: Sums, mean: F64, length: F64 }
 fn Spread.of(sums: Sums) -> Spread {
   count = F64(sums.count)
   Spread { sums, mean: F64(sums.values) / count, length: (F64(sums.scatter()) / count).sqrt() }
+}
+
+fn Spread.fit(self, expected: Spread, products: Int, route: Route, start: Time) -> Fit {
+  Fit { route, start, score: correlation.score(@sums, expected.sums, products) }
 }
 
 // A sum of products below this can't reach `score`. It leaves room for rounding, and saves working
