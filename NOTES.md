@@ -2,7 +2,8 @@
 
 ## Open questions
 - **Should a very small target be refused?** With only a few pixels in a zone, the tape can happen to fit better than the print does, and calibration then finds a wrong arrangement. No smallest size is given, so none is enforced. The standard target is far too large for that.
-- **Should a second pass of the target be refused even when it fits worse?** The lead of 2 points decides. Heavy noise or blur can make two passes score further apart than that when they begin at different points within a line.
+- **Should a second pass of the target be refused even when it fits worse?** The lead of 2 points decides. Heavy noise or blur can make two passes score further apart than that when they begin at different points within a line. The better pass is then used, as long as all the colors agree on it.
+- **Are the two newest refusals wanted?** A scan is refused if its colors may have been measured on different passes, and a target if its rows cancel out when they blend. An earlier ticket asked that the other refusals stay as they were, but without these a true delay of 4.35 lines was saved as 25 and as 49, against rule 7.
 
 ## Rules that must always hold
 1. Assembly only moves pixel values. Every sample of an intact line is in the picture once, unchanged.
