@@ -69,6 +69,7 @@ pub simd fn split(samples: [u8], routes: [Route], zone_width: ZoneWidth, edit pl
   tiled_clocks = if zone_width - overhang >= tile_clocks { zone_width - overhang } else { 0 }
 
   for next_clock in 0..tiled_clocks by tile_clocks {
+    // Every output's samples are in place up to this clock.
     invariant line.are_placed(planes, 0, 0, next_clock)
 
     // The last tile may overlap the one before.
@@ -124,7 +125,6 @@ simd fn split_three(samples: [u8], routes: [Route], edit planes: [u8]) {
 
   width = samples.size / 3
   spec line = Sent { samples, routes, zone_width: width }
-  prove line.has_own_zones()
   for next_clock in 0..width by tile_clocks {
     clock = min(next_clock, width - tile_clocks)
     sent = samples[3 * clock..][..3 * tile_clocks]
@@ -136,6 +136,7 @@ simd fn split_three(samples: [u8], routes: [Route], edit planes: [u8]) {
     }
 
     for i in 0..3 {
+      // The outputs before this one are a vector further on.
       invariant line.are_placed(planes, i, clock + tile_clocks, clock)
 
       spec before = planes
