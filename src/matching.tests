@@ -1,3 +1,4 @@
+import io
 import random
 import system { FakeDisk }
 import ./calibration { Refusal }
@@ -14,7 +15,11 @@ with Fs, Disk, FileInfo, FileControl = FakeDisk.new()
 // The lines that arrived, each with its number.
 data Recording { layout: Layout, lines: List<(u32, List<u8>)> = [] }
 
-fn Recording.winners(self, print: Picture) -> List<Fit> {
+// Saves the lines as a scan for `run`, which may only fail by refusing it.
+fn Recording.with_scan<T: Owned>(
+  self,
+  run: fn(scan_file.Scan, search.Portions) -> T fails Refusal | scan_file.Invalid | io.Error,
+) -> T {
   outputs = @layout.outputs()
   Fs.files["scan"] = rig.scan_header(outputs, @layout.zone_width) + @lines.flat_map(
     ((number, samples)) => rig.record(number, rig.with_test_samples(outputs, samples))
@@ -26,12 +31,16 @@ fn Recording.winners(self, print: Picture) -> List<Fit> {
     sums_per_batch: (1 + @lines.size % 13) * @layout.samples_per_line(),
   }
 
-  search.winners(scan_file.open("scan"), print.rows(), portions) catch failure {
+  run(scan_file.open("scan"), portions) catch failure {
     match failure {
       Refusal(refusal) => fail refusal
       else => panic("the scan can be read")
     }
   }
+}
+
+fn Recording.winners(self, print: Picture) -> List<Fit> {
+  @with_scan((scan, portions) => search.Search.new(scan, print.rows(), portions).winners())
 }
 
 fn Recording.plain_winners(self, print: Picture) -> List<Fit> {
@@ -46,10 +55,7 @@ type Outcome = found(List<Fit>) | refused(Refusal)
 fn Recording.calibrate(self, print: Picture) -> Arrangement {
   outcome = Outcome.found(@winners(print)) catch e { :refused(e) }
   expect outcome == (Outcome.found(@plain_winners(print)) catch e { :refused(e) })
-  match outcome {
-    :found(winners) => calibration.combine(winners, @layout.zone_width)
-    :refused(refusal) => fail refusal
-  }
+  @with_scan((scan, portions) => search.calibrate(scan, print.rows(), portions))
 }
 
 // Records a tape as it passes. Each output has its own gain and black level, and there's noise.

@@ -15,12 +15,29 @@ import ./template { Pattern }
 // about `sums_per_batch` sums, which bounds the memory for them.
 pub data Portions { samples_per_part: Size = 1 << 20, sums_per_batch: Size = 4 << 20 }
 
-pub fn calibrate(scan: Scan, target: Rows) -> Arrangement {
-  calibration.combine(winners(scan, target, Portions {}), scan.layout.zone_width)
+pub fn calibrate(scan: Scan, target: Rows, portions: Portions = Portions {}) -> Arrangement {
+  search = Search.new(scan, target, portions)
+  calibration.combine(search.winners(), scan.layout.zone_width)
+}
+
+pub type Search { scan: read Scan, pattern: Pattern, parts: List<Part>, sums_per_batch: Size }
+
+pub fn Search.new(scan: Scan, target: Rows, portions: Portions) -> Search {
+  pattern = pattern_for(scan, target) catch refusal {
+    each_line(scan, scan.whole(), _ => {})  // A flaw in the scan itself is reported first.
+    fail refusal
+  }
+
+  Search {
+    scan,
+    pattern,
+    parts: scan.parts(portions.samples_per_part.ceil_div(scan.layout.samples_per_line())),
+    sums_per_batch: portions.sums_per_batch,
+  }
 }
 
 // Returns the fit that's picked for each output.
-pub fn winners(scan: Scan, target: Rows, portions: Portions) -> List<Fit> {
+pub fn Search.winners(self) -> List<Fit> {
   // Each output in turn is judged on all that a search found for it.
   claim before Fits.winner(fits, output, _, _) {
     output == Fits.winner.calls.size
@@ -30,40 +47,26 @@ pub fn winners(scan: Scan, target: Rows, portions: Portions) -> List<Fit> {
   }
 
   claim if succeeds {
-    result.size == scan.layout.outputs()
+    result.size == @scan.layout.outputs()
       and every Fits.winner(_, output, _, _) returned winner { result.get(output) == winner }
   }
 
-  pattern = pattern_for(scan, target) catch refusal {
-    each_line(scan, scan.whole(), _ => {})  // A flaw in the scan itself is reported first.
-    fail refusal
-  }
-
-  search = Search {
-    scan,
-    pattern,
-    parts: scan.parts(portions.samples_per_part.ceil_div(scan.layout.samples_per_line())),
-    sums_per_batch: portions.sums_per_batch,
-  }
-
   var found = List<Fit>()
-  near_fits = search.fits(:near_starts, List.filled_by(scan.layout.outputs(), i => i))
+  near_fits = @fits(:near_starts, List.filled_by(@scan.layout.outputs(), i => i))
   for output, near in near_fits {
     invariant found.size == output and Fits.winner.calls.size == output
 
     // An output with no near fit is about to be refused, and its best score may be anywhere.
-    fits = if near.has_near() { near } else { search.fits(:all_starts, [output])[0] }
-    found.push(fits.winner(output, pattern, scan.lines() - pattern.height))
+    fits = if near.has_near() { near } else { @fits(:all_starts, [output])[0] }
+    found.push(fits.winner(output, @pattern, @scan.lines() - @pattern.height))
   }
 
   for output, near in near_fits {
-    calibration.check_same_pass(found[output], near.guesses(), found, pattern.height)
+    calibration.check_same_pass(found[output], near.guesses(), found, @pattern.height)
   }
 
   found
 }
-
-data Search { scan: read Scan, pattern: read Pattern, parts: List<Part>, sums_per_batch: Size }
 
 // Returns the fits of each of these outputs.
 fn Search.fits(self, keep: Keep, outputs: [Size]) -> List<Fits> {

@@ -18,7 +18,11 @@ test "a second pass of the target is refused, whichever batches the two are in" 
 
   for (lines, sums_per_batch) in [(1, 1), (4, 1), (4, 1000), (9, 1000)] {
     portions = Portions { samples_per_part: lines * 96, sums_per_batch }
-    expect winners(scan_file.open("scan"), print.rows(), portions) fails Refusal.ambiguous(0, _, _)
+    expect calibrate(scan_file.open("scan"), print.rows(), portions) fails Refusal.ambiguous(
+      0,
+      _,
+      _,
+    )
   }
 }
 
@@ -73,7 +77,7 @@ test "a faint second pass is a rival, though it couldn't win by itself" {
     }
   }))
 
-  refusal = ("{winners(scan_file.open("scan"), print.rows(), Portions {})}") catch e { "{e}" }
+  refusal = ("{calibrate(scan_file.open("scan"), print.rows())}") catch e { "{e}" }
   expect refusal.ends_with(
     "line 3 (70.1%) and red zone 0 backward from line 28 (68.6%) equally well"
   )
