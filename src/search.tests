@@ -1,7 +1,8 @@
 import io
 import system { FakeDisk }
-import ./camera { Delays }
+import ./camera { Color, Delays }
 import ./rig
+import ./target
 
 with Fs, Disk, FileInfo, FileControl = FakeDisk.new()
 
@@ -81,4 +82,53 @@ test "a faint second pass is a rival, though it couldn't win by itself" {
   expect refusal.ends_with(
     "line 3 (70.1%) and red zone 0 backward from line 28 (68.6%) equally well"
   )
+}
+
+// The tests below give times in hundredths of a line.
+type Phase = Int where 0 <= it < 100
+
+// Calibrates a camera that's 32 pixels wide. `seen` gives a color's sample on a line, at a column.
+fn delays_from(print: picture.Picture, lines: Int, seen: fn(Int, Int, Color) -> u8) -> Delays {
+  wiring = rig.any_camera(1, 32, Delays { red: 0, green: 0, blue: 0 }, 1)
+  Fs.files["scan"] = rig.scan(wiring, rig.lines(0, lines), seen)
+  calibrate(scan_file.open("scan"), print.rows()).delays
+}
+
+fn are_nearest(delays: Delays, starts: [Int; 3]) -> Bool {
+  first = min(starts[0], min(starts[1], starts[2]))
+  Color.all.all(color => (100 * delays.of(color) - (starts[Int(color)] - first)).abs() < 50)
+}
+
+fn standard_target() -> picture.Picture { target.standard(small_camera().layout()) }
+
+fn cell(row: Int, column: Int, color: Color) -> u8 {
+  if rig.noise_tape(row, column / 4, color) < 128 { 32 } else { 224 }
+}
+
+// A target of 32 rows that repeats along the tape, as a zipper's teeth do.
+fn teeth(period: Int, seed: Int) -> picture.Picture {
+  rig.picture_of(32, 32, (y, x, color) => cell(seed + y % period, x, color))
+}
+
+// Scans a belt that brings the target round again after `lap` rows.
+fn delays_on_belt(print: picture.Picture, lap: Int, starts: [Int; 3], lines: Int) -> Delays {
+  delays_from(print, lines, (y, x, color) => {
+    rig.blend(
+      100 * y - starts[Int(color)],
+      row => rig.tape_with(print, row.floor_mod(lap), x, color),
+    )
+  })
+}
+
+test "a row of teeth that's cut off isn't measured from the next tooth" {
+  (print, phase) = (teeth(6, 0), each(0, 50))
+  whole = [100 + phase, 500 + phase, 900 + phase]
+  early = [-300 + phase, 100 + phase, 500 + phase]
+  expect delays_on_belt(print, 999, whole, 43) == Delays { red: 0, green: 4, blue: 8 }
+  expect delays_on_belt(print, 999, whole, 39) fails Refusal.at_edge(_)
+  expect delays_on_belt(print, 999, early, 43) fails Refusal.at_edge(_)
+}
+
+test "colors that each saw a different pass whole are refused" {
+  expect delays_on_belt(standard_target(), 80, [-200, 200, 600], 144) fails Refusal.at_edge(_)
 }
