@@ -1,4 +1,5 @@
 import io
+import random
 import system { FakeDisk }
 import ./camera { Color, Delays }
 import ./rig
@@ -131,4 +132,18 @@ test "a row of teeth that's cut off isn't measured from the next tooth" {
 
 test "colors that each saw a different pass whole are refused" {
   expect delays_on_belt(standard_target(), 80, [-200, 200, 600], 144) fails Refusal.at_edge(_)
+}
+
+test "wherever a scan begins and ends, an accepted delay is the line nearest to the true one" (
+  phase: Phase,
+  seed: u16,
+) {
+  var rng = random.new(seed)
+  print = teeth([3, 4, 6, 9, 32][rng.below(5)], seed)
+  first = 100 * (rng.below(12) - 8) + phase
+  var starts = [first, first + rng.below(900), first + rng.below(900)]
+  rng.shuffle(edit starts)
+  lines = 34 + rng.below(12) + 44 * rng.below(2)
+  found = delays_on_belt(print, 44, starts, lines) catch Refusal(_) { return }
+  expect are_nearest(found, starts)
 }
