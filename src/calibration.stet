@@ -154,16 +154,45 @@ pub fn check_same_pass(winner: Fit, fits: [Fit], winners: [Fit], height: Size) {
   }
 
   for fit in fits {
-    is_another_pass = fit.route == winner.route
-      and fit.score >= min_pass_score
-      and fit.time_from(winner) / one_line >= height
-    if is_another_pass and winners.any(other => fit.time_from(other) < winner.time_from(other)) {
+    if fit.route == winner.route and is_nearer_pass(fit.start, fit.score, winner, winners, height) {
       fail Refusal.two_passes(winner.route.color)
     }
   }
 }
 
+fn is_nearer_pass(start: Int, score: Score, winner: Fit, winners: [Fit], height: Size) -> Bool {
+  score >= min_pass_score
+    and (start - winner.start).abs() / one_line >= height
+    and winners.any(other => (start - other.start).abs() < winner.time_from(other))
+}
+
 fn Fit.time_from(self, other: Fit) -> Time { (@start - other.start).abs() }
+
+// How well an output fits its winner's route from a start that leaves some of the target outside
+// the scan. The start is negative if it's before the first line.
+pub data CutOff { start: Int, score: Score }
+
+// If the true pass is cut off, a repeat within the target can win in its place, and so can another
+// pass. So a fit that's cut off is held against the winner just as a whole one is.
+pub fn check_not_cut_off(output: Size, cut_offs: [CutOff], winners: [Fit], height: Size) {
+  require output < winners.size
+  claim fails == any cut in cut_offs {
+    picked = winners[output]
+    apart = (cut.start - picked.start).abs()
+    (apart >= 1000 and cut.score + 200 > picked.score)
+      or (apart >= 1000 * height and cut.score >= 5000 and any other in winners {
+        (cut.start - other.start).abs() < (picked.start - other.start).abs()
+      })
+  }
+
+  winner = winners[output]
+  for cut in cut_offs {
+    is_rival = (cut.start - winner.start).abs() >= one_line and winner.score - cut.score < margin
+    if is_rival or is_nearer_pass(cut.start, cut.score, winner, winners, height) {
+      fail Refusal.at_edge(output)
+    }
+  }
+}
 
 // Makes one arrangement from the fit that `locate` picked for each output, if they agree.
 pub fn combine(fits: [Fit], zone_width: ZoneWidth) -> Arrangement {

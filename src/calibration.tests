@@ -69,6 +69,14 @@ test "another pass is only refused if it would give a shorter delay" {
   expect check_same_pass(green, [green, harmless], [red, green], 8) succeeds
 }
 
+test "a fit that's cut off is refused if it's a rival, or a pass that gives a shorter delay" {
+  winners = [fit(:red, 0, 1), fit(:green, 0, 50)]
+  expect check_not_cut_off(0, [CutOff { start: -1, score: 8801 }], winners, 8) fails :at_edge(0)
+  expect check_not_cut_off(0, [CutOff { start: -7000, score: 8800 }], winners, 8) succeeds
+  expect check_not_cut_off(1, [CutOff { start: -7000, score: 5000 }], winners, 8) fails :at_edge(1)
+  expect check_not_cut_off(1, [CutOff { start: -7000, score: 4999 }], winners, 8) succeeds
+}
+
 test "a delay is rounded if it's within 0.4 of a line" {
   start = each(0, 300, 500, 999)
   expect whole_delays(start + 3600, start, start + 7400) == Delays { red: 4, green: 0, blue: 7 }

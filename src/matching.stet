@@ -1,6 +1,8 @@
 // Scores an output against each part of the target, on each line of a stretch and between lines.
 // The score is a correlation, so an output's gain and black level don't matter.
-import ./calibration { Fit, Refusal, Score, Time, one_line }
+part cut_off
+
+import ./calibration { CutOff, Fit, Refusal, Score, Time, one_line }
 import ./camera { Route }
 import ./correlation { Sums, starts_at_once, total }
 import ./strips { Sum, Summary }
@@ -126,8 +128,7 @@ pub fn Fits.winner(self, output: Size, pattern: Pattern, last_start: Size) -> Fi
   }
 
   winner = calibration.locate(output, @guesses(), last_start)
-  expected =
-    pattern.templates.first_where(one => one.route == winner.route) else panic("it was scored")
+  expected = pattern.template_for(winner.route)
   if expected.likeness < min_likeness {
     fail Refusal.rows_cancel(winner.route.color, winner.route.zone)
   }

@@ -17,7 +17,10 @@ pub data Portions { samples_per_part: Size = 1 << 20, sums_per_batch: Size = 4 <
 
 pub fn calibrate(scan: Scan, target: Rows, portions: Portions = Portions {}) -> Arrangement {
   search = Search.new(scan, target, portions)
-  calibration.combine(search.winners(), scan.layout.zone_width)
+  winners = search.winners()
+  arrangement = calibration.combine(winners, scan.layout.zone_width)
+  search.check_ends(winners)
+  arrangement
 }
 
 pub type Search { scan: read Scan, pattern: Pattern, parts: List<Part>, sums_per_batch: Size }
@@ -140,6 +143,25 @@ fn add_fits(edit fits: [Fits], stretches: [Stretch], outputs: [Size], pattern: P
         and includes(fits[i], scored[at])
     }
   }
+}
+
+// The search only tried the starts that have the whole target in the scan. This tries the others.
+fn Search.check_ends(self, winners: [Fit]) {
+  (height, lines) = (@pattern.height, @scan.lines())
+  parts = @summarize_where(part => part.start.line < height or lines - height < part.end.line)
+  ends = matching.Ends {
+    opening: strips.excerpt(parts, 0, height),
+    closing: strips.excerpt(parts, lines - height, lines),
+  }
+
+  fits = parallel.filled_by(winners.size, i => ends.fits(i, winners[i].route, @pattern))
+  for output, cut_offs in fits {
+    calibration.check_not_cut_off(output, cut_offs, winners, height)
+  }
+}
+
+fn Search.summarize_where(self, is_wanted: fn(Part) -> Bool) -> List<Summary> {
+  cores.map(@parts.filter(is_wanted), part => @summarize(part))
 }
 
 fn Search.summarize(self, part: Part) -> Summary {

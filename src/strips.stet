@@ -82,6 +82,16 @@ pub fn Summary.extend_to(edit self, end: Size, source: Summary) {
   @end = end
 }
 
+// Joins the lines from `first` up to `end`. `parts` are in order, and have all of those lines.
+pub fn excerpt(parts: [Summary], first: Size, end: Size) -> Summary {
+  var lines = parts[0].empty_at(first)
+  for part in parts {
+    if first < part.end and part.first < end { lines.extend_to(min(part.end, end), part) }
+  }
+
+  lines
+}
+
 pub fn Summary.drop_before(edit self, line: Size) {
   @sums.remove_range(0, (line - @first) * @strips * @outputs)
   @moments.remove_range(0, (line - @first) * @outputs)

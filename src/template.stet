@@ -48,6 +48,10 @@ pub fn Pattern.of(target: Rows, layout: Layout) -> Pattern {
   Pattern { height: target.height, strip_widths, templates }
 }
 
+pub fn Pattern.template_for(self, route: Route) -> read Template {
+  @templates.first_where(one => one.route == route) else panic("every route has a template")
+}
+
 fn all_routes(layout: Layout) -> List<Route> {
   var routes = List<Route>()
   for color in Color.all {
@@ -150,7 +154,7 @@ pub fn Template.lateness(self, seen: [Sum], first_row: Size, over: [Lines]) -> F
 }
 
 // The covariance of the start of `seen` and some rows, times their number of samples.
-fn Template.covariance(self, seen: [Sum], first_row: Size, rows: Size) -> F64 {
+pub fn Template.covariance(self, seen: [Sum], first_row: Size, rows: Size) -> F64 {
   expected = @rows(first_row, rows)
   sums = seen[..expected.size]
   count = rows * @zone_width
