@@ -147,3 +147,21 @@ test "wherever a scan begins and ends, an accepted delay is the line nearest to 
   found = delays_on_belt(print, 44, starts, lines) catch Refusal(_) { return }
   expect are_nearest(found, starts)
 }
+
+// The camera multiplies each brightness's distance from `pivot` by `tenths` / 10, and clips it.
+data Exposure { tenths: Int, pivot: Int = 0 }
+
+fn delays_when_clipped(starts: [Int; 3], exposures: [Exposure]) -> Delays {
+  print = standard_target()
+  delays_from(print, 76, (y, x, color) => {
+    seen = rig.blend(100 * y - starts[Int(color)], row => rig.tape_with(print, row, x, color))
+    Exposure { tenths, pivot } = exposures[Int(color)]
+    u8((pivot + (Int(seen) - pivot) * tenths / 10).clamp(0, 255))
+  })
+}
+
+test "clipping doesn't get a delay of 4.65 saved as 4" {
+  exposure = Exposure { tenths: 50, pivot: each(0, 128, 255) }
+  refusal = ("{delays_when_clipped([218, 683, 218], [exposure; 3])}") catch e { "{e}" }
+  expect refusal.starts_with("the scan is too distorted")
+}
