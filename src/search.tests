@@ -165,3 +165,22 @@ test "clipping doesn't get a delay of 4.65 saved as 4" {
   refusal = ("{delays_when_clipped([218, 683, 218], [exposure; 3])}") catch e { "{e}" }
   expect refusal.starts_with("the scan is too distorted")
 }
+
+test "however each color clips, an accepted delay is the line nearest to the true one" (
+  phase: Phase,
+  seed: u16,
+) {
+  var rng = random.new(seed)
+  exposures = List.filled_by(3, _ => {
+    Exposure {
+      tenths: 10 + rng.below([6, 50][seed % 2]),
+      pivot: [0, 255, rng.below(256)][rng.below(3)],
+    }
+  })
+
+  for delay in [430, 448, 452, 470] {
+    starts = [200 + phase, 200 + phase + delay, 200 + phase]
+    found = delays_when_clipped(starts, exposures) catch Refusal(_) { continue }
+    expect are_nearest(found, starts)
+  }
+}
