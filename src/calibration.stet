@@ -54,6 +54,7 @@ pub type Refusal =
   | uneven_delay(Color)
   | halfway(List<Measured>)
   | too_noisy(Color)
+  | distorted(Color)
   | delay_too_long
 
 pub Refusal is Shown {
@@ -76,6 +77,7 @@ pub Refusal is Shown {
         "a delay is too near halfway between two lines: {delays.map(delay => "{delay}").join(", ")}"
       :too_noisy(color) =>
         "the scan is too noisy to tell the {color.name} delay to the nearest line"
+      :distorted(color) => "the scan is too distorted to tell the {color.name} delay to the nearest line: check that nothing is clipped"
       :delay_too_long => "two colors saw the target more than 65,535 lines apart"
     }
   }
@@ -227,6 +229,15 @@ pub fn combine(fits: [Fit], zone_width: ZoneWidth) -> Arrangement {
   first: Color = if red <= min(green, blue) { :red } else if green <= blue { :green } else { :blue }
   check_each_zone(fits, first, delays)
   Arrangement { zone_width, delays, outputs }
+}
+
+// Refuses winners that `combine` has accepted, if moving each start by its distortion could change
+// a delay.
+pub fn check_undistorted(winners: [Fit], distortions: [Time], zone_width: ZoneWidth) {
+  require distortions.size == winners.size
+
+  doubted = List.filled_by(winners.size, i => Fit { ..winners[i], doubt: distortions[i] })
+  _ = combine(doubted, zone_width) catch :too_noisy(color) { fail Refusal.distorted(color) }
 }
 
 // In each zone, every color's delay is the whole line nearest to its distance from `first`,

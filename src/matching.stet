@@ -1,6 +1,6 @@
 // Scores an output against each part of the target, on each line of a stretch and between lines.
 // The score is a correlation, so an output's gain and black level don't matter.
-part cut_off
+part cut_off, distortion
 
 import ./calibration { CutOff, Fit, Refusal, Score, Time, one_line }
 import ./camera { Route }

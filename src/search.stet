@@ -2,9 +2,9 @@
 // survey keeps the stretches where the target may be, and only those are scored.
 import cores
 import parallel
-import ./calibration { Fit, Refusal }
+import ./calibration { Fit, Refusal, one_line }
 import ./camera { Arrangement }
-import ./matching { Fits, Stretch }
+import ./matching { Fits, Stretch, lines_around }
 import ./picture { Rows }
 import ./scan_file { Part, Scan }
 import ./strips { Adder, Summary }
@@ -20,6 +20,7 @@ pub fn calibrate(scan: Scan, target: Rows, portions: Portions = Portions {}) -> 
   winners = search.winners()
   arrangement = calibration.combine(winners, scan.layout.zone_width)
   search.check_ends(winners)
+  search.check_distortion(winners)
   arrangement
 }
 
@@ -158,6 +159,24 @@ fn Search.check_ends(self, winners: [Fit]) {
   for output, cut_offs in fits {
     calibration.check_not_cut_off(output, cut_offs, winners, height)
   }
+}
+
+fn Search.check_distortion(self, winners: [Fit]) {
+  spans = winners.map(winner => {
+    line = winner.start / one_line
+    (max(line - lines_around, 0), min(line + @pattern.height + lines_around, @scan.lines()))
+  })
+
+  parts = @summarize_where(part => {
+    spans.any(((first, end)) => first < part.end.line and part.start.line < end)
+  })
+
+  distortions = parallel.filled_by(winners.size, i => {
+    (first, end) = spans[i]
+    matching.distortion(strips.excerpt(parts, first, end), i, winners[i], @pattern)
+  })
+
+  calibration.check_undistorted(winners, distortions, @scan.layout.zone_width)
 }
 
 fn Search.summarize_where(self, is_wanted: fn(Part) -> Bool) -> List<Summary> {

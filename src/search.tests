@@ -184,3 +184,14 @@ test "however each color clips, an accepted delay is the line nearest to the tru
     expect are_nearest(found, starts)
   }
 }
+
+test "slight clipping and a camera's gamma are accepted, wherever the target begins" {
+  start = 200 + 10 * each(0..10)
+  (starts, nearest) = ([start, start + 425, start + 775], Delays { red: 0, green: 4, blue: 8 })
+  expect delays_when_clipped(starts, [Exposure { tenths: 12 }; 3]) == nearest
+  print = standard_target()
+  expect nearest == delays_from(print, 76, (y, x, color) => {
+    seen = rig.blend(100 * y - starts[Int(color)], row => rig.tape_with(print, row, x, color))
+    u8((255 * Int(seen)).isqrt())
+  })
+}

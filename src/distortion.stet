@@ -1,0 +1,70 @@
+// A start is measured by taking each line to be an even blend of two rows. This finds how far it
+// may be off where that isn't so. Unlike noise, such a flaw doesn't average out over a wide zone.
+part of matching
+
+// `lines` has those that the winner covers, and `lines_around` more on each side if the scan does.
+pub fn distortion(lines: Summary, output: Size, winner: Fit, pattern: Pattern) -> Time {
+  stream = Stream.of(lines, output, pattern.strip_widths)
+  template = pattern.template_for(winner.route)
+  (line, part) = (winner.start / one_line, F64(winner.start % one_line) / F64(one_line))
+  if clips_both_ways(stream, template, line) { return one_line / 2 }
+  to_time(min(pull_of_bend(bend(stream, template, line, part), part), 1.0))
+}
+
+// Noise or a few extreme cells can clip some strips, without hiding where the edges are.
+const strips_per_clipped_one = 8
+
+// An output that clips both its darks and its lights has sharp edges wherever the target begins. A
+// target's own black and white can't be told from that, so they're taken to be true.
+fn clips_both_ways(stream: Stream, template: Template, line: Size) -> Bool {
+  seen = stream.lines(line, template.height)
+  var black = 0, white = 0
+  for i, printed in template.samples() {
+    if printed == 0 or printed == 255 { continue }
+    black += Int(seen[i] == 0)
+    white += Int(seen[i] == 255 * Int(stream.widths[i % template.strips]))
+  }
+
+  min(black, white) * strips_per_clipped_one >= seen.size
+}
+
+// Once clipping has pushed one kind of edge all the way to a line, the start may be off by the
+// whole bend. A gentler curve moves both kinds about equally, so most of it cancels out.
+fn pull_of_bend(amount: F64, part: F64) -> F64 {
+  to_line = min(part, 1.0 - part)
+  if amount >= to_line { amount } else { amount * amount / to_line }
+}
+
+// If an output clips one way, or its response is curved, a line across an edge is lighter or darker
+// than the blend of its rows. Rising edges then seem early and falling ones late, or the reverse.
+// The true start is somewhere between those two, so this returns half their distance, in lines.
+fn bend(stream: Stream, template: Template, line: Size, part: F64) -> F64 {
+  rows = template.height - 1
+  seen = stream.lines(line + 1, rows)
+  (early, late) = (template.rows(on_line + 1, rows), template.rows(on_next_line + 1, rows))
+
+  // x is what was seen, y what was expected, and z the height of the edge.
+  var x = 0.0, y = 0.0, z = 0.0, xy = 0.0, xz = 0.0, yy = 0.0, yz = 0.0, zz = 0.0
+  for i, sum in seen {
+    width = F64(stream.widths[i % template.strips])
+    step = F64(Int(late[i]) - early[i])
+    (expected, edge) = (F64(early[i]) + part * step, step.abs())
+    x += F64(sum)
+    y += width * expected
+    z += width * edge
+    xy += F64(sum) * expected
+    xz += F64(sum) * edge
+    yy += width * expected * expected
+    yz += width * expected * edge
+    zz += width * edge * edge
+  }
+
+  n = F64(rows * template.zone_width)
+  if zz == 0.0 or n * yy <= y * y or n * xy <= x * y { return 0.0 }
+  gain = (n * xy - x * y) / (n * yy - y * y)
+  excess = (n * xz - x * z) / gain - (n * yz - y * z)
+
+  // Where nearly every strip is on an edge, an excess looks like the black level. The floor keeps
+  // noise from being taken for one.
+  excess.abs() / max(n * zz - z * z, n * zz / 2.0)
+}
