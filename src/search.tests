@@ -195,3 +195,17 @@ test "slight clipping and a camera's gamma are accepted, wherever the target beg
     u8((255 * Int(seen)).isqrt())
   })
 }
+
+// Scans a target of 12 rows, in bands of `band` that are alike. So it's measured by its ends. The
+// tape has cells too, of `tape_band` rows.
+fn delays_on_patterned_tape(band: Int, tape_band: Int, starts: [Int; 3], seed: Int) -> Delays {
+  print = rig.picture_of(32, 12, (y, x, color) => cell(seed + y / band, x, color))
+  delays_from(print, 24, (y, x, color) => rig.blend(100 * y - starts[Int(color)], row => {
+    if 0 <= row < 12 { return print.value(x, row, color) }
+    cell(seed + 50 + (row + 50) / tape_band, x, color)
+  }))
+}
+
+test "stripes along the tape don't get a delay of 4.35 saved as 5" {
+  expect delays_on_patterned_tape(12, 999, [220, 655, 220], 44) fails Refusal.distorted(_)
+}
