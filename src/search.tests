@@ -209,3 +209,16 @@ fn delays_on_patterned_tape(band: Int, tape_band: Int, starts: [Int; 3], seed: I
 test "stripes along the tape don't get a delay of 4.35 saved as 5" {
   expect delays_on_patterned_tape(12, 999, [220, 655, 220], 44) fails Refusal.distorted(_)
 }
+
+test "whatever the tape's pattern, an accepted delay is the line nearest to the true one" (
+  phase: Phase,
+  seed: u16,
+) {
+  for (band, tape_band) in [(6, 1), (6, 999), (12, 3), (12, 999)] {
+    for delay in [430, 448, 452, 470] {
+      starts = [200 + phase, 200 + phase + delay, 200 + phase]
+      found = delays_on_patterned_tape(band, tape_band, starts, seed) catch Refusal(_) { continue }
+      expect are_nearest(found, starts)
+    }
+  }
+}
