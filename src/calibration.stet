@@ -77,7 +77,7 @@ pub Refusal is Shown {
         "a delay is too near halfway between two lines: {delays.map(delay => "{delay}").join(", ")}"
       :too_noisy(color) =>
         "the scan is too noisy to tell the {color.name} delay to the nearest line"
-      :distorted(color) => "the scan is too distorted to tell the {color.name} delay to the nearest line: check that nothing is clipped"
+      :distorted(color) => "the scan is too distorted to tell the {color.name} delay to the nearest line: check that nothing is clipped, and that the tape before and after the target is plain"
       :delay_too_long => "two colors saw the target more than 65,535 lines apart"
     }
   }

@@ -8,7 +8,9 @@ pub fn distortion(lines: Summary, output: Size, winner: Fit, pattern: Pattern) -
   template = pattern.template_for(winner.route)
   (line, part) = (winner.start / one_line, F64(winner.start % one_line) / F64(one_line))
   if clips_both_ways(stream, template, line) { return one_line / 2 }
-  to_time(min(pull_of_bend(bend(stream, template, line, part), part), 1.0))
+  pull = pull_of_bend(bend(stream, template, line, part), part)
+    + pull_of_tape(stream, template, line, part)
+  to_time(min(pull, 1.0))
 }
 
 // Noise or a few extreme cells can clip some strips, without hiding where the edges are.
@@ -67,4 +69,46 @@ fn bend(stream: Stream, template: Template, line: Size, part: F64) -> F64 {
   // Where nearly every strip is on an edge, an excess looks like the black level. The floor keeps
   // noise from being taken for one.
   excess.abs() / max(n * zz - z * z, n * zz / 2.0)
+}
+
+// If a target is measured by its ends, its first and last lines are partly tape. A pattern on that
+// tape can pass for some of the target. This returns how far it could move the start, in lines.
+fn pull_of_tape(stream: Stream, template: Template, line: Size, part: F64) -> F64 {
+  if not template.is_measured_by_ends() { return 0.0 }
+  height = template.height
+  seen = stream.lines(line, height + 1)
+  slope = template.lateness(seen, on_line, template.telling)
+    - template.lateness(seen, on_next_line, template.telling)
+  if slope <= 0.0 { return 1.0 }
+
+  // The tape that's blended in is never seen by itself, so the lines beyond stand in for it.
+  var most = 0.0
+  for beyond in [line - 1, line + height + 1] {
+    if not (0 <= beyond < stream.end) { continue }
+    tape = stream.lines(beyond, 1)
+    at_top = mimicry(tape, stream.widths, template.blended_row(1, part))
+    at_bottom = mimicry(tape, stream.widths, template.blended_row(height - 1, part))
+    most = max(most, part * at_top + (1.0 - part) * at_bottom)
+  }
+
+  most / slope
+}
+
+// How large the covariance of a row with tape like this may be, times their number of samples.
+fn mimicry(tape: [Sum], widths: [u8], row: [F64]) -> F64 {
+  var count = 0.0, row_total = 0.0
+  for strip, width in widths {
+    count += F64(width)
+    row_total += F64(width) * row[strip]
+  }
+
+  (tape_mean, row_mean) = (F64(total(tape)) / count, row_total / count)
+  var sum = 0.0, squares = 0.0
+  for strip, width in widths {
+    product = (F64(tape[strip]) - F64(width) * tape_mean) * (row[strip] - row_mean)
+    sum += product
+    squares += product * product
+  }
+
+  max(sum.abs(), standard_errors * squares.sqrt())
 }

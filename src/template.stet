@@ -125,6 +125,14 @@ pub fn Template.samples(self) -> [u8] { @rows(1, @height) }
 pub const on_line = 1
 pub const on_next_line = 0
 
+// What a line sees, counted from the one that the target begins `part` of a line after.
+pub fn Template.blended_row(self, line: Size, part: F64) -> List<F64> {
+  (early, late) = (@rows(on_line + line, 1), @rows(on_next_line + line, 1))
+  List.filled_by(@strips, i => (1.0 - part) * F64(early[i]) + part * F64(late[i]))
+}
+
+pub fn Template.is_measured_by_ends(self) -> Bool { @telling.any(lines => lines.first == 0) }
+
 // The lines inside the target are best, since they see no tape. But if it's very short, or its rows
 // are all alike, its ends are needed too. Those are compared a line at a time, so that the tape's
 // brightness drops out.
