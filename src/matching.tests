@@ -303,6 +303,44 @@ test "colors that fit different passes best are refused" {
   expect calibrate_from_two_passes(print, 0, each(39, 60), 40) fails :two_passes(_)
 }
 
+// A short target with little contrast, which is dark like the black tape, and unlike the white.
+fn faint_print(seed: Int) -> Picture {
+  rig.picture_of(64, 6, (y, x, color) => if rig.noise_tape(seed + y, x, color) < 128 {
+    0
+  } else {
+    16
+  })
+}
+
+// Scans that twice without noise, with 20 lines and `shift` between. Green's delay is 4.35.
+fn calibrate_from_faint_passes(
+  tape: Tape,
+  phase: Int,
+  shift: Int,
+  lines: Int,
+  seed: Int,
+) -> Delays {
+  wiring = rig.any_camera(1, 64, Delays { red: 0, green: 0, blue: 0 }, seed)
+  print = faint_print(seed)
+  seen = List.filled_by(lines, line => {
+    (
+      u32(line),
+      rig.read_line(wiring, line, (y, x, color) => {
+        start = 200 + phase + (if color is :green { 435 } else { 0 })
+        place = 100 * y - start - (if y < 20 { 0 } else { 2000 + shift })
+        rig.blend(place, row => on_tape(tape, print, row, x, color))
+      }),
+    )
+  })
+
+  Recording { layout: wiring.layout(), lines: seen }.calibrate(print).delays
+}
+
+test "white tape doesn't hide a faint pass that begins between two lines" {
+  expect calibrate_from_faint_passes(:white, 0, 65, 40, 1) fails :ambiguous(_, _, _)
+  expect calibrate_from_faint_passes(:white, 0, 65, 20, 1) == Delays { red: 0, green: 4, blue: 0 }
+}
+
 // Each row is the negative of the one before, so halfway between two lines the camera sees gray.
 fn alternating(row: Int, column: Int, color: Color) -> u8 {
   rig.noise_tape(0, column, color) ^ if row % 2 == 0 { 0 } else { 255 }
