@@ -341,6 +341,24 @@ test "white tape doesn't hide a faint pass that begins between two lines" {
   expect calibrate_from_faint_passes(:white, 0, 65, 20, 1) == Delays { red: 0, green: 4, blue: 0 }
 }
 
+test "every pass of a faint target is seen, on any plain tape and wherever it begins" (
+  phase: Phase,
+  shift: Phase,
+  seed: u16,
+) {
+  tape = [Tape.black, Tape.gray, Tape.white][seed % 3]
+  nearest = Delays { red: 0, green: 4, blue: 0 }
+  expect calibrate_from_faint_passes(tape, phase, shift, 20, seed) == nearest
+
+  // Rounding such faint samples can give one of two passes its lead, and then it's used.
+  found = calibrate_from_faint_passes(tape, phase, shift, 40, seed) catch refusal {
+    expect refusal is :ambiguous(_, _, _) | :two_passes(_)
+    return
+  }
+
+  expect found == nearest
+}
+
 // Each row is the negative of the one before, so halfway between two lines the camera sees gray.
 fn alternating(row: Int, column: Int, color: Color) -> u8 {
   rig.noise_tape(0, column, color) ^ if row % 2 == 0 { 0 } else { 255 }
