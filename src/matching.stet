@@ -8,8 +8,8 @@ import ./correlation { Sums, starts_at_once, total }
 import ./strips { Sum, Summary }
 import ./template { Pattern, Template, on_line, on_next_line }
 
-// A target that fits between two lines gets more than this on one of them, and so does any rival of
-// a winner. Lower scores only matter to a refusal, which gives the best.
+// Unless there's glare, a target that fits between two lines gets more than this on one of them,
+// and so does any rival of a winner. Lower scores only matter to a refusal, which gives the best.
 pub const min_near_score = 2500
 
 // Leaving out the fits that aren't near neither makes a winner nor loses one.
@@ -93,7 +93,10 @@ pub fn Fits.append(edit self, other: Fits) {
   @between.extend(other.between)
 }
 
-pub fn Fits.has_near(self) -> Bool { @on_lines.any(fit => fit.score >= min_near_score) }
+pub fn Fits.has_near(self) -> Bool {
+  @on_lines.any(fit => fit.score >= min_near_score)
+    or @between.any(found => found.fit.score >= min_near_score)
+}
 
 // A refusal names the first rival, so the order mustn't depend on how the scan was cut.
 pub fn Fits.guesses(self) -> List<Fit> {
@@ -156,10 +159,39 @@ pub fn fits_in(stretch: Stretch, output: Size, pattern: Pattern) -> Fits {
   stream = Stream.of(stretch.lines, output, pattern.strip_widths)
   found = fits_on_lines(stream, stretch, pattern)
   gaps = gaps_beside(found, stream.end - pattern.height)
+  between = gaps.filter_map(((index, line)) => measure(stream, pattern.templates[index], line))
   Fits {
     on_lines: found.map(((_, fit)) => fit),
-    between: gaps.filter_map(((index, line)) => measure(stream, pattern.templates[index], line)),
+    between: between + fits_in_glare(stream, stretch, pattern),
   }
+}
+
+// A faint print that begins between two lines may score little on either, since the tape that's
+// blended into its first or last line outshines it. So beside such a start, every route is
+// measured.
+fn fits_in_glare(stream: Stream, stretch: Stretch, pattern: Pattern) -> List<Between> {
+  var near = List<Between>()
+  for start in stretch.first..stretch.end {
+    if not stream.has_glare(start, pattern.height, pattern.templates[0].zone_width) { continue }
+    for line in max(start - 1, 0)..min(start + 1, stream.end - pattern.height) {
+      measured = pattern.templates.filter_map(template => measure(stream, template, line))
+      near.append(measured.filter(found => found.fit.score >= min_near_score))
+    }
+  }
+
+  near
+}
+
+// Whether most of these lines' variance comes from the brightness of the first and the last.
+fn Stream.has_glare(self, first: Size, lines: Size, zone_width: Size) -> Bool {
+  all = @sums_over(first, lines, zone_width)
+  var glare: i128 = 0
+  for edge in [first, first + lines - 1] {
+    excess = i128(lines * @sums_over(edge, 1, zone_width).values - all.values)
+    glare += excess * excess
+  }
+
+  2 * glare > i128(lines) * all.scatter()
 }
 
 spec fn Fits.has_measured(self, stream: Stream, pattern: Pattern, index: Int, line: Int) -> Bool {
@@ -346,7 +378,9 @@ fn blended_score(stream: Stream, template: Template, line: Size, part: F64) -> S
   beyond = stream.lines(if is_before { line - 1 } else { after }, 1)
   tape = F64(total(beyond)) / F64(template.zone_width)
   gray = F64(total(seen)) / n
-  glare = tape_part * (tape - gray)
+
+  // That gray has a share of the glare in it, which the division allows for.
+  glare = tape_part * (tape - gray) / (1.0 - tape_part / F64(height))
 
   var x = 0.0, y = 0.0, xx = 0.0, yy = 0.0, xy = 0.0
   var within_strips = F64(stream.sums_over(line + skipped, height, template.zone_width).squares)

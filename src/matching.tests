@@ -337,7 +337,7 @@ fn calibrate_from_faint_passes(
 }
 
 test "white tape doesn't hide a faint pass that begins between two lines" {
-  expect calibrate_from_faint_passes(:white, 0, 65, 40, 1) fails :ambiguous(_, _, _)
+  expect calibrate_from_faint_passes(:white, 0, 65, 40, 1) fails :two_passes(:red)
   expect calibrate_from_faint_passes(:white, 0, 65, 20, 1) == Delays { red: 0, green: 4, blue: 0 }
 }
 

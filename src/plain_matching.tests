@@ -154,24 +154,34 @@ fn fits_on_lines(stream: [u8], templates: [Template], zone_width: Size, height: 
 // A start that was measured between two lines, and its nearest rival, which is a whole line away.
 data Between { fit: Fit, rival: Fit }
 
-// A target that fits between two lines gets far more than this on one of them. Skipping the other
-// gaps saves most of the work.
+// Without glare, a target that fits between two lines gets far more than this on one of them.
+// Skipping the other gaps saves most of the work.
 const min_near_score = 2500
 
 fn fits_between_lines(stream: [u8], templates: [Template], on_lines: [Fit]) -> List<Between> {
   starts = on_lines.size / templates.size
-  var gaps = List<Size>()
+  (width, height) = (templates[0].width, templates[0].height)
+  glares =
+    List.filled_by(starts, start => has_glare(stream[start * width..][..height * width], width))
+  var between = List<Between>()
   for i in 0..on_lines.size - 1 {
-    if max(on_lines[i].score, on_lines[i + 1].score) >= min_near_score and (i + 1) % starts > 0 {
-      gaps.push(i)
-    }
+    start = i % starts
+    if start + 1 == starts { continue }
+    is_near = max(on_lines[i].score, on_lines[i + 1].score) >= min_near_score
+    if not (is_near or glares[start] or glares[start + 1]) { continue }
+    found = measure(stream, templates[i / starts], start) else continue
+    if is_near or found.fit.score >= min_near_score { between.push(found) }
   }
 
-  List
-    .filled_by(gaps.size, gap => {
-      measure(stream, templates[gaps[gap] / starts], gaps[gap] % starts)
-    })
-    .filter_map(found => found)
+  between
+}
+
+// Whether the means of the first and last lines account for over half of the variance.
+fn has_glare(window: [u8], width: Size) -> Bool {
+  height = window.size / width
+  first = i128(height * total(window.first_items(width)) - total(window))
+  last = i128(height * total(window.last_items(width)) - total(window))
+  2 * (first * first + last * last) > i128(height) * sums_of(window).scatter()
 }
 
 // Returns none unless the target seems to begin between `line` and the next.
@@ -257,7 +267,9 @@ fn blended_score(stream: [u8], template: Template, line: Size, part: F64) -> Sco
   is_before = line > 0 and (edge == 0 or after * width >= stream.size)
   tape = mean(stream[(if is_before { line - 1 } else { after }) * width..][..width])
   gray = mean(seen)
-  glare = tape_part * (tape - gray)
+
+  // That gray has a share of the glare in it, which the division allows for.
+  glare = tape_part * (tape - gray) / (1.0 - tape_part / F64(height))
 
   var x = 0.0, y = 0.0, xx = 0.0, yy = 0.0, xy = 0.0
   for row in 0..height {
