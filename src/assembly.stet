@@ -143,7 +143,13 @@ fn History.draw(self, row: Size, delays: Delays, blank: [u8], edit pixels: [u8])
 }
 
 // The picture has a row for every place that any color saw, or would have seen on a lost line.
-pub fn picture_height(lines: Size, delays: Delays) -> Size { lines + delays.spread() }
+pub fn picture_height(lines: Size, delays: Delays) -> Size {
+  claim every line in 0..lines {
+    every color: Color { 0 <= place_seen(line, color, delays) < result }
+  }
+
+  lines + delays.spread()
+}
 
 // The samples of the lines that have arrived, by their numbers.
 pub type Arrived = SpecMap<Int, List<u8>>

@@ -85,6 +85,17 @@ fn calibrate(scan_path: Path, target_path: Path, out: Path) -> u8 {
     path == out and are_apart(scan_path, out) and are_apart(target_path, out)
   }
 
+  // The profile and the report are both of the arrangement that was accepted.
+  claim before io.save(_, profile) {
+    last search.calibrate returned found and profile == found.to_profile().bytes
+  }
+
+  claim if succeeds {
+    io.save returned _
+      and last search.calibrate returned found
+      and io.printed() == report.calibration(found)
+  }
+
   refuse_to_overwrite(scan_path, out)
   refuse_to_overwrite(target_path, out)
   print = picture.open_ppm(target_path) catch picture.BadPpm(e) {
@@ -175,6 +186,9 @@ fn main() -> u8 {
   // Whatever else goes wrong, a flawed scan never exits with 0.
   claim every picture_file.save(_, _, _, _) returned found { found.is_clean() or result != 0 }
   claim every assemble(_, _, _, _) returned code { result == code }
+
+  // Nor does a command that failed or was refused.
+  claim if run failed _ { result >= 2 }
 
   command = cli.read<Command>("zipscan") catch e { return cli.report(e) }
   run(command) catch failure {

@@ -130,7 +130,11 @@ fn first_intact(file: io.File, layout: Layout, records: Size, nth: fn(Int) -> In
 }
 
 // The camera's counter wraps around at 2^32.
-fn Scan.line_number(self, counter: u32) -> u32 { counter -% @first_counter }
+fn Scan.line_number(self, counter: u32) -> u32 {
+  claim (Int(@first_counter) + result) % (1 << 32) == counter
+
+  counter -% @first_counter
+}
 
 // How many lines there are from the first intact one to the last, including those that were lost.
 pub fn Scan.lines(self) -> Size { Int(@line_number(@last_counter)) + 1 }

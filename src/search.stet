@@ -16,6 +16,16 @@ import ./template { Pattern }
 pub data Portions { samples_per_part: Size = 1 << 20, sums_per_batch: Size = 4 << 20 }
 
 pub fn calibrate(scan: Scan, target: Rows, portions: Portions = Portions {}) -> Arrangement {
+  // An arrangement is made of the search's winners, and only once they've passed every check.
+  claim if succeeds {
+    last Search.winners returned picked
+      and calibration.combine(picked, _) returned result
+      and calibration.check_undistorted(picked, _, _) returned _
+      and every output in 0..picked.size {
+        calibration.check_not_cut_off(output, _, picked, _) returned _
+      }
+  }
+
   search = Search.new(scan, target, portions)
   winners = search.winners()
   arrangement = calibration.combine(winners, scan.layout.zone_width)
@@ -53,6 +63,11 @@ pub fn Search.winners(self) -> List<Fit> {
   claim if succeeds {
     result.size == @scan.layout.outputs()
       and every Fits.winner(_, output, _, _) returned winner { result.get(output) == winner }
+  }
+
+  // Every winner is checked for a second pass.
+  claim if succeeds {
+    every winner in result { calibration.check_same_pass(winner, _, result, _) returned _ }
   }
 
   var found = List<Fit>()
