@@ -168,7 +168,7 @@ pub fn fits_in(stretch: Stretch, output: Size, pattern: Pattern) -> Fits {
 
 // A faint print that begins between two lines may score little on either, since the tape that's
 // blended into its first or last line outshines it. So beside such a start, every route is
-// measured.
+// measured. A fit that's found both ways is there twice, which changes no decision.
 fn fits_in_glare(stream: Stream, stretch: Stretch, pattern: Pattern) -> List<Between> {
   var near = List<Between>()
   for start in stretch.first..stretch.end {
