@@ -1,7 +1,7 @@
 import io
 import random
 import system { FakeDisk }
-import ./camera { Color, Delays }
+import ./camera { Color, Delays, Layout }
 import ./rig
 import ./target
 
@@ -88,9 +88,9 @@ test "a faint second pass is a rival, though it couldn't win by itself" {
 // The tests below give times in hundredths of a line.
 type Phase = Int where 0 <= it < 100
 
-// Calibrates a camera that's 32 pixels wide. `seen` gives a color's sample on a line, at a column.
+// Calibrates a camera that has one zone. `seen` gives a color's sample on a line, at a column.
 fn delays_from(print: picture.Picture, lines: Int, seen: fn(Int, Int, Color) -> u8) -> Delays {
-  wiring = rig.any_camera(1, 32, Delays { red: 0, green: 0, blue: 0 }, 1)
+  wiring = rig.any_camera(1, print.width, Delays { red: 0, green: 0, blue: 0 }, 1)
   Fs.files["scan"] = rig.scan(wiring, rig.lines(0, lines), seen)
   calibrate(scan_file.open("scan"), print.rows()).delays
 }
@@ -151,9 +151,8 @@ test "wherever a scan begins and ends, an accepted delay is the line nearest to 
 // The camera multiplies each brightness's distance from `pivot` by `tenths` / 10, and clips it.
 data Exposure { tenths: Int, pivot: Int = 0 }
 
-fn delays_when_clipped(starts: [Int; 3], exposures: [Exposure]) -> Delays {
-  print = standard_target()
-  delays_from(print, 76, (y, x, color) => {
+fn delays_when_clipped(print: picture.Picture, starts: [Int; 3], exposures: [Exposure]) -> Delays {
+  delays_from(print, 80, (y, x, color) => {
     seen = rig.blend(100 * y - starts[Int(color)], row => rig.tape_with(print, row, x, color))
     Exposure { tenths, pivot } = exposures[Int(color)]
     u8((pivot + (Int(seen) - pivot) * tenths / 10).clamp(0, 255))
@@ -162,8 +161,22 @@ fn delays_when_clipped(starts: [Int; 3], exposures: [Exposure]) -> Delays {
 
 test "clipping doesn't get a delay of 4.65 saved as 4" {
   exposure = Exposure { tenths: 50, pivot: each(0, 128, 255) }
-  refusal = ("{delays_when_clipped([218, 683, 218], [exposure; 3])}") catch e { "{e}" }
+  refusal = ("{delays_when_clipped(standard_target(), [218, 683, 218], [exposure; 3])}") catch e {
+    "{e}"
+  }
+
   expect refusal.starts_with("the scan is too distorted")
+}
+
+// The standard target's cells, with other values.
+fn target_of(width: Int, dark: u8, light: u8) -> picture.Picture {
+  print = target.standard(Layout { zones: 1, zone_width: width })
+  picture.Picture { ..print, pixels: print.pixels.map(v => if v == 32 { dark } else { light }) }
+}
+
+test "a target of pure black and white doesn't get a delay of 4.35 saved as 5" {
+  (print, exposure) = (target_of(64, 0, 255), Exposure { tenths: 40, pivot: 128 })
+  expect delays_when_clipped(print, [430, 865, 1230], [exposure; 3]) fails Refusal.distorted(_)
 }
 
 test "however each color clips, an accepted delay is the line nearest to the true one" (
@@ -180,7 +193,7 @@ test "however each color clips, an accepted delay is the line nearest to the tru
 
   for delay in [430, 448, 452, 470] {
     starts = [200 + phase, 200 + phase + delay, 200 + phase]
-    found = delays_when_clipped(starts, exposures) catch Refusal(_) { continue }
+    found = delays_when_clipped(standard_target(), starts, exposures) catch Refusal(_) { continue }
     expect are_nearest(found, starts)
   }
 }
@@ -188,7 +201,7 @@ test "however each color clips, an accepted delay is the line nearest to the tru
 test "slight clipping and a camera's gamma are accepted, wherever the target begins" {
   start = 200 + 10 * each(0..10)
   (starts, nearest) = ([start, start + 425, start + 775], Delays { red: 0, green: 4, blue: 8 })
-  expect delays_when_clipped(starts, [Exposure { tenths: 12 }; 3]) == nearest
+  expect delays_when_clipped(standard_target(), starts, [Exposure { tenths: 12 }; 3]) == nearest
   print = standard_target()
   expect nearest == delays_from(print, 76, (y, x, color) => {
     seen = rig.blend(100 * y - starts[Int(color)], row => rig.tape_with(print, row, x, color))
