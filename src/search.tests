@@ -1,7 +1,7 @@
 import io
 import random
 import system { FakeDisk }
-import ./camera { Color, Delays, Layout }
+import ./camera { Color, Delays, Layout, Route }
 import ./rig
 import ./target
 
@@ -195,6 +195,62 @@ test "however each color clips, an accepted delay is the line nearest to the tru
     starts = [200 + phase, 200 + phase + delay, 200 + phase]
     found = delays_when_clipped(standard_target(), starts, exposures) catch Refusal(_) { continue }
     expect are_nearest(found, starts)
+  }
+}
+
+test "whatever values a clipped target has, an accepted delay is the line nearest to the true one" (
+  phase: Phase,
+  seed: u16,
+) {
+  var rng = random.new(seed)
+  exposure = Exposure { tenths: 10 + rng.below(70), pivot: 96 + rng.below(64) }
+  (dark, light) = (u8(rng.below(40)), u8(255 - rng.below(40)))
+  for print in [target_of(32, 0, 255), target_of(32, 0, light), target_of(32, dark, 255)] {
+    for delay in [430, 448, 452, 470] {
+      starts = [200 + phase, 200 + phase + delay, 200 + phase]
+      found = delays_when_clipped(print, starts, [exposure; 3]) catch Refusal(_) { continue }
+      expect are_nearest(found, starts)
+    }
+  }
+}
+
+// Sets some of the darks to 0 and some of the lights to 255, at random in one route's zone.
+fn with_extremes(
+  print: picture.Picture,
+  route: Route,
+  blacks: Int,
+  whites: Int,
+  seed: Int,
+) -> picture.Picture {
+  var pixels = print.pixels, rng = random.new(seed)
+  var places = rig.lines(0, pixels.size)
+    .filter(i => i % 3 == Int(route.color) and i / 3 % print.width / 32 == route.zone)
+  rng.shuffle(edit places)
+  for i in places.filter(i => print.pixels[i] < 128)[..blacks] { pixels[i] = 0 }
+  for i in places.filter(i => print.pixels[i] > 128)[..whites] { pixels[i] = 255 }
+  picture.Picture { ..print, pixels }
+}
+
+// Each output sees 512 samples of the target. The extremes are the target's own, so that the scan
+// is perfect, or else they're scattered over its cells by the camera.
+test "an output is refused just when an eighth of the target is at 0 and an eighth at 255" (
+  are_printed: Bool,
+  seed: u16,
+) {
+  wiring = rig.any_camera(2, 32, Delays { red: 0, green: 4, blue: 8 }, seed)
+  plain = rig.picture_of(64, 16, (y, x, color) => cell(seed + y / 2, x, color))
+  for (blacks, whites) in [(64, 64), (63, 64), (64, 63), (63, 100), (100, 63)] {
+    seen = with_extremes(plain, wiring.outputs[seed % 6], blacks, whites, seed)
+    Fs.files["scan"] = rig.scan(wiring, rig.lines(-3, 27), (y, x, color) => {
+      if 0 <= y < 16 { seen.value(x, y, color) } else { rig.noise_tape(0, x, color) / 128 * 255 }
+    })
+
+    print = if are_printed { seen } else { plain }
+    if blacks >= 64 and whites >= 64 {
+      expect calibrate(scan_file.open("scan"), print.rows()) fails Refusal.distorted(_)
+    } else {
+      expect calibrate(scan_file.open("scan"), print.rows()) == wiring
+    }
   }
 }
 
