@@ -2,7 +2,6 @@
 
 ## Open questions
 - **Should a small target be refused?** It can still break rule 7. With only a few pixels in a zone, the tape can happen to fit better than the print does. With 8 rows of 8 cells, and a lamp that flickers by 10% from line to line, about 1 scan in 200 gets a delay rounded the wrong way. Blur can move a delay by over 0.05 of a line if the target's rows hardly change. The standard target gave no wrong delay in those trials, even with 30% flicker. No smallest size is given, so none is enforced.
-- **Should a target of pure black and white be refused?** If its values are 0 and 255, a scan that clips both ways can look just like a perfect one that began at another time, and so break rule 7. Such targets are accepted. The standard one has 32 and 224.
 - **Should more kinds of faulty output be reported?** One that repeats the same uneven line, or has a stuck bit in its pixels but not in its test samples, passes as clean. Watching the pixels for those would also flag some very steady scenes.
 - **Should a second pass of the target be refused even when it fits worse?** The lead of 2 points decides. Heavy noise or blur can make two passes score further apart than that when they begin at different points within a line. The better pass is then used, as long as all the colors agree on it.
 - **Are the refusals that protect rule 7 wanted?** A scan is refused if its colors may have been measured on different passes, if a pass that's cut off could be the true one, or if clipping or the tape's pattern could have moved a delay. A target is refused if its rows cancel out when they blend. An earlier ticket asked that the other refusals stay as they were, but without each of these a wrong delay can be saved. They also refuse some scans whose delays would have been right.
@@ -22,7 +21,8 @@
 - A refusal gives a fit's start as its nearest line. A start whose nearest line leaves no line to spare at an end of the scan is refused.
 - If several delays are too near halfway, the refusal names them all.
 - A scan is too noisy if, in any zone, halfway between two lines is within about 4.2 standard errors of the measured delay.
-- The checks for cut-off passes and distortion come last, so any other refusal is given first.
+- Once every output has a fit, clipping both ways is refused before anything else, and by that output's color. Its samples are counted on the lines nearest to the target's rows.
+- The checks for cut-off passes and other distortion come last, so any other refusal is given first.
 - Another pass goes unseen if less than about a quarter of it is in the scan. That only matters when a delay is nearly as long as the target, or longer.
 - A target of one row is usually refused unless it begins on a line. Since gain doesn't matter, it fits both lines equally well.
 - A faulty output doesn't make its rows incomplete.

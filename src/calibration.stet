@@ -20,7 +20,7 @@ const half_line = one_line / 2
 // A delay that's farther than this from a whole line is too near halfway.
 const max_rounding = 400
 
-fn nearest_line(time: Time) -> Size { (time + half_line) / one_line }
+pub fn nearest_line(time: Time) -> Size { (time + half_line) / one_line }
 
 // How well an output's samples fit one guess: that it reads `route`, and that it saw the target's
 // first row at `start`. For a winner, `doubt` is how far off that start may be.

@@ -7,27 +7,9 @@ pub fn distortion(lines: Summary, output: Size, winner: Fit, pattern: Pattern) -
   stream = Stream.of(lines, output, pattern.strip_widths)
   template = pattern.template_for(winner.route)
   (line, part) = (winner.start / one_line, F64(winner.start % one_line) / F64(one_line))
-  if clips_both_ways(stream, template, line) { return one_line / 2 }
   pull = pull_of_bend(bend(stream, template, line, part), part)
     + pull_of_tape(stream, template, line, part)
   to_time(min(pull, 1.0))
-}
-
-// Noise or a few extreme cells can clip some strips, without hiding where the edges are.
-const strips_per_clipped_one = 8
-
-// An output that clips both its darks and its lights has sharp edges wherever the target begins. A
-// target's own black and white can't be told from that, so they're taken to be true.
-fn clips_both_ways(stream: Stream, template: Template, line: Size) -> Bool {
-  seen = stream.lines(line, template.height)
-  var black = 0, white = 0
-  for i, printed in template.samples() {
-    if printed == 0 or printed == 255 { continue }
-    black += Int(seen[i] == 0)
-    white += Int(seen[i] == 255 * Int(stream.widths[i % template.strips]))
-  }
-
-  min(black, white) * strips_per_clipped_one >= seen.size
 }
 
 // Once clipping has pushed one kind of edge all the way to a line, the start may be off by the

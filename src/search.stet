@@ -2,8 +2,9 @@
 // survey keeps the stretches where the target may be, and only those are scored.
 import cores
 import parallel
-import ./calibration { Fit, Refusal, one_line }
+import ./calibration { Fit, Refusal, nearest_line, one_line }
 import ./camera { Arrangement }
+import ./clipping { Extremes }
 import ./matching { Fits, Stretch, lines_around }
 import ./picture { Rows }
 import ./scan_file { Part, Scan }
@@ -19,6 +20,7 @@ pub fn calibrate(scan: Scan, target: Rows, portions: Portions = Portions {}) -> 
   // An arrangement is made of the search's winners, and only once they've passed every check.
   claim if succeeds {
     last Search.winners returned picked
+      and clipping.check(_, picked, _) returned _
       and calibration.combine(picked, _) returned result
       and calibration.check_undistorted(picked, _, _) returned _
       and every output in 0..picked.size {
@@ -28,6 +30,7 @@ pub fn calibrate(scan: Scan, target: Rows, portions: Portions = Portions {}) -> 
 
   search = Search.new(scan, target, portions)
   winners = search.winners()
+  search.check_clipping(winners)  // This comes first, since clipped starts can seem to be anywhere.
   arrangement = calibration.combine(winners, scan.layout.zone_width)
   search.check_ends(winners)
   search.check_distortion(winners)
@@ -159,6 +162,24 @@ fn add_fits(edit fits: [Fits], stretches: [Stretch], outputs: [Size], pattern: P
         and includes(fits[i], scored[at])
     }
   }
+}
+
+fn Search.check_clipping(self, winners: [Fit]) {
+  starts = winners.map(winner => nearest_line(winner.start))
+  var counts = List.filled(winners.size, Extremes {})
+  for part in @parts {
+    if not starts.any(start => part.start.line - @pattern.height < start < part.end.line) {
+      continue
+    }
+
+    var line = part.start.line
+    each_line(@scan, part, samples => {
+      clipping.count(edit counts, line, samples, starts, @pattern.height)
+      line += 1
+    })
+  }
+
+  clipping.check(counts, winners, @pattern.height * @scan.layout.zone_width)
 }
 
 // The search only tried the starts that have the whole target in the scan. This tries the others.

@@ -179,6 +179,12 @@ test "a target of pure black and white doesn't get a delay of 4.35 saved as 5" {
   expect delays_when_clipped(print, [430, 865, 1230], [exposure; 3]) fails Refusal.distorted(_)
 }
 
+test "clipping both ways is refused as distorted, even where it makes a delay of 4.2 seem to be 4.5" {
+  print = each(standard_target(), target_of(32, 0, 255))
+  exposure = Exposure { tenths: 40, pivot: 128 }
+  expect delays_when_clipped(print, [430, 850, 1230], [exposure; 3]) fails Refusal.distorted(_)
+}
+
 test "however each color clips, an accepted delay is the line nearest to the true one" (
   phase: Phase,
   seed: u16,
@@ -238,19 +244,22 @@ test "an output is refused just when an eighth of the target is at 0 and an eigh
   seed: u16,
 ) {
   wiring = rig.any_camera(2, 32, Delays { red: 0, green: 4, blue: 8 }, seed)
+  route = wiring.outputs[seed % 6]
   plain = rig.picture_of(64, 16, (y, x, color) => cell(seed + y / 2, x, color))
   for (blacks, whites) in [(64, 64), (63, 64), (64, 63), (63, 100), (100, 63)] {
-    seen = with_extremes(plain, wiring.outputs[seed % 6], blacks, whites, seed)
+    seen = with_extremes(plain, route, blacks, whites, seed)
     Fs.files["scan"] = rig.scan(wiring, rig.lines(-3, 27), (y, x, color) => {
       if 0 <= y < 16 { seen.value(x, y, color) } else { rig.noise_tape(0, x, color) / 128 * 255 }
     })
 
     print = if are_printed { seen } else { plain }
-    if blacks >= 64 and whites >= 64 {
-      expect calibrate(scan_file.open("scan"), print.rows()) fails Refusal.distorted(_)
-    } else {
-      expect calibrate(scan_file.open("scan"), print.rows()) == wiring
+    portions = Portions { samples_per_part: (1 + seed % 31) * 192 }
+    found = calibrate(scan_file.open("scan"), print.rows(), portions) catch Refusal(refusal) {
+      expect blacks >= 64 and whites >= 64 and refusal == :distorted(route.color)
+      continue
     }
+
+    expect (blacks < 64 or whites < 64) and found == wiring
   }
 }
 
