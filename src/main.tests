@@ -1,10 +1,12 @@
 // These tests run the real main on a simulated machine.
 import codec
+import file_details
 import server/scenarios {
   CommandResult, check_all_or_nothing, read_file_bytes, run_command, start_command, write_file,
 }
 import ./camera { Delays }
 import ./rig
+import ./stop_rig
 
 fn plant_camera() -> Arrangement {
   rig.any_camera(2, 16, Delays { red: 0, green: 2, blue: 4 }, 3)
@@ -165,6 +167,19 @@ test "whatever fails, the picture is the old one or the whole new one" with scen
   })
 }
 
+test "whenever it's asked to stop, assembly leaves the picture that's in place, and no other file"
+    with scenarios {
+  with_scan(rig.lines(0, 6), () => {
+    scenarios.main_host()
+      .run_function(() => file_details.make_symlink("tape.pam", "link.pam") catch _ {
+        panic("the name is free")
+      })
+
+    out = each("tape.pam", "link.pam")
+    stop_rig.check_stops("assemble tape.scan -p camera.json -o {out}", "tape.pam")
+  })
+}
+
 test "a target is as wide as the camera" with scenarios {
   with_scan([], () => {
     expect run_command("target --outputs 9 --zone-width 35 -o target.ppm") == CommandResult {}
@@ -250,6 +265,15 @@ test "whatever fails, the profile is the old one or the whole new one" with scen
   wiring = rig.any_camera(1, 8, Delays { red: 0, green: 1, blue: 2 }, 1)
   with_target(wiring, rig.picture_of(8, 4, rig.noise_tape), rig.lines(-1, 7), () => {
     check_all_or_nothing(calibrate_camera)
+  })
+}
+
+test "a profile or a target that's being saved leaves no other file when it's stopped"
+    with scenarios {
+  wiring = rig.any_camera(1, 8, Delays { red: 0, green: 1, blue: 2 }, 1)
+  with_target(wiring, rig.picture_of(8, 4, rig.noise_tape), rig.lines(-1, 7), () => {
+    stop_rig.check_stops(calibrate_camera, "camera.json")
+    stop_rig.check_stops("target --outputs 3 --zone-width 8 -o target.ppm", "target.ppm")
   })
 }
 

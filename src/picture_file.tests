@@ -2,6 +2,7 @@ import system { FakeDisk }
 import server/scenarios { check_all_or_nothing, write_file }
 import ./camera { Delays }
 import ./rig
+import ./stop_rig
 
 // Saves the picture of "tape.scan", and returns its report.
 fn save_in_parts(camera: Arrangement, min_records: Size) -> Text {
@@ -70,6 +71,14 @@ test "whatever fails, a picture that's written in parts is the old one or the wh
     write_file("tape.scan", rig.scan(small_camera(), rig.lines(0, 6), rig.noise_tape))
     write_file("tape.pam", "old")
     check_all_or_nothing("")
+  })
+}
+
+test "whenever it's asked to stop, a picture that's written in parts leaves no other file"
+    with scenarios {
+  scenarios.run(assemble_in_parts, autostart: false, () => {
+    write_file("tape.scan", rig.scan(small_camera(), rig.lines(0, 6), rig.noise_tape))
+    stop_rig.check_stops("", "tape.pam")
   })
 }
 

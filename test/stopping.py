@@ -1,6 +1,7 @@
 #!/usr/bin/env python3
 """Sends the built program real signals while it's assembling."""
 
+import fnmatch
 import os
 import resource
 import signal
@@ -29,9 +30,7 @@ def hidden_files():
     return [f"pictures/{name}" for name in os.listdir("pictures") if name != "tape.pam"]
 
 
-def pause_while_saving(scan, out, cores, ignored=None):
-    """Starts an assembly, and returns it suspended, with its hidden file open for reading."""
-
+def start(scan, out, cores, ignored=None):
     def prepare():
         for stop in STOPS:
             signal.signal(stop, signal.SIG_IGN if stop == ignored else signal.SIG_DFL)
@@ -39,18 +38,22 @@ def pause_while_saving(scan, out, cores, ignored=None):
 
     with open("pictures/tape.pam", "w") as file:
         file.write("old")
-    process = subprocess.Popen(
+    return subprocess.Popen(
         [PROGRAM, "assemble", scan, "-p", "camera.json", "-o", out, "--max-gap", "4000000000"],
         env={**os.environ, "STET_CORES": str(cores)},
         stdout=subprocess.PIPE,
         stderr=subprocess.STDOUT,
         preexec_fn=prepare,
     )
+
+
+def pause_while_saving(process, size=1 << 20):
+    """Suspends an assembly once its hidden file is over `size`, and returns that file's name."""
     while True:
         os.kill(process.pid, signal.SIGSTOP)
         assert os.WIFSTOPPED(os.waitpid(process.pid, os.WUNTRACED)[1]), "it ended too soon"
-        if hidden_files() and os.path.getsize(hidden_files()[0]) > 1 << 20:
-            return process, open(hidden_files()[0], "rb")
+        if hidden_files() and os.path.getsize(hidden_files()[0]) > size:
+            return hidden_files()[0]
         process.send_signal(signal.SIGCONT)
         time.sleep(0.001)
 
@@ -66,13 +69,15 @@ def resume_with(process, stop):
     return process.returncode, printed
 
 
-def expect_stop(scan, out, cores, stop):
+def expect_stop(scan, out, cores, stop, size=1 << 20):
     case = f"{scan} to {out} on {cores} cores, with {stop.name}"
-    process, draft = pause_while_saving(scan, out, cores)
-    with draft:
+    process = start(scan, out, cores)
+    with open(pause_while_saving(process, size), "rb") as draft:
         assert resume_with(process, stop) == (-stop, b""), case
         assert hidden_files() == [], f"{case}: it left {hidden_files()}"
-        assert os.fstat(draft.fileno()).st_size < PIXEL_BYTES, f"{case}: it went on drawing"
+        draft.seek(PIXEL_BYTES)
+        rest = draft.read(4096)
+        assert len(rest) < 4096 and not any(rest), f"{case}: it drew all of {LINES} rows"
     with open("pictures/tape.pam", "rb") as file:
         assert file.read() == b"old", case
 
@@ -94,9 +99,30 @@ for out, cores in WAYS:
     for stop in STOPS:
         expect_stop("tape.scan", out, cores, stop)
 
+# It draws a long gap without reading anything, and reads damaged records without drawing anything.
+write_scan("gap.scan", [*range(3000), 4_000_000_000])
+write_scan("damaged.scan", [0])
+with open("damaged.scan", "r+b") as file:
+    file.seek(10_000_000 * len(record(0, SENT)), os.SEEK_END)  # This hole takes up no space.
+    file.write(record(1, SENT))
+for out, cores in WAYS:
+    expect_stop("gap.scan", out, cores, signal.SIGINT, size=4 * CAMERA.width * 4000)
+expect_stop("damaged.scan", "pictures/tape.pam", 1, signal.SIGINT, size=0)
+
+# /dev/null has no hidden file to wait for, and this gap would take it many minutes.
+process = start("gap.scan", "/dev/null", 1)
+time.sleep(0.5)
+assert resume_with(process, signal.SIGINT) == (-signal.SIGINT, b"")
+
 # Under nohup it carries on. These lines are all alike, but uneven, so the scan is clean.
 for out, cores in WAYS:
-    process, draft = pause_while_saving("tape.scan", out, cores, ignored=signal.SIGHUP)
-    draft.close()
+    process = start("tape.scan", out, cores, ignored=signal.SIGHUP)
+    pause_while_saving(process)
     assert resume_with(process, signal.SIGHUP) == (0, b"picture: 2048 x 40000, with 0 incomplete rows\n")
     assert hidden_files() == [] and os.path.getsize("pictures/tape.pam") > PIXEL_BYTES
+
+# A kill leaves the hidden file, under the name that README.md gives.
+process = start("tape.scan", "link.pam", 4)
+name = pause_while_saving(process)
+assert resume_with(process, signal.SIGKILL) == (-signal.SIGKILL, b"")
+assert hidden_files() == [name] and fnmatch.fnmatch(name, "pictures/.tape.pam.*.saving~")
