@@ -15,6 +15,7 @@
 6. A picture or profile is never left half written. A refusal keeps the old one, and no run overwrites its own input.
 7. An accepted delay is the whole line nearest to the true one, wherever the target began.
 8. No picture, profile, report or refusal depends on the number of cores.
+9. An assembly that's asked to stop leaves the old picture or the whole new one, and no other file.
 
 ## Other rules
 - Each output has to be placed by its own samples. A target that would only settle an output by elimination is refused.
@@ -33,4 +34,6 @@
 - A target file that changes while it's being read is an error, with exit code 2.
 - A scan has to be a file, and a picture has to go to one. Pipes are refused.
 - A profile may be written by hand. Only the differences between its delays matter, and each delay is at most 65,535 lines.
+- A signal ends the command silently. If it comes just after the new file is in place, the report isn't printed.
+- A signal that was ignored when the command started stays ignored, as Ctrl-C is after a script's `&`.
 - If the report can't be printed, the exit code is 2, though the picture or profile has been saved.

@@ -1,17 +1,22 @@
 // A file that several cores write at once. As with `io.save`, it has a hidden name until it's whole
 // and on the disk, and then replaces the old file in one step.
+import file_details
 import io
 import system { FsError, OpenFile }
+import tasks
 import unix { FileInfo }
+import ./stopping
 
 // A draft's folder has to stay open for as long as it does.
 pub type Draft { path: Path, file: io.File, _folder: OpenFile }
 
-// Returns none unless `path` is an ordinary file that can be replaced, or a free name. `io.save`
-// knows what to do with anything else, such as a link or /dev/null, or says what's wrong with it.
-pub fn begin(path: Path) -> Draft? {
+// Returns none unless `out` leads to an ordinary file that can be replaced, or a free name.
+// `io.save` knows what to do with anything else, such as /dev/null, or says what's wrong with it.
+pub fn begin(out: Path) -> Draft? {
+  // The user named all of `out`, and this is the file that `io.save` would replace.
+  path = file_details.resolve_link(out) catch _ { return none }
   name = try path.name()
-  if path.display().ends_with("/") { return none }
+  if out.display().ends_with("/") or path.display().ends_with("/") { return none }
   match Fs.stat_path(:path(path)) {
     :ok(old) if old.kind is :file => {}
     :failed(:missing) => {}
@@ -43,6 +48,7 @@ fn Draft.publish(self) {
   match Disk.publish(@file.handle, false, false) {
     :done => {}
     :failed(reason) => fail @file.error(reason)
+    :canceled => fail @file.error(FsError.canceled)
     else => fail @file.error(FsError.busy)
   }
 }
@@ -51,20 +57,50 @@ fn Draft.publish(self) {
 pub fn Draft.reserve(self, size: Size) { _ = Disk.reserve(@file.handle, 0, size) }
 
 // The cores take turns at keeping the disk busy. Otherwise it would idle until the last sync.
-pub locked port Syncing = Turn { claim_turn, end_turn }
-pub data Turn { is_taken: Bool = false }
+pub locked port Syncing = Turn { claim_turn, end_turn, finish, is_finished }
+pub data Turn { is_taken: Bool = false, is_file_whole: Bool = false }
 
 pub fn Turn.claim_turn(edit self) -> Bool { not replace(edit @is_taken, true) }
 pub fn Turn.end_turn(edit self) { @is_taken = false }
+pub fn Turn.finish(edit self) { @is_file_whole = true }
+pub fn Turn.is_finished(self) -> Bool { @is_file_whole }
 
 // Sends what has been written so far to the disk, unless another core is doing that.
 pub fn Draft.keep_disk_busy(self) {
-  claim fails == (Disk.sync returned :failed(_))
+  claim fails == any Disk.sync_yielding returned outcome { outcome is not :done }
 
   if not Syncing.claim_turn() { return }
-  outcome = Disk.sync(@file.handle, false)
+
+  // A sync that blocked its core would keep a signal waiting.
+  outcome = Disk.sync_yielding(@file.handle, false)
   Syncing.end_turn()
-  if outcome is :failed(reason) { fail @file.error(reason) }
+  match outcome {
+    :done => {}
+    :failed(reason) => fail @file.error(reason)
+    :canceled => fail @file.error(FsError.canceled)
+    else => fail @file.error(FsError.busy)
+  }
+}
+
+const time_between_syncs = 5ms
+
+// Runs `fill` on this core, while a second task keeps the disk busy. That task is left to finish
+// its last sync, since a failure is only reported once.
+pub inline fn Draft.while_syncing<R: Owned, E>(self, fill: fn() -> R fails E | io.Error) -> R {
+  ended = tasks.Notify.new()
+  (filled, _) = tasks.all(
+    () => {
+      value = fill()
+      Syncing.finish()
+      ended.wake_all()
+      value
+    },
+    () => while not ended.wait_until(time_between_syncs, () => Syncing.is_finished()) {
+      @keep_disk_busy()
+    },
+  )
+
+  filled
 }
 
 // The system's cache is quickest when writes are large, and begin at a multiple of their size.
@@ -116,6 +152,7 @@ pub fn Writer.flush(edit self) {
   claim before io.File.write_at(_, at, data) { at == old @at and data == old @block }
   claim succeeds == (io.File.write_at returned _)
 
+  if stopping.is_asked() { fail @file.error(FsError.canceled) }
   @file.write_at(@at, @block)
   @at += @block.size
   @block.clear()

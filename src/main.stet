@@ -10,6 +10,7 @@ import ./picture_file
 import ./report
 import ./scan_file
 import ./search
+import ./stopping
 import ./target
 
 // Rebuilds true pictures from a line camera's interleaved outputs.
@@ -71,7 +72,8 @@ fn print_report(text: Str, saved: Path) {
 }
 
 fn draw_target(layout: Layout, out: Path) -> u8 {
-  io.save(out, target.standard(layout).to_ppm())
+  ppm = target.standard(layout).to_ppm()
+  stopping.cleanly(() => io.save(out, ppm))
   exit_clean
 }
 
@@ -106,7 +108,7 @@ fn calibrate(scan_path: Path, target_path: Path, out: Path) -> u8 {
     fail unusable(scan_path, "{e}")
   }
 
-  io.save(out, arrangement.to_profile())
+  stopping.cleanly(() => io.save(out, arrangement.to_profile()))
   print_report(report.calibration(arrangement), out)
   exit_clean
 }
@@ -195,6 +197,7 @@ fn main() -> u8 {
     match failure {
       Unusable(e) => complain(exit_failed, e.message)
       calibration.Refusal(e) => complain(exit_refused, "calibration refused: {e}")
+      io.Error { reason: :canceled, .. } => exit_failed  // Its signal then ends the command.
       io.Error(e) => complain(exit_failed, e.unquoted())
     }
   }

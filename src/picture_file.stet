@@ -9,6 +9,7 @@ import ./faults { Monitor, Seen }
 import ./picture
 import ./report
 import ./scan_file { Cut, Losses, Part, Reader, Scan }
+import ./stopping
 
 // One core waits for the disk while two fill the file. More would only queue for the file's lock.
 const useful_cores = 3
@@ -17,6 +18,9 @@ const samples_per_part = 6 << 20
 
 // A part's last rows need lines from the next one, so it's at least this many times that overlap.
 const min_overlaps_per_part = 32
+
+// Asking whether to stop takes about as long as drawing a narrow row.
+const rows_between_asking = 256
 
 pub fn save(scan: Scan, arrangement: Arrangement, out: Path, max_gap: u32) -> report.Assembly {
   // There are two ways to save, and each writes to a hidden file that then replaces `out`.
@@ -81,28 +85,53 @@ fn Job.save(self, parts: [Part], out: Path) -> report.Assembly {
       and made == result
   }
 
+  stopping.cleanly(() => @write(parts, out)).report(@width(), @height())
+}
+
+fn Job.write(self, parts: [Part], out: Path) -> Findings {
+  claim if succeeds { result.part == @scan.whole() }
+  claim if succeeds { has_drawn_without_failure() }
+  claim if succeeds { io.save_with never failed and Draft.save never failed }
+
   var found = Findings.new(@scan.layout)
-  if parts.size > 1 and draft.begin(out) is some(file) {
+  if draft.begin(out) is some(file) {
     file.save(() => { found = @draw_on_cores(parts, file) })
   } else {
     io.save_with(out, add => {
       add(@header())
-      found = @draw(@scan.whole(), add)
+      var rows = 0
+      found = @draw(@scan.whole(), row => {
+        rows += 1
+        if rows % rows_between_asking == 0 and stopping.is_asked() { fail io.error(out, :canceled) }
+        add(row)
+      })
     })
   }
 
-  found.report(@width(), @height())
+  found
+}
+
+spec fn has_drawn_without_failure() -> Bool {
+  Job.draw never failed and Writer.flush never failed and Draft.keep_disk_busy never failed
 }
 
 fn Job.draw_on_cores(self, parts: [Part], file: Draft) -> Findings {
   claim if succeeds { result.part == @scan.whole() }
+  claim if succeeds { has_drawn_without_failure() }
 
-  // The last part is left out, since its size rests on a counter that hasn't been checked.
-  file.reserve(@offset(parts[parts.size - 1]))
+  // The last part's size rests on a counter that hasn't been checked, so it only gets a row for
+  // each of its records.
+  last = parts[parts.size - 1]
+  rows = min(last.end.line - last.start.line, last.end.record - last.start.record)
+  file.reserve(@offset(last) + max(rows, 0) * @width() * assembly.bytes_per_pixel)
   var writer = file.writer_from(0)
   writer.add(@header())
   writer.flush()
   with Syncing = draft.Turn {}, Collecting = Collector { found: Findings.new(@scan.layout) } {
+    if parts.size == 1 {
+      return file.while_syncing(() => @draw_in_place(@scan.whole(), file))
+    }
+
     _ = cores.map(parts, part => {
       file.keep_disk_busy()
       Collecting.hand_in(@draw_in_place(part, file))
@@ -126,7 +155,8 @@ fn Job.draw_in_place(self, part: Part, file: Draft) -> Findings {
   }
 
   claim if succeeds {
-    Job.draw(_, part, _) returned _
+    Job.draw(_, part, _) returned result
+      and result.part == part
       and Job.draw never failed
       and Writer.flush never failed
       and after Job.draw returned _ { Writer.flush returned _ }

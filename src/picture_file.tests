@@ -1,3 +1,4 @@
+import sockets { FakeSignals, Signals }
 import system { FakeDisk }
 import server/scenarios { check_all_or_nothing, write_file }
 import ./camera { Delays }
@@ -27,7 +28,7 @@ test "a scan that's assembled in parts has the same picture and report" (
   delays: (SmallDelay, SmallDelay, SmallDelay),
   events: List<u8>,
   min_records: u8,
-) with Fs, Disk, FileInfo, FileControl = FakeDisk.new() {
+) with Fs, Disk, FileInfo, FileControl = FakeDisk.new(), Signals = FakeSignals.new() {
   (red, green, blue) = delays
   camera = rig.any_camera(2, 2, Delays { red, green, blue }, 1)
   io.save("tape.scan", rig.troubled_scan(camera, events.first_items(60)))
@@ -35,7 +36,7 @@ test "a scan that's assembled in parts has the same picture and report" (
 }
 
 test "the order in which the cores finish doesn't matter"
-    with Fs, Disk, FileInfo, FileControl = FakeDisk.new() {
+    with Fs, Disk, FileInfo, FileControl = FakeDisk.new(), Signals = FakeSignals.new() {
   camera = rig.any_camera(1, 2, Delays { red: 0, green: 2, blue: 4 }, 1)
   io.save(
     "tape.scan",
@@ -50,7 +51,7 @@ test "the order in which the cores finish doesn't matter"
 }
 
 test "parts that span several of the file's blocks"
-    with Fs, Disk, FileInfo, FileControl = FakeDisk.new() {
+    with Fs, Disk, FileInfo, FileControl = FakeDisk.new(), Signals = FakeSignals.new() {
   camera = rig.any_camera(1, 40_000, Delays { red: 0, green: 1, blue: 0 }, 1)
   io.save("tape.scan", rig.scan(camera, rig.lines(0, 4), rig.noise_tape))
   expect outcome(camera, 2) == outcome(camera, in_one_part)
@@ -84,17 +85,17 @@ test "whenever it's asked to stop, a picture that's written in parts leaves no o
 
 // A sync that fails drops its writes, and says so only once. The last sync wouldn't notice.
 test "a sync that fails while the cores are writing keeps the old picture"
-    with Fs, Disk, FileInfo, FileControl = FakeDisk.new() {
+    with Fs, Disk, FileInfo, FileControl = FakeDisk.new(), Signals = FakeSignals.new() {
   io.save("tape.scan", rig.scan(small_camera(), rig.lines(0, 6), rig.noise_tape))
   io.save("tape.pam", "old")
-  for _ in 0..each(0..3) { Disk.sync.answer_next(:done) }
-  Disk.sync.answer_next(:failed(:full))
+  for _ in 0..each(0..3) { Disk.sync_yielding.answer_next(:done) }
+  Disk.sync_yielding.answer_next(:failed(:full))
   expect save_in_parts(small_camera(), 2) fails io.Error { reason: :full, .. }
   expect io.read("tape.pam") == "old".bytes and io.list_names(".") == ["tape.pam", "tape.scan"]
 }
 
 test "a scan with several flaws is refused for its first, whichever a core reaches first"
-    with Fs, Disk, FileInfo, FileControl = FakeDisk.new() {
+    with Fs, Disk, FileInfo, FileControl = FakeDisk.new(), Signals = FakeSignals.new() {
   camera = rig.any_camera(1, 20_000, Delays { red: 0, green: 0, blue: 0 }, 1)
   sent = rig.with_test_samples(3, List.filled(60_000, u8(9)))
   counters = [0, 1, 2, 3, 4, 4, 6, 6, 8, 9, 10, 11, 12, 12, 14]
