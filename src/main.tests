@@ -311,6 +311,11 @@ fn calibrate_between_lines(
     scan.extend(rig.record(32 + line, concat(["Ua".repeat(outputs.size), samples])))
   }
 
+  calibrate_from(print, scan)
+}
+
+// A refusal has to keep the old profile, and otherwise it has to save what it prints.
+fn calibrate_from(print: picture.Picture, scan: [u8]) -> CommandResult {
   write_file("target.ppm", print.to_ppm())
   write_file("target.scan", scan)
   write_file("camera.json", "old")
@@ -473,6 +478,47 @@ test "a symmetric target is still ambiguous between two lines" with scenarios {
     )
       == refusal(
         "the target is ambiguous: output 2 fits green zone 0 forward from line 8 (100.0%) and green zone 0 backward from line 8 (100.0%) equally well"
+      )
+  })
+}
+
+// The target passes once, but it's so small that the noise on the tape also fits it by 50%.
+test "a target that seems to have passed twice is only told that it may have" with scenarios {
+  rows = [
+    `Y2cg+([d'Yx$aq8k%>8ll7R#aY[\sIp~Xnnk7s9,4bYo=F!q`,
+    `ED\_#P (zthR*-UZS)s-hCEpTQ9f(v*"BzwK@ +H;G=:Ja&!`,
+  ]
+
+  lines = [
+    `QSSQSQOQPONONOMMSSMNMNQOPQSPOQOQMMPRMNRRPONQQNMO`,
+    `MQNPOSRMPMNOOPNOQRSMMNOSRNPRRQRSRMMMRMNONNQNOPNS`,
+    `PYOMgRR[NNYMMaRPkSM8SQ7SOaRM\RQpMSnNQ7NM,PQYMSFO`,
+    `SEPO_NM QRtRM*QSZSSsROCRPTPNfPN*QNzRO@MQHSN=NPaP`,
+    `SMQNOMOPQSPPSPMMQQNOMPPQPNPNQQROSMMQQRMSRPRMMOSR`,
+    `ROMPMRMRONRORSRSNOSSNPPQNNPSOMQQPQRRQOQRSMQPSOSQ`,
+    `SN2PR+QMdOSxPPqMQ%MMlQMROQYMMsSR~RNnOOsOP4SPoQQ!`,
+    `PPDRN#OS(OPhQQ-SQSQQ-QMENPQRP(QP"ROwSQ OP;QQ:QO&`,
+    `PMNSSNPNPOPPNROPPRPOONSPONNPMQSQNPMMPSQQRSMPMNNO`,
+    `QQNNSPQNNQORSRNPNMRNSPPOMMOPQPQOMRSMNQORQROSQQOM`,
+    `qOM=MSbSN9MRkRPXNMIQM[NO#ROlOO>PO8PQ$OQ'NQ(OPcOQ`,
+    `!ROJSQGNO+PPKRRBOOvQQ9MOpPRhOR)MRUQORMMzPMPQS\QN`,
+    `OPSSQNSQQORRQOMQPMNQQQSPQOPPPMRONSNSRPMSROSQQMNN`,
+    `RQOPMOQQQPNRMQRQOQNMRQRQPSNRSRNPOOMSOQNRQNOONNSQ`,
+    `PRPNNRPPNMPSSQSRSMQRSQMMMRPRQSSMSPPQRSSMSSSRSQON`,
+  ]
+
+  var scan = rig.scan_header(3, 16)
+  for number, samples in lines {
+    scan.extend(rig.record(32 + number, concat(["UUUaaa", samples])))
+  }
+
+  with_scan([], () => {
+    expect calibrate_from(
+      picture.Picture { width: 16, height: 2, pixels: concat([rows[0], rows[1]]) },
+      scan,
+    )
+      == refusal(
+        "the target is ambiguous: it may have passed twice, and green may have been measured on another pass than the rest"
       )
   })
 }
