@@ -303,6 +303,18 @@ test "colors that fit different passes best are refused" {
   expect calibrate_from_two_passes(print, 0, each(39, 60), 40) fails :two_passes(_)
 }
 
+// Such a target has so few pixels that the tape's weave often fits it too.
+test "a target that passed once is never told for certain that it passed twice" (seed: u16) {
+  wiring = rig.any_camera(1, 12, Delays { red: 0, green: 8, blue: 4 }, seed)
+  print = rig.picture_of(12, 2, (y, x, color) => rig.noise_tape(seed + y, x, color))
+  _ = record_tape(wiring, rig.lines(-2, 13), (y, x, color) => on_tape(:woven, print, y, x, color))
+      .calibrate(print) catch refusal {
+    words = "{refusal}"
+    expect words.count("passed twice") == words.count("may have passed twice")
+    return
+  }
+}
+
 // A short target with little contrast, which is dark like the black tape, and unlike the white.
 fn faint_print(seed: Int) -> Picture {
   rig.picture_of(64, 6, (y, x, color) => if rig.noise_tape(seed + y, x, color) < 128 {
