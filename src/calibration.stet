@@ -70,7 +70,7 @@ pub Refusal is Shown {
       :ambiguous(output, best, rival) =>
         "the target is ambiguous: output {output} fits {best} and {rival} equally well"
       :at_edge(output) => "output {output} saw the target at the very start or end of the scan, so part may be cut off"
-      :two_passes(color) => "the target is ambiguous: it passed twice, and {color.name} may have been measured on another pass than the rest"
+      :two_passes(color) => "the target is ambiguous: it may have passed twice, and {color.name} may have been measured on another pass than the rest"
       :shared_zone => "two outputs fit the same zone of the same color"
       :uneven_delay(color) => "the {color.name} outputs saw the target on different lines"
       :halfway(delays) =>
