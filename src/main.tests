@@ -277,41 +277,60 @@ test "a profile or a target that's being saved leaves no other file when it's st
   })
 }
 
-// A target of 24 rows. Each word of `cells` is two rows, in hex, with a bit for each sample.
-fn cell_target(cells: Str) -> picture.Picture {
+// Each word of `cells` is `band` rows, in hex, with a bit for each sample. They repeat to fill the
+// target's height.
+fn cell_target(
+  cells: Str,
+  height: Int = 24,
+  band: Int = 2,
+  dark: u8 = 48,
+  light: u8 = 112,
+) -> picture.Picture {
   rows = cells.words().map(word => codec.from_hex(word) else panic("it's hex"))
-  rig.picture_of(rows[0].size * 8 / 3, 24, (y, x, color) => {
+  rig.picture_of(rows[0].size * 8 / 3, height, (y, x, color) => {
     bit = 3 * x + Int(color)
-    if (rows[y / 2][bit / 8] >> (7 - bit % 8)) & 1 == 1 { 112 } else { 48 }
+    if (rows[y / band % rows.size][bit / 8] >> (7 - bit % 8)) & 1 == 1 { light } else { dark }
   })
 }
 
-// Calibrates from 42 lines, whose test samples are letters. Each of `outputs` is a color, a zone
-// and a direction. `starts` is when red, green and blue see the target, in hundredths of a line.
+fn on_gray_tape(print: picture.Picture, row: Int, column: Int, color: camera.Color) -> u8 {
+  if 0 <= row < print.height { print.value(column, row, color) } else { 80 }
+}
+
+// Returns a scan whose test samples are letters. Each of `outputs` is a color, a zone and a
+// direction. `seen` gives a color's sample on a line, at a column.
+fn scan_by(
+  outputs: [(camera.Color, Int, camera.Direction)],
+  zone_width: Int,
+  lines: Int,
+  seen: fn(Int, Int, camera.Color) -> u8,
+) -> List<u8> {
+  wiring = Arrangement {
+    zone_width,
+    delays: Delays { red: 0, green: 0, blue: 0 },
+    outputs: outputs.map(((color, zone, direction)) => camera.Route { color, zone, direction }),
+  }
+
+  var scan = rig.scan_header(outputs.size, zone_width)
+  for line in 0..lines {
+    samples = rig.read_line(wiring, line, seen)
+    scan.extend(rig.record(32 + line, concat(["Ua".repeat(outputs.size), samples])))
+  }
+
+  scan
+}
+
+// Calibrates from 42 lines. `starts` is when red, green and blue see the target, in hundredths of a
+// line.
 fn calibrate_between_lines(
   cells: Str,
   outputs: [(camera.Color, Int, camera.Direction)],
   starts: [Int; 3],
 ) -> CommandResult {
   print = cell_target(cells)
-  wiring = Arrangement {
-    zone_width: 16,
-    delays: Delays { red: 0, green: 0, blue: 0 },
-    outputs: outputs.map(((color, zone, direction)) => camera.Route { color, zone, direction }),
-  }
-
-  var scan = rig.scan_header(outputs.size, 16)
-  for line in 0..42 {
-    samples = rig.read_line(wiring, line, (y, x, color) => {
-      rig.blend(100 * y - starts[Int(color)], row => {
-        if 0 <= row < 24 { print.value(x, row, color) } else { 80 }
-      })
-    })
-
-    scan.extend(rig.record(32 + line, concat(["Ua".repeat(outputs.size), samples])))
-  }
-
-  calibrate_from(print, scan)
+  calibrate_from(print, scan_by(outputs, 16, 42, (y, x, color) => {
+    rig.blend(100 * y - starts[Int(color)], row => on_gray_tape(print, row, x, color))
+  }))
 }
 
 // A refusal has to keep the old profile, and otherwise it has to save what it prints.
@@ -520,5 +539,111 @@ test "a target that seems to have passed twice is only told that it may have" wi
       == refusal(
         "the target is ambiguous: it may have passed twice, and green may have been measured on another pass than the rest"
       )
+  })
+}
+
+// Blue has the last two.
+const six_outputs: List<(camera.Color, Int, camera.Direction)> = [
+  (:red, 1, :forward),
+  (:green, 0, :backward),
+  (:red, 0, :backward),
+  (:green, 1, :forward),
+  (:blue, 0, :forward),
+  (:blue, 1, :backward),
+]
+
+const six_outputs_found = """
+  delays in lines: red 0, green 4, blue 8
+  output 0 (red, columns 16-31) runs forward
+  output 1 (green, columns 0-15) runs backward
+  output 2 (red, columns 0-15) runs backward
+  output 3 (green, columns 16-31) runs forward
+  output 4 (blue, columns 0-15) runs forward
+  output 5 (blue, columns 16-31) runs backward
+
+  """
+
+test "a target that's pure black in places is accepted, since it doesn't clip both ways"
+    with scenarios {
+  cells = """
+    fc52539940cbf5569e45a251 fc23fb6fb76f8d99933c3ddb 2cf29be5a6e9cc4baa0e3fbc
+    532be64d49b39e02a50ddfe4 8e98cdecfd921db461d64229 c15c849892ca16e52f5d9007
+    66aef826503fc23182569aa1 730fdaf6266e6047dcd08899 169978c7a271a23e550bab15
+    5e1897e4318a9aa61d59ca11 bfeccc6623d20f070a161f32 2078f8bf794ffb11b2e8d1ac
+    """
+
+  print = cell_target(cells, dark: 0, light: 127)
+  scan = scan_by(six_outputs, 16, 38, (y, x, color) => {
+    rig.blend(100 * y - [230, 665, 1030][Int(color)], row => on_gray_tape(print, row, x, color))
+  })
+
+  with_scan([], () => {
+    expect calibrate_from(print, scan) == CommandResult { stdout: six_outputs_found }
+  })
+}
+
+fn scan_of_teeth(print: picture.Picture, lines: Int) -> List<u8> {
+  scan_by(
+    six_outputs,
+    16,
+    lines,
+    (y, x, color) => on_gray_tape(print, y - 2 - 4 * Int(color), x, color),
+  )
+}
+
+test "a pass that's cut off for only the last outputs is refused" with scenarios {
+  cells = """
+    62af740a2f5fe8e0d1eab37a 9526c7282862a0ec518ff9ed 08e1a1e7da1341337db31a2a
+    9a835bea9c68b171a1a5809c 3b352553c05d6bdf870721b8 5a6bca9bd93bd8beaf8eb8e6
+    """
+
+  print = cell_target(cells, height: 30, band: 1)
+  with_scan([], () => {
+    expect calibrate_from(print, scan_of_teeth(print, 38)) == refusal(
+      "output 4 saw the target at the very start or end of the scan, so part may be cut off"
+    )
+    expect calibrate_from(print, scan_of_teeth(print, 42))
+      == CommandResult { stdout: six_outputs_found }
+  })
+}
+
+const distorted_blue = "the scan is too distorted to tell the blue delay to the nearest line: check that nothing is clipped, and that the tape before and after the target is plain"
+
+test "crushed blacks in only the last outputs don't get a delay of 8.35 saved as 9" with scenarios {
+  cells = """
+    1693bc4bf2a0e6dda53b1a75 cf6edd9ccd2be31119e5abcd d7df74f04cf98351a668c6d3
+    182d602a8ca96f4a6f10bc0c 1ce294afd48a48af428a7b00 c07c14dca9b77a293b7bb393
+    4c2b6ebbd22cda629dad5005 7135978c8b5aecbb65a66eff 7c33304d515a1d5c7984c285
+    e4a615671d35930752db11af c8227d11526bf69ce8dde560 c012146e955bc8a290c922ce
+    """
+
+  print = cell_target(cells)
+  scan = scan_by(six_outputs, 16, 38, (y, x, color) => {
+    seen =
+      rig.blend(100 * y - [280, 680, 1115][Int(color)], row => on_gray_tape(print, row, x, color))
+    if color is :blue { u8(max(30 * (Int(seen) - 108), 0)) } else { seen }
+  })
+
+  with_scan([], () => {
+    expect calibrate_from(print, scan) == refusal(distorted_blue)
+  })
+}
+
+test "stripes that only follow the target don't get a delay of 3.65 saved as 3" with scenarios {
+  print = cell_target("fffdb60006db0006db000492", height: 12)
+  stripes = cell_target("db6924fff000db6000db6000", height: 1)
+  scan = scan_by(
+    [(:blue, 0, :backward), (:red, 0, :forward), (:green, 0, :forward)],
+    32,
+    26,
+    (y, x, color) => {
+      rig.blend(100 * y - [220, 585, 1020][Int(color)], row => {
+        if row < 12 { on_gray_tape(print, row, x, color) } else { stripes.value(x, 0, color) }
+      })
+    },
+  )
+
+  with_scan([], () => {
+    expect calibrate_from(print, scan) == refusal(distorted_blue)
   })
 }
