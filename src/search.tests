@@ -274,29 +274,64 @@ test "slight clipping and a camera's gamma are accepted, wherever the target beg
   })
 }
 
+// The crushing could move a start by half a line, and that color's delay is 0.25.
+test "any one of twelve outputs is refused for crushing its blacks" {
+  wiring = rig.any_camera(4, 32, Delays { red: 0, green: 0, blue: 0 }, 1)
+  (print, crushed) = (target.standard(wiring.layout()), wiring.outputs[each(0..12)])
+  Fs.files["scan"] = rig.scan(wiring, rig.lines(0, 70), (y, x, color) => {
+    start = if color == crushed.color { 250 } else { 225 }
+    seen = rig.blend(100 * y - start, row => rig.tape_with(print, row, x, color))
+    is_crushed = color == crushed.color and x / 32 == crushed.zone
+    if is_crushed { u8(max(Int(seen) - 200, 0)) } else { seen }
+  })
+
+  expect calibrate(scan_file.open("scan"), print.rows()) fails Refusal.distorted(_)
+}
+
+// Where the tape has a pattern. Elsewhere it's plain.
+type Patterned = before | after | throughout
+
 // Scans a target of 12 rows, in bands of `band` that are alike. So it's measured by its ends. The
 // tape has cells too, of `tape_band` rows.
-fn delays_on_patterned_tape(band: Int, tape_band: Int, starts: [Int; 3], seed: Int) -> Delays {
+fn delays_on_patterned_tape(
+  band: Int,
+  tape_band: Int,
+  side: Patterned,
+  starts: [Int; 3],
+  seed: Int,
+) -> Delays {
   print = rig.picture_of(32, 12, (y, x, color) => cell(seed + y / band, x, color))
   delays_from(print, 24, (y, x, color) => rig.blend(100 * y - starts[Int(color)], row => {
     if 0 <= row < 12 { return print.value(x, row, color) }
+    if (side is :before and row > 0) or (side is :after and row < 0) { return 128 }
     cell(seed + 50 + (row + 50) / tape_band, x, color)
   }))
 }
 
 test "stripes along the tape don't get a delay of 4.35 saved as 5" {
-  expect delays_on_patterned_tape(12, 999, [220, 655, 220], 44) fails Refusal.distorted(_)
+  expect delays_on_patterned_tape(
+    12,
+    999,
+    :throughout,
+    [220, 655, 220],
+    44,
+  ) fails Refusal.distorted(_)
 }
 
 test "whatever the tape's pattern, an accepted delay is the line nearest to the true one" (
   phase: Phase,
   seed: u16,
 ) {
-  for (band, tape_band) in [(6, 1), (6, 999), (12, 3), (12, 999)] {
-    for delay in [430, 448, 452, 470] {
-      starts = [200 + phase, 200 + phase + delay, 200 + phase]
-      found = delays_on_patterned_tape(band, tape_band, starts, seed) catch Refusal(_) { continue }
-      expect are_nearest(found, starts)
+  for side in Patterned.all {
+    for (band, tape_band) in [(6, 1), (6, 999), (12, 3), (12, 999)] {
+      for delay in [430, 448, 452, 470] {
+        starts = [200 + phase, 200 + phase + delay, 200 + phase]
+        found = delays_on_patterned_tape(band, tape_band, side, starts, seed) catch Refusal(_) {
+          continue
+        }
+
+        expect are_nearest(found, starts)
+      }
     }
   }
 }
