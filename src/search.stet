@@ -184,6 +184,13 @@ fn Search.check_clipping(self, winners: [Fit]) {
 
 // The search only tried the starts that have the whole target in the scan. This tries the others.
 fn Search.check_ends(self, winners: [Fit]) {
+  // No output is left out: each is checked against the fits of its own samples and route.
+  claim before calibration.check_not_cut_off(output, cut_offs, _, _) {
+    any ends: matching.Ends {
+      cut_offs == ends.fits(output, winners[output].route, @pattern)
+    }
+  }
+
   (height, lines) = (@pattern.height, @scan.lines())
   parts = @summarize_where(part => part.start.line < height or lines - height < part.end.line)
   ends = matching.Ends {
