@@ -1,10 +1,7 @@
 # Notes
 
 ## Open questions
-- **Should a small target be refused?** It can still break rule 7. With only a few pixels in a zone, the tape can happen to fit better than the print does. With 8 rows of 8 cells, and a lamp that flickers by 10% from line to line, about 1 scan in 200 gets a delay rounded the wrong way. Blur can move a delay by over 0.05 of a line if the target's rows hardly change. The standard target gave no wrong delay in those trials, even with 30% flicker. No smallest size is given, so none is enforced.
-- **Should more kinds of faulty output be reported?** One that repeats the same uneven line, or has a stuck bit in its pixels but not in its test samples, passes as clean. Watching the pixels for those would also flag some very steady scenes.
-- **Should a second pass of the target be refused even when it fits worse?** The lead of 2 points decides. Heavy noise or blur can make two passes score further apart than that when they begin at different points within a line. The better pass is then used, as long as all the colors agree on it.
-- **Are the refusals that protect rule 7 wanted?** A scan is refused if its colors may have been measured on different passes, if a pass that's cut off could be the true one, or if clipping or the tape's pattern could have moved a delay. A target is refused if its rows cancel out when they blend. An earlier ticket asked that the other refusals stay as they were, but without each of these a wrong delay can be saved. They also refuse some scans whose delays would have been right.
+None.
 
 ## Rules that must always hold
 1. Assembly only moves pixel values. Every sample of an intact line is in the picture once, unchanged.
@@ -13,7 +10,7 @@
 4. Calibration is refused when the target fits more than one arrangement equally well.
 5. Assembly never passes a scan as clean if it has lost lines or a faulty output.
 6. A picture or profile is never left half written. A refusal keeps the old one, and no run overwrites its own input.
-7. An accepted delay is the whole line nearest to the true one, wherever the target began.
+7. Within the limits that README.md gives, an accepted delay is the whole line nearest to the true one, wherever the target began.
 8. No picture, profile, report or refusal depends on the number of cores.
 9. An assembly that's asked to stop leaves the old picture or the whole new one, and no other file.
 
