@@ -11,8 +11,11 @@ None.
 5. Assembly never passes a scan as clean if it has lost lines or a faulty output.
 6. A picture or profile is never left half written. A refusal keeps the old one, and no run overwrites its own input.
 7. Within the limits that README.md gives, an accepted delay is the whole line nearest to the true one, wherever the target began.
-8. No picture, profile, report or refusal depends on the number of cores.
+8. No picture, frame, profile, report or refusal depends on the number of cores.
 9. An assembly that's asked to stop leaves the old picture or the whole new one, and no other file.
+10. Each row of a frame is exactly that row of `assemble`'s picture. Unless frames are chosen, every row is in one.
+11. A frame is called flawed exactly when it is, and `--flawed` alone never leaves one out.
+12. A folder of frames is whole or absent, and never replaces anything. A refusal, a failed write or a request to stop leaves nothing behind.
 
 ## Other rules
 - Each output has to be placed by its own samples. A target that would only settle an output by elimination is refused.
@@ -29,8 +32,13 @@ None.
 - Lost lines don't end an output's frozen run, and don't count toward its 64 lines.
 - A scan that's still being written is assembled as far as it went when it was opened.
 - A target file that changes while it's being read is an error, with exit code 2.
+- A line that was lost during a frozen run gives a frame lost lines, but not that faulty output, since none of its pixels are there.
+- A damaged record that stands for no lost line makes no frame flawed, though the exit code is 1.
+- `--rows` that begins past the picture's last row is a bad option. If the scan is refused too, that refusal is given.
+- `frames` reads a scan twice: once to check it, and once to draw. It's refused as changed if the two disagree.
+- While one run is saving a folder, another to the same name fails at once with exit code 2.
 - A scan has to be a file, and a picture has to go to one. Pipes are refused.
 - A profile may be written by hand. Only the differences between its delays matter, and each delay is at most 65,535 lines.
-- A signal ends the command silently. If it comes just after the new file is in place, the report isn't printed.
+- A signal ends the command silently. If it comes just after the new file or folder is in place, the report isn't printed.
 - A signal that was ignored when the command started stays ignored, as Ctrl-C is after a script's `&`.
-- If the report can't be printed, the exit code is 2, though the picture or profile has been saved.
+- If the report can't be printed, the exit code is 2, though the picture, profile or folder has been saved.
