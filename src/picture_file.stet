@@ -2,13 +2,14 @@
 // those rows straight to their place in the file.
 import cores
 import io
-import ./assembly { Assembler, IncompleteRows }
-import ./camera { Arrangement, Color, Layout }
+import ./assembly { Assembler }
+import ./camera { Arrangement, Color }
 import ./draft { Draft, Syncing, Writer }
-import ./faults { Monitor, Seen }
+import ./faults { Monitor }
+import ./findings { Findings, numbers_of }
 import ./picture
 import ./report
-import ./scan_file { Cut, Losses, Part, Reader, Scan }
+import ./scan_file { Part, Reader, Scan }
 import ./stopping
 
 // One core waits for the disk while two fill the file. More would only queue for the file's lock.
@@ -237,68 +238,7 @@ fn Job.draw(self, part: Part, add: fn([u8]) fails io.Error) -> Findings {
     assembler.add(line.number, line.samples, add)
   }
 
-  Findings { part, losses: reader.losses, incomplete: assembler.finish(add), monitor }
-}
-
-// What there is to report of a stretch of a scan.
-type Findings { part: Part, losses: Losses, incomplete: List<IncompleteRows>, monitor: Monitor }
-  // Every line and record of it was either watched for faults, or is among the losses.
-  claim @losses.are_of(@part, numbers_of(@monitor.seen))
-
-spec fn numbers_of(lines: [Seen]) -> [u32] { lines.map(line => line.number) }
-
-// There's nothing to report before the scan begins.
-fn Findings.new(layout: Layout) -> Findings {
-  start = Cut { record: 0, line: 0 }
-  Findings {
-    part: Part { start, end: start },
-    losses: Losses {},
-    incomplete: [],
-    monitor: Monitor.new(layout),
-  }
-}
-
-fn Findings.append(edit self, later: Findings) {
-  require later.part.start == @part.end
-  claim @part == Part { start: old @part.start, end: later.part.end }
-  claim @monitor.seen == old @monitor.seen + later.monitor.seen
-
-  @part.end = later.part.end
-  @losses.append(later.losses)
-  for rows in later.incomplete { assembly.note_incomplete(edit @incomplete, rows) }
-  @monitor.append(later.monitor)
-}
-
-fn Findings.report(self, width: Size, height: Size) -> report.Assembly {
-  spec seen = @monitor.seen
-  spec outputs = @monitor.outputs()
-
-  // It has every loss and every faulty output, and no others.
-  claim result.losses.are_of(@part, numbers_of(seen))
-  claim faults.are_faults_of(result.faults, seen, outputs)
-
-  // A clean scan had every line, an intact line in every record, and no faulty output.
-  claim result.is_clean()
-    == (seen.size == @part.end.record - @part.start.record
-      and (every number in @part.start.line..@part.end.line {
-        any line in seen { line.number == number }
-      })
-      and every output in 0..outputs {
-        not faults.has_bad_bits(seen, output, outputs)
-          and not faults.is_frozen(seen, output, outputs)
-      })
-
-  prove if @losses.lines.first() is some(lost) {
-    @losses.has(lost.first) and not (any line in seen { line.number == lost.first })
-  }
-
-  found = @monitor.finish()
-  prove if found.first() is some(faulty) {
-    faults.has_bad_bits(seen, faulty.output, outputs)
-      or faults.is_frozen(seen, faulty.output, outputs)
-  }
-
-  report.Assembly { width, height, losses: @losses, incomplete: @incomplete, faults: found }
+  Findings.of(part, reader.losses, assembler.finish(add), monitor)
 }
 
 // Joins the parts' findings in order. `cores.fold` would too, but it stops the other cores when
