@@ -1,6 +1,7 @@
 // Turns the camera's lines into the picture's rows, holding only as many lines as the delays span.
 import ./camera { Arrangement, Color, Delays }
 import ./shuffle
+import ./spans { Span, Spans }
 
 pub const bytes_per_pixel = 4
 const complete_alpha: u8 = 255
@@ -73,7 +74,7 @@ fn source_line(row: Size, color: Color, delays: Delays) -> Int {
 }
 
 // The place on the tape that a color saw on a line, as a row of the picture.
-spec fn place_seen(line: Int, color: Color, delays: Delays) -> Int {
+pub spec fn place_seen(line: Int, color: Color, delays: Delays) -> Int {
   match color {
     :red => line - delays.red + delays.longest()
     :green => line - delays.green + delays.longest()
@@ -182,6 +183,21 @@ pub spec fn line_that_saw(row: Int, color: Color, delays: Delays) -> Int {
   claim place_seen(result, color, delays) == row
 
   row - place_seen(0, color, delays)
+}
+
+// The lines on which a color saw these rows. Some may be beyond the ends of the scan.
+pub fn lines_that_saw(rows: Span, color: Color, delays: Delays) -> Span {
+  claim place_seen(result.start, color, delays) == rows.start
+  claim place_seen(result.end, color, delays) == rows.end
+
+  rows.shifted(source_line(0, color, delays))
+}
+
+pub fn rows_seen(lines: Span, color: Color, delays: Delays) -> Span {
+  claim result.start == place_seen(lines.start, color, delays)
+  claim result.end == place_seen(lines.end, color, delays)
+
+  lines.shifted(-source_line(0, color, delays))
 }
 
 // A line adds nothing to the rows above the one with its own number.
@@ -317,4 +333,34 @@ pub fn note_incomplete(edit runs: List<IncompleteRows>, rows: IncompleteRows) {
   } else {
     runs.push(rows)
   }
+}
+
+// Finds the rows that an `Assembler` would leave incomplete, without drawing any.
+pub fn incomplete_rows(arrived: Spans, delays: Delays) -> List<IncompleteRows> {
+  // What's missing only changes where a color begins or ends a run of lines.
+  var edges = List<Size>()
+  for color in Color.all {
+    for lines in arrived.runs {
+      rows = rows_seen(lines, color, delays)
+      edges.extend([rows.start, rows.end])
+    }
+  }
+
+  edges.sort()
+  edges.dedup()
+  var runs = List<IncompleteRows>()
+  for i in 1..edges.size {
+    (first, last) = (edges[i - 1], edges[i] - 1)
+    missing = Missing {
+      red: not arrived.has(source_line(first, :red, delays)),
+      green: not arrived.has(source_line(first, :green, delays)),
+      blue: not arrived.has(source_line(first, :blue, delays)),
+    }
+
+    if not missing.is_empty() {
+      note_incomplete(edit runs, IncompleteRows { first, last, missing })
+    }
+  }
+
+  runs
 }

@@ -305,13 +305,30 @@ fn Reader.pass_intact(edit self, counter: u32) {
 
 // The line that `advance` has just found.
 pub fn Reader.line(self) -> Line {
-  record = @batch.record(@next.record - 1)
-  samples_start = counter_size + test_pattern.size * @scan.layout.outputs()
+  line_in(@batch.record(@next.record - 1), u32(@next.line - 1), @scan.layout)
+}
+
+inline fn line_in(record: [u8], number: u32, layout: Layout) -> Line {
+  samples_start = counter_size + test_pattern.size * layout.outputs()
   Line {
-    number: u32(@next.line - 1),
+    number,
     test_samples: record[counter_size..samples_start],
     samples: record[samples_start..record.size - checksum_size],
   }
+}
+
+// Goes back for lines that a `Reader` has found.
+pub type Rereader { scan: read Scan, batch: Batch }
+
+pub fn Rereader.new(scan: Scan) -> Rereader { Rereader { scan, batch: Batch.new(scan) } }
+
+// Fails unless the record is still intact, and still has that line.
+pub inline fn Rereader.with_line<E>(edit self, place: Cut, visit: fn(Line) fails E) {
+  @batch.load(@scan, place.record)
+  record = @batch.record(place.record)
+  number = @scan.line_number(intact_counter(record) else fail Invalid.changed)
+  if number != place.line { fail Invalid.changed }
+  visit(line_in(record, number, @scan.layout))
 }
 
 // The records from `first` up to `end`, which were read together.
