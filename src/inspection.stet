@@ -20,6 +20,8 @@ pub type Inspection {
   frozen: List<Spans>,
 }
 
+pub fn Inspection.framing(self) -> Framing { @bad_frames.framing }
+
 pub fn Inspection.flaws(self, frame: Size) -> Flaws {
   var faulty_outputs = List<Size>()
   for output in 0..@frozen.size {
@@ -38,7 +40,7 @@ fn Inspection.shows_freeze(self, output: Size, frame: Size) -> Bool {
 }
 
 fn Inspection.lines_in(self, frame: Size, color: Color) -> Span {
-  assembly.lines_that_saw(@bad_frames.framing.rows(frame), color, @bad_frames.arrangement.delays)
+  assembly.lines_that_saw(@framing().rows(frame), color, @bad_frames.arrangement.delays)
 }
 
 pub data Inspector {

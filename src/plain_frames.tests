@@ -113,3 +113,18 @@ pub fn Tape.frames(self, height: Int, overlap: Int) -> List<Frame> {
 
   frames
 }
+
+pub fn Frame.is_flawed(self) -> Bool { @has_lost_lines or @faulty_outputs != [] }
+
+// What follows assembly's report.
+pub fn report(saved: [Frame], count: Int) -> Text {
+  lines = saved.map(frame => {
+    var parts: List<Text> = ["rows {frame.first}-{frame.last}", "{frame.incomplete} incomplete"]
+    if frame.has_lost_lines { parts.push("lost lines") }
+    outputs = frame.faulty_outputs.map(output => "{output}").join(",")
+    if outputs != "" { parts.push("faulty outputs {outputs}") }
+    "frame-{"{frame.number}".pad_start(6, '0')}.png: {parts.join("; ")}\n"
+  })
+
+  "frames: {saved.size} of {count} saved\n" + lines.join("")
+}

@@ -2,7 +2,9 @@
 import ./assembly { IncompleteRows }
 import ./camera { Arrangement, Color }
 import ./faults { BadBits, Fault, FaultyOutput, Lines }
+import ./flaws { Flaws }
 import ./scan_file { Losses, LostLines }
+import ./spans { Span }
 
 pub fn calibration(arrangement: Arrangement) -> Text {
   delays = Color.all.map(color => "{color.name} {arrangement.delays.of(color)}")
@@ -43,6 +45,32 @@ pub fn Assembly.text(self, arrangement: Arrangement) -> Text {
   }
 
   text
+}
+
+// `incomplete` is how many of its rows are.
+pub data Frame { number: Size, rows: Span, incomplete: Size, flaws: Flaws }
+
+pub fn Frame.file_name(self) -> Text { "frame-{@number.zero_pad(6)}.png" }
+
+// `count` includes the frames that weren't chosen.
+pub data Frames { assembly: Assembly, count: Size, saved: List<Frame> }
+
+pub fn Frames.text(self, arrangement: Arrangement) -> Text {
+  var text = @assembly.text(arrangement)
+  text.add("frames: {@saved.size} of {@count} saved\n")
+  for frame in @saved { text.add(frame_entry(frame)) }
+  text
+}
+
+fn frame_entry(frame: Frame) -> Text {
+  Frame { rows, incomplete, flaws, .. } = frame
+  var text = "{frame.file_name()}: rows {rows.start}-{rows.end - 1}; {incomplete} incomplete"
+  if flaws.has_lost_lines { text.add("; lost lines") }
+  if not flaws.faulty_outputs.is_empty() {
+    text.add("; faulty outputs {flaws.faulty_outputs.map(output => "{output}").join(",")}")
+  }
+
+  text + "\n"
 }
 
 fn fault_entry(faulty: FaultyOutput, arrangement: Arrangement) -> Text {
@@ -96,3 +124,11 @@ expect describe_fault(:bad_bits(BadBits {
   read_high: 0b1000_0010,
   lines: Lines { first: 7, last: 90, count: 2 },
 })) == "has bits 0,2 stuck low and bit 1 stuck high and bit 7 flipping on 2 of lines 7-90"
+
+expect frame_entry(Frame {
+  number: 1_234_567,
+  rows: Span.inclusive(1_234_567, 1_236_566),
+  incomplete: 2000,
+  flaws: Flaws { has_lost_lines: true, faulty_outputs: [2, 1000] },
+})
+  == "frame-1234567.png: rows 1234567-1236566; 2000 incomplete; lost lines; faulty outputs 2,1000\n"

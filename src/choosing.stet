@@ -1,0 +1,50 @@
+// Decides which frames are saved, and what's said of each.
+import ./assembly { IncompleteRows }
+import ./inspection { Inspection }
+import ./report
+import ./spans { Span }
+
+pub data Rows { first: Size, last: Size } where first <= last
+
+pub Rows is Shown {
+  fn text(self) -> Text { "{@first}-{@last}" }
+}
+
+pub Rows is FromText {
+  misfit = "must be two rows, such as 100-250, with the lower first"
+
+  // A number that's too large to hold is past the end of every picture, as the largest Size is.
+  fn read(text: Str) -> Rows? {
+    (before, after) = text.cut('-')
+    (first, last) = (try before.parse_size_clamped(), try (try after).parse_size_clamped())
+    if first <= last { Rows { first, last } } else { none }
+  }
+}
+
+pub data Choice { rows: Rows? = none, only_flawed: Bool = false }
+
+pub data RowsPastEnd { last_row: Size }
+
+pub fn Choice.frames(self, found: Inspection) -> report.Frames {
+  framing = found.framing()
+  last_row = framing.picture_rows - 1
+  asked = @rows else Rows { first: 0, last: last_row }
+  if asked.first > last_row { fail RowsPastEnd { last_row } }
+  numbers = framing.frames_with(Span.inclusive(asked.first, asked.last))
+  var saved = List<report.Frame>()
+  for number in numbers.start..numbers.end {
+    flaws = found.flaws(number)
+    if @only_flawed and flaws.is_empty() { continue }
+    rows = framing.rows(number)
+    incomplete = count_incomplete(found.report.incomplete, rows)
+    saved.push(report.Frame { number, rows, incomplete, flaws })
+  }
+
+  report.Frames { assembly: found.report, count: framing.count(), saved }
+}
+
+fn count_incomplete(runs: [IncompleteRows], rows: Span) -> Size {
+  from = runs.partition_point(run => run.last < rows.start)
+  to = runs.partition_point(run => run.first < rows.end)
+  runs[from..to].sum(run => Span.inclusive(run.first, run.last).intersection(rows).size())
+}
