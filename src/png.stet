@@ -1,5 +1,4 @@
-// Writes an 8-bit RGBA PNG, with no compression. A file is its `head`, then bands of rows, and then
-// its `tail`. Each band is made of whole chunks, so different cores can encode them.
+// Writes an 8-bit RGBA PNG a row at a time, with no compression.
 import crc
 import ./adler { Sums }
 
@@ -8,15 +7,27 @@ const eight_bit_rgba: [u8] = [8, 6, 0, 0, 0]
 const zlib_header: [u8] = [0x78, 0x01]
 const unfiltered: [u8] = [0]
 
-// Each chunk of a band holds one of deflate's stored blocks.
+// The rows go in deflate's stored blocks, and each block has a chunk of its own.
 const max_block_size = 65_535
 const block_header_size = 5
-const chunk_header_size = 8
-const chunk_checksum_size = 4
-const headers_size = chunk_header_size + block_header_size
 
-fn block_header(size: u16, is_last: Bool) -> List<u8> {
-  concat([[u8(Int(is_last))], size.le_bytes(), (~size).le_bytes()])
+// A chunk has its size and kind before its contents, and a checksum after them.
+const chunk_overhead = 12
+
+pub fn file_size(width: Size, height: Size) -> Size {
+  rows = height * (unfiltered.size + 4 * width)
+  blocks = rows.ceil_div(max_block_size)
+  ends = head(width, height).size + tail(0).size
+  ends + rows + blocks * (chunk_overhead + block_header_size)
+}
+
+fn head(width: Size, height: Size) -> List<u8> {
+  header = concat([u32(width).be_bytes(), u32(height).be_bytes(), eight_bit_rgba])
+  concat([signature, chunk("IHDR", header), chunk("IDAT", zlib_header)])
+}
+
+fn tail(checksum: u32) -> List<u8> {
+  chunk("IDAT", concat([block_header(0, true), checksum.be_bytes()])) + chunk("IEND", [])
 }
 
 fn chunk(kind: Str, contents: [u8]) -> List<u8> {
@@ -24,57 +35,47 @@ fn chunk(kind: Str, contents: [u8]) -> List<u8> {
   concat([u32(contents.size).be_bytes(), checked, crc.crc32(0, checked).be_bytes()])
 }
 
-pub fn head(width: Size, height: Size) -> List<u8> {
-  header = concat([u32(width).be_bytes(), u32(height).be_bytes(), eight_bit_rgba])
-  concat([signature, chunk("IHDR", header), chunk("IDAT", zlib_header)])
+fn block_header(size: u16, is_last: Bool) -> List<u8> {
+  concat([[u8(Int(is_last))], size.le_bytes(), (~size).le_bytes()])
 }
 
-// `sums` are those of all the bands.
-pub fn tail(sums: Sums) -> List<u8> {
-  chunk("IDAT", concat([block_header(0, true), sums.checksum().be_bytes()])) + chunk("IEND", [])
+// Each of its methods passes the file's next bytes to `add`.
+pub type Encoder { block: List<u8>, sums: Sums = Sums {} }
+
+pub fn Encoder.begin<E>(width: Size, height: Size, add: fn([u8]) fails E) -> Encoder {
+  add(head(width, height))
+  var block = List<u8>()
+  block.reserve(max_block_size)
+  Encoder { block }
 }
 
-pub data Band { bytes: List<u8>, sums: Sums }
-
-// `bytes` ends with the block that's being filled, and has room for its headers before it.
-pub type Encoder { bytes: List<u8>, block_size: Size = 0, sums: Sums = Sums {} }
-
-pub fn Encoder.new(rows: Size, row_size: Size) -> Encoder {
-  size = rows * (unfiltered.size + row_size)
-  var bytes = List<u8>()
-  bytes.reserve(size + size.ceil_div(max_block_size) * (headers_size + chunk_checksum_size))
-  Encoder { bytes }
+pub fn Encoder.add_row<E>(edit self, pixels: [u8], add: fn([u8]) fails E) {
+  @store(unfiltered, add)
+  @store(pixels, add)
 }
 
-pub fn Encoder.add_row(edit self, pixels: [u8]) {
-  @add(unfiltered)
-  @add(pixels)
+pub fn Encoder.finish<E>(take self, add: fn([u8]) fails E) {
+  if not @block.is_empty() { @end_block(add) }
+  add(tail(@sums.checksum()))
 }
 
-inline fn Encoder.add(edit self, bytes: [u8]) {
+inline fn Encoder.store<E>(edit self, bytes: [u8], add: fn([u8]) fails E) {
   var rest = bytes
   while not rest.is_empty() {
-    if @block_size == 0 { @bytes.grow_by(headers_size, 0) }
-    taken = min(rest.size, max_block_size - @block_size)
-    @bytes.extend(rest[..taken])
-    @block_size += taken
+    taken = min(rest.size, max_block_size - @block.size)
+    @block.extend(rest[..taken])
     rest = rest[taken..]
-    if @block_size == max_block_size { @end_block() }
+    if @block.size == max_block_size { @end_block(add) }
   }
 }
 
-fn Encoder.end_block(edit self) {
-  edit unfinished = @bytes[@bytes.size - @block_size - headers_size..]
-  size = u32(block_header_size + @block_size).be_bytes()
-  headers = concat([size, "IDAT", block_header(u16(@block_size), false)])
-  for at, byte in headers { unfinished[at] = byte }
-  @sums.append(Sums.of(unfinished[headers_size..]))
-  checksum = crc.crc32(0, unfinished[size.size..])
-  @bytes.put_be32(checksum)
-  @block_size = 0
-}
-
-pub fn Encoder.finish(take self) -> Band {
-  if @block_size > 0 { @end_block() }
-  Band { bytes: @bytes, sums: @sums }
+// This doesn't call `chunk`, which would copy the block.
+fn Encoder.end_block<E>(edit self, add: fn([u8]) fails E) {
+  opening = concat(["IDAT", block_header(u16(@block.size), false)])
+  add(u32(block_header_size + @block.size).be_bytes())
+  add(opening)
+  add(@block)
+  add(crc.crc32(crc.crc32(0, opening), @block).be_bytes())
+  @sums.append(Sums.of(@block))
+  @block.clear()
 }
