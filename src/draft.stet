@@ -54,7 +54,9 @@ fn Draft.publish(self) {
 }
 
 // Writes are quicker into space that's reserved. If that can't be done, they find their own.
-pub fn Draft.reserve(self, size: Size) { _ = Disk.reserve(@file.handle, 0, size) }
+pub fn reserve(file: io.File, size: Size) { _ = Disk.reserve(file.handle, 0, size) }
+
+pub fn Draft.reserve(self, size: Size) { reserve(@file, size) }
 
 // The cores take turns at keeping the disk busy. Otherwise it would idle until the last sync.
 pub locked port Syncing = Turn { claim_turn, end_turn, finish, is_finished }
@@ -84,9 +86,16 @@ pub fn Draft.keep_disk_busy(self) {
 
 const time_between_syncs = 5ms
 
+pub inline fn Draft.while_syncing<R: Owned, E>(self, fill: fn() -> R fails E | io.Error) -> R {
+  while_syncing(() => @keep_disk_busy(), fill)
+}
+
 // Runs `fill` on this core, while a second task keeps the disk busy. That task is left to finish
 // its last sync, since a failure is only reported once.
-pub inline fn Draft.while_syncing<R: Owned, E>(self, fill: fn() -> R fails E | io.Error) -> R {
+pub inline fn while_syncing<R: Owned, E>(
+  sync: concurrent fn() fails io.Error,
+  fill: fn() -> R fails E | io.Error,
+) -> R {
   ended = tasks.Notify.new()
   (filled, _) = tasks.all(
     () => {
@@ -95,9 +104,7 @@ pub inline fn Draft.while_syncing<R: Owned, E>(self, fill: fn() -> R fails E | i
       ended.wake_all()
       value
     },
-    () => while not ended.wait_until(time_between_syncs, () => Syncing.is_finished()) {
-      @keep_disk_busy()
-    },
+    () => while not ended.wait_until(time_between_syncs, () => Syncing.is_finished()) { sync() },
   )
 
   filled
@@ -110,12 +117,14 @@ const block_size = 128 * 1024
 // written.
 pub type Writer { file: read io.File, at: Size, block: List<u8> }
 
-pub fn Draft.writer_from(self, start: Size) -> Writer {
+pub fn Draft.writer_from(self, start: Size) -> Writer { Writer.new(@file, start) }
+
+pub fn Writer.new(file: io.File, start: Size) -> Writer {
   claim result.at == start and result.block.is_empty()
 
   var block = List<u8>()
   block.reserve(block_size)
-  Writer { file: @file, at: start, block }
+  Writer { file, at: start, block }
 }
 
 pub fn Writer.add(edit self, bytes: [u8]) {

@@ -7,7 +7,7 @@ import ./spans { Span }
 
 pub data Source { scan: read Scan, index: read Index, arrangement: read Arrangement }
 
-pub fn Source.draw(self, rows: Span, emit: fn([u8])) {
+pub fn Source.draw<E>(self, rows: Span, emit: fn([u8]) fails E) {
   var assembler = Assembler.new(@arrangement, rows.start, rows.end)
   var rereader = Rereader.new(@scan), from: Size = 0
   while next_needed(rows, @arrangement.delays, from) is some(number) {

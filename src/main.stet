@@ -5,6 +5,9 @@ import json
 import system
 import ./calibration
 import ./camera { Arrangement, Layout, ZoneWidth }
+import ./choosing { Choice }
+import ./frame_folder
+import ./framing { Height, Overlap }
 import ./picture
 import ./picture_file
 import ./report
@@ -18,6 +21,7 @@ type Command =
   | target(Target)                        // draw a calibration target for a camera
   | calibrate(scan: cli.File, Calibrate)  // find a camera's arrangement from a scan of a target
   | assemble(scan: cli.File, Assemble)    // turn a scan into a picture
+  | frames(scan: cli.File, Frames)        // cut that picture into frames, and say which are flawed
 
 data Target {
   outputs: Outputs,       // how many outputs the camera has, in all three colors
@@ -38,6 +42,16 @@ data Assemble {
   max_gap: u32 = 100_000,  // the most lines in a row that can be taken as lost
 }
 
+data Frames {
+  profile: cli.File,       // the camera's arrangement
+  out: cli.File,           // a new folder for the frames, as PNGs
+  height: Height,          // how many rows a frame has
+  overlap: Overlap = 0,    // how many of them the next frame has too
+  rows: choosing.Rows?,    // save only the frames that have any of these rows
+  flawed: Bool,            // save only the frames that are flawed
+  max_gap: u32 = 100_000,  // the most lines in a row that can be taken as lost
+} where overlap < height, "--overlap must be less than --height"
+
 Command is cli.Cli
 Target is cli.Cli { out as "-o --out" }
 
@@ -45,6 +59,13 @@ Calibrate is cli.Cli { target as "-t --target", out as "-o --out" }
 
 Assemble is cli.Cli {
   profile as "-p --profile", out as "-o --out", max_gap as "--max-gap LINES"
+}
+
+Frames is cli.Cli {
+  profile as "-p --profile",
+  out as "-o --out FOLDER",
+  rows as "--rows A-B",
+  max_gap as "--max-gap LINES"
 }
 
 const exit_clean: u8 = 0
@@ -141,31 +162,58 @@ fn assemble(scan_path: Path, profile: Path, out: Path, max_gap: u32) -> u8 {
 
   refuse_to_overwrite(scan_path, out)
   refuse_to_overwrite(profile, out)
-  arrangement = Arrangement.from_profile(io.read(profile)) catch json.Error(e) {
-    fail unusable(profile, "it isn't a valid profile: {e}")
-  }
-
-  found = save_picture(scan_path, arrangement, out, max_gap) catch scan_file.Invalid(e) {
-    hint = if e is :long_gap(_, _) { ". If that many lines were lost, raise --max-gap" } else { "" }
-    fail unusable(scan_path, "{e}{hint}")
+  arrangement = read_profile(profile)
+  found = picture_file.save(
+    open_scan(scan_path, arrangement),
+    arrangement,
+    out,
+    max_gap,
+  ) catch scan_file.Invalid(e) {
+    fail unusable_scan(scan_path, e)
   }
 
   print_report(found.text(arrangement), out)
   if found.is_clean() { exit_clean } else { exit_flawed_scan }
 }
 
-fn save_picture(
-  scan_path: Path,
-  arrangement: Arrangement,
-  out: Path,
-  max_gap: u32,
-) -> report.Assembly {
-  scan = scan_file.open(scan_path)
-  if scan.layout != arrangement.layout() {
-    fail unusable(scan_path, "it has {scan.layout}, but the profile is for {arrangement.layout()}")
+fn cut_frames(scan_path: Path, profile: Path, out: Path, request: frame_folder.Request) -> u8 {
+  arrangement = read_profile(profile)
+  found = frame_folder.save(
+    open_scan(scan_path, arrangement),
+    arrangement,
+    out,
+    request,
+  ) catch scan_file.Invalid(e) {
+    fail unusable_scan(scan_path, e)
   }
 
-  picture_file.save(scan, arrangement, out, max_gap)
+  print_report(found.text(arrangement), out)
+  if found.assembly.is_clean() { exit_clean } else { exit_flawed_scan }
+}
+
+fn read_profile(profile: Path) -> Arrangement {
+  Arrangement.from_profile(io.read(profile)) catch json.Error(e) {
+    fail unusable(profile, "it isn't a valid profile: {e}")
+  }
+}
+
+fn open_scan(path: Path, arrangement: Arrangement) -> scan_file.Scan {
+  scan = scan_file.open(path)
+  if scan.layout != arrangement.layout() {
+    fail unusable(path, "it has {scan.layout}, but the profile is for {arrangement.layout()}")
+  }
+
+  scan
+}
+
+fn unusable_scan(path: Path, reason: scan_file.Invalid) -> Unusable {
+  hint = if reason is :long_gap(_, _) {
+    ". If that many lines were lost, raise --max-gap"
+  } else {
+    ""
+  }
+
+  unusable(path, "{reason}{hint}")
 }
 
 fn run(command: Command) -> u8 {
@@ -177,6 +225,12 @@ fn run(command: Command) -> u8 {
     :calibrate(scan, options) => calibrate(scan.path(), options.target.path(), options.out.path())
     :assemble(scan, options) =>
       assemble(scan.path(), options.profile.path(), options.out.path(), options.max_gap)
+    :frames(scan, options) => {
+      Frames { height, overlap, max_gap, .. } = options
+      choice = Choice { rows: options.rows, only_flawed: options.flawed }
+      request = frame_folder.Request { height, overlap, choice, max_gap }
+      cut_frames(scan.path(), options.profile.path(), options.out.path(), request)
+    }
   }
 }
 
@@ -197,6 +251,12 @@ fn main() -> u8 {
     match failure {
       Unusable(e) => complain(exit_failed, e.message)
       calibration.Refusal(e) => complain(exit_refused, "calibration refused: {e}")
+      choosing.RowsPastEnd(e) =>
+        complain(exit_failed, "--rows begins past the picture's last row, which is {e.last_row}")
+      frame_folder.InProgress(e) => complain(
+        exit_failed,
+        "{e.path}: another run's unfinished folder of that name already exists",
+      )
       io.Error { reason: :canceled, .. } => exit_failed  // Its signal then ends the command.
       io.Error(e) => complain(exit_failed, e.unquoted())
     }
