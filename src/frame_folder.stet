@@ -76,6 +76,7 @@ fn fill(
   }
 
   parts = scan.parts(samples_per_part.ceil_div(scan.layout.samples_per_line()))
+  as_inspected = scan.stat()
   found = inspector.inspect(parts)
   frames = choice.frames(found)
   folder.add_file(report_name, add => add(frames.text(arrangement)))
@@ -86,6 +87,12 @@ fn fill(
     for frame in frames.saved {
       folder.add_file(frame.file_name(), add => write_png(frame.rows, source, add))
     }
+  }
+
+  // If the scan was rewritten meanwhile, the frames may not have the flaws that were reported. But
+  // it may only have grown.
+  if scan.stat() != as_inspected and inspector.inspect(parts) != found {
+    fail scan_file.Invalid.changed
   }
 
   frames

@@ -116,6 +116,8 @@ pub fn open(path: Path) -> Scan {
   Scan { file, layout, whole_records, records, first_counter, last_counter }
 }
 
+pub fn Scan.stat(self) -> io.Stat { @file.stat() }
+
 data Intact { record: Size, counter: u32 }
 
 // Searches the records in the order that `nth` gives.
