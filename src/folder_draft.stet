@@ -3,6 +3,7 @@
 // and only syncs at the end, which is three times as slow.
 import file_details
 import io
+import system { OpenFile }
 import unix { FileInfo }
 import ./draft { Syncing, Writer }
 
@@ -14,11 +15,16 @@ pub type FolderDraft { folder: io.Folder }
 pub fn find(out: Path, known: Str) -> FolderDraft? {
   name = concat([".partial-tree-of-", (try out.name()).bytes])
   :ok(parent) = FileInfo.open_parent(out, :manage) else return none
-  :ok(handle) = Disk.open(parent.entry(name), :manage, :default) else return none
-  hidden = file_details.folder_of(io.File.of(handle, out.display()))
+  hidden = try open_in(parent, name, out)
   [only] = hidden.list().filter(entry => entry.stat.kind is :folder) else return none
-  folder = hidden.subfolder(only.name)
+  folder = try open_in(hidden.handle, only.name, out)
   if folder.list_names() == [known] { FolderDraft { folder } } else { none }
+}
+
+// Its errors name `out`, since the hidden folder is gone by the time that they're shown.
+fn open_in(parent: OpenFile, name: [u8], out: Path) -> io.Folder? {
+  :ok(handle) = Disk.open(parent.entry(name), :manage, :default) else return none
+  file_details.folder_of(io.File.of(handle, out.display()))
 }
 
 // `size` is how many bytes `fill` is expected to add.
