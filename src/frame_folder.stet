@@ -91,7 +91,7 @@ fn fill(
 
   // If the scan was rewritten meanwhile, the frames may not have the flaws that were reported. But
   // it may only have grown.
-  if scan.stat() != as_inspected and inspector.inspect(parts) != found {
+  if scan.stat() != as_inspected and not inspector.inspect(parts).agrees_with(found) {
     fail scan_file.Invalid.changed
   }
 

@@ -2,7 +2,7 @@
 import cores
 import ./assembly
 import ./camera { Arrangement, Color }
-import ./faults { Monitor }
+import ./faults { Monitor, Seen }
 import ./findings { Findings, numbers_of }
 import ./flaws { BadFrames, Flaws }
 import ./framing { Framing }
@@ -19,12 +19,79 @@ pub type Inspection {
   lost: Spans,
   frozen: List<Spans>,
 }
+  claim is_index_of(@index, @bad_frames.seen)
+  claim every line: Int { @lost.holds(line) == @report.losses.has(line) }
+  claim @frozen.size == @bad_frames.arrangement.outputs.size
+  claim every output, runs in @frozen {
+    every line: Int {
+      runs.holds(line) == flaws.is_in_freeze(@report.faults, output, line)
+    }
+  }
+
+spec fn is_index_of(index: Index, lines: [Seen]) -> Bool {
+  every number: Int {
+    index.arrived.holds(number) == any line in lines { line.number == number }
+  }
+}
+
+pub spec fn Inspection.is_flawed(self, frame: Int) -> Bool {
+  opaque
+
+  @shows_loss(frame) or any output: Size { @shows_fault(frame, output) }
+}
+
+// Whether one of a frame's rows is where some color of a lost line belongs.
+spec fn Inspection.shows_loss(self, frame: Int) -> Bool {
+  any color: Color {
+    any line: Int {
+      @report.losses.has(line)
+        and @bad_frames.framing.shows(
+          frame,
+          assembly.place_seen(line, color, @bad_frames.arrangement.delays),
+        )
+    }
+  }
+}
+
+// Whether a frame has an output's pixels from a line on which it sent a wrong test sample, or was
+// frozen.
+spec fn Inspection.shows_fault(self, frame: Int, output: Int) -> Bool {
+  flaws.shows_bad_line(
+    frame, output, @bad_frames.seen, @bad_frames.framing, @bad_frames.arrangement,
+  ) or @shows_frozen_line(frame, output)
+}
+
+spec fn Inspection.shows_frozen_line(self, frame: Int, output: Int) -> Bool {
+  any line in @bad_frames.seen {
+    flaws.is_in_freeze(@report.faults, output, line.number)
+      and flaws.belongs_in(frame, output, line.number, @bad_frames.framing, @bad_frames.arrangement)
+  }
+}
+
+// Whether these are all of a frame's flaws and no others, with each output once, in rising order.
+pub spec fn Inspection.are_flaws_of(self, found: Flaws, frame: Int) -> Bool {
+  opaque
+
+  outputs = found.faulty_outputs
+  found.has_lost_lines == @shows_loss(frame)
+    and (every output: Size { outputs.has(output) == @shows_fault(frame, output) })
+    and every i in 1..outputs.size { outputs[i - 1] < outputs[i] }
+}
 
 pub fn Inspection.framing(self) -> Framing { @bad_frames.framing }
 
 pub fn Inspection.flaws(self, frame: Size) -> Flaws {
+  claim @are_flaws_of(result, frame)
+  claim result.is_empty() != @is_flawed(frame)
+
   var faulty_outputs = List<Size>()
   for output in 0..@frozen.size {
+    invariant every i: Size {
+      faulty_outputs.has(i) == (i < output and @shows_fault(frame, i))
+    }
+
+    invariant every i in 1..faulty_outputs.size { faulty_outputs[i - 1] < faulty_outputs[i] }
+
     if @bad_frames.has(output, frame) or @shows_freeze(output, frame) {
       faulty_outputs.push(output)
     }
@@ -35,12 +102,25 @@ pub fn Inspection.flaws(self, frame: Size) -> Flaws {
 }
 
 fn Inspection.shows_freeze(self, output: Size, frame: Size) -> Bool {
+  claim result == @shows_frozen_line(frame, output)
+
   lines = @lines_in(frame, @bad_frames.arrangement.outputs[output].color)
-  @frozen[output].meeting(lines).any(run => @index.arrived.meets(run.intersection(lines)))
+  @frozen[output].shares_any(@index.arrived, lines)
 }
 
 fn Inspection.lines_in(self, frame: Size, color: Color) -> Span {
+  claim every line: Int {
+    (result.start <= line < result.end) == @bad_frames.framing.shows(
+      frame,
+      assembly.place_seen(line, color, @bad_frames.arrangement.delays),
+    )
+  }
+
   assembly.lines_that_saw(@framing().rows(frame), color, @bad_frames.arrangement.delays)
+}
+
+pub fn Inspection.agrees_with(self, other: Inspection) -> Bool {
+  @report == other.report and @bad_frames.agrees_with(other.bad_frames)
 }
 
 pub data Inspector {
@@ -51,6 +131,17 @@ pub data Inspector {
 }
 
 pub fn Inspector.inspect(self, parts: [Part]) -> Inspection {
+  // Every line of the scan was watched or is reported lost, and every faulty output is reported.
+  claim if succeeds {
+    last Findings.report(whole, _, _) returned _
+      and result.report.losses.are_of(@scan.whole(), numbers_of(result.bad_frames.seen))
+      and faults.are_faults_of(
+        result.report.faults,
+        result.bad_frames.seen,
+        whole.monitor.outputs(),
+      )
+  }
+
   notes = @read_on_cores(parts)
   var found = notes.findings.report(@scan.layout.width(), @framing.picture_rows)
   found.incomplete = assembly.incomplete_rows(notes.index.arrived, @arrangement.delays)
@@ -65,6 +156,7 @@ pub fn Inspector.inspect(self, parts: [Part]) -> Inspection {
 
 // What was found in a stretch of the scan.
 type Notes { findings: Findings, index: Index, bad_frames: BadFrames }
+  claim @bad_frames.seen == @findings.monitor.seen and is_index_of(@index, @bad_frames.seen)
 
 fn Notes.append(edit self, later: Notes) {
   @findings.append(later.findings)
@@ -96,11 +188,18 @@ fn Inspector.read_on_cores(self, parts: [Part]) -> Notes {
 }
 
 fn Inspector.read(self, part: Part) -> Notes {
+  claim if succeeds {
+    result.findings.monitor.outputs() == @scan.layout.outputs() and Reader.advance never failed
+  }
+
+  claim before Monitor.see(_, line) { last Reader.line returned found and line == found }
+
   var reader = Reader.new(@scan, part, 0, @max_gap)
   var monitor = Monitor.new(@scan.layout), index = Index.new()
   var bad_frames = BadFrames.new(@framing, @arrangement)
   while reader.advance() {
     invariant reader.part == part and numbers_of(monitor.seen) == reader.intact
+    invariant bad_frames.seen == monitor.seen and is_index_of(index, monitor.seen)
 
     line = reader.line()
     if line.number >= part.end.line { continue }

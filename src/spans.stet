@@ -54,7 +54,7 @@ pub fn Spans.append(edit self, later: Spans) {
 }
 
 // The runs that have any of a span's numbers.
-pub fn Spans.meeting(self, span: Span) -> [Span] {
+fn Spans.meeting(self, span: Span) -> [Span] {
   if span.is_empty() { return [] }
   rest = @runs[@runs.partition_point(run => run.end <= span.start)..]
   rest[..rest.partition_point(run => run.start < span.end)]
@@ -66,6 +66,13 @@ pub fn Spans.meets(self, span: Span) -> Bool {
   found = @meeting(span)
   prove if found.first() is some(run) { @holds(max(run.start, span.start)) }
   not found.is_empty()
+}
+
+// Whether some number in the span is in both sets.
+pub fn Spans.shares_any(self, other: Spans, span: Span) -> Bool {
+  claim result == any number in span.start..span.end { @holds(number) and other.holds(number) }
+
+  @meeting(span).any(run => other.meets(run.intersection(span)))
 }
 
 pub fn Spans.has(self, number: Int) -> Bool {
