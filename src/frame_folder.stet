@@ -31,6 +31,23 @@ pub fn save(scan: Scan, arrangement: Arrangement, out: Path, request: Request) -
 }
 
 fn make(scan: Scan, arrangement: Arrangement, out: Path, request: Request) -> report.Frames {
+  // The library's all-or-nothing save makes `out`. It's told to sync, and to replace nothing.
+  claim before file_trees.save_tree_with(path, asked, _) {
+    path == out and asked.durable and not asked.replace_target and not asked.allow_empty_target
+  }
+
+  claim if succeeds { file_trees.save_tree_with returned _ }
+
+  // All else is written to the hidden folder that was found for it.
+  claim never uses files except [
+    files.read,
+    file_trees.save_tree_with,
+    TreeWriter.add_file,
+    folder_draft.find,
+    FolderDraft.add_file,
+    io.Folder.sync_tree,
+  ]
+
   options = system.TreeOptions {
     max_total_bytes: Size.largest(),
     max_entries: Size.largest(),

@@ -177,6 +177,16 @@ fn assemble(scan_path: Path, profile: Path, out: Path, max_gap: u32) -> u8 {
 }
 
 fn cut_frames(scan_path: Path, profile: Path, out: Path, request: frame_folder.Request) -> u8 {
+  claim never uses files except [files.read, frame_folder.save]
+  claim before frame_folder.save(_, _, path, asked) { path == out and asked == request }
+
+  // The report is printed whole, and the scan decides the exit code, whichever frames were saved.
+  claim if succeeds {
+    last frame_folder.save(_, arrangement, _, _) returned found
+      and io.printed() == found.text(arrangement)
+      and result == if found.assembly.is_clean() { 0 } else { 1 }
+  }
+
   arrangement = read_profile(profile)
   found = frame_folder.save(
     open_scan(scan_path, arrangement),
@@ -242,6 +252,11 @@ fn main() -> u8 {
   // Whatever else goes wrong, a flawed scan never exits with 0.
   claim every picture_file.save(_, _, _, _) returned found { found.is_clean() or result != 0 }
   claim every assemble(_, _, _, _) returned code { result == code }
+  claim every frame_folder.save(_, _, _, _) returned found {
+    found.assembly.is_clean() or result != 0
+  }
+
+  claim every cut_frames(_, _, _, _) returned code { result == code }
 
   // Nor does a command that failed or was refused.
   claim if run failed _ { result >= 2 }
