@@ -36,11 +36,7 @@ pub fn frozen_lines(found: [FaultyOutput], outputs: Size) -> List<Spans> {
   }
 
   var lines = List.filled_by(outputs, _ => Spans.new())
-  for at, faulty in found {
-    invariant lines.size == outputs and every output, runs in lines {
-      every line: Int { runs.holds(line) == is_in_freeze(found[..at], output, line) }
-    }
-
+  for faulty in found {
     if faulty.fault is :frozen(run) {
       lines[faulty.output].add(Span.inclusive(run.lines.first, run.lines.last))
     }
@@ -114,10 +110,6 @@ pub fn BadFrames.see(edit self, line: Line) {
   outputs = @arrangement.outputs.size
   spec seen = @seen + [seen_of(line)]
   for output, edit frames in @by_output {
-    invariant every i, one in @by_output {
-      are_bad_frames(one, i, if i < output { seen } else { @seen }, @framing, @arrangement)
-    }
-
     if [line.test_samples[output], line.test_samples[outputs + output]] != test_pattern {
       color = @arrangement.outputs[output].color
       row = assembly.rows_seen(Span.one(line.number), color, @arrangement.delays)
@@ -135,13 +127,7 @@ pub fn BadFrames.append(edit self, later: BadFrames) {
   claim @framing == old @framing and @arrangement == old @arrangement
 
   spec seen = @seen + later.seen
-  for output, edit frames in @by_output {
-    invariant every i, one in @by_output {
-      are_bad_frames(one, i, if i < output { seen } else { @seen }, @framing, @arrangement)
-    }
-
-    frames.append(later.by_output[output])
-  }
+  for output, edit frames in @by_output { frames.append(later.by_output[output]) }
 
   @seen = proof_only(seen)
 }

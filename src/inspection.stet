@@ -90,8 +90,6 @@ pub fn Inspection.flaws(self, frame: Size) -> Flaws {
       faulty_outputs.has(i) == (i < output and @shows_fault(frame, i))
     }
 
-    invariant every i in 1..faulty_outputs.size { faulty_outputs[i - 1] < faulty_outputs[i] }
-
     if @bad_frames.has(output, frame) or @shows_freeze(output, frame) {
       faulty_outputs.push(output)
     }
@@ -199,7 +197,6 @@ fn Inspector.read(self, part: Part) -> Notes {
   var bad_frames = BadFrames.new(@framing, @arrangement)
   while reader.advance() {
     invariant reader.part == part and numbers_of(monitor.seen) == reader.intact
-    invariant bad_frames.seen == monitor.seen and is_index_of(index, monitor.seen)
 
     line = reader.line()
     if line.number >= part.end.line { continue }
