@@ -117,7 +117,11 @@ const block_size = 128 * 1024
 // written.
 pub type Writer { file: read io.File, at: Size, block: List<u8> }
 
-pub fn Draft.writer_from(self, start: Size) -> Writer { Writer.new(@file, start) }
+pub fn Draft.writer_from(self, start: Size) -> Writer {
+  claim result.at == start and result.block.is_empty()
+
+  Writer.new(@file, start)
+}
 
 pub fn Writer.new(file: io.File, start: Size) -> Writer {
   claim result.at == start and result.block.is_empty()

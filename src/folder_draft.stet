@@ -42,6 +42,7 @@ pub fn FolderDraft.add_file<E>(
   file.close()
 }
 
+// It ends with a sync of its own, since the library only answers for the files that it wrote.
 pub inline fn FolderDraft.while_syncing<E>(self, fill: fn() fails E | io.Error) {
   with Syncing = draft.Turn {} { draft.while_syncing(() => @folder.sync_tree(), fill) }
   @folder.sync_tree()

@@ -45,6 +45,15 @@ test "a disk that fills up leaves nothing" {
   expect io.list_names(".") == ["tape.scan"]
 }
 
+// A sync that fails drops its writes, and says so only once. The library's last sync wouldn't
+// notice.
+test "a sync that fails before the library's own leaves nothing" {
+  io.save("tape.scan", scan_with(12, []))
+  Disk.sync_yielding.answer_next(:failed(:full))
+  expect save_frames("frames") fails io.Error { reason: :full, .. }
+  expect io.list_names(".") == ["tape.scan"]
+}
+
 // Saves the frames, and writes over the scan just after it has been inspected.
 fn save_while_writing(scan: [u8]) -> List<(Text, List<u8>)> {
   file = io.open_to_write("tape.scan")
