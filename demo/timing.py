@@ -2,13 +2,14 @@
 
     python3 demo/timing.py FOLDER PROGRAM...
 
-The scans are made once and kept in FOLDER, which needs 9 GB. Programs take turns, and each time
+The scans are made once and kept in FOLDER, which needs 12 GB. Programs take turns, and each time
 that's printed is a median.
 """
 
 import functools
 import os
 import random
+import shutil
 import statistics
 import subprocess
 import sys
@@ -49,13 +50,15 @@ def scan_tape(camera, path):
 def compare(programs, runs, exit_code, arguments, out):
     times = {program: [] for program in programs}
     for program in programs * runs:
-        if os.path.exists(out):
+        if os.path.isdir(out):
+            shutil.rmtree(out)
+        elif os.path.exists(out):
             os.remove(out)
         start = time.perf_counter()
         done = subprocess.run([program, *arguments.split(), "-o", out], capture_output=True)
         times[program].append(time.perf_counter() - start)
         assert done.returncode == exit_code, done
-    print(f"{arguments:40}", *(f"{1000 * statistics.median(t):9.1f} ms" for t in times.values()))
+    print(f"{arguments:44}", *(f"{1000 * statistics.median(t):9.1f} ms" for t in times.values()))
 
 
 def main(folder, *programs):
@@ -71,6 +74,7 @@ def main(folder, *programs):
             os.sync()
         compare(programs, 5, 0, f"calibrate target{n}.scan -t {n}.ppm", f"{n}.json")
         compare(programs, 5, 1, f"assemble tape{n}.scan -p {n}.json", "tape.pam")
+        compare(programs, 5, 1, f"frames tape{n}.scan -p {n}.json --height 2048", "frames")
 
 
 if __name__ == "__main__":

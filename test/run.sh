@@ -30,6 +30,11 @@ expect_text out 'picture: 512 x 408, with 25 incomplete rows'
 expect_text out 'has bit 5 stuck high on 397 of lines 0-399'
 expect_text out 'lost: lines 250-252'
 
+expect_exit 1 "$PROGRAM" frames zipper.scan -p camera.json -o frames \
+  --height 128 --overlap 8 --rows 200-300
+expect_text out 'frames: 2 of 4 saved'
+expect_text out 'frame-000002.png: rows 240-367; 9 incomplete; lost lines; faulty outputs 5'
+
 expect_exit 3 "$PROGRAM" calibrate zipper.scan -t target.ppm -o camera.json
 
 expect_exit 2 "$PROGRAM" assemble missing.scan -p missing.json -o tape.pam
