@@ -37,7 +37,7 @@ None.
 - `--rows` that begins past the picture's last row is a bad option. If the scan is refused too, that refusal is given.
 - `frames` reads a scan twice: once to check it, and once to draw. It's refused as changed if the two disagree.
 - While one run is saving a folder, another to the same name fails at once with exit code 2.
-- A folder's name can't begin with `.partial-tree-`, since unfinished folders have such names.
+- A folder can't be named like an unfinished one, such as `.partial-tree-of-frames`.
 - If only the last sync fails, once the whole folder has its name, the folder stays and the exit code is 2.
 - A scan has to be a file, and a picture has to go to one. Pipes are refused.
 - A profile may be written by hand. Only the differences between its delays matter, and each delay is at most 65,535 lines.
