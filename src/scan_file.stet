@@ -100,7 +100,7 @@ pub type Scan {
   records: Size,  // one more, if the file ends partway through a record
   first_counter: u32,
   last_counter: u32,
-} where whole_records <= records
+} where 0 < whole_records <= records
 
 // A picture's header needs its height, so this looks ahead to the last intact line.
 pub fn open(path: Path) -> Scan {
@@ -153,7 +153,7 @@ pub fn Scan.whole(self) -> Part {
 
 // A part ends at one of the scan's records, or else where the scan does.
 pub fn Scan.has_part(self, part: Part) -> Bool {
-  part.start.record <= part.end.record and (part.end.record < @records or part.end == @whole().end)
+  part.start.record < part.end.record and (part.end.record < @records or part.end == @whole().end)
 }
 
 // Whether the parts make up the whole scan, with each beginning where the last one ended.
@@ -167,15 +167,16 @@ pub spec fn Scan.is_cut_into(self, parts: [Part]) -> Bool {
     }
 }
 
-// Cuts the scan at intact lines. Every part but the last has at least `min_records`.
+// Cuts the scan just after intact records, so a part's first line follows the last one that arrived
+// before it. Every part but the last has at least `min_records`.
 pub fn Scan.parts(self, min_records: Size) -> List<Part> {
   require min_records > 0
   claim if succeeds { @is_cut_into(result) }
 
   var parts = List<Part>(), rest = @whole(), from = min_records
   while from < @whole_records {
-    found = first_intact(@file, @layout, @whole_records - from, i => from + i) else break
-    cut = Cut { record: found.record, line: @line_number(found.counter) }
+    found = first_intact(@file, @layout, @whole_records - from, i => from - 1 + i) else break
+    cut = Cut { record: found.record + 1, line: Int(@line_number(found.counter)) + 1 }
     from = cut.record + min_records
 
     // The counters before this one haven't been checked yet. If it has gone back or leapt ahead,
@@ -220,8 +221,8 @@ pub type Reader {
   claim @scan.has_part(@part)
 
   // If a line comes too early in the file for its number, the part's last record will be refused.
-  claim if @next.record > @part.end.record {
-    @next.line > @part.end.line and @losses.are_of(@part, @intact)
+  claim if @next.record >= @part.end.record {
+    @next.line >= @part.end.line and @losses.are_of(@part, @intact)
   } else if @next.line <= @part.end.line {
     @losses.are_of(Part { start: @part.start, end: @next }, @intact)
   }
@@ -236,7 +237,7 @@ pub fn Reader.new(scan: Scan, part: Part, overlap: Size, max_gap: u32) -> Reader
     max_gap,
     batch: Batch.new(scan),
     next: part.start,
-    previous_counter: scan.first_counter +% u32(part.start.line),
+    previous_counter: scan.first_counter +% u32.wrap(part.start.line - 1),
   }
 }
 
@@ -262,7 +263,7 @@ pub fn Reader.advance(edit self) -> Bool {
       and @losses.are_of(@part, @intact)
   }
 
-  while @next.record <= @part.end.record or @next.line < @part.end.line + @overlap {
+  while @is_in_part() or @next.line < @part.end.line + @overlap {
     if @next.record == @scan.records {
       if @next.line != @scan.lines() { fail Invalid.changed }
       break
@@ -285,9 +286,16 @@ pub fn Reader.advance(edit self) -> Bool {
   false
 }
 
+fn Reader.is_in_part(self) -> Bool { @next.record < @part.end.record }
+
+// A part's last record has to lead to the line that it did when the scan was cut.
+fn Reader.check_end(self, next_line: Size) {
+  if @next.record + 1 == @part.end.record and next_line != @part.end.line { fail Invalid.changed }
+}
+
 fn Reader.pass_damaged(edit self) {
-  if @next.record == @part.end.record { fail Invalid.changed }
-  @losses.damaged_records += Int(@next.record < @part.end.record)
+  @check_end(@next.line)
+  @losses.damaged_records += Int(@is_in_part())
   @next.record += 1
 }
 
@@ -295,8 +303,8 @@ fn Reader.pass_intact(edit self, counter: u32) {
   number = @scan.line_number(counter)
   if number < @next.line { fail Invalid.out_of_order(@previous_counter, counter) }
   if number - @next.line > @max_gap { fail Invalid.long_gap(@previous_counter, counter) }
-  if @next.record == @part.end.record and number != @part.end.line { fail Invalid.changed }
-  if number > @next.line and @next.record <= @part.end.record {
+  @check_end(Int(number) + 1)
+  if number > @next.line and @is_in_part() {
     @losses.lines.push(LostLines { first: u32(@next.line), last: number - 1 })
   }
 

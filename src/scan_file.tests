@@ -119,6 +119,21 @@ test "a scan that's read in parts has the same lines and losses, or the same ref
 }
 
 test "a scan isn't cut where its counter has gone back or leapt ahead" {
-  io.save("scan", small_scan([0, 1, 2, 3, each(1, -9, 900), 901]))
+  io.save("scan", small_scan([0, 1, 2, each(1, -9, 900), 901]))
   expect open("scan").parts(2).map(part => part.start.line) == [0, 2]
+}
+
+test "a part whose last record has changed since the scan was cut is refused" {
+  io.save("scan", small_scan([0, 2, 4, 5]))
+  scan = open("scan")
+  first = scan.parts(2)[0]
+  expect first.end == Cut { record: 2, line: 3 }
+  writer = io.open_to_write("scan")
+  if each(true, false) {
+    writer.write_at(header_size + small_record_size, "damage")
+  } else {
+    writer.write_at(0, small_scan([0, each(1, 3)]))
+  }
+
+  expect scan.each_line(first, 0, 9, _ => {}) fails :changed
 }
