@@ -58,9 +58,10 @@ pub fn Findings.report(self, width: Size, height: Size) -> report.Assembly {
   claim result.losses.are_of(@part, numbers_of(seen))
   claim faults.are_faults_of(result.faults, seen, outputs)
 
-  // A clean scan had every line, an intact line in every record, and no faulty output.
+  // A clean scan had every line, an intact line or its repeat in every record, and no faulty
+  // output.
   claim result.is_clean()
-    == (seen.size == @part.end.record - @part.start.record
+    == (seen.size + @losses.repeated_records == @part.end.record - @part.start.record
       and (every number in @part.start.line..@part.end.line {
         any line in seen { line.number == number }
       })

@@ -98,9 +98,9 @@ test "a scan with several flaws is refused for its first, whichever a core reach
     with Fs, Disk, FileInfo, FileControl = FakeDisk.new(), Signals = FakeSignals.new() {
   camera = rig.any_camera(1, 20_000, Delays { red: 0, green: 0, blue: 0 }, 1)
   sent = rig.with_test_samples(3, List.filled(60_000, u8(9)))
-  counters = [0, 1, 2, 3, 4, 4, 6, 6, 8, 9, 10, 11, 12, 12, 14]
+  counters = [0, 1, 2, 3, 2, 5, 4, 7, 8, 9, 10, 11, 10, 13, 14]
   io.save("tape.scan", rig.scan_header(3, 20_000) + counters.flat_map(n => rig.record(n, sent)))
   simulate(only: [], () => {
-    expect outcome(camera, 6) == ("the line counter goes from 4 to 4, out of order", "old".bytes)
+    expect outcome(camera, 6) == ("the line counter goes from 3 to 2, out of order", "old".bytes)
   })
 }

@@ -28,10 +28,11 @@ pub data Assembly {
 pub fn Assembly.is_clean(self) -> Bool { @losses.is_empty() and @faults.is_empty() }
 
 pub fn Assembly.text(self, arrangement: Arrangement) -> Text {
-  // It has a line for each faulty output, each run of lost lines and the damaged records.
+  // It has a line for each faulty output, each run of lost lines, the damage and the repeats.
   claim every faulty in @faults { result.contains(fault_entry(faulty, arrangement)) }
   claim every lost in @losses.lines { result.contains(loss_entry(lost)) }
   claim if @losses.damaged_records > 0 { result.contains(damage_entry(@losses.damaged_records)) }
+  claim if @losses.repeated_records > 0 { result.contains(repeat_entry(@losses.repeated_records)) }
 
   incomplete_rows = @incomplete.sum(run => run.last - run.first + 1)
   counted = incomplete_rows.with_noun("incomplete row", "incomplete rows")
@@ -39,6 +40,7 @@ pub fn Assembly.text(self, arrangement: Arrangement) -> Text {
   for faulty in @faults { text.add(fault_entry(faulty, arrangement)) }
   for lost in @losses.lines { text.add(loss_entry(lost)) }
   if @losses.damaged_records > 0 { text.add(damage_entry(@losses.damaged_records)) }
+  if @losses.repeated_records > 0 { text.add(repeat_entry(@losses.repeated_records)) }
   for run in @incomplete {
     colors = Color.all.filter(color => run.missing.has(color)).map(color => color.name)
     text.add("incomplete: {span("row", run.first, run.last)}, without {colors.join(", ")}\n")
@@ -80,6 +82,8 @@ fn fault_entry(faulty: FaultyOutput, arrangement: Arrangement) -> Text {
 fn loss_entry(lost: LostLines) -> Text { "lost: {span("line", lost.first, lost.last)}\n" }
 
 fn damage_entry(records: Size) -> Text { "damaged: {records.with_noun("record", "records")}\n" }
+
+fn repeat_entry(records: Size) -> Text { "repeated: {records.with_noun("record", "records")}\n" }
 
 fn describe_output(output: Size, arrangement: Arrangement) -> Text {
   route = arrangement.outputs[output]
@@ -132,3 +136,5 @@ expect frame_entry(Frame {
   flaws: Flaws { has_lost_lines: true, faulty_outputs: [2, 1000] },
 })
   == "frame-1234567.png: rows 1234567-1236566; 2000 incomplete; lost lines; faulty outputs 2,1000\n"
+
+expect repeat_entry(1200) == "repeated: 1,200 records\n"

@@ -77,7 +77,7 @@ pub fn troubled_scan(camera: Arrangement, events: [u8]) -> List<u8> {
       10..=29 => (1, true)
       30..=39 => (0, true)
       40..=69 => (2 + Int(event) % 7, false)
-      70 => (0, false)
+      70 | 100..=139 => (0, false)
       71 => (-4, false)
       72 => (1_000_000, false)
       else => (1, false)

@@ -67,8 +67,13 @@ pub data Line { number: u32, test_samples: [u8], samples: [u8] }
 pub data LostLines { first: u32, last: u32 }
 
 // A damaged record between intact ones is among the lost lines too.
-pub data Losses { lines: List<LostLines> = [], damaged_records: Size = 0 }
+pub data Losses {
+  lines: List<LostLines> = [],
+  damaged_records: Size = 0,
+  repeated_records: Size = 0,
+}
 
+// Repeats don't count, since their lines did arrive.
 pub fn Losses.is_empty(self) -> Bool { @lines.is_empty() and @damaged_records == 0 }
 
 pub spec fn Losses.has(self, number: Int) -> Bool {
@@ -77,9 +82,9 @@ pub spec fn Losses.has(self, number: Int) -> Bool {
 
 // Whether these are all the losses of a part, and no others, if `intact` has the numbers of the
 // lines that were found in it. Each of its lines was found or is listed as lost, and each of its
-// records held a line that was found or is counted as damaged.
+// records held a line that was found or is counted once, as damaged or as a repeat.
 pub spec fn Losses.are_of(self, part: Part, intact: [u32]) -> Bool {
-  @damaged_records + intact.size == part.end.record - part.start.record
+  @damaged_records + @repeated_records + intact.size == part.end.record - part.start.record
     and part.start.line <= part.end.line
     and (every number in intact { part.start.line <= number < part.end.line })
     and (every lost in @lines { part.start.line <= lost.first <= lost.last < part.end.line })
@@ -91,6 +96,7 @@ pub spec fn Losses.are_of(self, part: Part, intact: [u32]) -> Bool {
 pub fn Losses.append(edit self, later: Losses) {
   @lines.extend(later.lines)
   @damaged_records += later.damaged_records
+  @repeated_records += later.repeated_records
 }
 
 pub type Scan {
@@ -167,8 +173,8 @@ pub spec fn Scan.is_cut_into(self, parts: [Part]) -> Bool {
     }
 }
 
-// Cuts the scan just after intact records, so a part's first line follows the last one that arrived
-// before it. Every part but the last has at least `min_records`.
+// Cuts the scan just after intact records, so a reader can tell whether its part begins with a
+// repeat. Every part but the last has at least `min_records`.
 pub fn Scan.parts(self, min_records: Size) -> List<Part> {
   require min_records > 0
   claim if succeeds { @is_cut_into(result) }
@@ -237,17 +243,17 @@ pub fn Reader.new(scan: Scan, part: Part, overlap: Size, max_gap: u32) -> Reader
     max_gap,
     batch: Batch.new(scan),
     next: part.start,
-    previous_counter: scan.first_counter +% u32.wrap(part.start.line - 1),
+    previous_counter: scan.first_counter +% u32(max(part.start.line - 1, 0)),
   }
 }
 
-// Moves on to the next intact line, and returns whether there was one.
+// Moves past any damage and repeats to the next intact line, and returns whether there was one.
 pub fn Reader.advance(edit self) -> Bool {
   claim @part == old @part and @overlap == old @overlap and identical(@scan, old @scan)
 
-  // It stops at the first record whose checksum is right, and only there.
-  claim before intact_counter(_) { not (intact_counter returned some(_)) }
-  claim if succeeds { result == (intact_counter returned some(_)) }
+  // It stops at the first record whose checksum is right and whose line is new, and only there.
+  claim before intact_counter(_) { not has_read_other_than(old @next.line - 1, old @scan) }
+  claim if succeeds { result == has_read_other_than(old @next.line - 1, old @scan) }
   claim if succeeds and result {
     (last intact_counter(_) returned some(counter) and @next.line - 1 == @scan.line_number(counter))
       and @next.line > old @next.line
@@ -275,16 +281,24 @@ pub fn Reader.advance(edit self) -> Bool {
     }
 
     @batch.load(@scan, @next.record)
-    if intact_counter(@batch.record(@next.record)) is some(counter) {
-      @pass_intact(counter)
-      return true
+    match intact_counter(@batch.record(@next.record)) {
+      none => @pass_damaged()
+      some(counter) if @is_repeat(counter) => @pass_repeat()
+      some(counter) => {
+        @pass_intact(counter)
+        return true
+      }
     }
-
-    @pass_damaged()
   }
 
   false
 }
+
+spec fn has_read_other_than(line: Int, scan: Scan) -> Bool {
+  any intact_counter returned some(counter) { scan.line_number(counter) != line }
+}
+
+fn Reader.is_repeat(self, counter: u32) -> Bool { @scan.line_number(counter) == @next.line - 1 }
 
 fn Reader.is_in_part(self) -> Bool { @next.record < @part.end.record }
 
@@ -296,6 +310,12 @@ fn Reader.check_end(self, next_line: Size) {
 fn Reader.pass_damaged(edit self) {
   @check_end(@next.line)
   @losses.damaged_records += Int(@is_in_part())
+  @next.record += 1
+}
+
+fn Reader.pass_repeat(edit self) {
+  @check_end(@next.line)
+  @losses.repeated_records += Int(@is_in_part())
   @next.record += 1
 }
 

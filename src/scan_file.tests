@@ -60,8 +60,28 @@ test "damaged records at the ends are counted, and have no line numbers" {
   expect contents(bytes) == Contents { numbers: [0, 1], losses: Losses { damaged_records: 3 } }
 }
 
-test "a counter that repeats, goes back or leaps is refused" {
-  expect contents(small_scan([5, 6, 6])) fails :out_of_order(6, 6)
+test "repeats are passed over and counted, even at the ends and where the counter wraps around" {
+  start = each(0, 5000, (1 << 32) - 1, (1 << 32) - 2)
+  expect contents(small_scan([0, 0, 1, 1, 1, 2, 3, 3].map(line => start + line)), max_gap: 0)
+    == Contents { numbers: [0, 1, 2, 3], losses: Losses { repeated_records: 4 } }
+  expect contents(small_scan([start, start]))
+    == Contents { numbers: [0], losses: Losses { repeated_records: 1 } }
+}
+
+test "a damaged copy of a line is never a repeat, and doesn't lose the line" {
+  var bytes = small_scan([10, 11, 11, 11, 12])
+  bytes[header_size + each(1..4) * small_record_size + 12] ^= 1
+  expect contents(bytes)
+    == Contents { numbers: [0, 1, 2], losses: Losses { damaged_records: 1, repeated_records: 1 } }
+}
+
+test "the last line that a counter can reach may be repeated, but the first can't follow it" {
+  expect contents(small_scan([5, 4, 4]), u32.max_value()).losses.repeated_records == 1
+  expect contents(small_scan([5, 4, 5]), u32.max_value()) fails :out_of_order(4, 5)
+}
+
+test "a counter that goes back or leaps is refused" {
+  expect contents(small_scan([5, 6, 6, 5, 6])) fails :out_of_order(6, 5)
   expect contents(small_scan([5, 8, 7, 9])) fails :out_of_order(8, 7)
   expect contents(small_scan([5, 6, 0, 1])) fails :long_gap(6, 0)
   expect contents(small_scan([5, 107])) fails :long_gap(5, 107)
@@ -118,6 +138,19 @@ test "a scan that's read in parts has the same lines and losses, or the same ref
   expect in_parts == whole
 }
 
+test "a repeat is counted once, wherever the scan is cut" {
+  var bytes = small_scan([0, 0, 1, 2, 2, 2, 2, 4, 4, 5, 5, 5])
+  bytes[header_size + 4 * small_record_size] ^= 1
+  expect contents_by_parts(bytes, each(1..13), each(0..3)) == Contents {
+    numbers: [0, 1, 2, 4, 5],
+    losses: Losses {
+      lines: [LostLines { first: 3, last: 3 }],
+      damaged_records: 1,
+      repeated_records: 6,
+    },
+  }
+}
+
 test "a scan isn't cut where its counter has gone back or leapt ahead" {
   io.save("scan", small_scan([0, 1, 2, each(1, -9, 900), 901]))
   expect open("scan").parts(2).map(part => part.start.line) == [0, 2]
@@ -132,7 +165,7 @@ test "a part whose last record has changed since the scan was cut is refused" {
   if each(true, false) {
     writer.write_at(header_size + small_record_size, "damage")
   } else {
-    writer.write_at(0, small_scan([0, each(1, 3)]))
+    writer.write_at(0, small_scan([0, each(0, 1, 3)]))
   }
 
   expect scan.each_line(first, 0, 9, _ => {}) fails :changed
