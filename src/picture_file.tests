@@ -1,3 +1,4 @@
+import crc
 import sockets { FakeSignals, Signals }
 import system { FakeDisk }
 import server/scenarios { check_all_or_nothing, write_file }
@@ -33,6 +34,40 @@ test "a scan that's assembled in parts has the same picture and report" (
   camera = rig.any_camera(2, 2, Delays { red, green, blue }, 1)
   io.save("tape.scan", rig.troubled_scan(camera, events.first_items(60)))
   expect outcome(camera, 1 + min_records % 9) == outcome(camera, in_one_part)
+}
+
+// Takes the repeats out of a scan, a record at a time, and counts them.
+fn without_repeats(scan: [u8], record_size: Size) -> (List<u8>, Int) {
+  var kept = copy scan[..12], last_counter: u32? = none, repeats = 0
+  for record in scan[12..].chunks(record_size) {
+    is_intact = record.le32(record_size - 4) == crc.crc32(0, record[..record_size - 4])
+    if is_intact and record.le32(0) == last_counter { repeats += 1 } else { kept.extend(record) }
+    if is_intact { last_counter = record.le32(0) }
+  }
+
+  (kept, repeats)
+}
+
+test "repeats change nothing but their own entry, however the scan is cut" (
+  delays: (SmallDelay, SmallDelay, SmallDelay),
+  events: List<u8>,
+  min_records: u8,
+) with Fs, Disk, FileInfo, FileControl = FakeDisk.new(), Signals = FakeSignals.new() {
+  (red, green, blue) = delays
+  camera = rig.any_camera(1, 2, Delays { red, green, blue }, 1)
+  scan = rig.troubled_scan(camera, events.first_items(60))
+  (once, repeats) = without_repeats(scan, 20)
+  io.save("tape.scan", once)
+  (expected_text, expected_picture) = outcome(camera, in_one_part)
+  var entries: List<Text> = expected_text.lines().map(line => "{line}")
+  if repeats > 0 and expected_text.starts_with("picture:") {
+    at = entries.find_where(entry => entry.starts_with("incomplete:")) else entries.size
+    entries.insert(at, "repeated: {repeats} {if repeats == 1 { "record" } else { "records" }}")
+  }
+
+  io.save("tape.scan", scan)
+  (text, drawn) = outcome(camera, 1 + min_records % 9)
+  expect text.lines().join("\n") == entries.join("\n") and drawn == expected_picture
 }
 
 test "the order in which the cores finish doesn't matter"

@@ -7,13 +7,15 @@ import ./rig
 pub type Trouble =
   | lost(first: u8, lines: u8)
   | damaged(line: u8)
+  | repeated(first: u8, lines: u8)
   | bad_sample(output: u8, line: u8, is_second: Bool)
   | steady(output: u8, first: u8, lines: u8)
 
 type Record = intact(List<u8>) | damaged | absent
 
-// What the camera sent on each line. The first and the last are intact.
-pub type Tape { pub readonly camera: Arrangement, lines: List<Record> }
+// What the camera sent on each line. The first and the last are intact. `repeats` has how many
+// more times each line is sent if it's intact, which makes no difference to any frame.
+pub type Tape { pub readonly camera: Arrangement, lines: List<Record>, repeats: List<Int> }
 
 pub fn Tape.of(camera: Arrangement, lines: Int, troubles: [Trouble]) -> Tape {
   outputs = camera.outputs.size
@@ -21,6 +23,7 @@ pub fn Tape.of(camera: Arrangement, lines: Int, troubles: [Trouble]) -> Tape {
     Record.intact(rig.with_test_samples(outputs, rig.read_line(camera, line, rig.noise_tape)))
   })
 
+  var repeats = List.filled(lines, 0)
   for trouble in troubles {
     for line, edit record in records {
       is_inner = 0 < line < lines - 1
@@ -29,6 +32,7 @@ pub fn Tape.of(camera: Arrangement, lines: Int, troubles: [Trouble]) -> Tape {
           record = :absent
         }
         :damaged(at) => if is_inner and line == at % lines { record = :damaged }
+        :repeated(first, count) => if 0 <= line - first % lines < count { repeats[line] += 1 }
         :bad_sample(output, at, is_second) => if line == at % lines
             and edit record is :intact(sent) {
           sent[Int(is_second) * outputs + output % outputs] = 7
@@ -41,14 +45,14 @@ pub fn Tape.of(camera: Arrangement, lines: Int, troubles: [Trouble]) -> Tape {
     }
   }
 
-  Tape { camera, lines: records }
+  Tape { camera, lines: records, repeats }
 }
 
 pub fn Tape.scan(self) -> List<u8> {
   var bytes = rig.scan_header(@camera.outputs.size, @camera.zone_width)
   for line, record in @lines {
     match record {
-      :intact(sent) => bytes.extend(rig.record(line - 20, sent))
+      :intact(sent) => for _ in 0..=@repeats[line] { bytes.extend(rig.record(line - 20, sent)) }
       :damaged => bytes.grow_by(8 + @camera.outputs.size * (2 + @camera.zone_width), 1)
       :absent => {}
     }

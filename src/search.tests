@@ -28,6 +28,33 @@ test "a second pass of the target is refused, whichever batches the two are in" 
   }
 }
 
+// Returns the profile or the refusal.
+fn calibrate_from_lines(lines: [Int], portions: Portions) -> Text {
+  print = rig.picture_of(32, 4, rig.noise_tape)
+  Fs.files["scan"] =
+    rig.scan(small_camera(), lines, (y, x, color) => rig.tape_with(print, y - 2, x, color))
+  calibrate(scan_file.open("scan"), print.rows(), portions).to_profile() catch Refusal(e) { "{e}" }
+}
+
+test "repeats change no profile or refusal, however the work is divided" (
+  repeated: List<u8>,
+  lines_per_part: u8,
+  sums_per_batch: u16,
+) {
+  portions = Portions {
+    samples_per_part: 96 * (1 + Int(lines_per_part) % 6),
+    sums_per_batch: 1 + Int(sums_per_batch) % 1000,
+  }
+
+  whole = rig.lines(0, 12)
+  for lines in [whole, rig.lines(0, 5), rig.lines(0, 8), whole.filter(line => line != 6)] {
+    once = calibrate_from_lines(lines, Portions {})
+    expect (once == small_camera().to_profile()) == (lines == whole)
+    repeats = repeated.first_items(20).map(at => lines[Int(at) % lines.size])
+    expect calibrate_from_lines((lines + repeats).sorted(), portions) == once
+  }
+}
+
 // Each output's fits of 25% or more, on lines and between them.
 fn near_fits(print: picture.Picture, keep: Keep) -> List<List<Fit>> {
   scan = scan_file.open("scan")
