@@ -120,11 +120,8 @@ fn Job.draw_on_cores(self, parts: [Part], file: Draft) -> Findings {
   claim if succeeds { result.part == @scan.whole() }
   claim if succeeds { has_drawn_without_failure() }
 
-  // The last part's size rests on a counter that hasn't been checked, so it only gets a row for
-  // each of its records.
   last = parts[parts.size - 1]
-  rows = min(last.end.line - last.start.line, last.end.record - last.start.record)
-  file.reserve(@offset(last) + max(rows, 0) * @width() * assembly.bytes_per_pixel)
+  file.reserve(@offset(last) + last.max_intact_lines() * @width() * assembly.bytes_per_pixel)
   var writer = file.writer_from(0)
   writer.add(@header())
   writer.flush()

@@ -153,6 +153,12 @@ pub data Cut { record: Size, line: Size }
 // A stretch of a scan that can be read without the rest.
 pub data Part { start: Cut, end: Cut }
 
+// The most lines that can have arrived in it. Repeats add records but no lines, and the last part's
+// end rests on a counter that hasn't been checked.
+pub fn Part.max_intact_lines(self) -> Size {
+  max(min(@end.line - @start.line, @end.record - @start.record), 0)
+}
+
 pub fn Scan.whole(self) -> Part {
   Part { start: Cut { record: 0, line: 0 }, end: Cut { record: @records, line: @lines() } }
 }
@@ -185,9 +191,13 @@ pub fn Scan.parts(self, min_records: Size) -> List<Part> {
     cut = Cut { record: found.record + 1, line: Int(@line_number(found.counter)) + 1 }
     from = cut.record + min_records
 
+    // A reader's overlap is counted in lines, so it would span many parts that were mostly repeats.
+    lines = cut.line - rest.start.line
+    if 2 * lines < min_records { continue }
+
     // The counters before this one haven't been checked yet. If it has gone back or leapt ahead,
     // its line mustn't decide where a part's rows are written.
-    if 0 < cut.line - rest.start.line <= 2 * (cut.record - rest.start.record) {
+    if 0 < lines <= 2 * (cut.record - rest.start.record) {
       parts.push(Part { ..rest, end: cut })
       rest.start = cut
     }

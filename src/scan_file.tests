@@ -156,6 +156,11 @@ test "a scan isn't cut where its counter has gone back or leapt ahead" {
   expect open("scan").parts(2).map(part => part.start.line) == [0, 2]
 }
 
+test "a scan that's mostly repeats isn't cut into parts of a line or two" {
+  io.save("scan", small_scan(List.filled_by(120, record => record / 10)))
+  expect open("scan").parts(10).map(part => part.max_intact_lines()) == [5, 5, 2]
+}
+
 test "a part whose last record has changed since the scan was cut is refused" {
   io.save("scan", small_scan([0, 2, 4, 5]))
   scan = open("scan")

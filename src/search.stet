@@ -228,7 +228,7 @@ fn Search.summarize_where(self, is_wanted: fn(Part) -> Bool) -> List<Summary> {
 
 fn Search.summarize(self, part: Part) -> Summary {
   var adder = Adder.new(@scan.layout, @pattern.strip_widths, part.start.line)
-  adder.summary.reserve(part.end.record - part.start.record)
+  adder.summary.reserve(part.max_intact_lines())
   each_line(@scan, part, samples => adder.add(samples))
   adder.summary
 }
