@@ -127,6 +127,7 @@ for zones, zone_width, delays, lines, height, overlap in [
     (1, 65535, (0, 1, 2), [*range(20), *range(21, 40)], 16, 3),
     (3, 37, (23, 3, 400), [*range(40), *range(200, 300)], 7, 6),
     (1, 2, (0, 65535, 9), range(1_000_000), 1_000_000, 0),
+    (4, 1024, (0, 4, 8), sorted([*range(2000)] * 2 + [899] * 1201), 512, 10),
     (4, 1024, (0, 4, 8), [*range(5000), *range(5002, 12_000)], 2048, 100),
 ]:
     write_inputs(zones, zone_width, delays, lines)

@@ -61,14 +61,16 @@ def calibrate(camera, hundredths=None, lines=range(-10, 100), is_fine=False):
         }
 
 
-def assemble(camera, lines, lost):
+def assemble(camera, lines, lost, repeats=()):
     rng = random.Random(lines)
     tape = [rng.randbytes(3 * camera.width) for _ in range(PERIOD)]
     sent = [camera.send(line, lambda place: tape[place % PERIOD]) for line in range(PERIOD)]
     with open("tape.scan", "wb") as file:
         file.write(camera.header())
-        file.writelines(record(n - 50, sent[n % PERIOD]) for n in range(lines) if n not in lost)
-    run(1 if lost else 0, "assemble tape.scan -p camera.json -o tape.pam")
+        numbers = sorted([*range(lines), *repeats])
+        file.writelines(record(n - 50, sent[n % PERIOD]) for n in numbers if n not in lost)
+    report = run(1 if lost else 0, "assemble tape.scan -p camera.json -o tape.pam")
+    assert (f"repeated: {len(repeats):,} records\n" in report) == bool(repeats), report
 
     places = range(-max(camera.delays), lines)
     with open("tape.pam", "rb") as file:
@@ -110,6 +112,11 @@ for out in ["old.pam", "link.pam", "/dev/null"]:
     assert filecmp.cmp("old.pam", "tape.pam", shallow=False)
     assert os.stat("old.pam").st_mode & 0o777 == 0o640 and os.path.islink("link.pam")
     assert not [name for name in os.listdir() if name.startswith(".old")]
+
+# Every line is sent twice, so parts begin with repeats. One is sent for longer than a part.
+camera = Camera(4, 1024, (0, 4, 8))
+calibrate(camera, lines=sorted([*range(-10, 100)] * 2 + [30] * 301))
+assemble(camera, 3000, set(), [*range(3000)] + [899] * 1201)
 
 # Delays of 3.9 and 7.8, and of 4.35 and 7.65, with a target that begins between two lines.
 calibrate(Camera(4, 1024, (0, 4, 8)), hundredths=(55, 45, 35))
