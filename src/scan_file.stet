@@ -271,6 +271,16 @@ pub fn Reader.advance(edit self) -> Bool {
         == old @intact + if @next.line <= @part.end.line { [u32(@next.line - 1)] } else { [] }
   }
 
+  // A damaged record is never counted as a repeat, nor an intact one as damaged.
+  claim before Reader.pass_repeat(reader) {
+    last intact_counter(_) returned some(counter)
+      and reader.scan.line_number(counter) == reader.next.line - 1
+  }
+
+  claim before Reader.pass_damaged(reader) {
+    reader.next.record == reader.scan.whole_records or last intact_counter(_) returned none
+  }
+
   // It only ends when it's past the overlap or the scan's last line, and has found every loss.
   claim if succeeds and not result {
     @next.line == old @next.line
@@ -318,12 +328,16 @@ fn Reader.check_end(self, next_line: Size) {
 }
 
 fn Reader.pass_damaged(edit self) {
+  claim @losses.repeated_records == old @losses.repeated_records
+
   @check_end(@next.line)
   @losses.damaged_records += Int(@is_in_part())
   @next.record += 1
 }
 
 fn Reader.pass_repeat(edit self) {
+  claim @losses.damaged_records == old @losses.damaged_records
+
   @check_end(@next.line)
   @losses.repeated_records += Int(@is_in_part())
   @next.record += 1
