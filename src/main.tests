@@ -1081,3 +1081,56 @@ test "calibration passes over repeats, and doesn't mention them" with scenarios 
     }
   })
 }
+
+fn stall(scan: Str, counter: Int) -> CommandResult {
+  failure("{scan}: the line counter stays at {counter}, but the samples differ")
+}
+
+// The tape moves on, while the counter stays at `counter` for `stalled` more lines.
+fn stalled_scan(
+  wiring: Arrangement,
+  lines: Int,
+  counter: Int,
+  stalled: Int,
+  tape: fn(Int, Int, camera.Color) -> u8,
+) -> List<u8> {
+  rig.scan_header(wiring.outputs.size, wiring.zone_width) + rig.lines(0, lines).flat_map(line => {
+    sent = rig.with_test_samples(wiring.outputs.size, rig.read_line(wiring, line, tape))
+    rig.record(line - (line - counter).clamp(0, stalled), sent)
+  })
+}
+
+test "a counter that stalls while the tape moves is refused, whichever frames are chosen"
+    with scenarios {
+  (lines, counter, stalled) = each((1000, 400, 300), (9, 7, 1), (23, 15, 3), (5, 0, 4))
+  with_scan([], () => {
+    write_file("tape.scan", stalled_scan(plant_camera(), lines, counter, stalled, rig.noise_tape))
+    expect run_command(assemble_tape) == stall("tape.scan", counter)
+    expect run_command("{frame_tape} --height 4 --rows 0-3 --flawed") == stall("tape.scan", counter)
+    expect stop_rig.names() == ["camera.json", "data", "tape.scan"]
+  })
+}
+
+test "a stall of 10 lines doesn't get a delay of 100 saved as 90" with scenarios {
+  wiring = rig.any_camera(1, 16, Delays { red: 0, green: 100, blue: 200 }, 1)
+  print = target.standard(wiring.layout())
+  scan = stalled_scan(wiring, 280, 80, 10, (y, x, color) => rig.tape_with(print, y - 4, x, color))
+  with_scan([], () => {
+    expect calibrate_from(print, scan) == stall("target.scan", 80)
+  })
+}
+
+test "a repeat has to have the same test samples too, even after a damaged record" with scenarios {
+  with_busy_link([0, 1, 2, 3, 3, 3, 3, 4, 5, 6, 7], () => {
+    var scan = saved("tape.scan")
+    scan[12 + 5 * 26 + 12] ^= 1
+    write_file("tape.scan", scan)
+    expect run_command(assemble_tape) == busy_report(8, "damaged: 1 record\nrepeated: 2 records")
+
+    at = 12 + 6 * 26
+    var sent = copy scan[at + 4..at + 22]
+    sent[5] = 0x90
+    write_file("tape.scan", concat([scan[..at], rig.record(35, sent), scan[at + 26..]]))
+    expect run_command(assemble_tape) == stall("tape.scan", 35)
+  })
+}
