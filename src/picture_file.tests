@@ -36,13 +36,17 @@ test "a scan that's assembled in parts has the same picture and report" (
   expect outcome(camera, 1 + min_records % 9) == outcome(camera, in_one_part)
 }
 
+fn is_intact(record: [u8]) -> Bool {
+  record.le32(record.size - 4) == crc.crc32(0, record[..record.size - 4])
+}
+
 // Takes the repeats out of a scan, a record at a time, and counts them.
 fn without_repeats(scan: [u8], record_size: Size) -> (List<u8>, Int) {
   var kept = copy scan[..12], last_counter: u32? = none, repeats = 0
   for record in scan[12..].chunks(record_size) {
-    is_intact = record.le32(record_size - 4) == crc.crc32(0, record[..record_size - 4])
-    if is_intact and record.le32(0) == last_counter { repeats += 1 } else { kept.extend(record) }
-    if is_intact { last_counter = record.le32(0) }
+    is_repeat = is_intact(record) and record.le32(0) == last_counter
+    if is_repeat { repeats += 1 } else { kept.extend(record) }
+    if is_intact(record) { last_counter = record.le32(0) }
   }
 
   (kept, repeats)
@@ -68,6 +72,61 @@ test "repeats change nothing but their own entry, however the scan is cut" (
   io.save("tape.scan", scan)
   (text, drawn) = outcome(camera, 1 + min_records % 9)
   expect text.lines().join("\n") == entries.join("\n") and drawn == expected_picture
+}
+
+// Flipping these bits of a record leaves its checksum as it was.
+const crc_polynomial: [u8; 5] = [0x41, 0x06, 0x71, 0xdb, 0x01]
+
+data Alteration { record: u8, sample: u8, keeps_checksum: Bool }
+
+// Changes some of a record's 12 samples, and leaves it intact.
+fn alter(edit records: [List<u8>], change: Alteration) {
+  edit record = records[Int(change.record) % records.size]
+  flips = crc_polynomial.first_items(if change.keeps_checksum { 5 } else { 1 })
+  var sent = copy record[4..16]
+  for i, bits in flips { sent[Int(change.sample) % (13 - flips.size) + i] ^= bits }
+  record = rig.record(record.load_le32(0), sent)
+}
+
+test "every sample of every intact record is in the picture, unless the scan is refused" (
+  delays: (SmallDelay, SmallDelay),
+  events: List<u8>,
+  sent_again: List<u8>,
+  changes: List<Alteration>,
+  min_records: u8,
+) with Fs, Disk, FileInfo, FileControl = FakeDisk.new(), Signals = FakeSignals.new() {
+  camera = rig.any_camera(1, 2, Delays { red: 0, green: delays.0, blue: delays.1 }, 1)
+  scan = rig.troubled_scan(camera, concat([[u8(0)], events.first_items(12)]))
+  var records = scan[12..].chunks(20).map(record => copy record)
+  for at in sent_again.first_items(6) {
+    records.insert(Int(at) % records.size, records[Int(at) % records.size])
+  }
+
+  for change in changes.first_items(2) { alter(edit records, change) }
+  io.save("tape.scan", concat([scan[..12], records.flatten()]))
+  (text, drawn) = outcome(camera, 1 + min_records % 9)
+  expect (text, drawn) == outcome(camera, in_one_part)
+
+  intact = records.filter(record => is_intact(record))
+  if not text.starts_with("picture:") {
+    expect not text.contains("stays at") or rig.lines(1, intact.size).any(i => {
+      intact[i][..4] == intact[i - 1][..4]
+        and intact[i] != intact[i - 1]
+        and text.contains("stays at {intact[i].load_le32(0)},")
+    })
+
+    return
+  }
+
+  (_, some(pixels)) = drawn.cut_bytes("ENDHDR\n") else panic("it's a PAM")
+  for record in intact {
+    line = record.load_le32(0) -% intact[0].load_le32(0)
+    expect record[10..16] == rig.read_line(camera, line, (place, column, color) => {
+      pixels[8 * (place + max(delays.0, delays.1)) + 4 * column + Int(color)]
+    })
+
+    expect record[4..10] == rig.with_test_samples(3, []) or text.contains("faulty:")
+  }
 }
 
 test "the order in which the cores finish doesn't matter"
