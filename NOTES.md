@@ -1,10 +1,10 @@
 # Notes
 
 ## Open questions
-- Should a repeat whose samples differ from the first record's be a flaw? For now only its counter is compared, as the ticket says. So if a camera's counter sticks while the tape moves, those records are passed over and the exit code can be 0. Only the `repeated:` line shows it, and `calibrate` doesn't print that.
+None.
 
 ## Rules that must always hold
-1. Assembly only moves pixel values. Every sample of an intact line is in the picture once, unchanged. A line's samples are those of its first intact record.
+1. Assembly only moves pixel values. Every sample of every intact record is in the picture once, unchanged, unless that record is an exact repeat or the scan is refused.
 2. A row's red, green and blue come from the same place on the tape, or the row is marked incomplete.
 3. A lost or damaged line never shifts the rows after it, and is never filled in from its neighbors.
 4. Calibration is refused when the target fits more than one arrangement equally well.
@@ -16,7 +16,7 @@
 10. Each row of a frame is exactly that row of `assemble`'s picture. Unless frames are chosen, every row is in one.
 11. A frame is called flawed exactly when it is, and `--flawed` alone never leaves one out.
 12. A folder of frames is whole or absent, and never replaces anything. A refusal, a failed write or a request to stop leaves nothing behind.
-13. A line that arrives intact twice in a row gives the same picture, frames, profile and exit code as if it had arrived once.
+13. A line that arrives intact twice in a row, with the same samples, gives the same picture, frames, profile and exit code as if it had arrived once.
 14. The report counts every record that was passed over, once.
 
 ## Other rules
@@ -30,7 +30,6 @@
 - A target of one row is usually refused unless it begins on a line. Since gain doesn't matter, it fits both lines equally well.
 - A faulty output doesn't make its rows incomplete.
 - A damaged record before the first intact line or after the last is counted, but gets no rows, since its place on the tape is unknown.
-- A repeat's samples aren't looked at, so a wrong test sample that's only in a repeat isn't a fault.
 - Records have a fixed size, and there's no search for the next one. If bytes are missing from the middle of a file, all the records after them are reported as damaged.
 - Lost lines don't end an output's frozen run, and don't count toward its 64 lines.
 - A scan that's still being written is assembled as far as it went when it was opened.

@@ -1036,15 +1036,19 @@ test "a line that's sent again after a later one is refused" with scenarios {
   })
 }
 
-test "a scan with only repeats is clean, and has each line's first record" with scenarios {
+test "a scan with only repeats is clean, and has each line once" with scenarios {
   with_scan(rig.lines(0, 10), () => {
     once = (run_command(assemble_tape), saved("tape.pam"))
-    var scan = rig.scan_header(6, 16)
+    var scan = rig.scan_header(6, 16), differing = rig.scan_header(6, 16)
     for line in 0..10 {
       samples = rig.read_line(plant_camera(), line, rig.noise_tape)
       sent = rig.with_test_samples(6, samples)
-      scan.extend(rig.record(line, sent) + rig.record(line, sent.reversed()))
+      scan.extend(rig.record(line, sent) + rig.record(line, sent))
+      differing.extend(rig.record(line, sent) + rig.record(line, sent.reversed()))
     }
+
+    write_file("tape.scan", differing)
+    expect run_command(assemble_tape) == stall("tape.scan", 0)
 
     write_file("tape.scan", scan)
     stdout = once.0.stdout.replace("incomplete rows\n", "incomplete rows\nrepeated: 10 records\n")
@@ -1114,7 +1118,10 @@ test "a counter that stalls while the tape moves is refused, whichever frames ar
 test "a stall of 10 lines doesn't get a delay of 100 saved as 90" with scenarios {
   wiring = rig.any_camera(1, 16, Delays { red: 0, green: 100, blue: 200 }, 1)
   print = target.standard(wiring.layout())
-  scan = stalled_scan(wiring, 280, 80, 10, (y, x, color) => rig.tape_with(print, y - 4, x, color))
+  scan = stalled_scan(wiring, 280, 80, 10, (y, x, color) => {
+    rig.tape_with(print, y - 4, x, color) + rig.noise_tape(y, x, color) % 2
+  })
+
   with_scan([], () => {
     expect calibrate_from(print, scan) == stall("target.scan", 80)
   })

@@ -19,6 +19,7 @@ pub type Invalid =
   | impossible_layout(outputs: u16, zone_width: u16)
   | no_intact_line
   | out_of_order(before: u32, after: u32)
+  | stalled(counter: u32)
   | long_gap(before: u32, after: u32)
   | changed
 
@@ -30,6 +31,7 @@ pub Invalid is Shown {
         "no three-color camera has {outputs} outputs of {zone_width} pixels"
       :no_intact_line => "it has no intact line"
       :out_of_order(before, after) => "the line counter goes from {before} to {after}, out of order"
+      :stalled(counter) => "the line counter stays at {counter}, but the samples differ"
       :long_gap(before, after) =>
         "the line counter jumps from {before} to {after}, so the camera may have restarted"
       :changed => "it changed while it was being read"
@@ -124,13 +126,17 @@ pub fn open(path: Path) -> Scan {
 
 pub fn Scan.stat(self) -> io.Stat { @file.stat() }
 
+fn read_record(file: io.File, layout: Layout, index: Size) -> List<u8> {
+  size = record_size(layout)
+  file.read_exact(header_size + index * size, size) else fail Invalid.changed
+}
+
 data Intact { record: Size, counter: u32 }
 
 // Searches the records in the order that `nth` gives.
 fn first_intact(file: io.File, layout: Layout, records: Size, nth: fn(Int) -> Int) -> Intact? {
-  size = record_size(layout)
   for i in 0..records {
-    bytes = file.read_exact(header_size + nth(i) * size, size) else fail Invalid.changed
+    bytes = read_record(file, layout, nth(i))
     if intact_counter(bytes) is some(counter) { return Intact { record: nth(i), counter } }
   }
 
@@ -222,7 +228,7 @@ pub fn Scan.each_line<E>(
 
 // Finds each intact line of a part, in rising order of their numbers, and goes on for at least
 // `overlap` lines after it. `losses` has what was lost from the part itself. It fails if more than
-// `max_gap` lines in a row seem to be lost.
+// `max_gap` lines in a row seem to be lost, or if two different records have the same line.
 pub type Reader {
   pub readonly scan: read Scan,
   pub readonly part: Part,
@@ -230,7 +236,7 @@ pub type Reader {
   max_gap: u32,
   batch: Batch,
   pub readonly next: Cut,
-  previous_counter: u32,
+  previous: Intact,  // the last intact record, once there has been one
   pub readonly losses: Losses = Losses {},
   pub readonly intact: ProofOnly<List<u32>> = proof_only([]),  // the part's own lines so far
 }
@@ -253,7 +259,10 @@ pub fn Reader.new(scan: Scan, part: Part, overlap: Size, max_gap: u32) -> Reader
     max_gap,
     batch: Batch.new(scan),
     next: part.start,
-    previous_counter: scan.first_counter +% u32(max(part.start.line - 1, 0)),
+    previous: Intact {
+      record: max(part.start.record - 1, 0),
+      counter: scan.first_counter +% u32(max(part.start.line - 1, 0)),
+    },
   }
 }
 
@@ -281,6 +290,11 @@ pub fn Reader.advance(edit self) -> Bool {
     reader.next.record == reader.scan.whole_records or last intact_counter(_) returned none
   }
 
+  // A record is only passed over as a repeat once it has been found to be a copy.
+  claim before Reader.pass_repeat(reader) {
+    last Reader.is_copy(compared) returned true and compared.next == reader.next
+  }
+
   // It only ends when it's past the overlap or the scan's last line, and has found every loss.
   claim if succeeds and not result {
     @next.line == old @next.line
@@ -303,7 +317,10 @@ pub fn Reader.advance(edit self) -> Bool {
     @batch.load(@scan, @next.record)
     match intact_counter(@batch.record(@next.record)) {
       none => @pass_damaged()
-      some(counter) if @is_repeat(counter) => @pass_repeat()
+      some(counter) if @is_same_line(counter) => {
+        if not @is_copy() { fail Invalid.stalled(counter) }
+        @pass_repeat()
+      }
       some(counter) => {
         @pass_intact(counter)
         return true
@@ -318,7 +335,15 @@ spec fn has_read_other_than(line: Int, scan: Scan) -> Bool {
   any intact_counter returned some(counter) { scan.line_number(counter) != line }
 }
 
-fn Reader.is_repeat(self, counter: u32) -> Bool { @scan.line_number(counter) == @next.line - 1 }
+fn Reader.is_same_line(self, counter: u32) -> Bool { @scan.line_number(counter) == @next.line - 1 }
+
+// Whether the next record has every byte of the last intact one. Equal checksums wouldn't show
+// that.
+fn Reader.is_copy(self) -> Bool {
+  record = @batch.record(@next.record)
+  if @batch.has(@previous.record) { return record == @batch.record(@previous.record) }
+  record == read_record(@scan.file, @scan.layout, @previous.record)
+}
 
 fn Reader.is_in_part(self) -> Bool { @next.record < @part.end.record }
 
@@ -340,20 +365,21 @@ fn Reader.pass_repeat(edit self) {
 
   @check_end(@next.line)
   @losses.repeated_records += Int(@is_in_part())
+  @previous.record = @next.record
   @next.record += 1
 }
 
 fn Reader.pass_intact(edit self, counter: u32) {
   number = @scan.line_number(counter)
-  if number < @next.line { fail Invalid.out_of_order(@previous_counter, counter) }
-  if number - @next.line > @max_gap { fail Invalid.long_gap(@previous_counter, counter) }
+  if number < @next.line { fail Invalid.out_of_order(@previous.counter, counter) }
+  if number - @next.line > @max_gap { fail Invalid.long_gap(@previous.counter, counter) }
   @check_end(Int(number) + 1)
   if number > @next.line and @is_in_part() {
     @losses.lines.push(LostLines { first: u32(@next.line), last: number - 1 })
   }
 
+  @previous = Intact { record: @next.record, counter }
   @next = Cut { record: @next.record + 1, line: Int(number) + 1 }
-  @previous_counter = counter
   @intact = proof_only(if number < @part.end.line { @intact + [number] } else { @intact })
 }
 
@@ -394,9 +420,11 @@ fn Batch.new(scan: Scan) -> Batch {
   Batch { record_size: size, bytes: List.filled(records * size, u8(0)) }
 }
 
+fn Batch.has(self, index: Size) -> Bool { @first <= index < @end }
+
 // Reads on from a record, unless it's here already.
 fn Batch.load(edit self, scan: Scan, index: Size) {
-  if @first <= index < @end { return }
+  if @has(index) { return }
   count = min(@bytes.size / @record_size, scan.whole_records - index)
   edit bytes = @bytes[..count * @record_size]
   if scan.file.read_at(header_size + index * @record_size, edit bytes) < bytes.size {

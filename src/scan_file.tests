@@ -151,6 +151,15 @@ test "a repeat is counted once, wherever the scan is cut" {
   }
 }
 
+test "a repeat is compared with a record from an earlier read, or an earlier part" {
+  var sent = rig.with_test_samples(3, List.filled(3 * 30_000, u8(9)))
+  start = rig.scan_header(3, 30_000) + [7, 8, 8].flat_map(counter => rig.record(counter, sent))
+  min_records = each(2, 3, 9)
+  expect contents_by_parts(start + rig.record(8, sent), min_records, 0).losses.repeated_records == 2
+  sent[each(0, sent.size - 1)] = 0
+  expect contents_by_parts(start + rig.record(8, sent), min_records, 0) fails :stalled(8)
+}
+
 test "a scan isn't cut where its counter has gone back or leapt ahead" {
   io.save("scan", small_scan([0, 1, 2, each(1, -9, 900), 901]))
   expect open("scan").parts(2).map(part => part.start.line) == [0, 2]
