@@ -298,8 +298,8 @@ fn on_gray_tape(print: picture.Picture, row: Int, column: Int, color: camera.Col
   if 0 <= row < print.height { print.value(column, row, color) } else { 80 }
 }
 
-// Returns a scan whose test samples are letters. Each of `outputs` is a color, a zone and a
-// direction. `seen` gives a color's sample on a line, at a column.
+// Each of `outputs` is a color, a zone and a direction. `seen` gives a color's sample on a line, at
+// a column.
 fn scan_by(
   outputs: [(camera.Color, Int, camera.Direction)],
   zone_width: Int,
@@ -315,7 +315,7 @@ fn scan_by(
   var scan = rig.scan_header(outputs.size, zone_width)
   for line in 0..lines {
     samples = rig.read_line(wiring, line, seen)
-    scan.extend(rig.record(32 + line, concat(["Ua".repeat(outputs.size), samples])))
+    scan.extend(rig.record(32 + line, rig.with_test_samples(outputs.size, samples)))
   }
 
   scan
@@ -334,8 +334,26 @@ fn calibrate_between_lines(
   }))
 }
 
-// A refusal has to keep the old profile, and otherwise it has to save what it prints.
+// This also tries the scan with letters for its second test samples. Any other refusal has to come
+// first, and otherwise every output has to be named.
 fn calibrate_from(print: picture.Picture, scan: [u8]) -> CommandResult {
+  outputs = Int(scan.load_le16(8))
+  lettered = spoiled(scan, (_, edit sent) => for at in outputs..2 * outputs { sent[at] = 'a' })
+  (outcome, faulty) = (calibrate_once(print, scan), calibrate_once(print, lettered))
+  if outcome.exit_code == 0 {
+    expect faulty.exit_code == 3 and faulty.stdout == ""
+    for entry in outcome.stdout.lines()[1..] {
+      expect faulty.stderr.contains("{entry.cut_text(" runs").0} has bits 1,3,7 stuck low")
+    }
+  } else {
+    expect faulty == outcome
+  }
+
+  outcome
+}
+
+// A refusal has to keep the old profile, and otherwise it has to save what it prints.
+fn calibrate_once(print: picture.Picture, scan: [u8]) -> CommandResult {
   write_file("target.ppm", print.to_ppm())
   write_file("target.scan", scan)
   write_file("camera.json", "old")
@@ -1139,5 +1157,48 @@ test "a repeat has to have the same test samples too, even after a damaged recor
     sent[5] = 0x90
     write_file("tape.scan", concat([scan[..at], rig.record(35, sent), scan[at + 26..]]))
     expect run_command(assemble_tape) == stall("tape.scan", 35)
+  })
+}
+
+const three_outputs: List<(camera.Color, Int, camera.Direction)> = [
+  (:red, 0, :forward),
+  (:green, 0, :forward),
+  (:blue, 0, :forward),
+]
+
+// Returns the scan with what's sent on each line changed by `spoil`, and its records still intact.
+fn spoiled(scan: [u8], spoil: fn(Int, edit [u8])) -> List<u8> {
+  size = 8 + Int(scan.load_le16(8)) * (2 + scan.load_le16(10))
+  var bytes = copy scan[..12]
+  for record in scan[12..].chunks(size) {
+    var sent = copy record[4..size - 4]
+    spoil(record.load_le32(0) - scan.load_le32(12), edit sent)
+    bytes.extend(rig.record(record.load_le32(0), sent))
+  }
+
+  bytes
+}
+
+test "a stuck bit doesn't get a delay of 4 saved as 5" with scenarios {
+  print = target.standard(Layout { zones: 1, zone_width: 2048 })
+  sound = scan_by(three_outputs, 2048, 84, (y, x, color) => {
+    rig.blend(100 * y - [430, 830, 1230][Int(color)], row => rig.tape_with(print, row, x, color))
+  })
+
+  scan = spoiled(sound, (_, edit sent) => for at in 1..sent.size by 3 { sent[at] |= 0x80 })
+  with_scan([], () => {
+    expect calibrate_once(print, scan)
+      == refusal("output 1 (green, columns 0-2047) has bit 7 stuck high on lines 0-83")
+  })
+}
+
+test "one wrong test sample is refused, even on the last line" with scenarios {
+  print = rig.picture_of(16, 12, rig.noise_tape)
+  sound = scan_by(three_outputs, 16, 30, (y, x, color) => on_gray_tape(print, y - 3, x, color))
+  scan = spoiled(sound, (line, edit sent) => if line == 29 { sent[2] = 0xf1 })
+  with_scan([], () => {
+    expect calibrate_once(print, scan) == refusal(
+      "output 2 (blue, columns 0-15) has bit 2 stuck low and bits 5,7 stuck high on line 29"
+    )
   })
 }
