@@ -1,7 +1,9 @@
 import io
 import random
+import sockets { FakeSignals, Signals }
 import system { FakeDisk }
 import ./camera { Color, Delays, Layout, Route }
+import ./picture_file
 import ./rig
 import ./target
 
@@ -52,6 +54,44 @@ test "repeats change no profile or refusal, however the work is divided" (
     expect (once == small_camera().to_profile()) == (lines == whole)
     repeats = repeated.first_items(20).map(at => lines[Int(at) % lines.size])
     expect calibrate_from_lines((lines + repeats).sorted(), portions) == once
+  }
+}
+
+data Glitch { line: u8, test_sample: u8, bits: u8 }
+
+// The tape is so plain that assembly finds every output frozen, which mustn't count.
+test "a good scan is refused just when a test sample is wrong, for all that assembly reports" (
+  glitches: List<Glitch>,
+  lines_per_part: u8,
+  sums_per_batch: u16,
+) with Signals = FakeSignals.new() {
+  (wiring, print) = (small_camera(), rig.picture_of(32, 4, rig.noise_tape))
+  var sent = List.filled_by(80, line => {
+    samples = rig.read_line(wiring, line, (y, x, color) => rig.tape_with(print, y - 2, x, color))
+    rig.with_test_samples(3, samples)
+  })
+
+  for glitch in glitches {
+    sent[glitch.line % 80][glitch.test_sample % 6] ^= glitch.bits
+  }
+
+  Fs.files["scan"] =
+    rig.scan_header(3, 32) + rig.lines(0, 80).flat_map(line => rig.record(line, sent[line]))
+  scan = scan_file.open("scan")
+  assembled = picture_file.save(scan, wiring, "picture", 0).text(wiring)
+  expect assembled.count("is frozen") == 3
+  entries = assembled.lines().filter(entry => entry.contains("has bit"))
+
+  portions = Portions {
+    samples_per_part: 96 * (1 + Int(lines_per_part) % 30),
+    sums_per_batch: 1 + Int(sums_per_batch),
+  }
+
+  outcome = calibrate(scan, print.rows(), portions).to_profile() catch Refusal(e) { "{e}" }
+  if sent.all(line => line.starts_with(rig.with_test_samples(3, []))) {
+    expect outcome == wiring.to_profile()
+  } else {
+    expect outcome == entries.map(entry => entry.trim_prefix("faulty: ")).join("; ")
   }
 }
 
