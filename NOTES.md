@@ -18,6 +18,7 @@ None.
 12. A folder of frames is whole or absent, and never replaces anything. A refusal, a failed write or a request to stop leaves nothing behind.
 13. A line that arrives intact twice in a row, with the same samples, gives the same picture, frames, profile and exit code as if it had arrived once.
 14. The report counts every record that was passed over, once.
+15. No profile is saved from a scan with a wrong test sample on an intact line.
 
 ## Other rules
 - Each output has to be placed by its own samples. A target that would only settle an output by elimination is refused.
@@ -25,7 +26,7 @@ None.
 - If several delays are too near halfway, the refusal names them all.
 - A scan is too noisy if, in any zone, halfway between two lines is within about 4.2 standard errors of the measured delay.
 - Once every output has a fit, clipping both ways is refused before anything else, and by that output's color. Its samples are counted on the lines nearest to the target's rows.
-- The checks for cut-off passes and other distortion come last, so any other refusal is given first.
+- The checks for cut-off passes, other distortion and wrong test samples come last, in that order, so any other refusal is given first.
 - Another pass goes unseen if less than about a quarter of it is in the scan. That only matters when a delay is nearly as long as the target, or longer.
 - A target of one row is usually refused unless it begins on a line. Since gain doesn't matter, it fits both lines equally well.
 - A faulty output doesn't make its rows incomplete.

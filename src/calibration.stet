@@ -56,6 +56,7 @@ pub type Refusal =
   | too_noisy(Color)
   | distorted(Color)
   | delay_too_long
+  | faulty_outputs(descriptions: List<Text>)
 
 pub Refusal is Shown {
   fn text(self) -> Text {
@@ -79,6 +80,7 @@ pub Refusal is Shown {
         "the scan is too noisy to tell the {color.name} delay to the nearest line"
       :distorted(color) => "the scan is too distorted to tell the {color.name} delay to the nearest line: check that nothing is clipped, and that the tape before and after the target is plain"
       :delay_too_long => "two colors saw the target more than 65,535 lines apart"
+      :faulty_outputs(descriptions) => descriptions.join("; ")
     }
   }
 }

@@ -254,3 +254,63 @@ pub fn Monitor.finish(self) -> List<FaultyOutput> {
 
   found
 }
+
+// Watches only the test samples, for a scan whose plain tape could look frozen.
+pub type BitMonitor {
+  watches: List<Watch>,
+  pub readonly seen: ProofOnly<List<Seen>> = proof_only([]),
+}
+  claim every output, watch in @watches {
+    (watch.bad_bits is not none) == has_bad_bits(@seen, output, @watches.size)
+  }
+
+pub fn BitMonitor.new(layout: Layout) -> BitMonitor {
+  BitMonitor { watches: List.filled_by(layout.outputs(), _ => Watch {}) }
+}
+
+pub fn BitMonitor.see(edit self, line: Line) {
+  claim @seen == old @seen + [seen_of(line)]
+
+  (sent, outputs) = (line.test_samples, @watches.size)
+  spec seen = @seen + [seen_of(line)]
+  for output, edit watch in @watches {
+    watch.see_test_samples(sent[output], sent[outputs + output], line.number)
+  }
+
+  @seen = proof_only(seen)
+}
+
+// Takes in what another monitor saw of the lines that came next.
+pub fn BitMonitor.append(edit self, later: BitMonitor) {
+  require later.watches.size == @watches.size
+  claim @seen == old @seen + later.seen
+
+  spec seen = @seen + later.seen
+  for output, edit watch in @watches {
+    if later.watches[output].bad_bits is some(bits) { watch.add_bad_bits(bits) }
+  }
+
+  @seen = proof_only(seen)
+}
+
+// Whether an output sent a wrong test sample on any line that it has seen.
+pub spec fn BitMonitor.is_faulty(self, output: Int) -> Bool {
+  0 <= output < @watches.size and has_bad_bits(@seen, output, @watches.size)
+}
+
+pub fn BitMonitor.finish(self) -> List<FaultyOutput> {
+  claim every output: Int {
+    @is_faulty(output) == any faulty in result { faulty.output == output }
+  }
+
+  var found = List<FaultyOutput>()
+  for output, watch in @watches {
+    invariant every i: Int {
+      (i < output and @is_faulty(i)) == any faulty in found { faulty.output == i }
+    }
+
+    if watch.bad_bits is some(bits) { found.push(FaultyOutput { output, fault: :bad_bits(bits) }) }
+  }
+
+  found
+}

@@ -40,7 +40,7 @@ fn Recording.with_scan<T: Owned>(
 }
 
 fn Recording.winners(self, print: Picture) -> List<Fit> {
-  @with_scan((scan, portions) => search.Search.new(scan, print.rows(), portions).winners())
+  @with_scan((scan, portions) => search.Search.new(scan, print.rows(), portions).winners().0)
 }
 
 fn Recording.plain_winners(self, print: Picture) -> List<Fit> {

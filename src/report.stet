@@ -76,7 +76,11 @@ fn frame_entry(frame: Frame) -> Text {
 }
 
 fn fault_entry(faulty: FaultyOutput, arrangement: Arrangement) -> Text {
-  "faulty: {describe_output(faulty.output, arrangement)} {describe_fault(faulty.fault)}\n"
+  "faulty: {faulty_output(faulty, arrangement)}\n"
+}
+
+pub fn faulty_output(faulty: FaultyOutput, arrangement: Arrangement) -> Text {
+  "{describe_output(faulty.output, arrangement)} {describe_fault(faulty.fault)}"
 }
 
 fn loss_entry(lost: LostLines) -> Text { "lost: {span("line", lost.first, lost.last)}\n" }

@@ -5,9 +5,11 @@ import parallel
 import ./calibration { Fit, Refusal, nearest_line, one_line }
 import ./camera { Arrangement }
 import ./clipping { Extremes }
+import ./faults { BitMonitor }
 import ./matching { Fits, Stretch, lines_around }
 import ./picture { Rows }
-import ./scan_file { Part, Scan }
+import ./report
+import ./scan_file { Line, Part, Scan }
 import ./strips { Adder, Summary }
 import ./survey { Keep, Survey }
 import ./template { Pattern }
@@ -19,7 +21,7 @@ pub data Portions { samples_per_part: Size = 1 << 20, sums_per_batch: Size = 4 <
 pub fn calibrate(scan: Scan, target: Rows, portions: Portions = Portions {}) -> Arrangement {
   // An arrangement is made of the search's winners, and only once they've passed every check.
   claim if succeeds {
-    last Search.winners returned picked
+    last Search.winners returned (picked, _)
       and clipping.check(_, picked, _) returned _
       and calibration.combine(picked, _) returned result
       and calibration.check_undistorted(picked, _, _) returned _
@@ -28,13 +30,27 @@ pub fn calibrate(scan: Scan, target: Rows, portions: Portions = Portions {}) -> 
       }
   }
 
+  // And never if a test sample was wrong, on any line that the search watched.
+  claim if succeeds {
+    last Search.winners returned (_, watched)
+      and every output: Int { not watched.is_faulty(output) }
+  }
+
   search = Search.new(scan, target, portions)
-  winners = search.winners()
+  (winners, monitor) = search.winners()
   search.check_clipping(winners)  // This comes first, since clipped starts can seem to be anywhere.
   arrangement = calibration.combine(winners, scan.layout.zone_width)
   search.check_ends(winners)
   search.check_distortion(winners)
+  check_test_samples(monitor, arrangement)
   arrangement
+}
+
+// A stuck bit changes an output's pixels too, which can move its start.
+fn check_test_samples(monitor: BitMonitor, arrangement: Arrangement) {
+  found = monitor.finish()
+  if found.is_empty() { return }
+  fail Refusal.faulty_outputs(found.map(faulty => report.faulty_output(faulty, arrangement)))
 }
 
 pub type Search { scan: read Scan, pattern: Pattern, parts: List<Part>, sums_per_batch: Size }
@@ -53,33 +69,35 @@ pub fn Search.new(scan: Scan, target: Rows, portions: Portions) -> Search {
   }
 }
 
-// Returns the fit that's picked for each output.
-pub fn Search.winners(self) -> List<Fit> {
+// Returns the fit that's picked for each output, and a monitor that has seen the whole scan.
+pub fn Search.winners(self) -> (List<Fit>, BitMonitor) {
   // Each output in turn is judged on all that a search found for it.
   claim before Fits.winner(fits, output, _, _) {
     output == Fits.winner.calls.size
-      and any Search.fits(_, _, asked) returned all {
+      and any Search.fits(_, _, asked) returned (all, _) {
         any i in 0..min(asked.size, all.size) { asked[i] == output and fits == all[i] }
       }
   }
 
   claim if succeeds {
-    result.size == @scan.layout.outputs()
-      and every Fits.winner(_, output, _, _) returned winner { result.get(output) == winner }
+    result.0.size == @scan.layout.outputs()
+      and every Fits.winner(_, output, _, _) returned winner { result.0.get(output) == winner }
   }
 
   // Every winner is checked for a second pass.
   claim if succeeds {
-    every winner in result { calibration.check_same_pass(winner, _, result, _) returned _ }
+    every winner in result.0 {
+      calibration.check_same_pass(winner, _, result.0, _) returned _
+    }
   }
 
   var found = List<Fit>()
-  near_fits = @fits(:near_starts, List.filled_by(@scan.layout.outputs(), i => i))
+  (near_fits, monitor) = @fits(:near_starts, List.filled_by(@scan.layout.outputs(), i => i))
   for output, near in near_fits {
     invariant found.size == output and Fits.winner.calls.size == output
 
     // An output with no near fit is about to be refused, and its best score may be anywhere.
-    fits = if near.has_near() { near } else { @fits(:all_starts, [output])[0] }
+    fits = if near.has_near() { near } else { @fits(:all_starts, [output]).0[0] }
     found.push(fits.winner(output, @pattern, @scan.lines() - @pattern.height))
   }
 
@@ -87,22 +105,24 @@ pub fn Search.winners(self) -> List<Fit> {
     calibration.check_same_pass(found[output], near.guesses(), found, @pattern.height)
   }
 
-  found
+  (found, monitor)
 }
 
-// Returns the fits of each of these outputs.
-fn Search.fits(self, keep: Keep, outputs: [Size]) -> List<Fits> {
+// Returns the fits of each of these outputs. It watches the test samples as it goes, since reading
+// the scan again would take nearly as long as the search.
+fn Search.fits(self, keep: Keep, outputs: [Size]) -> (List<Fits>, BitMonitor) {
   // It goes through the whole scan, and has what's found in every stretch that the survey kept.
   claim if succeeds {
-    result.size == outputs.size
+    result.0.size == outputs.size
       and last Survey.is_done returned true
       and every Survey.take_stretches returned stretches {
-        has_fits_in(result, stretches, outputs, @pattern)
+        has_fits_in(result.0, stretches, outputs, @pattern)
       }
   }
 
   var fits = List.filled(outputs.size, Fits {})
   var survey = Survey.new(keep, @scan.layout, @scan.lines(), @pattern)
+  var monitor = BitMonitor.new(@scan.layout)
   sums_per_part = @parts[0].end.record * @scan.layout.outputs() * @pattern.strip_widths.size
   for batch in @parts.chunks(@sums_per_batch.ceil_div(sums_per_part)) {
     invariant fits.size == outputs.size
@@ -110,18 +130,21 @@ fn Search.fits(self, keep: Keep, outputs: [Size]) -> List<Fits> {
         has_fits_in(fits, stretches, outputs, @pattern)
       }
 
-    survey = cores.fold(
+    (survey, monitor) = cores.fold(
       batch,
       :in_order,
-      survey,
-      part => @summarize(part),
-      (edit seen, take lines) => seen.add(lines),
+      (survey, monitor),
+      part => @read(part),
+      (edit seen, take later) => {
+        seen.0.add(later.lines)
+        seen.1.append(later.monitor)
+      },
     )
     add_fits(edit fits, survey.take_stretches(), outputs, @pattern)
   }
 
   if not survey.is_done() { panic("the survey has had every line") }
-  fits
+  (fits, monitor)
 }
 
 spec fn has_fits_in(fits: [Fits], stretches: [Stretch], outputs: [Size], pattern: Pattern) -> Bool {
@@ -172,10 +195,8 @@ fn Search.check_clipping(self, winners: [Fit]) {
       continue
     }
 
-    var line = part.start.line
-    each_line(@scan, part, samples => {
-      clipping.count(edit counts, line, samples, starts, @pattern.height)
-      line += 1
+    each_line(@scan, part, line => {
+      clipping.count(edit counts, line.number, line.samples, starts, @pattern.height)
     })
   }
 
@@ -223,14 +244,21 @@ fn Search.check_distortion(self, winners: [Fit]) {
 }
 
 fn Search.summarize_where(self, is_wanted: fn(Part) -> Bool) -> List<Summary> {
-  cores.map(@parts.filter(is_wanted), part => @summarize(part))
+  cores.map(@parts.filter(is_wanted), part => @read(part).lines)
 }
 
-fn Search.summarize(self, part: Part) -> Summary {
+data Reading { lines: Summary, monitor: BitMonitor }
+
+fn Search.read(self, part: Part) -> Reading {
   var adder = Adder.new(@scan.layout, @pattern.strip_widths, part.start.line)
   adder.summary.reserve(part.max_intact_lines())
-  each_line(@scan, part, samples => adder.add(samples))
-  adder.summary
+  var monitor = BitMonitor.new(@scan.layout)
+  each_line(@scan, part, line => {
+    adder.add(line.samples)
+    monitor.see(line)
+  })
+
+  Reading { lines: adder.summary, monitor }
 }
 
 fn pattern_for(scan: Scan, target: Rows) -> Pattern {
@@ -240,11 +268,11 @@ fn pattern_for(scan: Scan, target: Rows) -> Pattern {
 }
 
 // With part of the target missing, a look-alike could win, so a gap of any length is a refusal.
-fn each_line(scan: Scan, part: Part, visit: fn([u8])) {
+fn each_line(scan: Scan, part: Part, visit: fn(Line)) {
   var expected = part.start.line
   _ = scan.each_line(part, 0, u32.max_value(), line => {
     if line.number != expected { fail Refusal.lost_line(expected) }
-    if line.number < part.end.line { visit(line.samples) }
+    if line.number < part.end.line { visit(line) }
     expected += 1
   })
 }

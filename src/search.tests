@@ -100,7 +100,7 @@ fn near_fits(print: picture.Picture, keep: Keep) -> List<List<Fit>> {
   scan = scan_file.open("scan")
   pattern = pattern_for(scan, print.rows())
   search = Search { scan, pattern, parts: scan.parts(7), sums_per_batch: 200 }
-  search.fits(keep, [0, 1, 2]).map(fits => {
+  search.fits(keep, [0, 1, 2]).0.map(fits => {
     (
       fits.on_lines.filter(fit => fit.score >= 2500) + fits.between.map(found => found.fit)
     ).sorted_by(fit => (fit.start, Int(fit.route.color), Int(fit.route.direction)))

@@ -134,3 +134,12 @@ with open("target.scan", "wb") as file:
     file.write(camera.header())
     file.writelines(record(n, line) for n, line in enumerate(sent + [sent[0]] * 1000 + sent))
 assert "is ambiguous" in run(3, "calibrate target.scan -t target.ppm -o camera.json")
+
+# Every output with a wrong test sample is named, however long that makes the message.
+camera = Camera(100, 16, (0, 4, 8))
+calibrate(camera)
+tape = target_tape("target.ppm", camera.width)
+with open("target.scan", "ab") as file:
+    file.write(record(100, b"\x54" * 300 + camera.send(100, tape)[300:]))
+refusal = run(3, "calibrate target.scan -t target.ppm -o camera.json")
+assert refusal.count("has bit 0 stuck low on line 110") == 300, refusal
