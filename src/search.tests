@@ -402,3 +402,31 @@ test "whatever the tape's pattern, an accepted delay is the line nearest to the 
     }
   }
 }
+
+// Returns none if the scan is refused. `respond` gives what the camera sends for a brightness.
+fn delays_on_plain_tape(
+  print: picture.Picture,
+  tape: u8,
+  starts: [Int; 3],
+  respond: fn(Int) -> Int,
+) -> Delays? {
+  delays_from(print, print.height + 20, (y, x, color) => {
+    seen = rig.blend(100 * y - starts[Int(color)], row => {
+      if 0 <= row < print.height { print.value(x, row, color) } else { tape }
+    })
+
+    u8(respond(seen).clamp(0, 255))
+  }) catch Refusal(_) {
+    return none
+  }
+}
+
+test "a row and then a plain dark one don't get a delay of 4.2 saved as 5" {
+  standard = standard_target()
+  print =
+    rig.picture_of(32, 2, (y, x, color) => if y == 0 { standard.value(x, 0, color) } else { 32 })
+  for start in 400..500 {
+    found = delays_on_plain_tape(print, 20, [start, start + 420, start + 800], v => v) else continue
+    expect found == Delays { red: 0, green: 4, blue: 8 }
+  }
+}
