@@ -430,3 +430,45 @@ test "a row and then a plain dark one don't get a delay of 4.2 saved as 5" {
     expect found == Delays { red: 0, green: 4, blue: 8 }
   }
 }
+
+// A target of up to four bands, each of up to `max_rows` rows that are alike. Some bands are plain.
+fn banded_target(edit rng: random.Rng, max_rows: Int) -> picture.Picture {
+  var pixels = List<u8>()
+  bands = 1 + rng.below(4)
+  patterned = rng.below(bands)
+  for band in 0..bands {
+    (place, level) = (rng.below(10_000), u8([32, 128, 224][rng.below(3)]))
+    is_plain = band != patterned and rng.below(2) == 0
+    pixels.extend(
+      rig.picture_of(32, 1 + rng.below(max_rows), (_, x, color) => {
+        if is_plain { level } else { cell(place, x, color) }
+      }).pixels
+    )
+  }
+
+  picture.Picture { width: 32, height: pixels.size / 96, pixels }
+}
+
+// Wrong delays are rare among these, so it takes more cases than a generated test would get.
+fn check_banded_targets(max_rows: Int, exposure: fn(edit random.Rng) -> Exposure) {
+  var rng = random.new(each(0..10)), accepted = 0
+  for _ in 0..12 {
+    print = banded_target(edit rng, max_rows)
+    tape = u8([20, 128, 235, rng.below(256)][rng.below(4)])
+    Exposure { tenths, pivot } = exposure(edit rng)
+    for green in 800..900 by 10 {
+      red = 400 + rng.below(100)
+      starts = [red, green + rng.below(10), red + 800]
+      found = delays_on_plain_tape(print, tape, starts, v => pivot + (v - pivot) * tenths / 10)
+      expect are_nearest(found else continue, starts)
+      accepted += 1
+    }
+  }
+
+  expect accepted > 0
+}
+
+test "however short or plain the target, an accepted delay is the line nearest to the true one" {
+  set_time_limit(120s)
+  check_banded_targets(each(1, 3), _ => Exposure { tenths: 10 })
+}
