@@ -2,14 +2,18 @@
 // may be off where that isn't so. Unlike noise, such a flaw doesn't average out over a wide zone.
 part of matching
 
+// `in_all` also has the target's own share, which a better scan wouldn't take away.
+pub data Distortion { from_scan: Time, in_all: Time }
+
 // `lines` has those that the winner covers, and `lines_around` more on each side if the scan does.
-pub fn distortion(lines: Summary, output: Size, winner: Fit, pattern: Pattern) -> Time {
+pub fn distortion(lines: Summary, output: Size, winner: Fit, pattern: Pattern) -> Distortion {
   stream = Stream.of(lines, output, pattern.strip_widths)
   template = pattern.template_for(winner.route)
   (line, part) = (winner.start / one_line, F64(winner.start % one_line) / F64(one_line))
   pull = pull_of_bend(bend(stream, template, line, part), part)
     + pull_of_tape(stream, template, line, part)
-  to_time(min(pull, 1.0))
+  spill = pull_of_spill(stream, template, winner.start)
+  Distortion { from_scan: to_time(min(pull, 1.0)), in_all: to_time(min(pull + spill, 1.0)) }
 }
 
 // Once clipping has pushed one kind of edge all the way to a line, the start may be off by the
@@ -93,4 +97,35 @@ fn mimicry(tape: [Sum], widths: [u8], row: [F64]) -> F64 {
   }
 
   max(sum.abs(), standard_errors * squares.sqrt())
+}
+
+// A fit is scored on as many lines as the target has rows, so it misses what spills onto the lines
+// beyond. If the target is measured by its ends, a whole line can then win in place of the true
+// start. This measures again with those lines too, and returns how far away that puts the start.
+fn pull_of_spill(stream: Stream, template: Template, start: Time) -> F64 {
+  if not template.is_measured_by_ends() { return 0.0 }
+  line = calibration.nearest_line(start)
+  [before, on, after] = arrays.map([-1, 0, 1], step => stream.overlap(template, line + step))
+  [same, next, second] = arrays.map([0, 1, 2], apart => template.overlap(apart, stream.widths))
+
+  // A start that's `part` of a line later makes `after - before` that much of `same - second`, and
+  // takes that much of `same - next` from `on`. Both are times the gain.
+  shift = (after - before) / (same - second)
+  gain = (on + shift.abs() * (same - next)) / same
+  if gain > 0.0 {
+    (F64(line) + shift / gain - F64(start) / F64(one_line)).abs()
+  } else {
+    1.0
+  }
+}
+
+// How much of each row's pattern is on its line, if the first row is on this one. The lines'
+// brightness drops out, so plain tape adds nothing.
+fn Stream.overlap(self, template: Template, first: Int) -> F64 {
+  var sum = 0.0
+  for line in max(first, @first)..min(first + template.height, @end) {
+    sum += template.covariance(@lines(line, 1), on_line + line - first, 1)
+  }
+
+  sum
 }

@@ -1202,3 +1202,31 @@ test "one wrong test sample is refused, even on the last line" with scenarios {
     )
   })
 }
+
+// A camera with three outputs scans a target on plain tape, and sends `respond` of each brightness.
+fn calibrate_on_tape(
+  print: picture.Picture,
+  tape: u8,
+  starts: [Int; 3],
+  respond: fn(Int) -> Int,
+) -> CommandResult {
+  calibrate_from(print, scan_by(three_outputs, print.width, print.height + 20, (y, x, color) => {
+    u8(respond(rig.blend(100 * y - starts[Int(color)], row => {
+      if 0 <= row < print.height { print.value(x, row, color) } else { tape }
+    })))
+  }))
+}
+
+test "a target that's too short for its scan is told what to use" with scenarios {
+  standard = target.standard(Layout { zones: 1, zone_width: 2048 })
+  print =
+    rig.picture_of(2048, 2, (y, x, color) => if y == 0 { standard.value(x, 0, color) } else { 32 })
+  with_scan([], () => {
+    expect calibrate_on_tape(print, 20, [430, 850, 1230], v => v) == refusal(
+      "the target has too few different rows to tell the green delay from this scan: use the one that `zipscan target` draws"
+    )
+
+    expect calibrate_on_tape(print, 128, [430, 850, 1230], v => v).stdout
+      .starts_with("delays in lines: red 0, green 4, blue 8\n")
+  })
+}

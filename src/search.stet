@@ -240,7 +240,12 @@ fn Search.check_distortion(self, winners: [Fit]) {
     matching.distortion(strips.excerpt(parts, first, end), i, winners[i], @pattern)
   })
 
-  calibration.check_undistorted(winners, distortions, @scan.layout.zone_width)
+  zone_width = @scan.layout.zone_width
+  calibration.check_undistorted(winners, distortions.map(pull => pull.from_scan), zone_width)
+  in_all = distortions.map(pull => pull.in_all)
+  calibration.check_undistorted(winners, in_all, zone_width) catch :distorted(color) {
+    fail Refusal.few_changes(color)
+  }
 }
 
 fn Search.summarize_where(self, is_wanted: fn(Part) -> Bool) -> List<Summary> {

@@ -170,3 +170,15 @@ pub fn Template.covariance(self, seen: [Sum], first_row: Size, rows: Size) -> F6
   F64(i128(count) * i128(dot(sums, expected)) - i128(total(sums)) * i128(expected_total))
     / F64(count)
 }
+
+// The same for two of the target's own rows.
+fn Template.row_covariance(self, row: Size, other: Size, widths: [u8]) -> F64 {
+  @covariance(sums_of(@rows(on_line + row, 1), widths), on_line + other, 1)
+}
+
+// How much of each row's pattern is also on the row that's this far after it.
+pub fn Template.overlap(self, apart: Size, widths: [u8]) -> F64 {
+  var sum = 0.0
+  for row in apart..@height { sum += @row_covariance(row - apart, row, widths) }
+  sum
+}
