@@ -472,3 +472,16 @@ test "however short or plain the target, an accepted delay is the line nearest t
   set_time_limit(120s)
   check_banded_targets(each(1, 3), _ => Exposure { tenths: 10 })
 }
+
+test "bars that clip one way don't get a delay of 4.3 or 4.4 saved as 5" {
+  (tape, pivot) = (each(u8(20), u8(235)), each(0, 255))
+  (tenths, delay) = each((15, 430), (30, 440))
+  standard = standard_target()
+  print = rig.picture_of(32, 8, (_, x, color) => standard.value(x, 0, color))
+  for start in 400..500 {
+    starts = [start, start + delay, start + 800]
+    found = delays_on_plain_tape(print, tape, starts, v => pivot + (v - pivot) * tenths / 10)
+      else continue
+    expect found == Delays { red: 0, green: 4, blue: 8 }
+  }
+}
