@@ -485,3 +485,10 @@ test "bars that clip one way don't get a delay of 4.3 or 4.4 saved as 5" {
     expect found == Delays { red: 0, green: 4, blue: 8 }
   }
 }
+
+test "however a target of few bands clips, an accepted delay is the line nearest to the true one" {
+  set_time_limit(120s)
+  check_banded_targets(each(1, 8), (edit rng) => {
+    Exposure { tenths: 11 + rng.below(30), pivot: 255 * rng.below(2) }
+  })
+}
