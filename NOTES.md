@@ -27,6 +27,7 @@ None.
 - A scan is too noisy if, in any zone, halfway between two lines is within about 4.2 standard errors of the measured delay.
 - Once every output has a fit, clipping both ways is refused before anything else, and by that output's color. Its samples are counted on the lines nearest to the target's rows.
 - The checks for cut-off passes, other distortion and wrong test samples come last, in that order, so any other refusal is given first.
+- A refusal for a target with too few different rows names the first color whose start is in doubt, which may be the one with no delay.
 - Another pass goes unseen if less than about a quarter of it is in the scan. That only matters when a delay is nearly as long as the target, or longer.
 - A target of one row is usually refused unless it begins on a line. Since gain doesn't matter, it fits both lines equally well.
 - A faulty output doesn't make its rows incomplete.

@@ -80,7 +80,7 @@ pub Refusal is Shown {
       :too_noisy(color) =>
         "the scan is too noisy to tell the {color.name} delay to the nearest line"
       :distorted(color) => "the scan is too distorted to tell the {color.name} delay to the nearest line: check that nothing is clipped, and that the tape before and after the target is plain"
-      :few_changes(color) => "the target has too few different rows to tell the {color.name} delay from this scan: use the one that `zipscan target` draws"
+      :few_changes(color) => "the target has too few different rows to tell the {color.name} delay from this scan: use the one that `zipscan target` draws, or if the scan is clipped, keep the target and the tape from reaching 0 or 255"
       :delay_too_long => "two colors saw the target more than 65,535 lines apart"
       :faulty_outputs(descriptions) => descriptions.join("; ")
     }

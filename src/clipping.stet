@@ -6,18 +6,29 @@ import ./calibration { Fit, Refusal }
 // Noise or a few extreme cells can clip some samples, without hiding where the edges are.
 const samples_per_clipped_one = 8
 
-// How many of an output's samples of the target are 0, and how many are 255.
-pub data Extremes { black: Size = 0, white: Size = 0 }
+// How many of an output's samples of the target are 0, and how many are 255. It `may_clip` if a
+// line of the target has two such samples, or the line before or after it has an eighth.
+pub data Extremes { black: Size = 0, white: Size = 0, may_clip: Bool = false }
 
-// Adds a line's samples to the counts of each output that saw one of the target's rows on it.
-// `starts` has the line on which each saw the first.
+// Adds a line's samples to the counts of each output that was on or beside the target then.
+// `starts` has the line on which each saw its first row.
 pub fn count(edit counts: [Extremes], line: Size, samples: [u8], starts: [Size], height: Size) {
   if samples.find(0) is none and samples.find(255) is none { return }
   for output, edit seen in counts {
-    if not (0 <= line - starts[output] < height) { continue }
+    row = line - starts[output]
+    if not (-1 <= row <= height) { continue }
+    var black: Size = 0, white: Size = 0
     for i in output..samples.size by counts.size {
-      seen.black += Int(samples[i] == 0)
-      seen.white += Int(samples[i] == 255)
+      black += Int(samples[i] == 0)
+      white += Int(samples[i] == 255)
+    }
+
+    if 0 <= row < height {
+      seen.black += black
+      seen.white += white
+      if black + white >= 2 { seen.may_clip = true }
+    } else if (black + white) * samples_per_clipped_one >= samples.size / counts.size {
+      seen.may_clip = true
     }
   }
 }

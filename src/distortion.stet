@@ -2,18 +2,25 @@
 // may be off where that isn't so. Unlike noise, such a flaw doesn't average out over a wide zone.
 part of matching
 
-// `in_all` also has the target's own share, which a better scan wouldn't take away.
+// `from_scan` is what the scan shows. `in_all` adds what a target with few different rows can hide.
 pub data Distortion { from_scan: Time, in_all: Time }
 
 // `lines` has those that the winner covers, and `lines_around` more on each side if the scan does.
-pub fn distortion(lines: Summary, output: Size, winner: Fit, pattern: Pattern) -> Distortion {
+pub fn distortion(
+  lines: Summary,
+  output: Size,
+  winner: Fit,
+  pattern: Pattern,
+  may_clip: Bool,
+) -> Distortion {
   stream = Stream.of(lines, output, pattern.strip_widths)
   template = pattern.template_for(winner.route)
   (line, part) = (winner.start / one_line, F64(winner.start % one_line) / F64(one_line))
-  pull = pull_of_bend(bend(stream, template, line, part), part)
-    + pull_of_tape(stream, template, line, part)
-  spill = pull_of_spill(stream, template, winner.start)
-  Distortion { from_scan: to_time(min(pull, 1.0)), in_all: to_time(min(pull + spill, 1.0)) }
+  bent = bend(stream, template, line, part)
+  pull = pull_of_bend(bent.amount, part) + pull_of_tape(stream, template, line, part)
+  hidden = pull_of_spill(stream, template, winner.start)
+    + if may_clip { pull_of_clipping(bent, template.changes(stream.widths)) } else { 0.0 }
+  Distortion { from_scan: to_time(min(pull, 1.0)), in_all: to_time(min(pull + hidden, 1.0)) }
 }
 
 // Once clipping has pushed one kind of edge all the way to a line, the start may be off by the
@@ -23,10 +30,14 @@ fn pull_of_bend(amount: F64, part: F64) -> F64 {
   if amount >= to_line { amount } else { amount * amount / to_line }
 }
 
+// `masked` is the share of a bend that would pass for gain, since the edges are also what's
+// lightest or darkest. That's so of scattered dots.
+data Bend { amount: F64 = 0.0, masked: F64 = 1.0 }
+
 // If an output clips one way, or its response is curved, a line across an edge is lighter or darker
 // than the blend of its rows. Rising edges then seem early and falling ones late, or the reverse.
-// The true start is somewhere between those two, so this returns half their distance, in lines.
-fn bend(stream: Stream, template: Template, line: Size, part: F64) -> F64 {
+// The true start is somewhere between those two, so the amount is half their distance, in lines.
+fn bend(stream: Stream, template: Template, line: Size, part: F64) -> Bend {
   rows = template.height - 1
   seen = stream.lines(line + 1, rows)
   (early, late) = (template.rows(on_line + 1, rows), template.rows(on_next_line + 1, rows))
@@ -48,13 +59,15 @@ fn bend(stream: Stream, template: Template, line: Size, part: F64) -> F64 {
   }
 
   n = F64(rows * template.zone_width)
-  if zz == 0.0 or n * yy <= y * y or n * xy <= x * y { return 0.0 }
+  if zz == 0.0 or n * yy <= y * y or n * xy <= x * y { return Bend {} }
   gain = (n * xy - x * y) / (n * yy - y * y)
   excess = (n * xz - x * z) / gain - (n * yz - y * z)
 
   // Where nearly every strip is on an edge, an excess looks like the black level. The floor keeps
   // noise from being taken for one.
-  excess.abs() / max(n * zz - z * z, n * zz / 2.0)
+  edges = max(n * zz - z * z, n * zz / 2.0)
+  masked = (n * yz - y * z).powi(2) / ((n * yy - y * y) * edges)
+  Bend { amount: excess.abs() / edges, masked }
 }
 
 // If a target is measured by its ends, its first and last lines are partly tape. A pattern on that
@@ -129,3 +142,7 @@ fn Stream.overlap(self, template: Template, first: Int) -> F64 {
 
   sum
 }
+
+// A bend only shows where one pattern changes to another. With no such change, clipping can move a
+// start by half a line unseen. In trials, each change took away about half of that.
+fn pull_of_clipping(bent: Bend, changes: F64) -> F64 { 0.5 * max(0.5.pow(changes), bent.masked) }

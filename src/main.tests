@@ -1211,10 +1211,18 @@ fn calibrate_on_tape(
   respond: fn(Int) -> Int,
 ) -> CommandResult {
   calibrate_from(print, scan_by(three_outputs, print.width, print.height + 20, (y, x, color) => {
-    u8(respond(rig.blend(100 * y - starts[Int(color)], row => {
+    seen = rig.blend(100 * y - starts[Int(color)], row => {
       if 0 <= row < print.height { print.value(x, row, color) } else { tape }
-    })))
+    })
+
+    u8(respond(seen).clamp(0, 255))
   }))
+}
+
+fn few_changes(color: camera.Color) -> CommandResult {
+  refusal(
+    "the target has too few different rows to tell the {color.name} delay from this scan: use the one that `zipscan target` draws, or if the scan is clipped, keep the target and the tape from reaching 0 or 255"
+  )
 }
 
 test "a target that's too short for its scan is told what to use" with scenarios {
@@ -1222,11 +1230,22 @@ test "a target that's too short for its scan is told what to use" with scenarios
   print =
     rig.picture_of(2048, 2, (y, x, color) => if y == 0 { standard.value(x, 0, color) } else { 32 })
   with_scan([], () => {
-    expect calibrate_on_tape(print, 20, [430, 850, 1230], v => v) == refusal(
-      "the target has too few different rows to tell the green delay from this scan: use the one that `zipscan target` draws"
-    )
+    expect calibrate_on_tape(print, 20, [430, 850, 1230], v => v) == few_changes(:green)
 
     expect calibrate_on_tape(print, 128, [430, 850, 1230], v => v).stdout
+      .starts_with("delays in lines: red 0, green 4, blue 8\n")
+  })
+}
+
+test "bars that clip one way are told what to change, and are accepted once they don't clip"
+    with scenarios {
+  standard = target.standard(Layout { zones: 1, zone_width: 2048 })
+  print = rig.picture_of(2048, 8, (_, x, color) => standard.value(x, 0, color))
+  (tape, black) = each((u8(20), 0), (u8(235), 85))
+  with_scan([], () => {
+    expect calibrate_on_tape(print, tape, [430, 860, 1230], v => 3 * (v - black) / 2)
+      == few_changes(:red)
+    expect calibrate_on_tape(print, tape, [430, 860, 1230], v => v).stdout
       .starts_with("delays in lines: red 0, green 4, blue 8\n")
   })
 }

@@ -38,10 +38,12 @@ pub fn calibrate(scan: Scan, target: Rows, portions: Portions = Portions {}) -> 
 
   search = Search.new(scan, target, portions)
   (winners, monitor) = search.winners()
-  search.check_clipping(winners)  // This comes first, since clipped starts can seem to be anywhere.
+
+  // This comes first, since clipped starts can seem to be anywhere.
+  extremes = search.check_clipping(winners)
   arrangement = calibration.combine(winners, scan.layout.zone_width)
   search.check_ends(winners)
-  search.check_distortion(winners)
+  search.check_distortion(winners, extremes)
   check_test_samples(monitor, arrangement)
   arrangement
 }
@@ -187,11 +189,12 @@ fn add_fits(edit fits: [Fits], stretches: [Stretch], outputs: [Size], pattern: P
   }
 }
 
-fn Search.check_clipping(self, winners: [Fit]) {
+// Refuses clipping both ways, and returns each output's counts.
+fn Search.check_clipping(self, winners: [Fit]) -> List<Extremes> {
   starts = winners.map(winner => nearest_line(winner.start))
   var counts = List.filled(winners.size, Extremes {})
   for part in @parts {
-    if not starts.any(start => part.start.line - @pattern.height < start < part.end.line) {
+    if not starts.any(start => part.start.line - @pattern.height <= start <= part.end.line) {
       continue
     }
 
@@ -201,6 +204,7 @@ fn Search.check_clipping(self, winners: [Fit]) {
   }
 
   clipping.check(counts, winners, @pattern.height * @scan.layout.zone_width)
+  counts
 }
 
 // The search only tried the starts that have the whole target in the scan. This tries the others.
@@ -225,7 +229,7 @@ fn Search.check_ends(self, winners: [Fit]) {
   }
 }
 
-fn Search.check_distortion(self, winners: [Fit]) {
+fn Search.check_distortion(self, winners: [Fit], extremes: [Extremes]) {
   spans = winners.map(winner => {
     line = winner.start / one_line
     (max(line - lines_around, 0), min(line + @pattern.height + lines_around, @scan.lines()))
@@ -237,7 +241,8 @@ fn Search.check_distortion(self, winners: [Fit]) {
 
   distortions = parallel.filled_by(winners.size, i => {
     (first, end) = spans[i]
-    matching.distortion(strips.excerpt(parts, first, end), i, winners[i], @pattern)
+    lines = strips.excerpt(parts, first, end)
+    matching.distortion(lines, i, winners[i], @pattern, extremes[i].may_clip)
   })
 
   zone_width = @scan.layout.zone_width

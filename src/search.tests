@@ -450,7 +450,8 @@ fn banded_target(edit rng: random.Rng, max_rows: Int) -> picture.Picture {
 }
 
 // Wrong delays are rare among these, so it takes more cases than a generated test would get.
-fn check_banded_targets(max_rows: Int, exposure: fn(edit random.Rng) -> Exposure) {
+// Returns how many of its 120 were accepted.
+fn check_banded_targets(max_rows: Int, exposure: fn(edit random.Rng) -> Exposure) -> Int {
   var rng = random.new(each(0..10)), accepted = 0
   for _ in 0..12 {
     print = banded_target(edit rng, max_rows)
@@ -465,12 +466,12 @@ fn check_banded_targets(max_rows: Int, exposure: fn(edit random.Rng) -> Exposure
     }
   }
 
-  expect accepted > 0
+  accepted
 }
 
 test "however short or plain the target, an accepted delay is the line nearest to the true one" {
   set_time_limit(120s)
-  check_banded_targets(each(1, 3), _ => Exposure { tenths: 10 })
+  expect check_banded_targets(each(1, 3), _ => Exposure { tenths: 10 }) > 0
 }
 
 test "bars that clip one way don't get a delay of 4.3 or 4.4 saved as 5" {
@@ -481,14 +482,42 @@ test "bars that clip one way don't get a delay of 4.3 or 4.4 saved as 5" {
   for start in 400..500 {
     starts = [start, start + delay, start + 800]
     found = delays_on_plain_tape(print, tape, starts, v => pivot + (v - pivot) * tenths / 10)
-      else continue
-    expect found == Delays { red: 0, green: 4, blue: 8 }
+    expect found is none or found == Delays { red: 0, green: 4, blue: 8 }
   }
 }
 
 test "however a target of few bands clips, an accepted delay is the line nearest to the true one" {
   set_time_limit(120s)
-  check_banded_targets(each(1, 8), (edit rng) => {
+  _ = check_banded_targets(each(1, 8), (edit rng) => {
     Exposure { tenths: 11 + rng.below(30), pivot: 255 * rng.below(2) }
   })
+}
+
+test "bars are refused for two samples of 0 or 255 on a line, or an eighth of the line beside them" {
+  (place, samples, value) = (each(-2, -1, 0, 7, 8, 9), each(1..5), each(u8(0), u8(255)))
+  print = rig.picture_of(32, 8, (_, x, color) => cell(0, 4 * x, color))
+  Fs.files["scan"] = rig.scan(small_camera(), rig.lines(-4, 16), (y, x, color) => {
+    is_clipped = y == place and x < samples and color == if place < 0 { :red } else { :blue }
+    if is_clipped { value } else { rig.tape_with(print, y, x, color) }
+  })
+
+  portions = Portions { samples_per_part: 96 * each(1, 99) }
+  if (0 <= place < 8 and samples >= 2) or (-1 <= place <= 8 and samples == 4) {
+    expect calibrate(scan_file.open("scan"), print.rows(), portions) fails Refusal.few_changes(_)
+  } else {
+    expect calibrate(scan_file.open("scan"), print.rows(), portions) == small_camera()
+  }
+}
+
+test "scattered dots that clip get no wrong delay, though every row is different" {
+  (seed, delay) = (each(0..4), each(360, 440))
+  print = rig.picture_of(64, 12, (y, x, color) => {
+    if rig.noise_tape(100 * seed + y, x, color) < 22 { 224 } else { 32 }
+  })
+
+  for start in 400..500 by 2 {
+    starts = [start, start + delay, start + 800]
+    found = delays_on_plain_tape(print, 128, starts, v => 3 * (v - 85) / 2)
+    expect found is none or found == Delays { red: 0, green: 4, blue: 8 }
+  }
 }

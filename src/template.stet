@@ -182,3 +182,17 @@ pub fn Template.overlap(self, apart: Size, widths: [u8]) -> F64 {
   for row in apart..@height { sum += @row_covariance(row - apart, row, widths) }
   sum
 }
+
+// How many times its pattern changes from one row to the next. A change counts as 1 if the rows are
+// nothing alike and have its highest contrast, and as 0 if they're the same or one is plain.
+pub fn Template.changes(self, widths: [u8]) -> F64 {
+  contrasts = List.filled_by(@height, row => @row_covariance(row, row, widths))
+  var sum = 0.0, highest = contrasts[0]
+  for row in 1..@height {
+    shared = max(@row_covariance(row - 1, row, widths), 0.0)
+    sum += contrasts[row - 1] * contrasts[row] - shared * shared
+    highest = max(highest, contrasts[row])
+  }
+
+  if highest > 0.0 { sum / (highest * highest) } else { 0.0 }
+}
