@@ -82,3 +82,11 @@ test "a scan that grows is cut as far as it went when it was opened" {
   io.save("tape.scan", scan_with(12, []))
   expect files == save_frames("again")
 }
+
+test "a scan that's overwritten with another clean tape is refused" {
+  io.save("tape.scan", rig.scan(small_camera(), rig.lines(0, 12), rig.noise_tape))
+  other =
+    rig.scan(small_camera(), rig.lines(0, 6), (y, x, color) => rig.noise_tape(y + 99, x, color))
+  expect save_while_writing(other) fails scan_file.Invalid(:changed)
+  expect io.list_names(".") == ["tape.scan"]
+}
