@@ -1,9 +1,13 @@
 // These tests run the real main on a simulated machine.
 import codec
 import file_details
+import random
 import server/scenarios {
   CommandResult, check_all_or_nothing, read_file_bytes, run_command, start_command, write_file,
 }
+import sockets { FakeSignals, Signals }
+import tasks
+import unix { FakeProcess, Process }
 import ./camera { Delays }
 import ./png_rig
 import ./rig
@@ -1248,4 +1252,84 @@ test "bars that clip one way are told what to change, and are accepted once they
     expect calibrate_on_tape(print, tape, [430, 860, 1230], v => v).stdout
       .starts_with("delays in lines: red 0, green 4, blue 8\n")
   })
+}
+
+type Reading = assembling | cutting | calibrating
+
+// Its lines are so wide that a scan of 20 takes several reads.
+fn wide_camera() -> Arrangement { rig.any_camera(1, 3000, plant_camera().delays, 1) }
+
+fn wide_print() -> picture.Picture {
+  rig.picture_of(3000, 8, (y, x, color) => rig.noise_tape(y, x / 100, color))
+}
+
+// Each tape has the target at its own place, and noise that makes every line its own.
+fn scan_of_tape(tape: Int, first_counter: Int, lines: Int) -> List<u8> {
+  print = wide_print()
+  rig.scan(wide_camera(), rig.lines(first_counter, first_counter + lines), (y, x, color) => {
+    rig.tape_with(print, y - first_counter - 2 - 4 * tape, x, color) / 2
+      + rig.noise_tape(y + 1000 * tape, x, color) % 4
+      + 1
+  })
+}
+
+// Returns all that's made of "tape.scan", and removes it.
+fn answer_by(reading: Reading) -> List<u8> {
+  match reading {
+    :assembling => {
+      _ = picture_file.save(scan_file.open("tape.scan"), wide_camera(), "out", 9)
+      drawn = io.read("out")
+      io.remove("out")
+      drawn
+    }
+    :cutting => {
+      request = frame_folder.Request { height: 8, overlap: 0, choice: Choice {}, max_gap: 9 }
+      _ = frame_folder.save(scan_file.open("tape.scan"), wide_camera(), "out", request)
+      drawn = io.list_names("out").flat_map(name => io.read("out/{name}"))
+      io.remove_tree("out")
+      drawn
+    }
+    :calibrating => find_arrangement("tape.scan", wide_print().rows()).to_profile().into_bytes()
+  }
+}
+
+// What's written to a scan of 20 lines. A `patch` is some bytes of another tape, which may begin
+// and end inside records. A `longer` tape is copied over the rest of the scan, and on past its end.
+type Write = growth | patch | longer
+
+test "whatever is written to a scan in use, and whenever, the answer is its own or a refusal"
+    with Fs, Disk, FileInfo, FileControl = system.FakeDisk.new(),
+      Signals = FakeSignals.new(),
+      Process = FakeProcess.new() {
+  set_time_limit(120s)
+  (reading, write, seed) = (each(Reading.all), each(Write.all), each(0..8))
+  (own, other) = (scan_of_tape(0, 0, 20), scan_of_tape(1, [0, 0, 1, 50][seed % 4], 24))
+  var rng = random.new(seed)
+  from = if write is :growth { own.size } else { rng.below(own.size - 4) }
+  to = match write {
+    :growth => from + 1 + rng.below(other.size - from)
+    :patch => from + 1 + rng.below(own.size - from)
+    :longer => other.size
+  }
+
+  io.save("tape.scan", own)
+  undisturbed = answer_by(reading)
+
+  // The write comes at each of its reads in turn.
+  reads = Disk.read_at_yielding.calls.size
+  expect reads >= 3
+  for nth in 1..=reads {
+    io.save("tape.scan", own)
+    (file, due) = (io.open_to_write("tape.scan"), Disk.read_at_yielding.calls.size + nth)
+    (answer, _) = tasks.all(
+      () => some(answer_by(reading)) catch scan_file.Invalid(:changed) { none },
+      () => {
+        while Disk.read_at_yielding.calls.size < due { _ = tasks.yield_now() }
+        file.write_at(from, other[from..to])
+      },
+    )
+
+    expect answer == undisturbed or (answer is none and write is not :growth)
+    expect io.list_names(".") == ["tape.scan"]
+  }
 }
