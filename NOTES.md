@@ -19,6 +19,7 @@ None.
 13. A line that arrives intact twice in a row, with the same samples, gives the same picture, frames, profile and exit code as if it had arrived once.
 14. The report counts every record that was passed over, once.
 15. No profile is saved from a scan with a wrong test sample on an intact line.
+16. Within the limits that README.md gives, nothing is saved from a scan that was overwritten while it was read.
 
 ## Other rules
 - Each output has to be placed by its own samples. A target that would only settle an output by elimination is refused.
@@ -34,7 +35,7 @@ None.
 - A damaged record before the first intact line or after the last is counted, but gets no rows, since its place on the tape is unknown.
 - Records have a fixed size, and there's no search for the next one. If bytes are missing from the middle of a file, all the records after them are reported as damaged.
 - Lost lines don't end an output's frozen run, and don't count toward its 64 lines.
-- A scan that's still being written is assembled as far as it went when it was opened.
+- A scan that's found to have changed is refused for that, in place of any flaw that was found in it. If only its modification time shows that, it first gets a quarter of a second to grow.
 - A target file that changes while it's being read is an error, with exit code 2.
 - A line that was lost during a frozen run gives a frame lost lines, but not that faulty output, since none of its pixels are there.
 - A damaged record that stands for no lost line makes no frame flawed, though the exit code is 1.

@@ -56,7 +56,7 @@ fn make(scan: Scan, arrangement: Arrangement, out: Path, request: Request) -> re
 
   var made: report.Frames? = none
   file_trees.save_tree_with(out, options, (edit folder) => {
-    made = fill(edit folder, out, scan, arrangement, request)
+    made = scan.unless_changed(() => fill(edit folder, out, scan, arrangement, request))
   }) catch error.Error(e) {
     explain(e, out)
   }
@@ -106,8 +106,8 @@ fn fill(
     }
   }
 
-  // If the scan was rewritten meanwhile, the frames may not have the flaws that were reported. But
-  // it may only have grown.
+  // A scan that grows can be rewritten unnoticed, and the frames may then not have the flaws that
+  // were reported.
   if scan.stat() != as_inspected and not inspector.inspect(parts).agrees_with(found) {
     fail scan_file.Invalid.changed
   }

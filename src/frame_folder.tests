@@ -68,11 +68,10 @@ fn save_while_writing(scan: [u8]) -> List<(Text, List<u8>)> {
   files
 }
 
-test "a scan that gains a fault after its inspection is refused" {
+test "a scan that gains a fault after its inspection is refused, even if it grows" {
   io.save("tape.scan", scan_with(12, []))
-  expect save_while_writing(scan_with(12, [:bad_sample(1, 9, false)])) fails scan_file.Invalid(
-    :changed
-  )
+  faulty = scan_with(each(12, 20), [:bad_sample(1, 9, false)])
+  expect save_while_writing(faulty) fails scan_file.Invalid(:changed)
   expect io.list_names(".") == ["tape.scan"]
 }
 

@@ -143,7 +143,7 @@ fn find_arrangement(scan_path: Path, print: picture.Rows) -> Arrangement {
     )
   }
 
-  search.calibrate(scan, print)
+  scan.unless_changed(() => search.calibrate(scan, print))
 }
 
 fn assemble(scan_path: Path, profile: Path, out: Path, max_gap: u32) -> u8 {

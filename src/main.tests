@@ -1293,43 +1293,43 @@ fn answer_by(reading: Reading) -> List<u8> {
   }
 }
 
-// What's written to a scan of 20 lines. A `patch` is some bytes of another tape, which may begin
-// and end inside records. A `longer` tape is copied over the rest of the scan, and on past its end.
-type Write = growth | patch | longer
+// Writes to the scan at one of the command's reads. Returns none if it's then refused as changed.
+fn answer_while_writing(reading: Reading, nth_read: Int, at: Size, bytes: [u8]) -> List<u8>? {
+  _ = tasks.sleep(1s)  // Writes in one tick of the disk's clock leave the same time.
+  (file, due) = (io.open_to_write("tape.scan"), Disk.read_at_yielding.calls.size + nth_read)
+  (answer, _) = tasks.all(
+    () => some(answer_by(reading)) catch scan_file.Invalid(:changed) { none },
+    () => {
+      while Disk.read_at_yielding.calls.size < due { _ = tasks.yield_now() }
+      file.write_at(at, bytes)
+    },
+  )
+
+  answer
+}
 
 test "whatever is written to a scan in use, and whenever, the answer is its own or a refusal"
     with Fs, Disk, FileInfo, FileControl = system.FakeDisk.new(),
       Signals = FakeSignals.new(),
       Process = FakeProcess.new() {
   set_time_limit(120s)
-  (reading, write, seed) = (each(Reading.all), each(Write.all), each(0..8))
-  (own, other) = (scan_of_tape(0, 0, 20), scan_of_tape(1, [0, 0, 1, 50][seed % 4], 24))
-  var rng = random.new(seed)
-  from = if write is :growth { own.size } else { rng.below(own.size - 4) }
-  to = match write {
-    :growth => from + 1 + rng.below(other.size - from)
-    :patch => from + 1 + rng.below(own.size - from)
-    :longer => other.size
-  }
-
+  (reading, first_counter) = (each(Reading.all), each(0, 1, 50))
+  (own, other) = (scan_of_tape(0, 0, 20), scan_of_tape(1, first_counter, 24))
   io.save("tape.scan", own)
   undisturbed = answer_by(reading)
-
-  // The write comes at each of its reads in turn.
   reads = Disk.read_at_yielding.calls.size
   expect reads >= 3
-  for nth in 1..=reads {
-    io.save("tape.scan", own)
-    (file, due) = (io.open_to_write("tape.scan"), Disk.read_at_yielding.calls.size + nth)
-    (answer, _) = tasks.all(
-      () => some(answer_by(reading)) catch scan_file.Invalid(:changed) { none },
-      () => {
-        while Disk.read_at_yielding.calls.size < due { _ = tasks.yield_now() }
-        file.write_at(from, other[from..to])
-      },
-    )
 
-    expect answer == undisturbed or (answer is none and write is not :growth)
-    expect io.list_names(".") == ["tape.scan"]
+  // The other tape's bytes go inside the scan, on past its end, or only after it.
+  var rng = random.new(3 * first_counter + each(0..3))
+  (inside, beyond) = (rng.below(own.size - 4), other.size - rng.below(other.size - own.size))
+  later = inside + 1 + rng.below(own.size - inside)
+  for (from, to) in [(inside, later), (inside, beyond), (own.size, beyond)] {
+    for nth_read in 1..=reads {
+      io.save("tape.scan", own)
+      answer = answer_while_writing(reading, nth_read, from, other[from..to])
+      expect answer == undisturbed or (answer is none and from < own.size)
+      expect io.list_names(".") == ["tape.scan"]
+    }
   }
 }

@@ -43,6 +43,11 @@ pub fn save(scan: Scan, arrangement: Arrangement, out: Path, max_gap: u32) -> re
     Job.draw_on_cores returned _ and after Job.draw_on_cores returned _ { io.File.sync returned _ }
   }
 
+  // And only if the scan was found to be unchanged, once it had all been read.
+  claim before draft.Draft.publish(_) {
+    after Job.draw_on_cores returned _ { scan_file.Scan.check_unchanged returned _ }
+  }
+
   // No refusal, and no failure to read, write or sync, is passed over.
   claim if succeeds {
     Job.draw never failed
@@ -96,16 +101,18 @@ fn Job.write(self, parts: [Part], out: Path) -> Findings {
 
   var found = Findings.new(@scan.layout)
   if draft.begin(out) is some(file) {
-    file.save(() => { found = @draw_on_cores(parts, file) })
+    file.save(() => {
+      found = @scan.unless_changed(() => @draw_on_cores(parts, file))
+    })
   } else {
     io.save_with(out, add => {
       add(@header())
       var rows = 0
-      found = @draw(@scan.whole(), row => {
+      found = @scan.unless_changed(() => @draw(@scan.whole(), row => {
         rows += 1
         if rows % rows_between_asking == 0 and stopping.is_asked() { fail io.error(out, :canceled) }
         add(row)
-      })
+      }))
     })
   }
 

@@ -2,6 +2,7 @@
 // each line that arrived: the camera's counter, test samples, pixel samples and a checksum.
 import crc
 import io
+import tasks
 import ./camera { Layout, ZoneWidth, Zones }
 
 const signature = "ZIPSCAN1"
@@ -106,38 +107,77 @@ pub type Scan {
   pub readonly layout: Layout,
   whole_records: Size,
   records: Size,  // one more, if the file ends partway through a record
-  first_counter: u32,
-  last_counter: u32,
+  first: Intact,
+  last: Intact,
+  as_opened: io.Stat,
 } where 0 < whole_records <= records
 
 // A picture's header needs its height, so this looks ahead to the last intact line.
 pub fn open(path: Path) -> Scan {
   file = io.open(path)
+  as_opened = file.stat()
   layout = parse_header(file.read_exact(0, header_size) else fail Invalid.not_a_scan)
   body_size = Size.of(file.size() - header_size) else fail Invalid.changed
   whole_records = body_size / record_size(layout)
-  first_counter =
-    first_intact(file, layout, whole_records, i => i)?.counter else fail Invalid.no_intact_line
-  last_counter = first_intact(file, layout, whole_records, i => whole_records - 1 - i)?.counter
+  first = first_intact(file, layout, whole_records, i => i) else fail Invalid.no_intact_line
+  last = first_intact(file, layout, whole_records, i => whole_records - 1 - i)
     else fail Invalid.no_intact_line
   records = body_size.ceil_div(record_size(layout))
-  Scan { file, layout, whole_records, records, first_counter, last_counter }
+  Scan { file, layout, whole_records, records, first, last, as_opened }
 }
 
 pub fn Scan.stat(self) -> io.Stat { @file.stat() }
+
+// Runs `read`, and then refuses a scan that has been overwritten since it was opened. That replaces
+// any other failure, since two sound tapes can seem to have a flaw where they meet.
+pub inline fn Scan.unless_changed<R: Owned, E>(self, read: fn() -> R fails E) -> R {
+  found = read() catch failure {
+    @check_unchanged()
+    fail failure
+  }
+
+  @check_unchanged()
+  found
+}
+
+// A write sets a file's time before its size, and a busy disk can hold it up between the two.
+const time_to_grow = 250ms
+
+// A scan that has been written to must have grown. So does one that a longer scan is copied over,
+// but that copy has to pass through its last record.
+fn Scan.check_unchanged(self) {
+  if @is_written_in_place() {
+    _ = tasks.sleep(time_to_grow)
+    if @is_written_in_place() { fail Invalid.changed }
+  }
+
+  for end in [@first, @last] {
+    if read_intact(@file, @layout, end.record) != end { fail Invalid.changed }
+  }
+}
+
+fn Scan.is_written_in_place(self) -> Bool {
+  now = @stat()
+  now.modified != @as_opened.modified and now.size <= @as_opened.size
+}
 
 fn read_record(file: io.File, layout: Layout, index: Size) -> List<u8> {
   size = record_size(layout)
   file.read_exact(header_size + index * size, size) else fail Invalid.changed
 }
 
-data Intact { record: Size, counter: u32 }
+data Intact { record: Size, counter: u32, checksum: u32 }
+
+fn read_intact(file: io.File, layout: Layout, record: Size) -> Intact? {
+  bytes = read_record(file, layout, record)
+  checksum = bytes.load_le32(bytes.size - checksum_size)
+  Intact { record, counter: try intact_counter(bytes), checksum }
+}
 
 // Searches the records in the order that `nth` gives.
 fn first_intact(file: io.File, layout: Layout, records: Size, nth: fn(Int) -> Int) -> Intact? {
   for i in 0..records {
-    bytes = read_record(file, layout, nth(i))
-    if intact_counter(bytes) is some(counter) { return Intact { record: nth(i), counter } }
+    if read_intact(file, layout, nth(i)) is some(found) { return found }
   }
 
   none
@@ -145,13 +185,13 @@ fn first_intact(file: io.File, layout: Layout, records: Size, nth: fn(Int) -> In
 
 // The camera's counter wraps around at 2^32.
 fn Scan.line_number(self, counter: u32) -> u32 {
-  claim (Int(@first_counter) + result) % (1 << 32) == counter
+  claim (Int(@first.counter) + result) % (1 << 32) == counter
 
-  counter -% @first_counter
+  counter -% @first.counter
 }
 
 // How many lines there are from the first intact one to the last, including those that were lost.
-pub fn Scan.lines(self) -> Size { Int(@line_number(@last_counter)) + 1 }
+pub fn Scan.lines(self) -> Size { Int(@line_number(@last.counter)) + 1 }
 
 // Where one part of a scan ends and the next begins.
 pub data Cut { record: Size, line: Size }
@@ -236,7 +276,8 @@ pub type Reader {
   max_gap: u32,
   batch: Batch,
   pub readonly next: Cut,
-  previous: Intact,  // the last intact record, once there has been one
+  previous_record: Size,  // the last intact one, once there has been one
+  previous_counter: u32,
   pub readonly losses: Losses = Losses {},
   pub readonly intact: ProofOnly<List<u32>> = proof_only([]),  // the part's own lines so far
 }
@@ -259,10 +300,8 @@ pub fn Reader.new(scan: Scan, part: Part, overlap: Size, max_gap: u32) -> Reader
     max_gap,
     batch: Batch.new(scan),
     next: part.start,
-    previous: Intact {
-      record: max(part.start.record - 1, 0),
-      counter: scan.first_counter +% u32(max(part.start.line - 1, 0)),
-    },
+    previous_record: max(part.start.record - 1, 0),
+    previous_counter: scan.first.counter +% u32(max(part.start.line - 1, 0)),
   }
 }
 
@@ -341,8 +380,8 @@ fn Reader.is_same_line(self, counter: u32) -> Bool { @scan.line_number(counter) 
 // that.
 fn Reader.is_copy(self) -> Bool {
   record = @batch.record(@next.record)
-  if @batch.has(@previous.record) { return record == @batch.record(@previous.record) }
-  record == read_record(@scan.file, @scan.layout, @previous.record)
+  if @batch.has(@previous_record) { return record == @batch.record(@previous_record) }
+  record == read_record(@scan.file, @scan.layout, @previous_record)
 }
 
 fn Reader.is_in_part(self) -> Bool { @next.record < @part.end.record }
@@ -365,20 +404,20 @@ fn Reader.pass_repeat(edit self) {
 
   @check_end(@next.line)
   @losses.repeated_records += Int(@is_in_part())
-  @previous.record = @next.record
+  @previous_record = @next.record
   @next.record += 1
 }
 
 fn Reader.pass_intact(edit self, counter: u32) {
   number = @scan.line_number(counter)
-  if number < @next.line { fail Invalid.out_of_order(@previous.counter, counter) }
-  if number - @next.line > @max_gap { fail Invalid.long_gap(@previous.counter, counter) }
+  if number < @next.line { fail Invalid.out_of_order(@previous_counter, counter) }
+  if number - @next.line > @max_gap { fail Invalid.long_gap(@previous_counter, counter) }
   @check_end(Int(number) + 1)
   if number > @next.line and @is_in_part() {
     @losses.lines.push(LostLines { first: u32(@next.line), last: number - 1 })
   }
 
-  @previous = Intact { record: @next.record, counter }
+  (@previous_record, @previous_counter) = (@next.record, counter)
   @next = Cut { record: @next.record + 1, line: Int(number) + 1 }
   @intact = proof_only(if number < @part.end.line { @intact + [number] } else { @intact })
 }

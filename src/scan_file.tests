@@ -1,4 +1,5 @@
-import system { FakeDisk }
+import file_details
+import system { FakeDisk, FileTime }
 import ./camera { Delays }
 import ./rig
 
@@ -183,4 +184,24 @@ test "a part whose last record has changed since the scan was cut is refused" {
   }
 
   expect scan.each_line(first, 0, 9, _ => {}) fails :changed
+}
+
+test "a scan that's caught as it grows, with its new time and its old size, isn't refused" {
+  io.save("scan", small_scan([0, 1, 2]))
+  scan = open("scan")
+  file_details.set_times("scan", FileTime.from_seconds(9), FileTime.from_seconds(9))
+  expect tasks.all(
+    () => scan.check_unchanged(),
+    () => {
+      _ = tasks.sleep(100ms)
+      io.open_to_write("scan").add("more")
+    },
+  ) succeeds
+}
+
+test "a scan whose name is given to another is still read whole" {
+  io.save("scan", small_scan([0, 1, 2]))
+  scan = open("scan")
+  io.save("scan", small_scan([7, 9]))
+  expect scan.unless_changed(() => scan.each_line(scan.whole(), 0, 0, _ => {})) == Losses {}
 }
