@@ -1,7 +1,8 @@
 # Notes
 
 ## Open questions
-None.
+- Should a scan that's only touched while it's read be refused? For now it is, since that can't be told from an overwrite of records that hadn't been read yet.
+- Should all of a growing scan's records be compared again, to catch more overwrites? For now only its first and last are, which keeps its speed.
 
 ## Rules that must always hold
 1. Assembly only moves pixel values. Every sample of every intact record is in the picture once, unchanged, unless that record is an exact repeat or the scan is refused.

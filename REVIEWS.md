@@ -1,4 +1,5 @@
 # Reviews
+Of the bugs below, two still stand: the S-shaped contrast curve, and the target that's askew or slow. A stuck counter is now refused.
 
 ## 2027-01-08, of 788c7fd
 
