@@ -118,8 +118,12 @@ fn mimicry(tape: [Sum], widths: [u8], row: [F64]) -> F64 {
 fn pull_of_spill(stream: Stream, template: Template, start: Time) -> F64 {
   if not template.is_measured_by_ends() { return 0.0 }
   line = calibration.nearest_line(start)
-  [before, on, after] = arrays.map([-1, 0, 1], step => stream.overlap(template, line + step))
-  [same, next, second] = arrays.map([0, 1, 2], apart => template.overlap(apart, stream.widths))
+  before = stream.overlap(template, line - 1)
+  on = stream.overlap(template, line)
+  after = stream.overlap(template, line + 1)
+  same = template.overlap(0, stream.widths)
+  next = template.overlap(1, stream.widths)
+  second = template.overlap(2, stream.widths)
 
   // A start that's `part` of a line later makes `after - before` that much of `same - second`, and
   // takes that much of `same - next` from `on`. Both are times the gain.
