@@ -226,22 +226,34 @@ pub fn combine(fits: [Fit], zone_width: ZoneWidth) -> Arrangement {
 
   outputs = fits.map(fit => fit.route)
   if not camera.reads_each_zone_once(outputs) { fail Refusal.shared_zone }
-  red = common_start(fits, :red)
-  green = common_start(fits, :green)
-  blue = common_start(fits, :blue)
-  delays = whole_delays(red, green, blue)
-  first: Color = if red <= min(green, blue) { :red } else if green <= blue { :green } else { :blue }
-  check_each_zone(fits, first, delays)
+  for color in Color.all { check_in_step(fits, color) }
+  delays = whole_delays(mean_start(fits, :red), mean_start(fits, :green), mean_start(fits, :blue))
+  check_each_zone(fits, first_color(fits), delays)
   Arrangement { zone_width, delays, outputs }
 }
 
-// Refuses winners that `combine` has accepted, if moving each start by its distortion could change
-// a delay.
-pub fn check_undistorted(winners: [Fit], distortions: [Time], zone_width: ZoneWidth) {
+// How far a winner's start may be off for reasons other than noise. `from_scan` is what the scan
+// shows. `in_all` adds what a target with few different rows can hide.
+pub data Distortion { from_scan: Time, in_all: Time }
+
+// Refuses the delays that `combine` made of these winners, if moving each start by its distortion
+// could change one. The target is only blamed if what the scan shows isn't enough to do that.
+pub fn check_undistorted(winners: [Fit], distortions: [Distortion], delays: Delays) {
   require distortions.size == winners.size
 
-  doubted = List.filled_by(winners.size, i => Fit { ..winners[i], doubt: distortions[i] })
-  _ = combine(doubted, zone_width) catch :too_noisy(color) { fail Refusal.distorted(color) }
+  if color_in_doubt(winners, distortions.map(pull => pull.from_scan), delays) is some(color) {
+    fail Refusal.distorted(color)
+  }
+
+  if color_in_doubt(winners, distortions.map(pull => pull.in_all), delays) is some(color) {
+    fail Refusal.few_changes(color)
+  }
+}
+
+// The first color whose delay could be another, if the winners had these doubts in place of theirs.
+fn color_in_doubt(winners: [Fit], doubts: [Time], delays: Delays) -> Color? {
+  doubted = List.filled_by(winners.size, i => Fit { ..winners[i], doubt: doubts[i] })
+  doubtful_miss(doubted, first_color(winners), delays)?.color
 }
 
 // In each zone, every color's delay is the whole line nearest to its distance from `first`,
@@ -257,8 +269,11 @@ spec fn is_lined_up(fits: [Fit], first: Color, delays: Delays) -> Bool {
   }
 }
 
-// When a color's outputs saw the target, on average.
-fn common_start(fits: [Fit], color: Color) -> Time {
+fn starts_of(fits: [Fit], color: Color) -> List<Time> {
+  fits.filter(fit => fit.route.color == color).map(fit => fit.start)
+}
+
+fn check_in_step(fits: [Fit], color: Color) {
   claim if succeeds {
     every a in fits {
       every b in fits {
@@ -267,10 +282,21 @@ fn common_start(fits: [Fit], color: Color) -> Time {
     }
   }
 
-  starts = fits.filter(fit => fit.route.color == color).map(fit => fit.start)
+  starts = starts_of(fits, color)
   earliest = starts.min() else panic("every color has an output")
   if starts.any(start => start - earliest >= half_line) { fail Refusal.uneven_delay(color) }
+}
+
+// When a color's outputs saw the target, on average.
+fn mean_start(fits: [Fit], color: Color) -> Time {
+  starts = starts_of(fits, color)
   starts.sum() / starts.size
+}
+
+// The color that saw the target first.
+fn first_color(fits: [Fit]) -> Color {
+  (red, green, blue) = (mean_start(fits, :red), mean_start(fits, :green), mean_start(fits, :blue))
+  if red <= min(green, blue) { :red } else if green <= blue { :green } else { :blue }
 }
 
 // Turns the times at which the colors saw the target into their delays.
@@ -311,15 +337,28 @@ spec fn can_round(delay: Int) -> Bool { delay <= 65_535_400 and not (400 < delay
 fn check_each_zone(fits: [Fit], first: Color, delays: Delays) {
   claim succeeds == is_lined_up(fits, first, delays)
 
+  miss = doubtful_miss(fits, first, delays) else return
+  if miss.distance >= half_line { fail Refusal.uneven_delay(miss.color) }
+  fail Refusal.too_noisy(miss.color)
+}
+
+// How far a color's delay is from what was measured in one zone.
+data Miss { color: Color, distance: Time }
+
+// The first miss that may be half a line or more, given the doubts of the starts on either side.
+fn doubtful_miss(fits: [Fit], first: Color, delays: Delays) -> Miss? {
+  claim (result is none) == is_lined_up(fits, first, delays)
+
   for leader in fits {
     if leader.route.color != first { continue }
     for fit in fits {
       if fit.route.zone != leader.route.zone { continue }
-      miss = fit.start - leader.start - one_line * delays.of(fit.route.color)
-      if miss.abs() >= half_line { fail Refusal.uneven_delay(fit.route.color) }
-      if miss.abs() + fit.doubt + leader.doubt >= half_line {
-        fail Refusal.too_noisy(fit.route.color)
+      distance = (fit.start - leader.start - one_line * delays.of(fit.route.color)).abs()
+      if distance + fit.doubt + leader.doubt >= half_line {
+        return Miss { color: fit.route.color, distance }
       }
     }
   }
+
+  none
 }

@@ -117,3 +117,15 @@ test "a delay is refused if noise leaves its nearest line in doubt" {
   expect combine([red, Fit { ..green, doubt: 99 }, blue], 8).delays.green == 4
   expect combine([red, Fit { ..green, doubt: 100 }, blue], 8) fails :too_noisy(:green)
 }
+
+test "distortion is blamed on the scan if that's enough, and only otherwise on the target" {
+  winners = [fit(:red, 0, 1), fit_at(:green, 0, 5300), fit(:blue, 0, 9)]
+  delays = combine(winners, 8).delays
+  exact = Distortion { from_scan: 0, in_all: 0 }
+  slight = Distortion { from_scan: 199, in_all: 199 }
+  hidden = Distortion { from_scan: 199, in_all: 200 }
+  shown = Distortion { from_scan: 500, in_all: 500 }
+  expect check_undistorted(winners, [exact, slight, exact], delays) succeeds
+  expect check_undistorted(winners, [exact, hidden, exact], delays) fails :few_changes(:green)
+  expect check_undistorted(winners, [exact, hidden, shown], delays) fails :distorted(:blue)
+}

@@ -2,9 +2,6 @@
 // may be off where that isn't so. Unlike noise, such a flaw doesn't average out over a wide zone.
 part of matching
 
-// `from_scan` is what the scan shows. `in_all` adds what a target with few different rows can hide.
-pub data Distortion { from_scan: Time, in_all: Time }
-
 // `lines` has those that the winner covers, and `lines_around` more on each side if the scan does.
 pub fn distortion(
   lines: Summary,

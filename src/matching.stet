@@ -2,7 +2,7 @@
 // The score is a correlation, so an output's gain and black level don't matter.
 part cut_off, distortion
 
-import ./calibration { CutOff, Fit, Refusal, Score, Time, one_line }
+import ./calibration { CutOff, Distortion, Fit, Refusal, Score, Time, one_line }
 import ./camera { Route }
 import ./correlation { Sums, starts_at_once, total }
 import ./strips { Sum, Summary }

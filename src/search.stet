@@ -3,7 +3,7 @@
 import cores
 import parallel
 import ./calibration { Fit, Refusal, nearest_line, one_line }
-import ./camera { Arrangement }
+import ./camera { Arrangement, Delays }
 import ./clipping { Extremes }
 import ./faults { BitMonitor }
 import ./matching { Fits, Stretch, lines_around }
@@ -24,7 +24,7 @@ pub fn calibrate(scan: Scan, target: Rows, portions: Portions = Portions {}) -> 
     last Search.winners returned (picked, _)
       and clipping.check(_, picked, _) returned _
       and calibration.combine(picked, _) returned result
-      and calibration.check_undistorted(picked, _, _) returned _
+      and calibration.check_undistorted(picked, _, result.delays) returned _
       and every output in 0..picked.size {
         calibration.check_not_cut_off(output, _, picked, _) returned _
       }
@@ -43,7 +43,7 @@ pub fn calibrate(scan: Scan, target: Rows, portions: Portions = Portions {}) -> 
   extremes = search.check_clipping(winners)
   arrangement = calibration.combine(winners, scan.layout.zone_width)
   search.check_ends(winners)
-  search.check_distortion(winners, extremes)
+  search.check_distortion(winners, extremes, arrangement.delays)
   check_test_samples(monitor, arrangement)
   arrangement
 }
@@ -229,7 +229,7 @@ fn Search.check_ends(self, winners: [Fit]) {
   }
 }
 
-fn Search.check_distortion(self, winners: [Fit], extremes: [Extremes]) {
+fn Search.check_distortion(self, winners: [Fit], extremes: [Extremes], delays: Delays) {
   spans = winners.map(winner => {
     line = winner.start / one_line
     (max(line - lines_around, 0), min(line + @pattern.height + lines_around, @scan.lines()))
@@ -245,12 +245,7 @@ fn Search.check_distortion(self, winners: [Fit], extremes: [Extremes]) {
     matching.distortion(lines, i, winners[i], @pattern, extremes[i].may_clip)
   })
 
-  zone_width = @scan.layout.zone_width
-  calibration.check_undistorted(winners, distortions.map(pull => pull.from_scan), zone_width)
-  in_all = distortions.map(pull => pull.in_all)
-  calibration.check_undistorted(winners, in_all, zone_width) catch :distorted(color) {
-    fail Refusal.few_changes(color)
-  }
+  calibration.check_undistorted(winners, distortions, delays)
 }
 
 fn Search.summarize_where(self, is_wanted: fn(Part) -> Bool) -> List<Summary> {
