@@ -4,6 +4,7 @@ import io
 import json
 import system
 import ./calibration
+import ./calibrator
 import ./camera { Arrangement, Layout, ZoneWidth }
 import ./choosing { Choice }
 import ./frame_folder
@@ -12,7 +13,6 @@ import ./picture
 import ./picture_file
 import ./report
 import ./scan_file
-import ./search
 import ./stopping
 import ./target
 
@@ -100,7 +100,7 @@ fn draw_target(layout: Layout, out: Path) -> u8 {
 
 fn calibrate(scan_path: Path, target_path: Path, out: Path) -> u8 {
   // No file changes until an arrangement has been accepted.
-  claim before io.save(_, _) { search.calibrate returned _ }
+  claim before io.save(_, _) { calibrator.calibrate returned _ }
   claim never uses files except [files.read, io.save]
 
   // It saves only to `out`, and only once it's known that that isn't an input.
@@ -110,12 +110,12 @@ fn calibrate(scan_path: Path, target_path: Path, out: Path) -> u8 {
 
   // The profile and the report are both of the arrangement that was accepted.
   claim before io.save(_, profile) {
-    last search.calibrate returned found and profile == found.to_profile().bytes
+    last calibrator.calibrate returned found and profile == found.to_profile().bytes
   }
 
   claim if succeeds {
     io.save returned _
-      and last search.calibrate returned found
+      and last calibrator.calibrate returned found
       and io.printed() == report.calibration(found)
   }
 
@@ -143,7 +143,7 @@ fn find_arrangement(scan_path: Path, print: picture.Rows) -> Arrangement {
     )
   }
 
-  scan.unless_changed(() => search.calibrate(scan, print))
+  scan.unless_changed(() => calibrator.calibrate(scan, print))
 }
 
 fn assemble(scan_path: Path, profile: Path, out: Path, max_gap: u32) -> u8 {

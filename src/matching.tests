@@ -2,6 +2,7 @@ import io
 import random
 import system { FakeDisk }
 import ./calibration { Refusal }
+import ./calibrator
 import ./camera { Arrangement, Color, Delays, Layout }
 import ./picture { Picture }
 import ./plain_matching
@@ -9,6 +10,7 @@ import ./rig
 import ./scan_file
 import ./search
 import ./target
+import ./target_scan { TargetScan }
 
 with Fs, Disk, FileInfo, FileControl = FakeDisk.new()
 
@@ -18,7 +20,7 @@ data Recording { layout: Layout, lines: List<(u32, List<u8>)> = [] }
 // Saves the lines as a scan for `run`, which may only fail by refusing it.
 fn Recording.with_scan<T: Owned>(
   self,
-  run: fn(scan_file.Scan, search.Portions) -> T fails Refusal | scan_file.Invalid | io.Error,
+  run: fn(scan_file.Scan, calibrator.Portions) -> T fails Refusal | scan_file.Invalid | io.Error,
 ) -> T {
   outputs = @layout.outputs()
   Fs.files["scan"] = rig.scan_header(outputs, @layout.zone_width) + @lines.flat_map(
@@ -26,7 +28,7 @@ fn Recording.with_scan<T: Owned>(
   )
 
   // Even these short scans then have several parts, and most have several batches.
-  portions = search.Portions {
+  portions = calibrator.Portions {
     samples_per_part: (3 + @lines.size % 9) * @layout.samples_per_line(),
     sums_per_batch: (1 + @lines.size % 13) * @layout.samples_per_line(),
   }
@@ -40,7 +42,11 @@ fn Recording.with_scan<T: Owned>(
 }
 
 fn Recording.winners(self, print: Picture) -> List<Fit> {
-  @with_scan((scan, portions) => search.Search.new(scan, print.rows(), portions).winners().0)
+  @with_scan((scan, portions) => {
+    rows = print.rows()
+    source = TargetScan.new(scan, rows, portions.samples_per_part)
+    search.Search { source, sums_per_batch: portions.sums_per_batch }.winners().0
+  })
 }
 
 fn Recording.plain_winners(self, print: Picture) -> List<Fit> {
@@ -55,7 +61,7 @@ type Outcome = found(List<Fit>) | refused(Refusal)
 fn Recording.calibrate(self, print: Picture) -> Arrangement {
   outcome = Outcome.found(@winners(print)) catch e { :refused(e) }
   expect outcome == (Outcome.found(@plain_winners(print)) catch e { :refused(e) })
-  @with_scan((scan, portions) => search.calibrate(scan, print.rows(), portions))
+  @with_scan((scan, portions) => calibrator.calibrate(scan, print.rows(), portions))
 }
 
 // Records a tape as it passes. Each output has its own gain and black level, and there's noise.

@@ -1,0 +1,116 @@
+// Calibrates a camera from a scan of the target. It runs the search, and then each check that can
+// still refuse the winners, with the measurements that the check needs.
+import parallel
+import ./calibration { Fit, Refusal, nearest_line, one_line }
+import ./camera { Arrangement, Delays }
+import ./clipping { Extremes }
+import ./faults { BitMonitor }
+import ./matching { lines_around }
+import ./picture { Rows }
+import ./report
+import ./scan_file { Scan }
+import ./search { Search }
+import ./strips
+import ./target_scan { TargetScan }
+
+// How the work is divided, which never changes its result.
+pub data Portions { samples_per_part: Size = 1 << 20, sums_per_batch: Size = 4 << 20 }
+
+pub fn calibrate(scan: Scan, target: Rows, portions: Portions = Portions {}) -> Arrangement {
+  // An arrangement is made of the search's winners, and only once they've passed every check.
+  claim if succeeds {
+    last Search.winners returned (picked, _)
+      and clipping.check(_, picked, _) returned _
+      and calibration.combine(picked, _) returned result
+      and calibration.check_undistorted(picked, _, result.delays) returned _
+      and every output in 0..picked.size {
+        calibration.check_not_cut_off(output, _, picked, _) returned _
+      }
+  }
+
+  // And never if a test sample was wrong, on any line that the search watched.
+  claim if succeeds {
+    last Search.winners returned (_, watched)
+      and every output: Int { not watched.is_faulty(output) }
+  }
+
+  source = TargetScan.new(scan, target, portions.samples_per_part)
+  (winners, monitor) = Search { source, sums_per_batch: portions.sums_per_batch }.winners()
+
+  // This comes first, since clipped starts can seem to be anywhere.
+  extremes = check_clipping(source, winners)
+  arrangement = calibration.combine(winners, scan.layout.zone_width)
+  check_ends(source, winners)
+  check_distortion(source, winners, extremes, arrangement.delays)
+  check_test_samples(monitor, arrangement)
+  arrangement
+}
+
+// Refuses clipping both ways, and returns each output's counts.
+fn check_clipping(source: TargetScan, winners: [Fit]) -> List<Extremes> {
+  starts = winners.map(winner => nearest_line(winner.start))
+  var counts = List.filled(winners.size, Extremes {})
+  for part in source.parts {
+    if not starts.any(start => part.start.line - source.pattern.height <= start <= part.end.line) {
+      continue
+    }
+
+    target_scan.each_line(source.scan, part, line => {
+      clipping.count(edit counts, line.number, line.samples, starts, source.pattern.height)
+    })
+  }
+
+  clipping.check(counts, winners, source.pattern.height * source.scan.layout.zone_width)
+  counts
+}
+
+// The search only tried the starts that have the whole target in the scan. This tries the others.
+fn check_ends(source: TargetScan, winners: [Fit]) {
+  // No output is left out: each is checked against the fits of its own samples and route.
+  claim before calibration.check_not_cut_off(output, cut_offs, _, _) {
+    any ends: matching.Ends {
+      cut_offs == ends.fits(output, winners[output].route, source.pattern)
+    }
+  }
+
+  (height, lines) = (source.pattern.height, source.scan.lines())
+  parts = source.summarize_where(part => part.start.line < height or lines - height < part.end.line)
+  ends = matching.Ends {
+    opening: strips.excerpt(parts, 0, height),
+    closing: strips.excerpt(parts, lines - height, lines),
+  }
+
+  fits = parallel.filled_by(winners.size, i => ends.fits(i, winners[i].route, source.pattern))
+  for output, cut_offs in fits {
+    calibration.check_not_cut_off(output, cut_offs, winners, height)
+  }
+}
+
+fn check_distortion(source: TargetScan, winners: [Fit], extremes: [Extremes], delays: Delays) {
+  spans = winners.map(winner => {
+    line = winner.start / one_line
+    (
+      max(line - lines_around, 0),
+      min(line + source.pattern.height + lines_around, source.scan.lines()),
+    )
+  })
+
+  parts = source.summarize_where(part => {
+    spans.any(((first, end)) => first < part.end.line and part.start.line < end)
+  })
+
+  distortions = parallel.filled_by(winners.size, i => {
+    (first, end) = spans[i]
+    lines = strips.excerpt(parts, first, end)
+    matching.distortion(lines, i, winners[i], source.pattern, extremes[i].may_clip)
+  })
+
+  calibration.check_undistorted(winners, distortions, delays)
+}
+
+// A stuck bit changes an output's pixels too, which can move its start.
+fn check_test_samples(monitor: BitMonitor, arrangement: Arrangement) {
+  found = monitor.finish()
+  if found.is_empty() { return }
+  fail Refusal.faulty_outputs(found.map(faulty => report.faulty_output(faulty, arrangement)))
+}
