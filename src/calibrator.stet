@@ -17,9 +17,15 @@ import ./target_scan { TargetScan }
 pub data Portions { samples_per_part: Size = 1 << 20, sums_per_batch: Size = 4 << 20 }
 
 pub fn calibrate(scan: Scan, target: Rows, portions: Portions = Portions {}) -> Arrangement {
+  // The winners are picked from all that the search found.
+  claim before Search.winners(_, fits) {
+    last Search.first_sweep returned swept and fits == swept.fits
+  }
+
   // An arrangement is made of the search's winners, and only once they've passed every check.
   claim if succeeds {
-    last Search.winners returned (picked, _)
+    last Search.winners returned picked
+      and picked.size == scan.layout.outputs()
       and clipping.check(_, picked, _) returned _
       and calibration.combine(picked, _) returned result
       and calibration.check_undistorted(picked, _, result.delays) returned _
@@ -30,19 +36,21 @@ pub fn calibrate(scan: Scan, target: Rows, portions: Portions = Portions {}) -> 
 
   // And never if a test sample was wrong, on any line that the search watched.
   claim if succeeds {
-    last Search.winners returned (_, watched)
-      and every output: Int { not watched.is_faulty(output) }
+    last Search.first_sweep returned swept
+      and every output: Int { not swept.monitor.is_faulty(output) }
   }
 
   source = TargetScan.new(scan, target, portions.samples_per_part)
-  (winners, monitor) = Search { source, sums_per_batch: portions.sums_per_batch }.winners()
+  search = Search { source, sums_per_batch: portions.sums_per_batch }
+  sweep = search.first_sweep()
+  winners = search.winners(sweep.fits)
 
   // This comes first, since clipped starts can seem to be anywhere.
   extremes = check_clipping(source, winners)
   arrangement = calibration.combine(winners, scan.layout.zone_width)
   check_ends(source, winners)
   check_distortion(source, winners, extremes, arrangement.delays)
-  check_test_samples(monitor, arrangement)
+  check_test_samples(sweep.monitor, arrangement)
   arrangement
 }
 

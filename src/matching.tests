@@ -8,7 +8,7 @@ import ./picture { Picture }
 import ./plain_matching
 import ./rig
 import ./scan_file
-import ./search
+import ./search { Search }
 import ./target
 import ./target_scan { TargetScan }
 
@@ -45,7 +45,8 @@ fn Recording.winners(self, print: Picture) -> List<Fit> {
   @with_scan((scan, portions) => {
     rows = print.rows()
     source = TargetScan.new(scan, rows, portions.samples_per_part)
-    search.Search { source, sums_per_batch: portions.sums_per_batch }.winners().0
+    search = Search { source, sums_per_batch: portions.sums_per_batch }
+    search.winners(search.first_sweep().fits)
   })
 }
 

@@ -13,35 +13,52 @@ import ./template { Pattern }
 // them.
 pub data Search { source: read TargetScan, sums_per_batch: Size }
 
-// Returns the fit that's picked for each output, and a monitor that has seen the whole scan.
-pub fn Search.winners(self) -> (List<Fit>, BitMonitor) {
-  // Each output in turn is judged on all that a search found for it.
+// What one reading of the whole scan finds. The test samples are watched as it goes, since reading
+// the scan again for them would take nearly as long as the search.
+pub data Sweep { fits: List<Fits>, monitor: BitMonitor }
+
+// Looks for every output's near fits.
+pub fn Search.first_sweep(self) -> Sweep {
+  // It has each output's fits at that output's own index.
+  claim if succeeds {
+    result.fits.size == @source.scan.layout.outputs()
+      and last Search.sweep(_, _, asked) returned swept
+      and identical(swept, result)
+      and every output in 0..result.fits.size { asked.get(output) == output }
+  }
+
+  @sweep(:near_starts, List.filled_by(@source.scan.layout.outputs(), i => i))
+}
+
+// Picks a fit for each output, given those that the first sweep found.
+pub fn Search.winners(self, near_fits: [Fits]) -> List<Fit> {
+  // Each output in turn is judged on its near fits, or on all that another sweep found for it.
   claim before Fits.winner(fits, output, _, _) {
     output == Fits.winner.calls.size
-      and any Search.fits(_, _, asked) returned (all, _) {
-        any i in 0..min(asked.size, all.size) { asked[i] == output and fits == all[i] }
-      }
+      and (fits == near_fits[output]
+        or any Search.sweep(_, _, asked) returned swept {
+          any i in 0..min(asked.size, swept.fits.size) {
+            asked[i] == output and fits == swept.fits[i]
+          }
+        })
   }
 
   claim if succeeds {
-    result.0.size == @source.scan.layout.outputs()
-      and every Fits.winner(_, output, _, _) returned winner { result.0.get(output) == winner }
+    result.size == near_fits.size
+      and every Fits.winner(_, output, _, _) returned winner { result.get(output) == winner }
   }
 
   // Every winner is checked for a second pass.
   claim if succeeds {
-    every winner in result.0 {
-      calibration.check_same_pass(winner, _, result.0, _) returned _
-    }
+    every winner in result { calibration.check_same_pass(winner, _, result, _) returned _ }
   }
 
   var found = List<Fit>()
-  (near_fits, monitor) = @fits(:near_starts, List.filled_by(@source.scan.layout.outputs(), i => i))
   for output, near in near_fits {
     invariant found.size == output and Fits.winner.calls.size == output
 
     // An output with no near fit is about to be refused, and its best score may be anywhere.
-    fits = if near.has_near() { near } else { @fits(:all_starts, [output]).0[0] }
+    fits = if near.has_near() { near } else { @sweep(:all_starts, [output]).fits[0] }
     found.push(fits.winner(output, @source.pattern, @source.scan.lines() - @source.pattern.height))
   }
 
@@ -49,18 +66,17 @@ pub fn Search.winners(self) -> (List<Fit>, BitMonitor) {
     calibration.check_same_pass(found[output], near.guesses(), found, @source.pattern.height)
   }
 
-  (found, monitor)
+  found
 }
 
-// Returns the fits of each of these outputs. It watches the test samples as it goes, since reading
-// the scan again would take nearly as long as the search.
-fn Search.fits(self, keep: Keep, outputs: [Size]) -> (List<Fits>, BitMonitor) {
+// Finds the fits of each of these outputs.
+fn Search.sweep(self, keep: Keep, outputs: [Size]) -> Sweep {
   // It goes through the whole scan, and has what's found in every stretch that the survey kept.
   claim if succeeds {
-    result.0.size == outputs.size
+    result.fits.size == outputs.size
       and last Survey.is_done returned true
       and every Survey.take_stretches returned stretches {
-        has_fits_in(result.0, stretches, outputs, @source.pattern)
+        has_fits_in(result.fits, stretches, outputs, @source.pattern)
       }
   }
 
@@ -89,7 +105,7 @@ fn Search.fits(self, keep: Keep, outputs: [Size]) -> (List<Fits>, BitMonitor) {
   }
 
   if not survey.is_done() { panic("the survey has had every line") }
-  (fits, monitor)
+  Sweep { fits, monitor }
 }
 
 spec fn has_fits_in(fits: [Fits], stretches: [Stretch], outputs: [Size], pattern: Pattern) -> Bool {

@@ -31,7 +31,7 @@ fn near_fits(print: picture.Picture, keep: Keep) -> List<List<Fit>> {
   rows = print.rows()
   source = TargetScan.new(scan, rows, 7 * scan.layout.samples_per_line())
   search = Search { source, sums_per_batch: 200 }
-  search.fits(keep, [0, 1, 2]).0.map(fits => {
+  search.sweep(keep, [0, 1, 2]).fits.map(fits => {
     (
       fits.on_lines.filter(fit => fit.score >= 2500) + fits.between.map(found => found.fit)
     ).sorted_by(fit => (fit.start, Int(fit.route.color), Int(fit.route.direction)))
