@@ -1,6 +1,8 @@
 // Decides a camera's arrangement from how well each output fits each part of the target, or
 // refuses.
 import ./camera { Arrangement, Color, Delays, Route, Zone, ZoneWidth }
+import ./faults { FaultyOutput }
+import ./report
 
 // A correlation, in ten-thousandths.
 pub type Score = Int where -10_000 <= it <= 10_000
@@ -57,7 +59,7 @@ pub type Refusal =
   | distorted(Color)
   | few_changes(Color)
   | delay_too_long
-  | faulty_outputs(descriptions: List<Text>)
+  | faulty_outputs(List<FaultyOutput>, Arrangement)
 
 pub Refusal is Shown {
   fn text(self) -> Text {
@@ -82,7 +84,8 @@ pub Refusal is Shown {
       :distorted(color) => "the scan is too distorted to tell the {color.name} delay to the nearest line: check that nothing is clipped, and that the tape before and after the target is plain"
       :few_changes(color) => "the target has too few different rows to tell the {color.name} delay from this scan: use the one that `zipscan target` draws, or if the scan is clipped, keep the target and the tape from reaching 0 or 255"
       :delay_too_long => "two colors saw the target more than 65,535 lines apart"
-      :faulty_outputs(descriptions) => descriptions.join("; ")
+      :faulty_outputs(found, arrangement) =>
+        found.map(faulty => report.faulty_output(faulty, arrangement)).join("; ")
     }
   }
 }

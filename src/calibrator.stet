@@ -1,13 +1,12 @@
 // Calibrates a camera from a scan of the target. It runs the search, and then each check that can
 // still refuse the winners, with the measurements that the check needs.
 import parallel
-import ./calibration { Fit, Refusal, nearest_line, one_line }
-import ./camera { Arrangement, Delays }
+import ./calibration { Distortion, Fit, Refusal, nearest_line, one_line }
+import ./camera { Arrangement }
 import ./clipping { Extremes }
 import ./faults { BitMonitor }
 import ./matching { lines_around }
 import ./picture { Rows }
-import ./report
 import ./scan_file { Scan }
 import ./search { Search }
 import ./strips
@@ -46,16 +45,18 @@ pub fn calibrate(scan: Scan, target: Rows, portions: Portions = Portions {}) -> 
   winners = search.winners(sweep.fits)
 
   // This comes first, since clipped starts can seem to be anywhere.
-  extremes = check_clipping(source, winners)
+  extremes = count_extremes(source, winners)
+  clipping.check(extremes, winners, target.height * scan.layout.zone_width)
+
   arrangement = calibration.combine(winners, scan.layout.zone_width)
   check_ends(source, winners)
-  check_distortion(source, winners, extremes, arrangement.delays)
+  distortions = measure_distortions(source, winners, extremes)
+  calibration.check_undistorted(winners, distortions, arrangement.delays)
   check_test_samples(sweep.monitor, arrangement)
   arrangement
 }
 
-// Refuses clipping both ways, and returns each output's counts.
-fn check_clipping(source: TargetScan, winners: [Fit]) -> List<Extremes> {
+fn count_extremes(source: TargetScan, winners: [Fit]) -> List<Extremes> {
   starts = winners.map(winner => nearest_line(winner.start))
   var counts = List.filled(winners.size, Extremes {})
   for part in source.parts {
@@ -68,7 +69,6 @@ fn check_clipping(source: TargetScan, winners: [Fit]) -> List<Extremes> {
     })
   }
 
-  clipping.check(counts, winners, source.pattern.height * source.scan.layout.zone_width)
   counts
 }
 
@@ -94,7 +94,11 @@ fn check_ends(source: TargetScan, winners: [Fit]) {
   }
 }
 
-fn check_distortion(source: TargetScan, winners: [Fit], extremes: [Extremes], delays: Delays) {
+fn measure_distortions(
+  source: TargetScan,
+  winners: [Fit],
+  extremes: [Extremes],
+) -> List<Distortion> {
   spans = winners.map(winner => {
     line = winner.start / one_line
     (
@@ -107,18 +111,15 @@ fn check_distortion(source: TargetScan, winners: [Fit], extremes: [Extremes], de
     spans.any(((first, end)) => first < part.end.line and part.start.line < end)
   })
 
-  distortions = parallel.filled_by(winners.size, i => {
+  parallel.filled_by(winners.size, i => {
     (first, end) = spans[i]
     lines = strips.excerpt(parts, first, end)
     matching.distortion(lines, i, winners[i], source.pattern, extremes[i].may_clip)
   })
-
-  calibration.check_undistorted(winners, distortions, delays)
 }
 
 // A stuck bit changes an output's pixels too, which can move its start.
 fn check_test_samples(monitor: BitMonitor, arrangement: Arrangement) {
   found = monitor.finish()
-  if found.is_empty() { return }
-  fail Refusal.faulty_outputs(found.map(faulty => report.faulty_output(faulty, arrangement)))
+  if not found.is_empty() { fail Refusal.faulty_outputs(found, arrangement) }
 }

@@ -1,7 +1,7 @@
 import random
 import sockets { FakeSignals, Signals }
 import system { FakeDisk }
-import ./camera { Color, Layout, Route }
+import ./camera { Color, Delays, Layout, Route }
 import ./picture_file
 import ./rig
 import ./target
