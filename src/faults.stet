@@ -72,37 +72,104 @@ spec fn is_run(levels: [u8?], from: Int, to: Int, value: u8) -> Bool {
   0 <= from and to <= levels.size and every i in from..to { levels[i] == some(value) }
 }
 
-// What's known so far of one output. `opening` is the steady run that began on the first line, once
-// it has ended. It's kept however short it is, since it may continue an earlier part of the scan.
-type Watch {
-  bad_bits: BadBits? = none,
+// Compares an output's test samples on a line with the pattern. Returns none if both are right.
+pub inline fn bad_bits_on(line: Line, output: Size, outputs: Size) -> BadBits? {
+  claim (result is none)
+    == (line.test_samples.get(output) == some(0x55)
+      and line.test_samples.get(outputs + output) == some(0xaa))
+
+  (first, second) = (line.test_samples[output], line.test_samples[outputs + output])
+  if first == test_pattern[0] and second == test_pattern[1] { return none }
+  BadBits {
+    read_low: (test_pattern[0] & ~first) | (test_pattern[1] & ~second),
+    read_high: (first & ~test_pattern[0]) | (second & ~test_pattern[1]),
+    lines: Lines.one(line.number),
+  }
+}
+
+fn add_bad_bits(edit bits: BadBits?, later: BadBits) {
+  bits = BadBits {
+    read_low: later.read_low | (bits?.read_low else 0),
+    read_high: later.read_high | (bits?.read_high else 0),
+    lines: joined(bits?.lines, later.lines),
+  }
+}
+
+// Watches the test samples. Calibration uses one by itself, since plain tape could look frozen.
+pub type BitMonitor {
+  by_output: List<BadBits?>,
+  pub readonly seen: ProofOnly<List<Seen>> = proof_only([]),
+}
+  claim every output, bits in @by_output {
+    (bits is not none) == has_bad_bits(@seen, output, @by_output.size)
+  }
+
+pub fn BitMonitor.new(layout: Layout) -> BitMonitor {
+  BitMonitor { by_output: List.filled_by(layout.outputs(), _ => none) }
+}
+
+pub fn BitMonitor.see(edit self, line: Line) {
+  claim @seen == old @seen + [seen_of(line)]
+
+  outputs = @by_output.size
+  spec seen = @seen + [seen_of(line)]
+  for output, edit bits in @by_output {
+    if bad_bits_on(line, output, outputs) is some(more) { add_bad_bits(edit bits, more) }
+  }
+
+  @seen = proof_only(seen)
+}
+
+// Takes in what another monitor saw of the lines that came next.
+pub fn BitMonitor.append(edit self, later: BitMonitor) {
+  require later.by_output.size == @by_output.size
+  claim @seen == old @seen + later.seen
+
+  spec seen = @seen + later.seen
+  for output, edit bits in @by_output {
+    if later.by_output[output] is some(more) { add_bad_bits(edit bits, more) }
+  }
+
+  @seen = proof_only(seen)
+}
+
+// Whether an output sent a wrong test sample on any line that it has seen.
+pub spec fn BitMonitor.is_faulty(self, output: Int) -> Bool {
+  0 <= output < @by_output.size and has_bad_bits(@seen, output, @by_output.size)
+}
+
+fn BitMonitor.fault_of(self, output: Size) -> FaultyOutput? {
+  FaultyOutput { output, fault: :bad_bits(try @by_output[output]) }
+}
+
+pub fn BitMonitor.finish(self) -> List<FaultyOutput> {
+  claim every output: Int {
+    @is_faulty(output) == any faulty in result { faulty.output == output }
+  }
+
+  var found = List<FaultyOutput>()
+  for output in 0..@by_output.size {
+    invariant every i: Int {
+      (i < output and @is_faulty(i)) == any faulty in found { faulty.output == i }
+    }
+
+    if @fault_of(output) is some(faulty) { found.push(faulty) }
+  }
+
+  found
+}
+
+// One output's steady runs so far. `opening` is the one that began on the first line, once it
+// has ended. It's kept however short it is, since it may continue an earlier part of the scan.
+type FreezeWatch {
   is_opening: Bool = true,
   opening: Freeze? = none,
   frozen: List<Freeze> = [],
   steady: Freeze? = none,
 }
 
-fn Watch.see_test_samples(edit self, first: u8, second: u8, number: u32) {
-  claim (@bad_bits is none) == (old @bad_bits is none and first == 0x55 and second == 0xaa)
-  claim identical(self, Watch { ..old self, bad_bits: @bad_bits })
-
-  read_low = (test_pattern[0] & ~first) | (test_pattern[1] & ~second)
-  read_high = (first & ~test_pattern[0]) | (second & ~test_pattern[1])
-  if read_low == 0 and read_high == 0 { return }
-  @add_bad_bits(BadBits { read_low, read_high, lines: Lines.one(number) })
-}
-
-fn Watch.add_bad_bits(edit self, later: BadBits) {
-  @bad_bits = BadBits {
-    read_low: later.read_low | (@bad_bits?.read_low else 0),
-    read_high: later.read_high | (@bad_bits?.read_high else 0),
-    lines: joined(@bad_bits?.lines, later.lines),
-  }
-}
-
 // `only_value` is none if the output's samples on this line weren't all the same.
-fn Watch.see_pixels(edit self, only_value: u8?, number: u32) {
-  claim @bad_bits == old @bad_bits
+fn FreezeWatch.see(edit self, only_value: u8?, number: u32) {
   claim every levels: List<u8?> {
     if (old self).has_followed(levels) { @has_followed(levels + [only_value]) }
   }
@@ -111,12 +178,12 @@ fn Watch.see_pixels(edit self, only_value: u8?, number: u32) {
   @add_steady_run(Freeze { value, lines: Lines.one(number) })
 }
 
-fn Watch.add_steady_run(edit self, run: Freeze) {
+fn FreezeWatch.add_steady_run(edit self, run: Freeze) {
   if @steady is some(earlier) and earlier.value != run.value { @end_steady_run() }
   @steady = Freeze { ..run, lines: joined(@steady?.lines, run.lines) }
 }
 
-inline fn Watch.end_steady_run(edit self) {
+inline fn FreezeWatch.end_steady_run(edit self) {
   if @is_opening {
     @opening = @steady.take()
     @is_opening = false
@@ -127,8 +194,7 @@ inline fn Watch.end_steady_run(edit self) {
 
 fn Freeze.is_long(self) -> Bool { @lines.count >= min_frozen_lines }
 
-fn Watch.append(edit self, later: Watch) {
-  claim (@bad_bits is none) == (old @bad_bits is none and later.bad_bits is none)
+fn FreezeWatch.append(edit self, later: FreezeWatch) {
   claim every levels: List<u8?> {
     every more: List<u8?> {
       if (old self).has_followed(levels) and later.has_followed(more) {
@@ -137,7 +203,6 @@ fn Watch.append(edit self, later: Watch) {
     }
   }
 
-  if later.bad_bits is some(bits) { @add_bad_bits(bits) }
   if later.opening is some(run) { @add_steady_run(run) }
   if not later.is_opening { @end_steady_run() }
   @frozen.extend(later.frozen)
@@ -145,7 +210,7 @@ fn Watch.append(edit self, later: Watch) {
 }
 
 // Returns all the steady runs that were long enough to report.
-fn Watch.freezes(take self) -> List<Freeze> {
+fn FreezeWatch.freezes(take self) -> List<Freeze> {
   claim every levels: List<u8?> {
     if (old self).has_followed(levels) { result.is_empty() != has_long_run(levels, 0, levels.size) }
   }
@@ -170,18 +235,28 @@ fn only_value(samples: [u8], output: Size, outputs: Size) -> u8? {
   samples[output]
 }
 
-pub type Monitor { watches: List<Watch>, pub readonly seen: ProofOnly<List<Seen>> = proof_only([]) }
+// Watches for both kinds of fault.
+pub type Monitor {
+  bits: BitMonitor,
+  watches: List<FreezeWatch>,
+  pub readonly seen: ProofOnly<List<Seen>> = proof_only([]),
+}
+  claim @bits.seen == @seen and @bits.by_output.size == @watches.size
   claim every output, watch in @watches { watch.has_seen(@seen, output, @watches.size) }
 
 pub fn Monitor.outputs(self) -> Size { @watches.size }
 
 pub fn Monitor.new(layout: Layout) -> Monitor {
-  Monitor { watches: List.filled_by(layout.outputs(), _ => Watch {}) }
+  Monitor {
+    bits: BitMonitor.new(layout),
+    watches: List.filled_by(layout.outputs(), _ => FreezeWatch {}),
+  }
 }
 
 pub fn Monitor.see(edit self, line: Line) {
   claim @seen == old @seen + [seen_of(line)] and @outputs() == (old self).outputs()
 
+  @bits.see(line)
   outputs = @watches.size
   spec seen = @seen + [seen_of(line)]
   for output, edit watch in @watches {
@@ -189,12 +264,7 @@ pub fn Monitor.see(edit self, line: Line) {
       one.has_seen(if i < output { seen } else { @seen }, i, outputs)
     }
 
-    watch.see_test_samples(
-      line.test_samples[output],
-      line.test_samples[outputs + output],
-      line.number,
-    )
-    watch.see_pixels(only_value(line.samples, output, outputs), line.number)
+    watch.see(only_value(line.samples, output, outputs), line.number)
     prove levels_of(seen, output, outputs)
       == levels_of(@seen, output, outputs) + [level_of(line.samples, output, outputs)]
   }
@@ -207,6 +277,7 @@ pub fn Monitor.append(edit self, later: Monitor) {
   require later.watches.size == @watches.size
   claim @seen == old @seen + later.seen and @outputs() == (old self).outputs()
 
+  @bits.append(later.bits)
   spec outputs = @watches.size
   spec seen = @seen + later.seen
   for output, edit watch in @watches {
@@ -248,68 +319,8 @@ pub fn Monitor.finish(self) -> List<FaultyOutput> {
     invariant every faulty in found { faulty.output < output }
     invariant every i in 0..output { names_faults(found, @seen, i, @watches.size) }
 
-    if watch.bad_bits is some(bits) { found.push(FaultyOutput { output, fault: :bad_bits(bits) }) }
+    if @bits.fault_of(output) is some(faulty) { found.push(faulty) }
     found.append((copy watch).freezes().map(run => FaultyOutput { output, fault: :frozen(run) }))
-  }
-
-  found
-}
-
-// Watches only the test samples, for a scan whose plain tape could look frozen.
-pub type BitMonitor {
-  watches: List<Watch>,
-  pub readonly seen: ProofOnly<List<Seen>> = proof_only([]),
-}
-  claim every output, watch in @watches {
-    (watch.bad_bits is not none) == has_bad_bits(@seen, output, @watches.size)
-  }
-
-pub fn BitMonitor.new(layout: Layout) -> BitMonitor {
-  BitMonitor { watches: List.filled_by(layout.outputs(), _ => Watch {}) }
-}
-
-pub fn BitMonitor.see(edit self, line: Line) {
-  claim @seen == old @seen + [seen_of(line)]
-
-  (sent, outputs) = (line.test_samples, @watches.size)
-  spec seen = @seen + [seen_of(line)]
-  for output, edit watch in @watches {
-    watch.see_test_samples(sent[output], sent[outputs + output], line.number)
-  }
-
-  @seen = proof_only(seen)
-}
-
-// Takes in what another monitor saw of the lines that came next.
-pub fn BitMonitor.append(edit self, later: BitMonitor) {
-  require later.watches.size == @watches.size
-  claim @seen == old @seen + later.seen
-
-  spec seen = @seen + later.seen
-  for output, edit watch in @watches {
-    if later.watches[output].bad_bits is some(bits) { watch.add_bad_bits(bits) }
-  }
-
-  @seen = proof_only(seen)
-}
-
-// Whether an output sent a wrong test sample on any line that it has seen.
-pub spec fn BitMonitor.is_faulty(self, output: Int) -> Bool {
-  0 <= output < @watches.size and has_bad_bits(@seen, output, @watches.size)
-}
-
-pub fn BitMonitor.finish(self) -> List<FaultyOutput> {
-  claim every output: Int {
-    @is_faulty(output) == any faulty in result { faulty.output == output }
-  }
-
-  var found = List<FaultyOutput>()
-  for output, watch in @watches {
-    invariant every i: Int {
-      (i < output and @is_faulty(i)) == any faulty in found { faulty.output == i }
-    }
-
-    if watch.bad_bits is some(bits) { found.push(FaultyOutput { output, fault: :bad_bits(bits) }) }
   }
 
   found

@@ -3,7 +3,7 @@ import ./assembly
 import ./camera { Arrangement }
 import ./faults { FaultyOutput, Seen, seen_of }
 import ./framing { Framing }
-import ./scan_file { Line, Losses, test_pattern }
+import ./scan_file { Line, Losses }
 import ./spans { Span, Spans }
 
 // What's wrong with a frame.
@@ -110,7 +110,7 @@ pub fn BadFrames.see(edit self, line: Line) {
   outputs = @arrangement.outputs.size
   spec seen = @seen + [seen_of(line)]
   for output, edit frames in @by_output {
-    if [line.test_samples[output], line.test_samples[outputs + output]] != test_pattern {
+    if faults.bad_bits_on(line, output, outputs) is not none {
       color = @arrangement.outputs[output].color
       row = assembly.rows_seen(Span.one(line.number), color, @arrangement.delays)
       frames.add(@framing.frames_with(row))

@@ -1,17 +1,16 @@
-// What a Watch knows of the lines that it has seen.
+// What a FreezeWatch knows of the lines that it has seen.
 part of faults
 
 spec fn length(run: Freeze?) -> Int {
   if run is some(found) { found.lines.count } else { 0 }
 }
 
-spec fn Watch.has_seen(self, lines: [Seen], output: Int, outputs: Int) -> Bool {
-  (@bad_bits is not none) == has_bad_bits(lines, output, outputs)
-    and @has_followed(levels_of(lines, output, outputs))
+spec fn FreezeWatch.has_seen(self, lines: [Seen], output: Int, outputs: Int) -> Bool {
+  @has_followed(levels_of(lines, output, outputs))
 }
 
 // `levels` has the output's only value on each line, or none where its samples differed.
-spec fn Watch.has_followed(self, levels: [u8?]) -> Bool {
+spec fn FreezeWatch.has_followed(self, levels: [u8?]) -> Bool {
   opaque
 
   steady_from = levels.size - length(@steady)
