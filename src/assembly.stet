@@ -23,7 +23,7 @@ pub fn Missing.has(self, color: Color) -> Bool {
 
 fn Missing.is_empty(self) -> Bool { not (@red or @green or @blue) }
 
-pub data IncompleteRows { first: Size, last: Size, missing: Missing }
+pub data IncompleteRows { rows: Span, missing: Missing }
 
 // `planes` is the line's red row, then its green and then its blue.
 type Line { number: LineNumber, planes: List<u8> }
@@ -320,18 +320,20 @@ fn Assembler.draw_next_row(edit self) {
 
   missing = @history.draw(@next_row, @arrangement.delays, @blank, edit @pixels)
   if not missing.is_empty() {
-    note_incomplete(edit @incomplete, IncompleteRows { first: @next_row, last: @next_row, missing })
+    note_incomplete(edit @incomplete, IncompleteRows { rows: Span.one(@next_row), missing })
   }
 }
 
 // Every row leaves by this, so that claims can name its calls.
 pub inline fn emit_row<E>(pixels: [u8], emit: fn([u8]) fails E) { emit(pixels) }
 
-pub fn note_incomplete(edit runs: List<IncompleteRows>, rows: IncompleteRows) {
-  if runs.last() is some(run) and run.last + 1 == rows.first and run.missing == rows.missing {
-    runs[runs.size - 1].last = rows.last
+pub fn note_incomplete(edit runs: List<IncompleteRows>, later: IncompleteRows) {
+  if runs.last() is some(run)
+      and run.rows.end == later.rows.start
+      and run.missing == later.missing {
+    runs[runs.size - 1].rows.end = later.rows.end
   } else {
-    runs.push(rows)
+    runs.push(later)
   }
 }
 
@@ -350,16 +352,14 @@ pub fn incomplete_rows(arrived: Spans, delays: Delays) -> List<IncompleteRows> {
   edges.dedup()
   var runs = List<IncompleteRows>()
   for i in 1..edges.size {
-    (first, last) = (edges[i - 1], edges[i] - 1)
+    rows = Span { start: edges[i - 1], end: edges[i] }
     missing = Missing {
-      red: not arrived.has(source_line(first, :red, delays)),
-      green: not arrived.has(source_line(first, :green, delays)),
-      blue: not arrived.has(source_line(first, :blue, delays)),
+      red: not arrived.has(source_line(rows.start, :red, delays)),
+      green: not arrived.has(source_line(rows.start, :green, delays)),
+      blue: not arrived.has(source_line(rows.start, :blue, delays)),
     }
 
-    if not missing.is_empty() {
-      note_incomplete(edit runs, IncompleteRows { first, last, missing })
-    }
+    if not missing.is_empty() { note_incomplete(edit runs, IncompleteRows { rows, missing }) }
   }
 
   runs

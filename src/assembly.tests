@@ -38,8 +38,9 @@ fn expect_true_picture(camera: Arrangement, lines: [Int]) {
     }
 
     expect pixels == expected
-    listed =
-      assembled.incomplete.filter(run => run.first <= row <= run.last).map(run => run.missing)
+    listed = assembled.incomplete
+      .filter(run => run.rows.start <= row < run.rows.end)
+      .map(run => run.missing)
     missing = Missing { red: not seen[0], green: not seen[1], blue: not seen[2] }
     expect if is_complete { listed.is_empty() } else { listed == [missing] }
   }
@@ -75,7 +76,7 @@ test "zones wide enough for the vector code" {
 test "lost lines spoil one run of rows for each color" {
   camera = rig.any_camera(1, 1, Delays { red: 0, green: 3, blue: 6 }, 1)
   runs = assemble(camera, List.filled_by(30, i => i).filter(i => i != 10 and i != 11)).incomplete
-  expect runs.map(run => (run.first, run.last))
+  expect runs.map(run => (run.rows.start, run.rows.last()))
     == [(0, 2), (3, 5), (10, 11), (13, 14), (16, 17), (30, 32), (33, 35)]
   expect runs[2].missing == Missing { red: false, green: false, blue: true }
 }

@@ -77,7 +77,7 @@ pub fn Choice.frames(self, found: Inspection) -> report.Frames {
 }
 
 fn count_incomplete(runs: [IncompleteRows], rows: Span) -> Size {
-  from = runs.partition_point(run => run.last < rows.start)
-  to = runs.partition_point(run => run.first < rows.end)
-  runs[from..to].sum(run => Span.inclusive(run.first, run.last).intersection(rows).size())
+  from = runs.partition_point(run => run.rows.end <= rows.start)
+  to = runs.partition_point(run => run.rows.start < rows.end)
+  runs[from..to].sum(run => run.rows.intersection(rows).size())
 }

@@ -4,25 +4,26 @@ part proofs/faults
 
 import ./camera { Layout }
 import ./scan_file { Line, test_pattern }
+import ./spans { Span }
 
 // A working output is never this steady for this long, since its noise alone changes some sample.
 const min_frozen_lines = 64
 
-// `count` of the lines from `first` to `last`.
-pub data Lines { first: u32, last: u32, count: Size }
+// `count` of the lines in `span`, including its first and its last.
+pub data Tally { span: Span, count: Size }
 
-fn Lines.one(number: u32) -> Lines { Lines { first: number, last: number, count: 1 } }
+fn Tally.one(number: u32) -> Tally { Tally { span: Span.one(number), count: 1 } }
 
-fn joined(lines: Lines?, later: Lines) -> Lines {
+fn joined(lines: Tally?, later: Tally) -> Tally {
   earlier = lines else return later
-  Lines { first: earlier.first, last: later.last, count: earlier.count + later.count }
+  Tally { span: Span { ..earlier.span, end: later.span.end }, count: earlier.count + later.count }
 }
 
 // The masks have the bits of the test samples that were 0 in place of 1, and 1 in place of 0.
-pub data BadBits { read_low: u8, read_high: u8, lines: Lines }
+pub data BadBits { read_low: u8, read_high: u8, lines: Tally }
 
 // Every sample of these lines had this one value.
-pub data Freeze { value: u8, lines: Lines }
+pub data Freeze { value: u8, lines: Tally }
 
 pub type Fault = bad_bits(BadBits) | frozen(Freeze)
 pub data FaultyOutput { output: Size, fault: Fault }
@@ -83,7 +84,7 @@ pub inline fn bad_bits_on(line: Line, output: Size, outputs: Size) -> BadBits? {
   BadBits {
     read_low: (test_pattern[0] & ~first) | (test_pattern[1] & ~second),
     read_high: (first & ~test_pattern[0]) | (second & ~test_pattern[1]),
-    lines: Lines.one(line.number),
+    lines: Tally.one(line.number),
   }
 }
 
@@ -175,7 +176,7 @@ fn FreezeWatch.see(edit self, only_value: u8?, number: u32) {
   }
 
   value = only_value else return @end_steady_run()
-  @add_steady_run(Freeze { value, lines: Lines.one(number) })
+  @add_steady_run(Freeze { value, lines: Tally.one(number) })
 }
 
 fn FreezeWatch.add_steady_run(edit self, run: Freeze) {

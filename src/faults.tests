@@ -19,12 +19,12 @@ fn faults_of(spoil: fn(Int, Int, u8) -> u8) -> List<FaultyOutput> {
 }
 
 fn bad_bits(read_low: u8, read_high: u8, first: u32, last: u32, count: Size) -> FaultyOutput {
-  lines = Lines { first, last, count }
+  lines = Tally { span: Span.inclusive(first, last), count }
   FaultyOutput { output: 4, fault: :bad_bits(BadBits { read_low, read_high, lines }) }
 }
 
 fn frozen(value: u8, first: u32, last: u32) -> FaultyOutput {
-  lines = Lines { first, last, count: last - first + 1 }
+  lines = Tally { span: Span.inclusive(first, last), count: last - first + 1 }
   FaultyOutput { output: 4, fault: :frozen(Freeze { value, lines }) }
 }
 

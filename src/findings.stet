@@ -71,7 +71,7 @@ pub fn Findings.report(self, width: Size, height: Size) -> report.Assembly {
       })
 
   prove if @losses.lines.first() is some(lost) {
-    @losses.has(lost.first) and not (any line in seen { line.number == lost.first })
+    @losses.has(lost.start) and not (any line in seen { line.number == lost.start })
   }
 
   found = @monitor.finish()

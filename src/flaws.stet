@@ -15,7 +15,7 @@ pub fn lost_lines(losses: Losses) -> Spans {
   claim every line: Int { result.holds(line) == losses.has(line) }
 
   var lines = Spans.new()
-  for lost in losses.lines { lines.add(Span.inclusive(lost.first, lost.last)) }
+  for lost in losses.lines { lines.add(lost) }
   lines
 }
 
@@ -24,7 +24,7 @@ pub spec fn is_in_freeze(found: [FaultyOutput], output: Int, line: Int) -> Bool 
   any faulty in found {
     faulty.output == output
       and faulty.fault is :frozen(run)
-      and run.lines.first <= line <= run.lines.last
+      and run.lines.span.start <= line < run.lines.span.end
   }
 }
 
@@ -37,9 +37,7 @@ pub fn frozen_lines(found: [FaultyOutput], outputs: Size) -> List<Spans> {
 
   var lines = List.filled_by(outputs, _ => Spans.new())
   for faulty in found {
-    if faulty.fault is :frozen(run) {
-      lines[faulty.output].add(Span.inclusive(run.lines.first, run.lines.last))
-    }
+    if faulty.fault is :frozen(run) { lines[faulty.output].add(run.lines.span) }
   }
 
   lines

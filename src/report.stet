@@ -1,9 +1,9 @@
 // What the commands tell the operator.
 import ./assembly { IncompleteRows }
 import ./camera { Arrangement, Color }
-import ./faults { BadBits, Fault, FaultyOutput, Lines }
+import ./faults { BadBits, Fault, FaultyOutput, Tally }
 import ./flaws { Flaws }
-import ./scan_file { Losses, LostLines }
+import ./scan_file { Losses }
 import ./spans { Span }
 
 pub fn calibration(arrangement: Arrangement) -> Text {
@@ -34,7 +34,7 @@ pub fn Assembly.text(self, arrangement: Arrangement) -> Text {
   claim if @losses.damaged_records > 0 { result.contains(damage_entry(@losses.damaged_records)) }
   claim if @losses.repeated_records > 0 { result.contains(repeat_entry(@losses.repeated_records)) }
 
-  incomplete_rows = @incomplete.sum(run => run.last - run.first + 1)
+  incomplete_rows = @incomplete.sum(run => run.rows.size())
   counted = incomplete_rows.with_noun("incomplete row", "incomplete rows")
   var text = "picture: {@width} x {@height}, with {counted}\n"
   for faulty in @faults { text.add(fault_entry(faulty, arrangement)) }
@@ -43,7 +43,7 @@ pub fn Assembly.text(self, arrangement: Arrangement) -> Text {
   if @losses.repeated_records > 0 { text.add(repeat_entry(@losses.repeated_records)) }
   for run in @incomplete {
     colors = Color.all.filter(color => run.missing.has(color)).map(color => color.name)
-    text.add("incomplete: {span("row", run.first, run.last)}, without {colors.join(", ")}\n")
+    text.add("incomplete: {describe_span("row", run.rows)}, without {colors.join(", ")}\n")
   }
 
   text
@@ -66,7 +66,7 @@ pub fn Frames.text(self, arrangement: Arrangement) -> Text {
 
 fn frame_entry(frame: Frame) -> Text {
   Frame { rows, incomplete, flaws, .. } = frame
-  var text = "{frame.file_name()}: rows {rows.start}-{rows.end - 1}; {incomplete} incomplete"
+  var text = "{frame.file_name()}: rows {rows.start}-{rows.last()}; {incomplete} incomplete"
   if flaws.has_lost_lines { text.add("; lost lines") }
   if not flaws.faulty_outputs.is_empty() {
     text.add("; faulty outputs {flaws.faulty_outputs.map(output => "{output}").join(",")}")
@@ -83,7 +83,7 @@ pub fn faulty_output(faulty: FaultyOutput, arrangement: Arrangement) -> Text {
   "{describe_output(faulty.output, arrangement)} {describe_fault(faulty.fault)}"
 }
 
-fn loss_entry(lost: LostLines) -> Text { "lost: {span("line", lost.first, lost.last)}\n" }
+fn loss_entry(lost: Span) -> Text { "lost: {describe_span("line", lost)}\n" }
 
 fn damage_entry(records: Size) -> Text { "damaged: {records.with_noun("record", "records")}\n" }
 
@@ -92,7 +92,8 @@ fn repeat_entry(records: Size) -> Text { "repeated: {records.with_noun("record",
 fn describe_output(output: Size, arrangement: Arrangement) -> Text {
   route = arrangement.outputs[output]
   left = route.zone * arrangement.zone_width
-  "output {output} ({route.color.name}, {span("column", left, left + arrangement.zone_width - 1)})"
+  columns = Span { start: left, end: left + arrangement.zone_width }
+  "output {output} ({route.color.name}, {describe_span("column", columns)})"
 }
 
 fn describe_fault(fault: Fault) -> Text {
@@ -118,19 +119,19 @@ fn describe_bits(bits: BadBits) -> Text {
   parts.join(" and ")
 }
 
-fn describe_lines(lines: Lines) -> Text {
-  whole = span("line", lines.first, lines.last)
-  if lines.count == Int(lines.last) - lines.first + 1 { whole } else { "{lines.count} of {whole}" }
+fn describe_lines(lines: Tally) -> Text {
+  whole = describe_span("line", lines.span)
+  if lines.count == lines.span.size() { whole } else { "{lines.count} of {whole}" }
 }
 
-fn span(noun: Str, first: Int, last: Int) -> Text {
-  if first == last { "{noun} {first}" } else { "{noun}s {first}-{last}" }
+fn describe_span(noun: Str, span: Span) -> Text {
+  if span.size() == 1 { "{noun} {span.start}" } else { "{noun}s {span.start}-{span.last()}" }
 }
 
 expect describe_fault(:bad_bits(BadBits {
   read_low: 0b1000_0101,
   read_high: 0b1000_0010,
-  lines: Lines { first: 7, last: 90, count: 2 },
+  lines: Tally { span: Span.inclusive(7, 90), count: 2 },
 })) == "has bits 0,2 stuck low and bit 1 stuck high and bit 7 flipping on 2 of lines 7-90"
 
 expect frame_entry(Frame {

@@ -4,6 +4,7 @@ import crc
 import io
 import tasks
 import ./camera { Layout, ZoneWidth, Zones }
+import ./spans { Span }
 
 const signature = "ZIPSCAN1"
 const header_size = 12
@@ -67,20 +68,14 @@ fn intact_counter(record: [u8]) -> u32? {
 // An intact line. `number` counts from the scan's first intact line, and includes lost ones.
 pub data Line { number: u32, test_samples: [u8], samples: [u8] }
 
-pub data LostLines { first: u32, last: u32 }
-
 // A damaged record between intact ones is among the lost lines too.
-pub data Losses {
-  lines: List<LostLines> = [],
-  damaged_records: Size = 0,
-  repeated_records: Size = 0,
-}
+pub data Losses { lines: List<Span> = [], damaged_records: Size = 0, repeated_records: Size = 0 }
 
 // Repeats don't count, since their lines did arrive.
 pub fn Losses.is_empty(self) -> Bool { @lines.is_empty() and @damaged_records == 0 }
 
 pub spec fn Losses.has(self, number: Int) -> Bool {
-  any lost in @lines { lost.first <= number <= lost.last }
+  any lost in @lines { lost.start <= number < lost.end }
 }
 
 // Whether these are all the losses of a part, and no others, if `intact` has the numbers of the
@@ -90,7 +85,7 @@ pub spec fn Losses.are_of(self, part: Part, intact: [u32]) -> Bool {
   @damaged_records + @repeated_records + intact.size == part.end.record - part.start.record
     and part.start.line <= part.end.line
     and (every number in intact { part.start.line <= number < part.end.line })
-    and (every lost in @lines { part.start.line <= lost.first <= lost.last < part.end.line })
+    and (every lost in @lines { part.start.line <= lost.start < lost.end <= part.end.line })
     and every number in part.start.line..part.end.line {
       @has(number) != intact.any(found => found == number)
     }
@@ -414,7 +409,7 @@ fn Reader.pass_intact(edit self, counter: u32) {
   if number - @next.line > @max_gap { fail Invalid.long_gap(@previous_counter, counter) }
   @check_end(Int(number) + 1)
   if number > @next.line and @is_in_part() {
-    @losses.lines.push(LostLines { first: u32(@next.line), last: number - 1 })
+    @losses.lines.push(Span { start: @next.line, end: number })
   }
 
   (@previous_record, @previous_counter) = (@next.record, counter)

@@ -38,7 +38,7 @@ test "a gap in the counter is lost lines, even where the counter wraps around" {
   start = each(0, 5000, (1 << 32) - 1, (1 << 32) - 3)
   expect contents(small_scan([0, 1, 4, 6].map(line => start + line))) == Contents {
     numbers: [0, 1, 4, 6],
-    losses: Losses { lines: [LostLines { first: 2, last: 3 }, LostLines { first: 5, last: 5 }] },
+    losses: Losses { lines: [Span.inclusive(2, 3), Span.one(5)] },
   }
 }
 
@@ -46,10 +46,8 @@ test "a record with any one bit flipped is a lost line" {
   for bit in 0..8 * small_record_size {
     var bytes = small_scan([10, 11, 12])
     bytes[header_size + small_record_size + bit / 8] ^= u8(1) << (bit % 8)
-    expect contents(bytes) == Contents {
-      numbers: [0, 2],
-      losses: Losses { lines: [LostLines { first: 1, last: 1 }], damaged_records: 1 },
-    }
+    expect contents(bytes)
+      == Contents { numbers: [0, 2], losses: Losses { lines: [Span.one(1)], damaged_records: 1 } }
   }
 }
 
@@ -144,11 +142,7 @@ test "a repeat is counted once, wherever the scan is cut" {
   bytes[header_size + 4 * small_record_size] ^= 1
   expect contents_by_parts(bytes, each(1..13), each(0..3)) == Contents {
     numbers: [0, 1, 2, 4, 5],
-    losses: Losses {
-      lines: [LostLines { first: 3, last: 3 }],
-      damaged_records: 1,
-      repeated_records: 6,
-    },
+    losses: Losses { lines: [Span.one(3)], damaged_records: 1, repeated_records: 6 },
   }
 }
 

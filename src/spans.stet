@@ -1,11 +1,13 @@
-// Runs of consecutive lines, rows or frames.
+// Runs of consecutive lines, rows, columns or frames.
 
-// The numbers from `start` up to `end`. It's empty unless `start` is the lower.
+// The numbers from `start` up to `end`, which isn't among them. It's empty unless `start` is the
+// lower.
 pub data Span { start: Int, end: Int }
 
 pub fn Span.inclusive(first: Int, last: Int) -> Span { Span { start: first, end: last + 1 } }
 pub fn Span.one(number: Int) -> Span { Span.inclusive(number, number) }
 
+pub fn Span.last(self) -> Int { @end - 1 }
 pub fn Span.size(self) -> Int { max(@end - @start, 0) }
 pub fn Span.is_empty(self) -> Bool { @end <= @start }
 pub fn Span.has(self, number: Int) -> Bool { @start <= number < @end }
