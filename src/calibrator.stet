@@ -9,6 +9,7 @@ import ./matching { lines_around }
 import ./picture { Rows }
 import ./scan_file { Scan }
 import ./search { Search }
+import ./spans { Span }
 import ./strips
 import ./target_scan { TargetScan }
 
@@ -82,10 +83,11 @@ fn check_ends(source: TargetScan, winners: [Fit]) {
   }
 
   (height, lines) = (source.pattern.height, source.scan.lines())
-  parts = source.summarize_where(part => part.start.line < height or lines - height < part.end.line)
+  (opening, closing) = (Span { start: 0, end: height }, Span { start: lines - height, end: lines })
+  parts = source.summarize([opening, closing])
   ends = matching.Ends {
-    opening: strips.excerpt(parts, 0, height),
-    closing: strips.excerpt(parts, lines - height, lines),
+    opening: strips.excerpt(parts, opening),
+    closing: strips.excerpt(parts, closing),
   }
 
   fits = parallel.filled_by(winners.size, i => ends.fits(i, winners[i].route, source.pattern))
@@ -99,21 +101,17 @@ fn measure_distortions(
   winners: [Fit],
   extremes: [Extremes],
 ) -> List<Distortion> {
-  spans = winners.map(winner => {
+  covered = winners.map(winner => {
     line = winner.start / one_line
-    (
-      max(line - lines_around, 0),
-      min(line + source.pattern.height + lines_around, source.scan.lines()),
-    )
+    Span {
+      start: line - lines_around,
+      end: line + source.pattern.height + lines_around,
+    }.intersection(source.scan.whole().lines())
   })
 
-  parts = source.summarize_where(part => {
-    spans.any(((first, end)) => first < part.end.line and part.start.line < end)
-  })
-
+  parts = source.summarize(covered)
   parallel.filled_by(winners.size, i => {
-    (first, end) = spans[i]
-    lines = strips.excerpt(parts, first, end)
+    lines = strips.excerpt(parts, covered[i])
     matching.distortion(lines, i, winners[i], source.pattern, extremes[i].may_clip)
   })
 }

@@ -4,24 +4,7 @@ import ./inspection { Inspection }
 import ./report
 import ./spans { Span }
 
-pub data Rows { first: Size, last: Size } where first <= last
-
-pub Rows is Shown {
-  fn text(self) -> Text { "{@first}-{@last}" }
-}
-
-pub Rows is FromText {
-  misfit = "must be two rows, such as 100-250, with the lower first"
-
-  // A number that's too large to hold is past the end of every picture, as the largest Size is.
-  fn read(text: Str) -> Rows? {
-    (before, after) = text.cut('-')
-    (first, last) = (try before.parse_size_clamped(), try (try after).parse_size_clamped())
-    if first <= last { Rows { first, last } } else { none }
-  }
-}
-
-pub data Choice { rows: Rows? = none, only_flawed: Bool = false }
+pub data Choice { rows: Span? = none, only_flawed: Bool = false }
 
 pub data RowsPastEnd { last_row: Size }
 
@@ -29,13 +12,13 @@ spec fn Choice.wants(self, frame: Int, found: Inspection) -> Bool {
   framing = found.framing()
   0 <= frame < framing.count()
     and (if @rows is some(asked) {
-      any row in asked.first..asked.last + 1 { framing.shows(frame, row) }
+      any row in asked.start..asked.end { framing.shows(frame, row) }
     })
     and (not @only_flawed or found.is_flawed(frame))
 }
 
 pub fn Choice.frames(self, found: Inspection) -> report.Frames {
-  claim fails == (@rows is some(rows) and rows.first >= found.framing().picture_rows)
+  claim fails == (@rows is some(rows) and rows.start >= found.framing().picture_rows)
   claim if succeeds {
     result.assembly == found.report and result.count == found.framing().count()
   }
@@ -57,9 +40,9 @@ pub fn Choice.frames(self, found: Inspection) -> report.Frames {
 
   framing = found.framing()
   last_row = framing.picture_rows - 1
-  asked = @rows else Rows { first: 0, last: last_row }
-  if asked.first > last_row { fail RowsPastEnd { last_row } }
-  numbers = framing.frames_with(Span.inclusive(asked.first, asked.last))
+  asked = @rows else Span.inclusive(0, last_row)
+  if asked.start > last_row { fail RowsPastEnd { last_row } }
+  numbers = framing.frames_with(asked)
   var saved = List<report.Frame>()
   for number in numbers.start..numbers.end {
     invariant every other: Int {

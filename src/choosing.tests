@@ -6,10 +6,6 @@ import ./plain_frames { Tape, Trouble }
 import ./rig
 import ./scan_file
 
-expect Rows.read("8-8") == Rows { first: 8, last: 8 }
-expect Rows.read("0-99999999999999999999999") == Rows { first: 0, last: Size.largest() }
-expect Rows.read(each("", "5", "5-", "-5", "9-8", "1-2-3", "+1-2", "1--2", " 1-2", "a-b")) is none
-
 type SmallDelay = u16 where it <= 6
 
 test "the frames that are chosen, and their report, are the plain version's" (
@@ -29,14 +25,14 @@ test "the frames that are chosen, and their report, are the plain version's" (
     overlap: sizes.1 % height,
   }
 
-  rows = asked.map(((first, more)) => Rows { first: first % 110, last: Int(first % 110) + more })
+  rows = asked.map(((first, more)) => Span.inclusive(first % 110, Int(first % 110) + more))
   io.save("tape.scan", tape.scan())
   scan = scan_file.open("tape.scan")
   found = inspection.Inspector { scan, arrangement: camera, framing, max_gap: 100 }.inspect(
     scan.parts(30)
   )
   choice = Choice { rows, only_flawed }
-  if rows is some(range) and range.first >= framing.picture_rows {
+  if rows is some(range) and range.start >= framing.picture_rows {
     expect choice.frames(found) fails RowsPastEnd { .. }
     return
   }
@@ -45,7 +41,7 @@ test "the frames that are chosen, and their report, are the plain version's" (
   chosen = all
     .filter(frame => frame.is_flawed() or not only_flawed)
     .filter(
-      frame => rows.map(range => frame.first <= range.last and range.first <= frame.last) else true
+      frame => rows.map(range => frame.first < range.end and range.start <= frame.last) else true
     )
   expect choice.frames(found).text(camera)
     == found.report.text(camera) + plain_frames.report(chosen, all.size)

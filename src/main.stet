@@ -13,6 +13,7 @@ import ./picture
 import ./picture_file
 import ./report
 import ./scan_file
+import ./spans { Span }
 import ./stopping
 import ./target
 
@@ -47,10 +48,28 @@ data Frames {
   out: cli.File,           // a new folder for the frames, as PNGs
   height: Height,          // how many rows a frame has
   overlap: Overlap = 0,    // how many of them the next frame has too
-  rows: choosing.Rows?,    // save only the frames that have any of these rows
+  rows: RowsOption?,       // save only the frames that have any of these rows
   flawed: Bool,            // save only the frames that are flawed
   max_gap: u32 = 100_000,  // the most lines in a row that can be taken as lost
 } where overlap < height, "--overlap must be less than --height"
+
+// How `--rows` spells a span: its first row and its last.
+data RowsOption { span: Span }
+
+RowsOption is Shown {
+  fn text(self) -> Text { "{@span.start}-{@span.last()}" }
+}
+
+RowsOption is FromText {
+  misfit = "must be two rows, such as 100-250, with the lower first"
+
+  // A number that's too large to hold is past the end of every picture, as the largest Size is.
+  fn read(text: Str) -> RowsOption? {
+    (before, after) = text.cut('-')
+    (first, last) = (try before.parse_size_clamped(), try (try after).parse_size_clamped())
+    if first <= last { RowsOption { span: Span.inclusive(first, last) } } else { none }
+  }
+}
 
 Command is cli.Cli
 Target is cli.Cli { out as "-o --out" }
@@ -237,7 +256,7 @@ fn run(command: Command) -> u8 {
       assemble(scan.path(), options.profile.path(), options.out.path(), options.max_gap)
     :frames(scan, options) => {
       Frames { height, overlap, max_gap, .. } = options
-      choice = Choice { rows: options.rows, only_flawed: options.flawed }
+      choice = Choice { rows: options.rows?.span, only_flawed: options.flawed }
       request = frame_folder.Request { height, overlap, choice, max_gap }
       cut_frames(scan.path(), options.profile.path(), options.out.path(), request)
     }

@@ -714,11 +714,11 @@ fn check_frames(options: Str, listing: Str) {
   var names = List<Text>()
   for line in listing.lines()[1..] {
     (name, some(rest)) = line.cut_text(": rows ") else panic("it's a frame's line")
-    rows = choosing.Rows.read(rest.cut(';').0) else panic("it has rows")
+    rows = RowsOption.read(rest.cut(';').0)?.span else panic("it has rows")
     frame = png_rig.decode(saved("frames/{name}"))
     size = 4 * frame.width
     expect header.contains("WIDTH {frame.width}\n")
-    expect frame.rows.flat_map(row => row) == pixels[rows.first * size..(rows.last + 1) * size]
+    expect frame.rows.flat_map(row => row) == pixels[rows.start * size..rows.end * size]
     names.push(name)
   }
 
@@ -856,6 +856,12 @@ test "the tallest frame, and rows that go past the end" with scenarios {
     )
   })
 }
+
+expect RowsOption.read("8-8")?.span == Span.one(8)
+expect RowsOption.read("0-99999999999999999999999")?.span == Span.inclusive(0, Size.largest())
+
+expect RowsOption.read(each("", "5", "5-", "-5", "9-8", "1-2-3", "+1-2", "1--2", " 1-2", "a-b"))
+  is none
 
 test "a bad option for frames is named, and nothing is left" with scenarios {
   (options, name) = each(

@@ -194,6 +194,8 @@ pub data Cut { record: Size, line: Size }
 // A stretch of a scan that can be read without the rest.
 pub data Part { start: Cut, end: Cut }
 
+pub fn Part.lines(self) -> Span { Span { start: @start.line, end: @end.line } }
+
 // The most lines that can have arrived in it. Repeats add records but no lines, and the last part's
 // end rests on a counter that hasn't been checked.
 pub fn Part.max_intact_lines(self) -> Size {

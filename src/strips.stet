@@ -6,6 +6,7 @@
 import cpu/simd512
 import ./camera { Layout }
 import ./picture { Rows }
+import ./spans { Span }
 
 pub type Sum = i16 where it >= 0
 
@@ -82,11 +83,13 @@ pub fn Summary.extend_to(edit self, end: Size, source: Summary) {
   @end = end
 }
 
-// Joins the lines from `first` up to `end`. `parts` are in order, and have all of those lines.
-pub fn excerpt(parts: [Summary], first: Size, end: Size) -> Summary {
-  var lines = parts[0].empty_at(first)
+// Joins these lines from `parts`, which are in order and have them all.
+pub fn excerpt(parts: [Summary], wanted: Span) -> Summary {
+  var lines = parts[0].empty_at(wanted.start)
   for part in parts {
-    if first < part.end and part.first < end { lines.extend_to(min(part.end, end), part) }
+    if wanted.start < part.end and part.first < wanted.end {
+      lines.extend_to(min(part.end, wanted.end), part)
+    }
   }
 
   lines

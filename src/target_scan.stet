@@ -5,6 +5,7 @@ import ./calibration { Refusal }
 import ./faults { BitMonitor }
 import ./picture { Rows }
 import ./scan_file { Line, Part, Scan }
+import ./spans { Span }
 import ./strips { Adder, Summary }
 import ./template { Pattern }
 
@@ -50,6 +51,9 @@ pub fn TargetScan.read(self, part: Part) -> Reading {
   Reading { lines: adder.summary, monitor }
 }
 
-pub fn TargetScan.summarize_where(self, is_wanted: fn(Part) -> Bool) -> List<Summary> {
-  cores.map(@parts.filter(is_wanted), part => @read(part).lines)
+// Shrinks each part that has any of these lines.
+pub fn TargetScan.summarize(self, wanted: [Span]) -> List<Summary> {
+  parts =
+    @parts.filter(part => wanted.any(lines => not lines.intersection(part.lines()).is_empty()))
+  cores.map(parts, part => @read(part).lines)
 }

@@ -4,23 +4,22 @@ import ./calibration { Refusal, Score }
 import ./camera { Color, Direction, Layout, Route }
 import ./correlation { Sums, dot, total }
 import ./picture { Rows }
+import ./spans { Span }
 import ./strips { Sum }
 
+// Its lines are counted from the one on which the target begins.
 pub data Template {
   route: Route,
   zone_width: Size,
   strips: Size,
   height: Size,
-  padded: List<u8>,           // the target's rows, with a row of their mean gray before and after
-  row_totals: List<Int>,      // of each of those rows' samples
-  sums: Sums,                 // of the target's rows
-  likeness: Score = 0,        // how well it fits itself a line later
-  telling: List<Lines> = [],  // the lines that show where between two lines the target begins
-  sharpness: F64 = 0.0,       // its lateness over those lines, when it's a whole line late
+  padded: List<u8>,          // the target's rows, with a row of their mean gray before and after
+  row_totals: List<Int>,     // of each of those rows' samples
+  sums: Sums,                // of the target's rows
+  likeness: Score = 0,       // how well it fits itself a line later
+  telling: List<Span> = [],  // the lines that show where between two lines the target begins
+  sharpness: F64 = 0.0,      // its lateness over those lines, when it's a whole line late
 }
-
-// Some lines, counted from the one on which the target begins.
-pub data Lines { first: Size, end: Size }
 
 // All that calibration keeps of a target. Each forward template is followed by its mirror image.
 pub data Pattern { height: Size, strip_widths: List<u8>, templates: List<Template> }
@@ -131,15 +130,15 @@ pub fn Template.blended_row(self, line: Size, part: F64) -> List<F64> {
   List.filled_by(@strips, i => (1.0 - part) * F64(early[i]) + part * F64(late[i]))
 }
 
-pub fn Template.is_measured_by_ends(self) -> Bool { @telling.any(lines => lines.first == 0) }
+pub fn Template.is_measured_by_ends(self) -> Bool { @telling.any(lines => lines.start == 0) }
 
 // The lines inside the target are best, since they see no tape. But if it's very short, or its rows
 // are all alike, its ends are needed too. Those are compared a line at a time, so that the tape's
 // brightness drops out.
-fn Template.telling_lines(self, a_line_late: [Sum]) -> List<Lines> {
-  ends: List<Lines> = [Lines { first: 0, end: 2 }, Lines { first: @height - 1, end: @height + 1 }]
+fn Template.telling_lines(self, a_line_late: [Sum]) -> List<Span> {
+  ends: List<Span> = [Span { start: 0, end: 2 }, Span { start: @height - 1, end: @height + 1 }]
   if @height < 3 { return ends }
-  inside: List<Lines> = [Lines { first: 1, end: @height }]
+  inside: List<Span> = [Span { start: 1, end: @height }]
   if @lateness(a_line_late, on_line, inside) > @lateness(a_line_late, on_line, ends) {
     inside
   } else {
@@ -150,10 +149,10 @@ fn Template.telling_lines(self, a_line_late: [Sum]) -> List<Lines> {
 // How much better `seen` matches the rows from `first_row` a line earlier than a line later. That's
 // 0 when they're in step, and grows evenly over the next line. Noise and blur affect both matches
 // alike, so they don't pull it to either side.
-pub fn Template.lateness(self, seen: [Sum], first_row: Size, over: [Lines]) -> F64 {
+pub fn Template.lateness(self, seen: [Sum], first_row: Size, over: [Span]) -> F64 {
   var sum = 0.0
   for lines in over {
-    (line, count) = (lines.first, lines.end - lines.first - 1)
+    (line, count) = (lines.start, lines.size() - 1)
     sum += @covariance(seen[(line + 1) * @strips..], first_row + line, count)
       - @covariance(seen[line * @strips..], first_row + line + 1, count)
   }
