@@ -5,13 +5,13 @@ const modulus = 65_521
 type Residue = Int where 0 <= it < modulus
 
 // In `weighted`, the last byte counts once, the one before it twice, and so on.
-pub data Sums { size: Residue = 0, total: Residue = 0, weighted: Residue = 0 }
+pub data Residues { size: Residue = 0, total: Residue = 0, weighted: Residue = 0 }
 
-pub fn Sums.checksum(self) -> u32 {
+pub fn Residues.checksum(self) -> u32 {
   (u32((@weighted + @size) % modulus) << 16) | u32((@total + 1) % modulus)
 }
 
-pub fn Sums.append(edit self, later: Sums) {
+pub fn Residues.append(edit self, later: Residues) {
   @weighted = (@weighted + @total * later.size + later.weighted) % modulus
   @total = (@total + later.total) % modulus
   @size = (@size + later.size) % modulus
@@ -19,7 +19,7 @@ pub fn Sums.append(edit self, later: Sums) {
 
 const lanes = 32
 
-pub simd fn Sums.of(bytes: [u8]) -> Sums {
+pub simd fn Residues.of(bytes: [u8]) -> Residues {
   require bytes.size <= 65_535  // So no lane reaches 2^30, and nothing wraps.
 
   // Each lane of `earlier` adds up what that lane's total was before each vector.
@@ -41,5 +41,5 @@ pub simd fn Sums.of(bytes: [u8]) -> Sums {
     weighted += total
   }
 
-  Sums { size: bytes.size % modulus, total: total % modulus, weighted: weighted % modulus }
+  Residues { size: bytes.size % modulus, total: total % modulus, weighted: weighted % modulus }
 }

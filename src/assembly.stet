@@ -26,13 +26,13 @@ fn Missing.is_empty(self) -> Bool { not (@red or @green or @blue) }
 pub data IncompleteRows { rows: Span, missing: Missing }
 
 // `planes` is the line's red row, then its green and then its blue.
-type Line { number: LineNumber, planes: List<u8> }
+type SplitLine { number: LineNumber, planes: List<u8> }
 
 // A ring of the latest lines. Each keeps its own number, so the stale line in a lost one's slot
 // can't be taken for it.
-type History { slots: List<Line?> } where slots.size > 0
+type History { slots: List<SplitLine?> } where slots.size > 0
 
-fn History.get(self, number: Int) -> read Line? {
+fn History.get(self, number: Int) -> read SplitLine? {
   if number >= 0 and @slots[number % @slots.size] is some(line) and line.number == number {
     return line
   }
@@ -40,7 +40,7 @@ fn History.get(self, number: Int) -> read Line? {
   none
 }
 
-spec fn is_made_of(line: Line, samples: [u8], arrangement: Arrangement) -> Bool {
+spec fn is_made_of(line: SplitLine, samples: [u8], arrangement: Arrangement) -> Bool {
   line.planes.size == samples.size
     and shuffle.is_split(samples, arrangement.outputs, arrangement.zone_width, line.planes)
 }
@@ -62,7 +62,7 @@ fn History.put(edit self, number: LineNumber, samples: [u8], arrangement: Arrang
   }
 
   edit slot = @slots[Int(number) % @slots.size]
-  var line = slot.take() else Line { number, planes: List.filled(samples.size, u8(0)) }
+  var line = slot.take() else SplitLine { number, planes: List.filled(samples.size, u8(0)) }
   line.number = number
   shuffle.split(samples, arrangement.outputs, arrangement.zone_width, edit line.planes)
   slot = line
@@ -83,14 +83,14 @@ pub spec fn place_seen(line: Int, color: Color, delays: Delays) -> Int {
 }
 
 // Whether `pixels` has one color of a line, with every value unchanged and in its own column.
-spec fn shows(pixels: [u8], line: Line, color: Color, width: Int) -> Bool {
+spec fn shows(pixels: [u8], line: SplitLine, color: Color, width: Int) -> Bool {
   pixels.size == 4 * width and line.planes.size == 3 * width and every x in 0..width {
     pixels[4 * x + Int(color)] == line.planes[Int(color) * width + x]
   }
 }
 
 // Returns one color of a line, or `blank` if there's no line.
-inline fn plane_or(line: read Line?, color: Color, blank: [u8]) -> [u8] {
+inline fn plane_or(line: read SplitLine?, color: Color, blank: [u8]) -> [u8] {
   require if line is some(found) { found.planes.size == 3 * blank.size }
 
   found = line else return blank

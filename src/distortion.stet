@@ -115,12 +115,12 @@ fn mimicry(tape: [Sum], widths: [u8], row: [F64]) -> F64 {
 fn pull_of_spill(stream: Stream, template: Template, start: Time) -> F64 {
   if not template.is_measured_by_ends() { return 0.0 }
   line = calibration.nearest_line(start)
-  before = stream.overlap(template, line - 1)
-  on = stream.overlap(template, line)
-  after = stream.overlap(template, line + 1)
-  same = template.overlap(0, stream.widths)
-  next = template.overlap(1, stream.widths)
-  second = template.overlap(2, stream.widths)
+  before = stream.covariance_by_row(template, line - 1)
+  on = stream.covariance_by_row(template, line)
+  after = stream.covariance_by_row(template, line + 1)
+  same = template.autocovariance(0, stream.widths)
+  next = template.autocovariance(1, stream.widths)
+  second = template.autocovariance(2, stream.widths)
 
   // A start that's `part` of a line later makes `after - before` that much of `same - second`, and
   // takes that much of `same - next` from `on`. Both are times the gain.
@@ -135,7 +135,7 @@ fn pull_of_spill(stream: Stream, template: Template, start: Time) -> F64 {
 
 // How much of each row's pattern is on its line, if the first row is on this one. The lines'
 // brightness drops out, so plain tape adds nothing.
-fn Stream.overlap(self, template: Template, first: Int) -> F64 {
+fn Stream.covariance_by_row(self, template: Template, first: Int) -> F64 {
   var sum = 0.0
   for line in max(first, @first)..min(first + template.height, @end) {
     sum += template.covariance(@lines(line, 1), on_line + line - first, 1)

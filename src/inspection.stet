@@ -8,7 +8,7 @@ import ./flaws { BadFrames, Flaws }
 import ./framing { Framing }
 import ./line_index { Index }
 import ./report
-import ./scan_file { Cut, Part, Reader, Scan }
+import ./scan_file { Part, Reader, Scan }
 import ./spans { Span, Spans }
 
 // `lost` has the lines that were lost, and `frozen` has each output's frozen runs.
@@ -202,7 +202,7 @@ fn Inspector.read(self, part: Part) -> Notes {
     if line.number >= part.end.line { continue }
     monitor.see(line)
     bad_frames.see(line)
-    index.add(Cut { record: reader.next.record - 1, line: line.number })
+    index.add(reader.location())
   }
 
   Notes { findings: Findings.of(part, reader.losses, [], monitor), index, bad_frames }

@@ -19,12 +19,13 @@ import ./target
 
 // Rebuilds true pictures from a line camera's interleaved outputs.
 type Command =
-  | target(Target)                        // draw a calibration target for a camera
-  | calibrate(scan: cli.File, Calibrate)  // find a camera's arrangement from a scan of a target
-  | assemble(scan: cli.File, Assemble)    // turn a scan into a picture
-  | frames(scan: cli.File, Frames)        // cut that picture into frames, and say which are flawed
+  | target(TargetOptions)  // draw a calibration target for a camera
+  // find a camera's arrangement from a scan of a target
+  | calibrate(scan: cli.File, CalibrateOptions)
+  | assemble(scan: cli.File, AssembleOptions)  // turn a scan into a picture
+  | frames(scan: cli.File, FramesOptions)  // cut that picture into frames, and say which are flawed
 
-data Target {
+data TargetOptions {
   outputs: Outputs,       // how many outputs the camera has, in all three colors
   zone_width: ZoneWidth,  // how many pixels each output reads on a line
   out: cli.File,          // where to save the target, as a PPM
@@ -32,18 +33,18 @@ data Target {
 
 type Outputs = u16 where it > 0 and it % 3 == 0, "must be 3, 6, 9 or another multiple of 3"
 
-data Calibrate {
+data CalibrateOptions {
   target: cli.File,  // the picture that was scanned, as a PPM
   out: cli.File,     // where to save the camera's profile
 }
 
-data Assemble {
+data AssembleOptions {
   profile: cli.File,       // the camera's arrangement
   out: cli.File,           // where to save the picture, as a PAM
   max_gap: u32 = 100_000,  // the most lines in a row that can be taken as lost
 }
 
-data Frames {
+data FramesOptions {
   profile: cli.File,       // the camera's arrangement
   out: cli.File,           // a new folder for the frames, as PNGs
   height: Height,          // how many rows a frame has
@@ -72,15 +73,15 @@ RowsOption is FromText {
 }
 
 Command is cli.Cli
-Target is cli.Cli { out as "-o --out" }
+TargetOptions is cli.Cli { out as "-o --out" }
 
-Calibrate is cli.Cli { target as "-t --target", out as "-o --out" }
+CalibrateOptions is cli.Cli { target as "-t --target", out as "-o --out" }
 
-Assemble is cli.Cli {
+AssembleOptions is cli.Cli {
   profile as "-p --profile", out as "-o --out", max_gap as "--max-gap LINES"
 }
 
-Frames is cli.Cli {
+FramesOptions is cli.Cli {
   profile as "-p --profile",
   out as "-o --out FOLDER",
   rows as "--rows A-B",
@@ -255,7 +256,7 @@ fn run(command: Command) -> u8 {
     :assemble(scan, options) =>
       assemble(scan.path(), options.profile.path(), options.out.path(), options.max_gap)
     :frames(scan, options) => {
-      Frames { height, overlap, max_gap, .. } = options
+      FramesOptions { height, overlap, max_gap, .. } = options
       choice = Choice { rows: options.rows?.span, only_flawed: options.flawed }
       request = frame_folder.Request { height, overlap, choice, max_gap }
       cut_frames(scan.path(), options.profile.path(), options.out.path(), request)

@@ -17,8 +17,9 @@ const useful_cores = 3
 
 const samples_per_part = 6 << 20
 
-// A part's last rows need lines from the next one, so it's at least this many times that overlap.
-const min_overlaps_per_part = 32
+// A part's last rows need lines from the next one, so it's at least this many times as long as
+// that lookahead.
+const min_lookaheads_per_part = 32
 
 // Asking whether to stop takes about as long as drawing a narrow row.
 const rows_between_asking = 256
@@ -70,7 +71,7 @@ pub fn save(scan: Scan, arrangement: Arrangement, out: Path, max_gap: u32) -> re
   cores.at_most(useful_cores)
   records = max(
     samples_per_part.ceil_div(scan.layout.samples_per_line()),
-    min_overlaps_per_part * arrangement.delays.spread(),
+    min_lookaheads_per_part * arrangement.delays.spread(),
   )
 
   parts: List<Part> = if cores.count() > 1 { scan.parts(records) } else { [scan.whole()] }
@@ -210,11 +211,11 @@ fn Job.draw(self, part: Part, add: fn([u8]) fails io.Error) -> Findings {
   claim before Assembler.finish(_, _) { last Reader.advance returned false }
 
   // The lines that are read include every one of the scan's that the part's rows need.
-  claim before Reader.new(_, asked, overlap, _) {
+  claim before Reader.new(_, asked, lookahead, _) {
     every row in @first_row(part)..@end_row(part) {
       every color: Color {
         line = assembly.line_that_saw(row, color, @arrangement.delays)
-        line < 0 or asked.start.line <= line < asked.end.line + overlap
+        line < 0 or asked.start.line <= line < asked.end.line + lookahead
       }
     }
   }

@@ -1,6 +1,6 @@
 // Writes an 8-bit RGBA PNG a row at a time, with no compression.
 import crc
-import ./adler { Sums }
+import ./adler { Residues }
 
 const signature: [u8] = [0x89, 'P', 'N', 'G', '\r', '\n', 0x1a, '\n']
 const eight_bit_rgba: [u8] = [8, 6, 0, 0, 0]
@@ -40,7 +40,7 @@ fn block_header(size: u16, is_last: Bool) -> List<u8> {
 }
 
 // Each of its methods passes the file's next bytes to `add`.
-pub type Encoder { block: List<u8>, sums: Sums = Sums {} }
+pub type Encoder { block: List<u8>, sums: Residues = Residues {} }
 
 pub fn Encoder.begin<E>(width: Size, height: Size, add: fn([u8]) fails E) -> Encoder {
   add(head(width, height))
@@ -76,6 +76,6 @@ fn Encoder.end_block<E>(edit self, add: fn([u8]) fails E) {
   add(opening)
   add(@block)
   add(crc.crc32(crc.crc32(0, opening), @block).be_bytes())
-  @sums.append(Sums.of(@block))
+  @sums.append(Residues.of(@block))
   @block.clear()
 }

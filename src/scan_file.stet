@@ -188,7 +188,8 @@ fn Scan.line_number(self, counter: u32) -> u32 {
 // How many lines there are from the first intact one to the last, including those that were lost.
 pub fn Scan.lines(self) -> Size { Int(@line_number(@last.counter)) + 1 }
 
-// Where one part of a scan ends and the next begins.
+// A boundary between two records, such as where a part ends or how far a reader has got. It counts
+// the records and the lines that come before it.
 pub data Cut { record: Size, line: Size }
 
 // A stretch of a scan that can be read without the rest.
@@ -234,7 +235,8 @@ pub fn Scan.parts(self, min_records: Size) -> List<Part> {
     cut = Cut { record: found.record + 1, line: Int(@line_number(found.counter)) + 1 }
     from = cut.record + min_records
 
-    // A reader's overlap is counted in lines, so it would span many parts that were mostly repeats.
+    // A reader's lookahead is counted in lines, so it would span many parts that were mostly
+    // repeats.
     lines = cut.line - rest.start.line
     if 2 * lines < min_records { continue }
 
@@ -254,22 +256,22 @@ pub fn Scan.parts(self, min_records: Size) -> List<Part> {
 pub fn Scan.each_line<E>(
   self,
   part: Part,
-  overlap: Size,
+  lookahead: Size,
   max_gap: u32,
   visit: fn(Line) fails E,
 ) -> Losses {
-  var reader = Reader.new(self, part, overlap, max_gap)
+  var reader = Reader.new(self, part, lookahead, max_gap)
   while reader.advance() { visit(reader.line()) }
   reader.losses
 }
 
 // Finds each intact line of a part, in rising order of their numbers, and goes on for at least
-// `overlap` lines after it. `losses` has what was lost from the part itself. It fails if more than
-// `max_gap` lines in a row seem to be lost, or if two different records have the same line.
+// `lookahead` lines after it. `losses` has what was lost from the part itself. It fails if more
+// than `max_gap` lines in a row seem to be lost, or if two different records have the same line.
 pub type Reader {
   pub readonly scan: read Scan,
   pub readonly part: Part,
-  pub readonly overlap: Size,
+  pub readonly lookahead: Size,
   max_gap: u32,
   batch: Batch,
   pub readonly next: Cut,
@@ -287,13 +289,13 @@ pub type Reader {
     @losses.are_of(Part { start: @part.start, end: @next }, @intact)
   }
 
-pub fn Reader.new(scan: Scan, part: Part, overlap: Size, max_gap: u32) -> Reader {
+pub fn Reader.new(scan: Scan, part: Part, lookahead: Size, max_gap: u32) -> Reader {
   require scan.has_part(part)
 
   Reader {
     scan,
     part,
-    overlap,
+    lookahead,
     max_gap,
     batch: Batch.new(scan),
     next: part.start,
@@ -304,7 +306,7 @@ pub fn Reader.new(scan: Scan, part: Part, overlap: Size, max_gap: u32) -> Reader
 
 // Moves past any damage and repeats to the next intact line, and returns whether there was one.
 pub fn Reader.advance(edit self) -> Bool {
-  claim @part == old @part and @overlap == old @overlap and identical(@scan, old @scan)
+  claim @part == old @part and @lookahead == old @lookahead and identical(@scan, old @scan)
 
   // It stops at the first record whose checksum is right and whose line is new, and only there.
   claim before intact_counter(_) { not has_read_other_than(old @next.line - 1, old @scan) }
@@ -331,15 +333,15 @@ pub fn Reader.advance(edit self) -> Bool {
     last Reader.is_copy(compared) returned true and compared.next == reader.next
   }
 
-  // It only ends when it's past the overlap or the scan's last line, and has found every loss.
+  // It only ends when it's past the lookahead or the scan's last line, and has found every loss.
   claim if succeeds and not result {
     @next.line == old @next.line
       and @intact == old @intact
-      and @next.line >= min(@part.end.line + @overlap, @scan.lines())
+      and @next.line >= min(@part.end.line + @lookahead, @scan.lines())
       and @losses.are_of(@part, @intact)
   }
 
-  while @is_in_part() or @next.line < @part.end.line + @overlap {
+  while @is_in_part() or @next.line < @part.end.line + @lookahead {
     if @next.record == @scan.records {
       if @next.line != @scan.lines() { fail Invalid.changed }
       break
@@ -424,6 +426,14 @@ pub fn Reader.line(self) -> Line {
   line_in(@batch.record(@next.record - 1), u32(@next.line - 1), @scan.layout)
 }
 
+// Which record holds a line.
+pub data Location { record: Size, line: Size }
+
+// Where the line that `advance` has just found is.
+pub fn Reader.location(self) -> Location {
+  Location { record: @next.record - 1, line: @next.line - 1 }
+}
+
 inline fn line_in(record: [u8], number: u32, layout: Layout) -> Line {
   samples_start = counter_size + test_pattern.size * layout.outputs()
   Line {
@@ -439,11 +449,11 @@ pub type Rereader { scan: read Scan, batch: Batch }
 pub fn Rereader.new(scan: Scan) -> Rereader { Rereader { scan, batch: Batch.new(scan) } }
 
 // Fails unless the record is still intact, and still has that line.
-pub inline fn Rereader.with_line<E>(edit self, place: Cut, visit: fn(Line) fails E) {
-  @batch.load(@scan, place.record)
-  record = @batch.record(place.record)
+pub inline fn Rereader.with_line<E>(edit self, location: Location, visit: fn(Line) fails E) {
+  @batch.load(@scan, location.record)
+  record = @batch.record(location.record)
   number = @scan.line_number(intact_counter(record) else fail Invalid.changed)
-  if number != place.line { fail Invalid.changed }
+  if number != location.line { fail Invalid.changed }
   visit(line_in(record, number, @scan.layout))
 }
 

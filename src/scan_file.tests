@@ -111,12 +111,12 @@ test "a scan that's rewritten after it was opened is refused" {
   expect scan.each_line(scan.whole(), 0, 9, _ => {}) fails :changed
 }
 
-fn contents_by_parts(bytes: [u8], min_records: Size, overlap: Size) -> Contents {
+fn contents_by_parts(bytes: [u8], min_records: Size, lookahead: Size) -> Contents {
   io.save("scan", bytes)
   scan = open("scan")
   var found = Contents { numbers: [] }
   for part in scan.parts(min_records) {
-    losses = scan.each_line(part, overlap, 100, line => {
+    losses = scan.each_line(part, lookahead, 100, line => {
       if line.number < part.end.line { found.numbers.push(line.number) }
     })
 
@@ -129,11 +129,11 @@ fn contents_by_parts(bytes: [u8], min_records: Size, overlap: Size) -> Contents 
 test "a scan that's read in parts has the same lines and losses, or the same refusal" (
   events: List<u8>,
   min_records: u8,
-  overlap: u8,
+  lookahead: u8,
 ) {
   bytes = rig.troubled_scan(rig.any_camera(1, 2, Delays { red: 0, green: 0, blue: 0 }, 1), events)
   whole = ("{contents(bytes)}") catch e { "{e}" }
-  in_parts = ("{contents_by_parts(bytes, 1 + min_records % 5, overlap % 4)}") catch e { "{e}" }
+  in_parts = ("{contents_by_parts(bytes, 1 + min_records % 5, lookahead % 4)}") catch e { "{e}" }
   expect in_parts == whole
 }
 

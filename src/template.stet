@@ -176,7 +176,7 @@ fn Template.row_covariance(self, row: Size, other: Size, widths: [u8]) -> F64 {
 }
 
 // How much of each row's pattern is also on the row that's this far after it.
-pub fn Template.overlap(self, apart: Size, widths: [u8]) -> F64 {
+pub fn Template.autocovariance(self, apart: Size, widths: [u8]) -> F64 {
   var sum = 0.0
   for row in apart..@height { sum += @row_covariance(row - apart, row, widths) }
   sum
