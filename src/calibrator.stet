@@ -65,7 +65,7 @@ fn count_extremes(source: TargetScan, winners: [Fit]) -> List<Extremes> {
       continue
     }
 
-    target_scan.each_line(source.scan, part, line => {
+    source.each_line(part, line => {
       clipping.count(edit counts, line.number, line.samples, starts, source.pattern.height)
     })
   }

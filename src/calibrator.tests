@@ -39,6 +39,15 @@ test "repeats change no profile or refusal, however the work is divided" (
   }
 }
 
+test "a scan that's too short is refused for its first flaw or lost line, if it has one" {
+  expect calibrate_from_lines([0, 1, 0, 3], Portions {}) fails scan_file.Invalid(
+    :out_of_order(1, 0)
+  )
+  expect calibrate_from_lines([0, 2, 1, 3], Portions {}) == "line 1 of the scan is lost"
+  expect calibrate_from_lines([0, 1, 2, 3], Portions {})
+    == "the scan has 4 lines, and this target needs at least 6"
+}
+
 data Glitch { line: u8, test_sample: u8, bits: u8 }
 
 // The tape is so plain that assembly finds every output frozen, which mustn't count.

@@ -165,21 +165,22 @@ fn Notes.append(edit self, later: Notes) {
 fn Inspector.read_on_cores(self, parts: [Part]) -> Notes {
   claim if succeeds { result.findings.part == @scan.whole() }
 
-  total = cores.fold(
-    parts,
-    :in_order,
-    Notes {
-      findings: Findings.new(@scan.layout),
-      index: Index.new(),
-      bad_frames: BadFrames.new(@framing, @arrangement),
-    },
-    part => @read(part),
-    (edit notes, take later) => notes.append(later),
-  ) catch scan_file.Invalid(reason) {
-    // As in assembly, it's refused for the flaw that one reader would come to first.
-    _ = @scan.each_line(@scan.whole(), 0, @max_gap, _ => {})
-    fail reason
+  empty = Notes {
+    findings: Findings.new(@scan.layout),
+    index: Index.new(),
+    bad_frames: BadFrames.new(@framing, @arrangement),
   }
+
+  total = @scan.naming_first_flaw(
+    @max_gap,
+    () => cores.fold(
+      parts,
+      :in_order,
+      empty,
+      part => @read(part),
+      (edit notes, take later) => notes.append(later),
+    ),
+  )
 
   if total.findings.part != @scan.whole() { panic("every part was read") }
   total

@@ -138,15 +138,11 @@ fn Job.draw_on_cores(self, parts: [Part], file: Draft) -> Findings {
       return file.while_syncing(() => @draw_in_place(@scan.whole(), file))
     }
 
-    _ = cores.map(parts, part => {
+    _ = @scan.naming_first_flaw(@max_gap, () => cores.map(parts, part => {
       file.keep_disk_busy()
       Collecting.hand_in(@draw_in_place(part, file))
       true
-    }) catch scan_file.Invalid(reason) {
-      // The scan may have an earlier flaw, which another core hadn't reached.
-      _ = @scan.each_line(@scan.whole(), 0, @max_gap, _ => {})
-      fail reason
-    }
+    }))
 
     total = Collecting.total()
     if total.part != @scan.whole() { panic("every part was drawn and handed in") }

@@ -252,6 +252,35 @@ pub fn Scan.parts(self, min_records: Size) -> List<Part> {
   parts
 }
 
+// Runs `read`, which shares the scan's parts among the cores. If it finds a flaw, there may be an
+// earlier one that another core hadn't reached, and the scan is refused for that one instead.
+pub inline fn Scan.naming_first_flaw<R: Owned, E>(
+  self,
+  max_gap: u32,
+  read: fn() -> R fails E | Invalid,
+) -> R {
+  read() catch Invalid(found) {
+    @check_records(max_gap)
+    fail found
+  }
+}
+
+// Reads the records in order, and fails at the first flaw.
+fn Scan.check_records(self, max_gap: u32) {
+  var reader = Reader.new(self, @whole(), 0, max_gap)
+  while reader.advance() {}
+}
+
+// Reads only as far as that line, and fails at any flaw before it. No gap is too long.
+pub fn Scan.first_lost_line(self) -> Size? {
+  var reader = Reader.new(self, @whole(), 0, u32.max_value())
+  while reader.advance() {
+    if reader.losses.lines.first() is some(lost) { return lost.start }
+  }
+
+  none
+}
+
 // Passes on each line that a `Reader` finds, and returns what was lost.
 pub fn Scan.each_line<E>(
   self,

@@ -13,7 +13,8 @@ pub data TargetScan { scan: read Scan, pattern: Pattern, parts: List<Part> }
 
 pub fn TargetScan.new(scan: Scan, target: Rows, samples_per_part: Size) -> TargetScan {
   pattern = pattern_for(scan, target) catch refusal {
-    each_line(scan, scan.whole(), _ => {})  // A flaw in the scan itself is reported first.
+    // A flaw or a lost line in the scan itself is reported first.
+    if scan.first_lost_line() is some(line) { fail Refusal.lost_line(line) }
     fail refusal
   }
 
@@ -27,9 +28,9 @@ fn pattern_for(scan: Scan, target: Rows) -> Pattern {
   Pattern.of(target, scan.layout)
 }
 
-pub fn each_line(scan: Scan, part: Part, visit: fn(Line)) {
+pub fn TargetScan.each_line(self, part: Part, visit: fn(Line)) {
   var expected = part.start.line
-  _ = scan.each_line(part, 0, u32.max_value(), line => {
+  _ = @scan.each_line(part, 0, u32.max_value(), line => {
     if line.number != expected { fail Refusal.lost_line(expected) }
     if line.number < part.end.line { visit(line) }
     expected += 1
@@ -43,7 +44,7 @@ pub fn TargetScan.read(self, part: Part) -> Reading {
   var adder = Adder.new(@scan.layout, @pattern.strip_widths, part.start.line)
   adder.summary.reserve(part.max_intact_lines())
   var monitor = BitMonitor.new(@scan.layout)
-  each_line(@scan, part, line => {
+  @each_line(part, line => {
     adder.add(line.samples)
     monitor.see(line)
   })
