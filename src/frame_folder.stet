@@ -93,7 +93,6 @@ fn fill(
   }
 
   parts = scan.parts(samples_per_part.ceil_div(scan.layout.samples_per_line()))
-  as_inspected = scan.stat()
   found = inspector.inspect(parts)
   frames = choice.frames(found)
   folder.add_file(report_name, add => add(frames.text(arrangement)))
@@ -106,12 +105,7 @@ fn fill(
     }
   }
 
-  // A scan that grows can be rewritten unnoticed, and the frames may then not have the flaws that
-  // were reported.
-  if scan.stat() != as_inspected and not inspector.inspect(parts).agrees_with(found) {
-    fail scan_file.Invalid.changed
-  }
-
+  inspector.confirm(found, parts)
   frames
 }
 

@@ -117,7 +117,7 @@ fn Inspection.lines_in(self, frame: Size, color: Color) -> Span {
   assembly.lines_that_saw(@framing().rows(frame), color, @bad_frames.arrangement.delays)
 }
 
-pub fn Inspection.agrees_with(self, other: Inspection) -> Bool {
+fn Inspection.agrees_with(self, other: Inspection) -> Bool {
   @report == other.report and @bad_frames.agrees_with(other.bad_frames)
 }
 
@@ -149,6 +149,15 @@ pub fn Inspector.inspect(self, parts: [Part]) -> Inspection {
     report: found,
     index: notes.index,
     bad_frames: notes.bad_frames,
+  }
+}
+
+// Refuses a scan that no longer has the flaws that were `found` in it. `Scan.unless_changed` passes
+// one that was rewritten between its end records, if it also grew. Frames are drawn from a second
+// reading, so they could then have flaws that their report doesn't give.
+pub fn Inspector.confirm(self, found: Inspection, parts: [Part]) {
+  if @scan.is_written_to() and not @inspect(parts).agrees_with(found) {
+    fail scan_file.Invalid.changed
   }
 }
 

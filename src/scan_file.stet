@@ -121,7 +121,8 @@ pub fn open(path: Path) -> Scan {
   Scan { file, layout, whole_records, records, first, last, as_opened }
 }
 
-pub fn Scan.stat(self) -> io.Stat { @file.stat() }
+// Whether its size or its time has changed since it was opened, if only because it has grown.
+pub fn Scan.is_written_to(self) -> Bool { @file.stat() != @as_opened }
 
 // Runs `read`, and then refuses a scan that has been overwritten since it was opened. That replaces
 // any other failure, since two sound tapes can seem to have a flaw where they meet.
@@ -152,7 +153,7 @@ fn Scan.check_unchanged(self) {
 }
 
 fn Scan.is_written_in_place(self) -> Bool {
-  now = @stat()
+  now = @file.stat()
   now.modified != @as_opened.modified and now.size <= @as_opened.size
 }
 
