@@ -148,6 +148,8 @@ pub fn Writer.add(edit self, bytes: [u8]) {
       }
   }
 
+  claim if succeeds { Writer.flush never failed }
+
   var rest = bytes
   while not rest.is_empty() {
     // All that's before `at` has been written, and the rest is still in order.

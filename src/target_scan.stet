@@ -12,6 +12,8 @@ import ./template { Pattern }
 pub data TargetScan { scan: read Scan, pattern: Pattern, parts: List<Part> }
 
 pub fn TargetScan.new(scan: Scan, target: Rows, samples_per_part: Size) -> TargetScan {
+  claim if succeeds { identical(result.scan, scan) }
+
   pattern = pattern_for(scan, target) catch refusal {
     // A flaw or a lost line in the scan itself is reported first.
     if scan.first_lost_line() is some(line) { fail Refusal.lost_line(line) }
