@@ -1,4 +1,4 @@
-import ./rig
+import ./rig { SmallDelay }
 
 data Assembled { rows: List<List<u8>>, incomplete: List<IncompleteRows> }
 
@@ -46,7 +46,6 @@ fn expect_true_picture(camera: Arrangement, lines: [Int]) {
   }
 }
 
-type SmallDelay = u16 where it <= 6
 type Lost = Int where 0 <= it <= 15
 
 test "the picture is the tape, whatever the camera and whichever lines are lost" (

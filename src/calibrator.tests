@@ -3,20 +3,16 @@ import sockets { FakeSignals, Signals }
 import system { FakeDisk }
 import ./camera { Color, Delays, Layout, Route }
 import ./picture_file
-import ./rig
+import ./rig { small_camera }
 import ./target
 
 with Fs, Disk, FileInfo, FileControl = FakeDisk.new()
-
-pub fn small_camera() -> Arrangement {
-  rig.any_camera(1, 32, Delays { red: 0, green: 1, blue: 2 }, 1)
-}
 
 // Returns the profile or the refusal.
 fn calibrate_from_lines(lines: [Int], portions: Portions) -> Text {
   print = rig.picture_of(32, 4, rig.noise_tape)
   Fs.files["scan"] =
-    rig.scan(small_camera(), lines, (y, x, color) => rig.tape_with(print, y - 2, x, color))
+    rig.scan(small_camera(32), lines, (y, x, color) => rig.tape_with(print, y - 2, x, color))
   calibrate(scan_file.open("scan"), print.rows(), portions).to_profile() catch Refusal(e) { "{e}" }
 }
 
@@ -33,7 +29,7 @@ test "repeats change no profile or refusal, however the work is divided" (
   whole = rig.lines(0, 12)
   for lines in [whole, rig.lines(0, 5), rig.lines(0, 8), whole.filter(line => line != 6)] {
     once = calibrate_from_lines(lines, Portions {})
-    expect (once == small_camera().to_profile()) == (lines == whole)
+    expect (once == small_camera(32).to_profile()) == (lines == whole)
     repeats = repeated.first_items(20).map(at => lines[Int(at) % lines.size])
     expect calibrate_from_lines((lines + repeats).sorted(), portions) == once
   }
@@ -56,7 +52,7 @@ test "a good scan is refused just when a test sample is wrong, for all that asse
   lines_per_part: u8,
   sums_per_batch: u16,
 ) with Signals = FakeSignals.new() {
-  (wiring, print) = (small_camera(), rig.picture_of(32, 4, rig.noise_tape))
+  (wiring, print) = (small_camera(32), rig.picture_of(32, 4, rig.noise_tape))
   var sent = List.filled_by(80, line => {
     samples = rig.read_line(wiring, line, (y, x, color) => rig.tape_with(print, y - 2, x, color))
     rig.with_test_samples(3, samples)
@@ -101,7 +97,7 @@ fn are_nearest(delays: Delays, starts: [Int; 3]) -> Bool {
   Color.all.all(color => (100 * delays.of(color) - (starts[Int(color)] - first)).abs() < 50)
 }
 
-fn standard_target() -> picture.Picture { target.standard(small_camera().layout()) }
+fn standard_target() -> picture.Picture { target.standard(small_camera(32).layout()) }
 
 fn cell(row: Int, column: Int, color: Color) -> u8 {
   if rig.noise_tape(row, column / 4, color) < 128 { 32 } else { 224 }
@@ -430,7 +426,7 @@ test "however a target of few bands clips, an accepted delay is the line nearest
 test "bars are refused for two samples of 0 or 255 on a line, or an eighth of the line beside them" {
   (place, samples, value) = (each(-2, -1, 0, 7, 8, 9), each(1..5), each(u8(0), u8(255)))
   print = rig.picture_of(32, 8, (_, x, color) => cell(0, 4 * x, color))
-  Fs.files["scan"] = rig.scan(small_camera(), rig.lines(-4, 16), (y, x, color) => {
+  Fs.files["scan"] = rig.scan(small_camera(32), rig.lines(-4, 16), (y, x, color) => {
     is_clipped = y == place and x < samples and color == if place < 0 { :red } else { :blue }
     if is_clipped { value } else { rig.tape_with(print, y, x, color) }
   })
@@ -439,7 +435,7 @@ test "bars are refused for two samples of 0 or 255 on a line, or an eighth of th
   if (0 <= place < 8 and samples >= 2) or (-1 <= place <= 8 and samples == 4) {
     expect calibrate(scan_file.open("scan"), print.rows(), portions) fails Refusal.few_changes(_)
   } else {
-    expect calibrate(scan_file.open("scan"), print.rows(), portions) == small_camera()
+    expect calibrate(scan_file.open("scan"), print.rows(), portions) == small_camera(32)
   }
 }
 

@@ -3,10 +3,8 @@ import system { FakeDisk }
 import ./camera { Delays }
 import ./framing { Framing }
 import ./plain_frames { Tape, Trouble }
-import ./rig
+import ./rig { SmallDelay }
 import ./scan_file
-
-type SmallDelay = u16 where it <= 6
 
 test "the frames that are chosen, and their report, are the plain version's" (
   delays: (SmallDelay, SmallDelay, SmallDelay),

@@ -5,7 +5,7 @@ import ./framing { Framing }
 import ./inspection { Inspector }
 import ./picture_file
 import ./plain_frames { Tape, Trouble }
-import ./rig
+import ./rig { small_camera }
 
 fn index_of(scan: Scan, camera: Arrangement) -> Index {
   framing = Framing { picture_rows: scan.lines() + camera.delays.spread(), height: 1, overlap: 0 }
@@ -40,7 +40,7 @@ test "any rows are those of the assembled picture" (
 
 test "a line that was damaged, moved or cut off since its inspection isn't drawn"
     with Fs, Disk, FileInfo, FileControl = FakeDisk.new() {
-  camera = rig.any_camera(1, 2, Delays { red: 0, green: 1, blue: 2 }, 1)
+  camera = small_camera()
   io.save("tape.scan", rig.scan(camera, [0, 1, 3], rig.noise_tape))
   scan = scan_file.open("tape.scan")
   index = index_of(scan, camera)

@@ -2,17 +2,12 @@ import sockets { FakeSignals, Signals }
 import system { FakeDisk }
 import tasks
 import unix { FakeProcess, Process }
-import ./camera { Delays }
 import ./plain_frames { Tape, Trouble }
-import ./rig
+import ./rig { small_camera }
 
 with Fs, Disk, FileInfo, FileControl = FakeDisk.new(),
   Signals = FakeSignals.new(),
   Process = FakeProcess.new()
-
-fn small_camera() -> Arrangement {
-  rig.any_camera(1, 2, Delays { red: 0, green: 1, blue: 2 }, 1)
-}
 
 fn scan_with(lines: Int, troubles: [Trouble]) -> List<u8> {
   Tape.of(small_camera(), lines, troubles).scan()

@@ -4,9 +4,7 @@ import system { FakeDisk }
 import ./camera { Delays }
 import ./picture_file
 import ./plain_frames { Tape, Trouble }
-import ./rig
-
-type SmallDelay = u16 where it <= 6
+import ./rig { SmallDelay, small_camera }
 
 fn inspect_tape(
   camera: Arrangement,
@@ -42,7 +40,7 @@ test "an inspection has assembly's report or refusal, however the scan is cut" (
 
 test "the index finds each line again, past damage and gaps" (events: List<u8>, min_records: u8)
     with Fs, Disk, FileInfo, FileControl = FakeDisk.new() {
-  camera = rig.any_camera(1, 2, Delays { red: 0, green: 1, blue: 2 }, 1)
+  camera = small_camera()
   io.save("tape.scan", rig.troubled_scan(camera, events.first_items(60)))
   found = inspect_tape(camera, 1 + min_records % 9) catch scan_file.Invalid(_) { return }
   scan = scan_file.open("tape.scan")

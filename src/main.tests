@@ -10,12 +10,8 @@ import tasks
 import unix { FakeProcess, Process }
 import ./camera { Delays }
 import ./png_rig
-import ./rig
+import ./rig { plant_camera }
 import ./stop_rig
-
-fn plant_camera() -> Arrangement {
-  rig.any_camera(2, 16, Delays { red: 0, green: 2, blue: 4 }, 3)
-}
 
 // Runs a test on a machine that has the camera's profile, and a scan with these lines.
 fn with_scan(lines: [Int], scene: fn()) {

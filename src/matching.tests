@@ -6,7 +6,7 @@ import ./calibrator
 import ./camera { Arrangement, Color, Delays, Layout }
 import ./picture { Picture }
 import ./plain_matching
-import ./rig
+import ./rig { SmallDelay, plant_camera }
 import ./scan_file
 import ./search { Search }
 import ./target
@@ -85,17 +85,11 @@ fn record(wiring: Arrangement, print: Picture, lines: [Int]) -> Recording {
   record_tape(wiring, lines, (y, x, color) => rig.tape_with(print, y, x, color))
 }
 
-fn plant_camera() -> Arrangement {
-  rig.any_camera(2, 12, Delays { red: 0, green: 2, blue: 4 }, 3)
-}
-
 // Scans a target of 24 by 8 pixels with `plant_camera`, and calibrates from that.
 fn calibrate_on(tape: fn(Int, Int, Color) -> u8) -> Arrangement {
   print = rig.picture_of(24, 8, tape)
-  record(plant_camera(), print, rig.lines(-3, 15)).calibrate(print)
+  record(plant_camera(12), print, rig.lines(-3, 15)).calibrate(print)
 }
-
-type SmallDelay = u16 where it <= 9
 
 test "calibration finds any camera's arrangement" (
   delay: SmallDelay,
@@ -143,7 +137,9 @@ test "a target that repeats along the tape can't tell the delays" {
   period = each(1, 4)
   teeth = rig.picture_of(24, 16, (y, x, color) => rig.noise_tape(y % period, x, color))
   print = rig.picture_of(24, 8, (y, x, color) => rig.tape_with(teeth, y, x, color))
-  expect record(plant_camera(), teeth, rig.lines(-3, 23)).calibrate(print) fails :ambiguous(_, _, _)
+  expect record(plant_camera(12), teeth, rig.lines(-3, 23)).calibrate(print) fails :ambiguous(
+    _, _, _,
+  )
 }
 
 // Scans the standard target as a real one would lie: two pixels to the side, and with the green row
@@ -537,7 +533,7 @@ test "a tiny target of flat or repeated rows is measured without a crash" (
 
 test "a dead output is named" {
   print = rig.picture_of(24, 8, rig.noise_tape)
-  var recording = record(plant_camera(), print, rig.lines(-3, 15))
+  var recording = record(plant_camera(12), print, rig.lines(-3, 15))
   for edit line in recording.lines {
     for clock in 0..12 { line.1[6 * clock + 4] = 0 }
   }
@@ -555,17 +551,20 @@ test "a target with a blank zone is refused" {
 
 test "a scan of something else is refused" {
   other = rig.picture_of(24, 8, (y, x, color) => rig.noise_tape(y + 100, x, color))
-  expect record(plant_camera(), other, rig.lines(-3, 15))
+  expect record(plant_camera(12), other, rig.lines(-3, 15))
     .calibrate(rig.picture_of(24, 8, rig.noise_tape)) fails :no_fit(0, _)
 }
 
 test "a scan that doesn't have the whole target is refused" {
   // Each row of this print is much like the next, so a start that's one line off fits well.
   print = rig.picture_of(24, 16, (y, x, color) => rig.noise_tape(y / 8, x, color))
-  expect record(plant_camera(), print, each(rig.lines(1, 30), rig.lines(-9, 19)))
+  expect record(plant_camera(12), print, each(rig.lines(1, 30), rig.lines(-9, 19)))
     .calibrate(print) fails :at_edge(_)
-  expect record(plant_camera(), print, rig.lines(0, 17)).calibrate(print) fails :short_scan(17, 18)
-  expect record(plant_camera(), print, [0, 1, 3]).calibrate(print) fails :lost_line(2)
+  expect record(plant_camera(12), print, rig.lines(0, 17)).calibrate(print) fails :short_scan(
+    17,
+    18,
+  )
+  expect record(plant_camera(12), print, [0, 1, 3]).calibrate(print) fails :lost_line(2)
 }
 
 type Scene = passes_once | passes_twice | faint | absent | dead_color

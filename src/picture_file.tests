@@ -3,7 +3,7 @@ import sockets { FakeSignals, Signals }
 import system { FakeDisk }
 import server/scenarios { check_all_or_nothing, write_file }
 import ./camera { Delays }
-import ./rig
+import ./rig { SmallDelay, small_camera }
 import ./stop_rig
 
 // Saves the picture of "tape.scan", and returns its report.
@@ -22,8 +22,6 @@ fn outcome(camera: Arrangement, min_records: Size) -> (Text, List<u8>) {
 }
 
 const in_one_part = 1_000_000
-
-type SmallDelay = u16 where it <= 6
 
 test "a scan that's assembled in parts has the same picture and report" (
   delays: (SmallDelay, SmallDelay, SmallDelay),
@@ -149,10 +147,6 @@ test "parts that span several of the file's blocks"
   camera = rig.any_camera(1, 40_000, Delays { red: 0, green: 1, blue: 0 }, 1)
   io.save("tape.scan", rig.scan(camera, rig.lines(0, 4), rig.noise_tape))
   expect outcome(camera, 2) == outcome(camera, in_one_part)
-}
-
-fn small_camera() -> Arrangement {
-  rig.any_camera(1, 2, Delays { red: 0, green: 1, blue: 2 }, 1)
 }
 
 fn assemble_in_parts() -> u8 {

@@ -17,6 +17,18 @@ pub fn any_camera(zones: Int, zone_width: Int, delays: Delays, seed: Int) -> Arr
   Arrangement { zone_width, delays, outputs }
 }
 
+// Three outputs, with a line between one color and the next.
+pub fn small_camera(zone_width: Int = 2) -> Arrangement {
+  any_camera(1, zone_width, Delays { red: 0, green: 1, blue: 2 }, 1)
+}
+
+// Six outputs, with two lines between one color and the next.
+pub fn plant_camera(zone_width: Int = 16) -> Arrangement {
+  any_camera(2, zone_width, Delays { red: 0, green: 2, blue: 4 }, 3)
+}
+
+pub type SmallDelay = u16 where it <= 9
+
 // A moving tape. It returns the brightness of a color at a place along it and a column across it.
 pub fn noise_tape(place: Int, column: Int, color: Color) -> u8 {
   mixed = (u32.wrap(place) *% 0x9e37_79b1) ^ (u32.wrap(3 * column + Int(color)) *% 0x85eb_ca6b)

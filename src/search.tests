@@ -1,9 +1,9 @@
 import io
 import system { FakeDisk }
 import ./calibration { Refusal }
-import ./calibrator { Portions, calibrate, small_camera }
+import ./calibrator { Portions, calibrate }
 import ./picture
-import ./rig
+import ./rig { small_camera }
 import ./scan_file
 
 with Fs, Disk, FileInfo, FileControl = FakeDisk.new()
@@ -11,7 +11,7 @@ with Fs, Disk, FileInfo, FileControl = FakeDisk.new()
 test "a second pass of the target is refused, whichever batches the two are in" {
   print = rig.picture_of(32, 4, rig.noise_tape)
   second = each(12, 13, 14, 15, 40)
-  io.save("scan", rig.scan(small_camera(), rig.lines(0, 50), (y, x, color) => {
+  io.save("scan", rig.scan(small_camera(32), rig.lines(0, 50), (y, x, color) => {
     rig.tape_with(print, if y < second { y - 2 } else { y - second }, x, color)
   }))
 
@@ -53,7 +53,7 @@ test "the survey skips no start that scores 25%, however narrowly" {
   print = wide_cells(8)
   var best_scores = List<Int>()
   for contrast in 15..120 {
-    io.save("scan", rig.scan(small_camera(), rig.lines(-3, 14), (y, x, color) => {
+    io.save("scan", rig.scan(small_camera(32), rig.lines(-3, 14), (y, x, color) => {
       faint(rig.tape_with(print, y, x, color), contrast, x)
     }))
 
@@ -69,7 +69,7 @@ test "the survey skips no start that scores 25%, however narrowly" {
 
 test "a faint second pass is a rival, though it couldn't win by itself" {
   print = wide_cells(8)
-  io.save("scan", rig.scan(small_camera(), rig.lines(-3, 40), (y, x, color) => {
+  io.save("scan", rig.scan(small_camera(32), rig.lines(-3, 40), (y, x, color) => {
     if y < 25 {
       faint(rig.tape_with(print, y, x, color), 96, x)
     } else {
