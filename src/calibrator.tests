@@ -3,7 +3,7 @@ import sockets { FakeSignals, Signals }
 import system { FakeDisk }
 import ./camera { Color, Delays, Layout, Route }
 import ./picture_file
-import ./rig { small_camera }
+import ./rig { Exposure, Pass, small_camera }
 import ./target
 
 with Fs, Disk, FileInfo, FileControl = FakeDisk.new()
@@ -92,6 +92,15 @@ fn delays_from(print: picture.Picture, lines: Int, seen: fn(Int, Int, Color) -> 
   calibrate(scan_file.open("scan"), print.rows()).delays
 }
 
+// The scan has `spare_lines` more lines than the target has rows.
+fn delays_of(pass: Pass, spare_lines: Int = 16) -> Delays {
+  delays_from(
+    pass.print,
+    pass.print.height + spare_lines,
+    (y, x, color) => pass.sample(y, x, color),
+  )
+}
+
 fn are_nearest(delays: Delays, starts: [Int; 3]) -> Bool {
   first = min(starts[0], min(starts[1], starts[2]))
   Color.all.all(color => (100 * delays.of(color) - (starts[Int(color)] - first)).abs() < 50)
@@ -145,23 +154,10 @@ test "wherever a scan begins and ends, an accepted delay is the line nearest to 
   expect are_nearest(found, starts)
 }
 
-// The camera multiplies each brightness's distance from `pivot` by `tenths` / 10, and clips it.
-data Exposure { tenths: Int, pivot: Int = 0 }
-
-fn delays_when_clipped(print: picture.Picture, starts: [Int; 3], exposures: [Exposure]) -> Delays {
-  delays_from(print, 80, (y, x, color) => {
-    seen = rig.blend(100 * y - starts[Int(color)], row => rig.tape_with(print, row, x, color))
-    Exposure { tenths, pivot } = exposures[Int(color)]
-    u8((pivot + (Int(seen) - pivot) * tenths / 10).clamp(0, 255))
-  })
-}
-
 test "clipping doesn't get a delay of 4.65 saved as 4" {
   exposure = Exposure { tenths: 50, pivot: each(0, 128, 255) }
-  refusal = ("{delays_when_clipped(standard_target(), [218, 683, 218], [exposure; 3])}") catch e {
-    "{e}"
-  }
-
+  pass = Pass { print: standard_target(), starts: [218, 683, 218], exposures: [exposure; 3] }
+  refusal = ("{delays_of(pass)}") catch e { "{e}" }
   expect refusal.starts_with("the scan is too distorted")
 }
 
@@ -173,13 +169,15 @@ fn target_of(width: Int, dark: u8, light: u8) -> picture.Picture {
 
 test "a target of pure black and white doesn't get a delay of 4.35 saved as 5" {
   (print, exposure) = (target_of(64, 0, 255), Exposure { tenths: 40, pivot: 128 })
-  expect delays_when_clipped(print, [430, 865, 1230], [exposure; 3]) fails Refusal.distorted(_)
+  pass = Pass { print, starts: [430, 865, 1230], exposures: [exposure; 3] }
+  expect delays_of(pass) fails Refusal.distorted(_)
 }
 
 test "clipping both ways is refused as distorted, even where it makes a delay of 4.2 seem to be 4.5" {
   print = each(standard_target(), target_of(32, 0, 255))
   exposure = Exposure { tenths: 40, pivot: 128 }
-  expect delays_when_clipped(print, [430, 850, 1230], [exposure; 3]) fails Refusal.distorted(_)
+  pass = Pass { print, starts: [430, 850, 1230], exposures: [exposure; 3] }
+  expect delays_of(pass) fails Refusal.distorted(_)
 }
 
 test "however each color clips, an accepted delay is the line nearest to the true one" (
@@ -196,7 +194,8 @@ test "however each color clips, an accepted delay is the line nearest to the tru
 
   for delay in [430, 448, 452, 470] {
     starts = [200 + phase, 200 + phase + delay, 200 + phase]
-    found = delays_when_clipped(standard_target(), starts, exposures) catch Refusal(_) { continue }
+    pass = Pass { print: standard_target(), starts, exposures }
+    found = delays_of(pass) catch Refusal(_) { continue }
     expect are_nearest(found, starts)
   }
 }
@@ -211,7 +210,8 @@ test "whatever values a clipped target has, an accepted delay is the line neares
   for print in [target_of(32, 0, 255), target_of(32, 0, light), target_of(32, dark, 255)] {
     for delay in [430, 448, 452, 470] {
       starts = [200 + phase, 200 + phase + delay, 200 + phase]
-      found = delays_when_clipped(print, starts, [exposure; 3]) catch Refusal(_) { continue }
+      pass = Pass { print, starts, exposures: [exposure; 3] }
+      found = delays_of(pass) catch Refusal(_) { continue }
       expect are_nearest(found, starts)
     }
   }
@@ -263,10 +263,10 @@ test "an output is refused just when an eighth of the target is at 0 and an eigh
 test "slight clipping and a camera's gamma are accepted, wherever the target begins" {
   start = 200 + 10 * each(0..10)
   (starts, nearest) = ([start, start + 425, start + 775], Delays { red: 0, green: 4, blue: 8 })
-  expect delays_when_clipped(standard_target(), starts, [Exposure { tenths: 12 }; 3]) == nearest
-  print = standard_target()
-  expect nearest == delays_from(print, 76, (y, x, color) => {
-    seen = rig.blend(100 * y - starts[Int(color)], row => rig.tape_with(print, row, x, color))
+  pass = Pass { print: standard_target(), starts }
+  expect delays_of(Pass { ..pass, exposures: [Exposure { tenths: 12 }; 3] }) == nearest
+  expect nearest == delays_from(pass.print, 76, (y, x, color) => {
+    seen = pass.sample(y, x, color)
     u8((255 * Int(seen)).isqrt())
   })
 }
@@ -333,30 +333,13 @@ test "whatever the tape's pattern, an accepted delay is the line nearest to the 
   }
 }
 
-// Returns none if the scan is refused. `respond` gives what the camera sends for a brightness.
-fn delays_on_plain_tape(
-  print: picture.Picture,
-  tape: u8,
-  starts: [Int; 3],
-  respond: fn(Int) -> Int,
-) -> Delays? {
-  delays_from(print, print.height + 20, (y, x, color) => {
-    seen = rig.blend(100 * y - starts[Int(color)], row => {
-      if 0 <= row < print.height { print.value(x, row, color) } else { tape }
-    })
-
-    u8(respond(seen).clamp(0, 255))
-  }) catch Refusal(_) {
-    return none
-  }
-}
-
 test "a row and then a plain dark one don't get a delay of 4.2 saved as 5" {
   standard = standard_target()
   print =
     rig.picture_of(32, 2, (y, x, color) => if y == 0 { standard.value(x, 0, color) } else { 32 })
   for start in 400..500 {
-    found = delays_on_plain_tape(print, 20, [start, start + 420, start + 800], v => v) else continue
+    pass = Pass { print, starts: [start, start + 420, start + 800], tape: 20 }
+    found = delays_of(pass, spare_lines: 20) catch Refusal(_) { continue }
     expect found == Delays { red: 0, green: 4, blue: 8 }
   }
 }
@@ -386,12 +369,13 @@ fn check_banded_targets(max_rows: Int, exposure: fn(edit random.Rng) -> Exposure
   for _ in 0..12 {
     print = banded_target(edit rng, max_rows)
     tape = u8([20, 128, 235, rng.below(256)][rng.below(4)])
-    Exposure { tenths, pivot } = exposure(edit rng)
+    exposures = [exposure(edit rng); 3]
     for green in 800..900 by 10 {
       red = 400 + rng.below(100)
       starts = [red, green + rng.below(10), red + 800]
-      found = delays_on_plain_tape(print, tape, starts, v => pivot + (v - pivot) * tenths / 10)
-      expect are_nearest(found else continue, starts)
+      pass = Pass { print, starts, tape, exposures }
+      found = delays_of(pass, spare_lines: 20) catch Refusal(_) { continue }
+      expect are_nearest(found, starts)
       accepted += 1
     }
   }
@@ -407,12 +391,14 @@ test "however short or plain the target, an accepted delay is the line nearest t
 test "bars that clip one way don't get a delay of 4.3 or 4.4 saved as 5" {
   (tape, pivot) = (each(u8(20), u8(235)), each(0, 255))
   (tenths, delay) = each((15, 430), (30, 440))
+  exposures = [Exposure { tenths, pivot }; 3]
   standard = standard_target()
   print = rig.picture_of(32, 8, (_, x, color) => standard.value(x, 0, color))
   for start in 400..500 {
     starts = [start, start + delay, start + 800]
-    found = delays_on_plain_tape(print, tape, starts, v => pivot + (v - pivot) * tenths / 10)
-    expect found is none or found == Delays { red: 0, green: 4, blue: 8 }
+    pass = Pass { print, starts, tape, exposures }
+    found = delays_of(pass, spare_lines: 20) catch Refusal(_) { continue }
+    expect found == Delays { red: 0, green: 4, blue: 8 }
   }
 }
 
@@ -447,7 +433,8 @@ test "scattered dots that clip get no wrong delay, though every row is different
 
   for start in 400..500 by 2 {
     starts = [start, start + delay, start + 800]
-    found = delays_on_plain_tape(print, 128, starts, v => 3 * (v - 85) / 2)
-    expect found is none or found == Delays { red: 0, green: 4, blue: 8 }
+    pass = Pass { print, starts, exposures: [Exposure { tenths: 15, black: 85 }; 3] }
+    found = delays_of(pass, spare_lines: 20) catch Refusal(_) { continue }
+    expect found == Delays { red: 0, green: 4, blue: 8 }
   }
 }

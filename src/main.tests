@@ -10,7 +10,7 @@ import tasks
 import unix { FakeProcess, Process }
 import ./camera { Delays }
 import ./png_rig
-import ./rig { plant_camera }
+import ./rig { Exposure, Pass, plant_camera }
 import ./stop_rig
 
 // Runs a test on a machine that has the camera's profile, and a scan with these lines.
@@ -294,44 +294,40 @@ fn cell_target(
   })
 }
 
-fn on_gray_tape(print: picture.Picture, row: Int, column: Int, color: camera.Color) -> u8 {
-  if 0 <= row < print.height { print.value(column, row, color) } else { 80 }
+// Halfway between a `cell_target`'s usual dark and light.
+const gray: u8 = 80
+
+// Each of `outputs` is a color, a zone and a direction.
+fn camera_of(
+  outputs: [(camera.Color, Int, camera.Direction)],
+  zone_width: Int,
+  delays: Delays = Delays { red: 0, green: 0, blue: 0 },
+) -> Arrangement {
+  routes = outputs.map(((color, zone, direction)) => camera.Route { color, zone, direction })
+  Arrangement { zone_width, delays, outputs: routes }
 }
 
-// Each of `outputs` is a color, a zone and a direction. `seen` gives a color's sample on a line, at
-// a column.
+// `seen` gives a color's sample on a line, at a column.
 fn scan_by(
   outputs: [(camera.Color, Int, camera.Direction)],
   zone_width: Int,
   lines: Int,
   seen: fn(Int, Int, camera.Color) -> u8,
 ) -> List<u8> {
-  wiring = Arrangement {
-    zone_width,
-    delays: Delays { red: 0, green: 0, blue: 0 },
-    outputs: outputs.map(((color, zone, direction)) => camera.Route { color, zone, direction }),
-  }
-
-  var scan = rig.scan_header(outputs.size, zone_width)
-  for line in 0..lines {
-    samples = rig.read_line(wiring, line, seen)
-    scan.extend(rig.record(32 + line, rig.with_test_samples(outputs.size, samples)))
-  }
-
-  scan
+  rig.scan(camera_of(outputs, zone_width), rig.lines(0, lines), first_counter: 32, tape: seen)
 }
 
-// Calibrates from 42 lines. `starts` is when red, green and blue see the target, in hundredths of a
-// line.
-fn calibrate_between_lines(
-  cells: Str,
+fn scan_of(pass: Pass, outputs: [(camera.Color, Int, camera.Direction)], lines: Int) -> List<u8> {
+  zone_width = 3 * pass.print.width / outputs.size
+  scan_by(outputs, zone_width, lines, (y, x, color) => pass.sample(y, x, color))
+}
+
+fn calibrate_pass(
+  pass: Pass,
   outputs: [(camera.Color, Int, camera.Direction)],
-  starts: [Int; 3],
+  lines: Int = 42,
 ) -> CommandResult {
-  print = cell_target(cells)
-  calibrate_from(print, scan_by(outputs, 16, 42, (y, x, color) => {
-    rig.blend(100 * y - starts[Int(color)], row => on_gray_tape(print, row, x, color))
-  }))
+  calibrate_from(pass.print, scan_of(pass, outputs, lines))
 }
 
 // This also tries the scan with letters for its second test samples. Any other refusal has to come
@@ -374,10 +370,13 @@ test "delays of 3.9 and 7.8 are 4 and 8, on a line or between two" with scenario
     """
 
   with_scan([], () => {
-    expect calibrate_between_lines(
-      cells,
+    expect calibrate_pass(
+      Pass {
+        print: cell_target(cells),
+        starts: each([455, 845, 1235], [400, 790, 1180]),
+        tape: gray,
+      },
       [(:blue, 0, :forward), (:red, 0, :backward), (:green, 0, :forward)],
-      each([455, 845, 1235], [400, 790, 1180]),
     )
       == CommandResult {
         stdout: """
@@ -398,10 +397,9 @@ test "delays of 4.2 and 8.3 are 4 and 8" with scenarios {
     """
 
   with_scan([], () => {
-    expect calibrate_between_lines(
-      cells,
+    expect calibrate_pass(
+      Pass { print: cell_target(cells), starts: [440, 860, 1270], tape: gray },
       [(:blue, 0, :backward), (:green, 0, :forward), (:red, 0, :forward)],
-      [440, 860, 1270],
     )
       == CommandResult {
         stdout: """
@@ -424,8 +422,8 @@ test "delays count from blue, when it sees the tape first" with scenarios {
     """
 
   with_scan([], () => {
-    expect calibrate_between_lines(
-      cells,
+    expect calibrate_pass(
+      Pass { print: cell_target(cells), starts: [1245, 855, 465], tape: gray },
       [
         (:red, 1, :forward),
         (:blue, 1, :backward),
@@ -434,7 +432,6 @@ test "delays count from blue, when it sees the tape first" with scenarios {
         (:green, 1, :forward),
         (:red, 0, :backward),
       ],
-      [1245, 855, 465],
     )
       == CommandResult {
         stdout: """
@@ -460,8 +457,8 @@ test "a target that begins halfway between two lines isn't ambiguous" with scena
     """
 
   with_scan([], () => {
-    expect calibrate_between_lines(
-      cells,
+    expect calibrate_pass(
+      Pass { print: cell_target(cells), starts: [450, 850, 1250], tape: gray },
       [
         (:blue, 0, :backward),
         (:green, 1, :backward),
@@ -470,7 +467,6 @@ test "a target that begins halfway between two lines isn't ambiguous" with scena
         (:red, 0, :backward),
         (:green, 0, :backward),
       ],
-      [450, 850, 1250],
     )
       == CommandResult {
         stdout: """
@@ -494,10 +490,9 @@ test "a delay of 4.5 is refused, and its color is named" with scenarios {
     """
 
   with_scan([], () => {
-    expect calibrate_between_lines(
-      cells,
+    expect calibrate_pass(
+      Pass { print: cell_target(cells), starts: [425, 875, 1325], tape: gray },
       [(:green, 0, :forward), (:red, 0, :forward), (:blue, 0, :forward)],
-      [425, 875, 1325],
     ) == refusal("a delay is too near halfway between two lines: green 4.50")
   })
 }
@@ -509,10 +504,9 @@ test "a symmetric target is still ambiguous between two lines" with scenarios {
     """
 
   with_scan([], () => {
-    expect calibrate_between_lines(
-      cells,
+    expect calibrate_pass(
+      Pass { print: cell_target(cells), starts: [455, 845, 1235], tape: gray },
       [(:blue, 0, :backward), (:red, 0, :forward), (:green, 0, :forward)],
-      [455, 845, 1235],
     )
       == refusal(
         "the target is ambiguous: output 2 fits green zone 0 forward from line 8 (100.0%) and green zone 0 backward from line 8 (100.0%) equally well"
@@ -592,12 +586,10 @@ test "a target that's pure black in places is accepted, since it doesn't clip bo
     """
 
   print = cell_target(cells, dark: 0, light: 127)
-  scan = scan_by(six_outputs, 16, 38, (y, x, color) => {
-    rig.blend(100 * y - [230, 665, 1030][Int(color)], row => on_gray_tape(print, row, x, color))
-  })
-
+  pass = Pass { print, starts: [230, 665, 1030], tape: gray }
   with_scan([], () => {
-    expect calibrate_from(print, scan) == CommandResult { stdout: six_outputs_found }
+    expect calibrate_pass(pass, six_outputs, lines: 38)
+      == CommandResult { stdout: six_outputs_found }
   })
 }
 
@@ -606,7 +598,7 @@ fn scan_of_teeth(print: picture.Picture, lines: Int) -> List<u8> {
     six_outputs,
     16,
     lines,
-    (y, x, color) => on_gray_tape(print, y - 2 - 4 * Int(color), x, color),
+    (y, x, color) => rig.tape_with(print, y - 2 - 4 * Int(color), x, color, :plain(gray)),
   )
 }
 
@@ -636,15 +628,10 @@ test "crushed blacks in only the last outputs don't get a delay of 8.35 saved as
     e4a615671d35930752db11af c8227d11526bf69ce8dde560 c012146e955bc8a290c922ce
     """
 
-  print = cell_target(cells)
-  scan = scan_by(six_outputs, 16, 38, (y, x, color) => {
-    seen =
-      rig.blend(100 * y - [280, 680, 1115][Int(color)], row => on_gray_tape(print, row, x, color))
-    if color is :blue { u8(max(30 * (Int(seen) - 108), 0)) } else { seen }
-  })
-
+  exposures = [Exposure {}, Exposure {}, Exposure { tenths: 300, black: 108 }]
+  pass = Pass { print: cell_target(cells), starts: [280, 680, 1115], tape: gray, exposures }
   with_scan([], () => {
-    expect calibrate_from(print, scan) == refusal(distorted_blue)
+    expect calibrate_pass(pass, six_outputs, lines: 38) == refusal(distorted_blue)
   })
 }
 
@@ -657,7 +644,11 @@ test "stripes that only follow the target don't get a delay of 3.65 saved as 3" 
     26,
     (y, x, color) => {
       rig.blend(100 * y - [220, 585, 1020][Int(color)], row => {
-        if row < 12 { on_gray_tape(print, row, x, color) } else { stripes.value(x, 0, color) }
+        if row < 12 {
+          rig.tape_with(print, row, x, color, :plain(gray))
+        } else {
+          stripes.value(x, 0, color)
+        }
       })
     },
   )
@@ -1096,7 +1087,8 @@ test "calibration passes over repeats, and doesn't mention them" with scenarios 
   wiring = Arrangement { zone_width: 16, delays: Delays { red: 0, green: 2, blue: 4 }, outputs }
   print = cell_target(cells)
   lines = (rig.lines(0, 36) + [1, 14, 14]).sorted()
-  scan = rig.scan(wiring, lines, (y, x, color) => on_gray_tape(print, y - 3, x, color))
+  scan =
+    rig.scan(wiring, lines, (y, x, color) => rig.tape_with(print, y - 3, x, color, :plain(gray)))
   with_scan([], () => {
     expect calibrate_from(print, scan) == CommandResult {
       stdout: """
@@ -1187,10 +1179,7 @@ fn spoiled(scan: [u8], spoil: fn(Int, edit [u8])) -> List<u8> {
 
 test "a stuck bit doesn't get a delay of 4 saved as 5" with scenarios {
   print = target.standard(Layout { zones: 1, zone_width: 2048 })
-  sound = scan_by(three_outputs, 2048, 84, (y, x, color) => {
-    rig.blend(100 * y - [430, 830, 1230][Int(color)], row => rig.tape_with(print, row, x, color))
-  })
-
+  sound = scan_of(Pass { print, starts: [430, 830, 1230] }, three_outputs, lines: 84)
   scan = spoiled(sound, (_, edit sent) => for at in 1..sent.size by 3 { sent[at] |= 0x80 })
   with_scan([], () => {
     expect calibrate_once(print, scan)
@@ -1200,29 +1189,18 @@ test "a stuck bit doesn't get a delay of 4 saved as 5" with scenarios {
 
 test "one wrong test sample is refused, even on the last line" with scenarios {
   print = rig.picture_of(16, 12, rig.noise_tape)
-  sound = scan_by(three_outputs, 16, 30, (y, x, color) => on_gray_tape(print, y - 3, x, color))
+  sound = scan_by(
+    three_outputs,
+    16,
+    30,
+    (y, x, color) => rig.tape_with(print, y - 3, x, color, :plain(gray)),
+  )
   scan = spoiled(sound, (line, edit sent) => if line == 29 { sent[2] = 0xf1 })
   with_scan([], () => {
     expect calibrate_once(print, scan) == refusal(
       "output 2 (blue, columns 0-15) has bit 2 stuck low and bits 5,7 stuck high on line 29"
     )
   })
-}
-
-// A camera with three outputs scans a target on plain tape, and sends `respond` of each brightness.
-fn calibrate_on_tape(
-  print: picture.Picture,
-  tape: u8,
-  starts: [Int; 3],
-  respond: fn(Int) -> Int,
-) -> CommandResult {
-  calibrate_from(print, scan_by(three_outputs, print.width, print.height + 20, (y, x, color) => {
-    seen = rig.blend(100 * y - starts[Int(color)], row => {
-      if 0 <= row < print.height { print.value(x, row, color) } else { tape }
-    })
-
-    u8(respond(seen).clamp(0, 255))
-  }))
 }
 
 fn few_changes(color: camera.Color) -> CommandResult {
@@ -1235,10 +1213,12 @@ test "a target that's too short for its scan is told what to use" with scenarios
   standard = target.standard(Layout { zones: 1, zone_width: 2048 })
   print =
     rig.picture_of(2048, 2, (y, x, color) => if y == 0 { standard.value(x, 0, color) } else { 32 })
+  pass = Pass { print, starts: [430, 850, 1230] }
   with_scan([], () => {
-    expect calibrate_on_tape(print, 20, [430, 850, 1230], v => v) == few_changes(:green)
+    expect calibrate_pass(Pass { ..pass, tape: 20 }, three_outputs, lines: 22)
+      == few_changes(:green)
 
-    expect calibrate_on_tape(print, 128, [430, 850, 1230], v => v).stdout
+    expect calibrate_pass(pass, three_outputs, lines: 22).stdout
       .starts_with("delays in lines: red 0, green 4, blue 8\n")
   })
 }
@@ -1248,10 +1228,11 @@ test "bars that clip one way are told what to change, and are accepted once they
   standard = target.standard(Layout { zones: 1, zone_width: 2048 })
   print = rig.picture_of(2048, 8, (_, x, color) => standard.value(x, 0, color))
   (tape, black) = each((u8(20), 0), (u8(235), 85))
+  pass = Pass { print, starts: [430, 860, 1230], tape }
+  clipped = Pass { ..pass, exposures: [Exposure { tenths: 15, black }; 3] }
   with_scan([], () => {
-    expect calibrate_on_tape(print, tape, [430, 860, 1230], v => 3 * (v - black) / 2)
-      == few_changes(:red)
-    expect calibrate_on_tape(print, tape, [430, 860, 1230], v => v).stdout
+    expect calibrate_pass(clipped, three_outputs, lines: 28) == few_changes(:red)
+    expect calibrate_pass(pass, three_outputs, lines: 28).stdout
       .starts_with("delays in lines: red 0, green 4, blue 8\n")
   })
 }

@@ -166,8 +166,14 @@ test "a delay goes to the nearest line, and one halfway between two is refused" 
 // The tests below give times in hundredths of a line.
 type Phase = Int where 0 <= it < 100
 type TrueDelay = Int where 0 <= it <= 600
-type Tape = gray | black | white | woven
 type Print = standard | fine | coarse | dim
+
+table Tape | background: rig.Background {
+  gray     | :plain(128)
+  black    | :plain(0)
+  white    | :plain(255)
+  woven    | :woven
+}
 
 fn draw(print: Print, width: Int, seed: Int) -> Picture {
   rig.picture_of(width, 32, (y, x, color) => match print {
@@ -176,16 +182,6 @@ fn draw(print: Print, width: Int, seed: Int) -> Picture {
     :coarse => rig.noise_tape(seed + y / 4, x, color)
     :dim => if rig.noise_tape(seed + y / 2, x, color) < 128 { 0 } else { 110 }
   })
-}
-
-fn on_tape(tape: Tape, print: Picture, place: Int, column: Int, color: Color) -> u8 {
-  if 0 <= place < print.height { return print.value(column, place, color) }
-  match tape {
-    :gray => 128
-    :black => 0
-    :white => 255
-    :woven => rig.noise_tape(place - 999, column, color)
-  }
 }
 
 fn camera_without_delays(zones: Int, seed: Int) -> Arrangement {
@@ -240,7 +236,12 @@ test "each delay is the line nearest to the true one, wherever the target begins
   print = draw(kind, wiring.layout().width(), seed)
   var starts = [0, delay, other].map(late => 100 + phase + late), rng = random.new(seed)
   rng.shuffle(edit starts)
-  expect_nearest_delays(wiring, print, starts, (y, x, color) => on_tape(tape, print, y, x, color))
+  expect_nearest_delays(
+    wiring,
+    print,
+    starts,
+    (y, x, color) => rig.tape_with(print, y, x, color, tape.background),
+  )
 }
 
 test "0.35 from a line is accepted and 0.45 is refused, wherever the target begins" {
@@ -273,7 +274,7 @@ test "a target that passes twice is ambiguous, wherever each pass begins" (
   print = draw(kind, 32, 0)
   expect record_tape(wiring, rig.lines(0, 76), (y, x, color) => {
     start = if y < 38 { 200 + phase } else { 4000 + phase + shift }
-    rig.blend(100 * y - start, place => on_tape(tape, print, place, x, color))
+    rig.blend(100 * y - start, place => rig.tape_with(print, place, x, color, tape.background))
   }).calibrate(print) fails :ambiguous(_, _, _)
 }
 
@@ -310,8 +311,11 @@ test "colors that fit different passes best are refused" {
 test "a target that passed once is never told for certain that it passed twice" (seed: u16) {
   wiring = rig.any_camera(1, 12, Delays { red: 0, green: 8, blue: 4 }, seed)
   print = rig.picture_of(12, 2, (y, x, color) => rig.noise_tape(seed + y, x, color))
-  _ = record_tape(wiring, rig.lines(-2, 13), (y, x, color) => on_tape(:woven, print, y, x, color))
-      .calibrate(print) catch refusal {
+  _ = record_tape(
+    wiring,
+    rig.lines(-2, 13),
+    (y, x, color) => rig.tape_with(print, y, x, color, :woven),
+  ).calibrate(print) catch refusal {
     words = "{refusal}"
     expect words.count("passed twice") == words.count("may have passed twice")
     return
@@ -343,7 +347,7 @@ fn calibrate_from_faint_passes(
       rig.read_line(wiring, line, (y, x, color) => {
         start = 200 + phase + (if color is :green { 435 } else { 0 })
         place = 100 * y - start - (if y < 20 { 0 } else { 2000 + shift })
-        rig.blend(place, row => on_tape(tape, print, row, x, color))
+        rig.blend(place, row => rig.tape_with(print, row, x, color, tape.background))
       }),
     )
   })
@@ -419,7 +423,7 @@ test "a short target is measured by its ends" {
   start = 100 + 20 * each(0..5)
   tape = each(Tape.all)
   expect_nearest_delays(wiring, print, [start, start + 130, start + 270], (y, x, color) => {
-    on_tape(tape, print, y, x, color)
+    rig.tape_with(print, y, x, color, tape.background)
   })
 }
 
@@ -434,11 +438,12 @@ test "a target whose rows hardly change is measured by its ends too" {
 }
 
 // Scans a target of 8 rows. If it's narrow, it has too few pixels to average out much noise.
-fn calibrate_in_noise(width: Int, starts: [Int], noise: Int, seed: Int) -> Delays {
+fn calibrate_in_noise(width: Int, starts: [Int; 3], noise: Int, seed: Int) -> Delays {
   wiring = rig.any_camera(1, width, Delays { red: 0, green: 0, blue: 0 }, seed)
   print = rig.picture_of(width, 8, (y, x, color) => rig.noise_tape(seed + y, x, color))
+  pass = rig.Pass { print, starts }
   record_tape(wiring, rig.lines(0, 20), (y, x, color) => {
-    seen = rig.blend(100 * y - starts[Int(color)], place => rig.tape_with(print, place, x, color))
+    seen = pass.sample(y, x, color)
     u8(Int(seen) / 2 + Int(rig.noise_tape(seed + y - 999, x, color)) * noise / 255)
   }).calibrate(print).delays
 }
@@ -521,7 +526,7 @@ test "a tiny target of flat or repeated rows is measured without a crash" (
 
   start = 100 + phase
   found = calibrate_at(wiring, print, [start, start + delay, start], (y, x, color) => {
-    on_tape(tape, print, y, x, color)
+    rig.tape_with(print, y, x, color, tape.background)
   }) catch _ {
     return
   }
@@ -585,12 +590,12 @@ test "skipping plain tape changes no fit and no refusal" (
   var recording = Recording { layout: wiring.layout() }
   for line in 0..48 {
     var samples = rig.read_line(wiring, line, (y, x, color) => rig.blend(100 * y - start, place => {
-      seen = on_tape(tape, print, place, x, color)
+      seen = rig.tape_with(print, place, x, color, tape.background)
       match scene {
         :passes_once => seen
-        :passes_twice => on_tape(tape, print, place.floor_mod(27), x, color)
+        :passes_twice => rig.tape_with(print, place.floor_mod(27), x, color, tape.background)
         :faint => 128 + seen / 64
-        :absent => on_tape(tape, print, place + 99, x, color)
+        :absent => rig.tape_with(print, place + 99, x, color, tape.background)
         :dead_color => if color is :green { 7 } else { seen }
       }
     }))

@@ -69,13 +69,17 @@ pub fn record(counter: Int, sent: [u8]) -> List<u8> {
   bytes
 }
 
-// Returns a scan file that has these lines.
-pub fn scan(camera: Arrangement, arrived: [Int], tape: fn(Int, Int, Color) -> u8) -> List<u8> {
+// Returns a scan file that has these lines. Line 0 has the counter `first_counter`.
+pub fn scan(
+  camera: Arrangement,
+  arrived: [Int],
+  first_counter: Int = 0,
+  tape: fn(Int, Int, Color) -> u8,
+) -> List<u8> {
   var bytes = scan_header(camera.outputs.size, camera.zone_width)
   for line in arrived {
-    bytes.extend(
-      record(line, with_test_samples(camera.outputs.size, read_line(camera, line, tape)))
-    )
+    sent = with_test_samples(camera.outputs.size, read_line(camera, line, tape))
+    bytes.extend(record(first_counter + line, sent))
   }
 
   bytes
@@ -106,12 +110,24 @@ pub fn troubled_scan(camera: Arrangement, events: [u8]) -> List<u8> {
 
 pub fn lines(first: Int, end: Int) -> List<Int> { List.filled_by(end - first, i => first + i) }
 
-// A gray tape with a picture on it, whose first row is at the place 0.
-pub fn tape_with(print: Picture, place: Int, column: Int, color: Color) -> u8 {
+// What a tape looks like where nothing is printed on it.
+pub type Background = plain(u8) | woven
+
+// A tape with a picture on it, whose first row is at the place 0.
+pub fn tape_with(
+  print: Picture,
+  place: Int,
+  column: Int,
+  color: Color,
+  background: Background = :plain(128),
+) -> u8 {
   if 0 <= place < print.height {
-    print.pixels[3 * (place * print.width + column) + Int(color)]
-  } else {
-    128
+    return print.pixels[3 * (place * print.width + column) + Int(color)]
+  }
+
+  match background {
+    :plain(brightness) => brightness
+    :woven => noise_tape(place - 999, column, color)
   }
 }
 
@@ -125,4 +141,27 @@ pub fn picture_of(width: Int, height: Int, tape: fn(Int, Int, Color) -> u8) -> P
   pixels =
     List.filled_by(3 * width * height, i => tape(i / 3 / width, i / 3 % width, Color.all[i % 3]))
   Picture { width, height, pixels }
+}
+
+// The camera takes `black` from each brightness, multiplies its distance from `pivot` by
+// `tenths` / 10, and clips it.
+pub data Exposure { tenths: Int = 10, pivot: Int = 0, black: Int = 0 }
+
+// A target's pass on plain tape. `starts` is when red, green and blue see its first row, in
+// hundredths of a line, and `exposures` is in that order too.
+pub data Pass {
+  print: Picture,
+  starts: [Int; 3],
+  tape: u8 = 128,
+  exposures: List<Exposure> = [Exposure {}; 3],
+}
+
+// What a color sends on a line, at a column.
+pub fn Pass.sample(self, line: Int, column: Int, color: Color) -> u8 {
+  seen = blend(100 * line - @starts[Int(color)], row => {
+    tape_with(@print, row, column, color, :plain(@tape))
+  })
+
+  Exposure { tenths, pivot, black } = @exposures[Int(color)]
+  u8((pivot + (Int(seen) - black - pivot) * tenths / 10).clamp(0, 255))
 }
