@@ -17,6 +17,16 @@ pub fn any_camera(zones: Int, zone_width: Int, delays: Delays, seed: Int) -> Arr
   Arrangement { zone_width, delays, outputs }
 }
 
+// Each of `outputs` is a color, a zone and a direction.
+pub fn camera_of(
+  outputs: [(Color, Int, Direction)],
+  zone_width: Int,
+  delays: Delays = Delays { red: 0, green: 0, blue: 0 },
+) -> Arrangement {
+  routes = outputs.map(((color, zone, direction)) => Route { color, zone, direction })
+  Arrangement { zone_width, delays, outputs: routes }
+}
+
 // Three outputs, with a line between one color and the next.
 pub fn small_camera(zone_width: Int = 2) -> Arrangement {
   any_camera(1, zone_width, Delays { red: 0, green: 1, blue: 2 }, 1)
@@ -106,6 +116,21 @@ pub fn troubled_scan(camera: Arrangement, events: [u8]) -> List<u8> {
   }
 
   bytes
+}
+
+// The tape moves on for `count` lines, while the counter stays at `counter` for `stalled` more of
+// them.
+pub fn stalled_scan(
+  camera: Arrangement,
+  count: Int,
+  counter: Int,
+  stalled: Int,
+  tape: fn(Int, Int, Color) -> u8,
+) -> List<u8> {
+  scan_header(camera.outputs.size, camera.zone_width) + lines(0, count).flat_map(line => {
+    sent = with_test_samples(camera.outputs.size, read_line(camera, line, tape))
+    record(line - (line - counter).clamp(0, stalled), sent)
+  })
 }
 
 pub fn lines(first: Int, end: Int) -> List<Int> { List.filled_by(end - first, i => first + i) }
