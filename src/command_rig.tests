@@ -1,7 +1,10 @@
 // What the commands' tests share. They run the real main on a simulated machine.
-import server/scenarios { CommandResult, read_file_bytes, write_file }
+import server/scenarios { CommandResult, read_file_bytes, run_command, write_file }
+import ./camera { Arrangement }
 import ./main { with_machine }
+import ./png_rig
 import ./rig { plant_camera }
+import ./stop_rig
 
 pub const assemble_tape = "assemble tape.scan -p camera.json -o tape.pam"
 pub const frame_tape = "frames tape.scan -p camera.json -o frames"
@@ -23,4 +26,50 @@ pub fn failure(message: Str) -> CommandResult {
 
 pub fn stall(scan: Str, counter: Int) -> CommandResult {
   failure("{scan}: the line counter stays at {counter}, but the samples differ")
+}
+
+pub fn with_stuck_bit_on(
+  wiring: Arrangement,
+  lines: [Int],
+  spoil: fn(Int, edit [u8]),
+  scene: fn(),
+) {
+  var scan = rig.scan_header(3, 4)
+  for line in lines {
+    var sent = rig.with_test_samples(3, rig.read_line(wiring, line, rig.noise_tape))
+    sent[3] |= 0x40
+    spoil(line, edit sent)
+    scan.extend(rig.record(32 + line, sent))
+  }
+
+  with_machine(() => {
+    write_file("camera.json", wiring.to_profile())
+    write_file("tape.scan", scan)
+    scene()
+  })
+}
+
+// Expects these lines after assembly's report, and just those frames, with the picture's own rows.
+// Every simulated machine has a folder called data.
+pub fn check_frames(options: Str, listing: Str) {
+  assembled = run_command(assemble_tape)
+  printed = "{assembled.stdout}{listing}\n"
+  expect run_command("{frame_tape} {options}") == CommandResult { ..assembled, stdout: printed }
+  expect saved("frames/report.txt") == printed.bytes
+  pam = saved("tape.pam")
+  (header, some(pixels)) = pam.cut_bytes("ENDHDR\n") else panic("it's a PAM")
+  var names = List<Text>()
+  for line in listing.lines()[1..] {
+    (name, some(rest)) = line.cut_text(": rows ") else panic("it's a frame's line")
+    [first, last] =
+      rest.cut(';').0.split('-').filter_map(row => row.to_int()) else panic("it has rows")
+    frame = png_rig.decode(saved("frames/{name}"))
+    size = 4 * frame.width
+    expect header.contains("WIDTH {frame.width}\n")
+    expect frame.rows.flat_map(row => row) == pixels[first * size..(last + 1) * size]
+    names.push(name)
+  }
+
+  expect stop_rig.names("frames") == names + ["report.txt"]
+  expect stop_rig.names() == ["camera.json", "data", "frames", "tape.pam", "tape.scan"]
 }

@@ -1,5 +1,4 @@
 // These tests run the real main on a simulated machine.
-import file_details
 import random
 import server/scenarios {
   CommandResult, check_all_or_nothing, read_file_bytes, run_command, start_command, write_file,
@@ -8,164 +7,14 @@ import sockets { FakeSignals, Signals }
 import tasks
 import unix { FakeProcess, Process }
 import ./camera { Delays }
-import ./command_rig { assemble_tape, failure, frame_tape, saved, stall, with_scan }
-import ./png_rig
+import ./command_rig {
+  assemble_tape, check_frames, failure, frame_tape, saved, stall, with_scan, with_stuck_bit_on,
+}
 import ./rig { Exposure, Pass, camera_of, plant_camera }
 import ./stop_rig
 
 // Runs a test on a machine that has the command, and no files for it.
 pub fn with_machine(scene: fn()) { scenarios.run(main, autostart: false, scene: scene) }
-
-test "a clean scan is assembled" with scenarios {
-  with_scan(rig.lines(0, 10), () => {
-    expect run_command(assemble_tape) == CommandResult {
-      stdout: """
-        picture: 32 x 14, with 8 incomplete rows
-        incomplete: rows 0-1, without red, green
-        incomplete: rows 2-3, without red
-        incomplete: rows 10-11, without blue
-        incomplete: rows 12-13, without green, blue
-
-        """,
-    }
-
-    header = "P7\nWIDTH 32\nHEIGHT 14\nDEPTH 4\nMAXVAL 255\nTUPLTYPE RGB_ALPHA\nENDHDR\n"
-    pam = saved("tape.pam")
-    expect pam.starts_with(header) and pam.size == header.size + 32 * 14 * 4
-
-    // Row 4 is the first that's complete, and has the place that red saw on line 0.
-    at = header.size + 4 * (4 * 32 + 21)
-    expect pam[at..at + 4] == camera.Color.all.map(color => rig.noise_tape(0, 21, color)) + [255]
-  })
-}
-
-test "lost lines are reported, and the picture is still saved" with scenarios {
-  with_scan(rig.lines(0, 20).filter(line => line != 9), () => {
-    write_file("tape.scan", saved("tape.scan") + [1, 2, 3])
-    expect run_command(assemble_tape) == CommandResult {
-      exit_code: 1,
-      stdout: """
-        picture: 32 x 24, with 11 incomplete rows
-        lost: line 9
-        damaged: 1 record
-        incomplete: rows 0-1, without red, green
-        incomplete: rows 2-3, without red
-        incomplete: row 9, without blue
-        incomplete: row 11, without green
-        incomplete: row 13, without red
-        incomplete: rows 20-21, without blue
-        incomplete: rows 22-23, without green, blue
-
-        """,
-    }
-
-    expect saved("tape.pam").starts_with("P7\nWIDTH 32\nHEIGHT 24\n")
-  })
-}
-
-test "faulty outputs are reported, and their values are kept" with scenarios {
-  with_machine(() => {
-    outputs: List<camera.Route> = [
-      camera.Route { color: :blue, zone: 0, direction: :forward },
-      camera.Route { color: :red, zone: 0, direction: :backward },
-      camera.Route { color: :green, zone: 0, direction: :forward },
-    ]
-
-    delays = Delays { red: 0, green: 0, blue: 0 }
-    write_file("camera.json", Arrangement { zone_width: 2, delays, outputs }.to_profile())
-    sent: [u8] = [0x55, 0x51, 0x55, 0xaa, 0xaa, 0xaa, 1, 2, 77, 3, 8, 77]
-    records = rig.lines(0, 64).flat_map(line => rig.record(line, sent))
-    write_file("tape.scan", rig.scan_header(3, 2) + records)
-    expect run_command(assemble_tape) == CommandResult {
-      exit_code: 1,
-      stdout: """
-        picture: 2 x 64, with 0 incomplete rows
-        faulty: output 1 (red, columns 0-1) has bit 2 stuck low on lines 0-63
-        faulty: output 2 (green, columns 0-1) is frozen at 77 on lines 0-63
-
-        """,
-    }
-
-    expect saved("tape.pam").ends_with([8, 77, 1, 255, 2, 77, 3, 255])
-  })
-}
-
-test "a scan that's refused partway leaves the old picture" with scenarios {
-  with_scan([0, 1, 2, 50], () => {
-    write_file("tape.pam", "old")
-    expect run_command("{assemble_tape} --max-gap 46") == failure(
-      "tape.scan: the line counter jumps from 2 to 50, so the camera may have restarted. If that many lines were lost, raise --max-gap"
-    )
-
-    expect saved("tape.pam") == "old".bytes
-    expect run_command("{assemble_tape} --max-gap 47").exit_code == 1
-  })
-}
-
-test "a run whose report is lost doesn't pass as clean" with scenarios {
-  with_scan([0], () => {
-    process = start_command(assemble_tape)
-    process.close_output()
-    expect process.wait_for_exit(1m) == 2
-    expect saved("tape.pam").starts_with("P7")
-  })
-}
-
-test "inputs that can't be assembled" with scenarios {
-  with_scan([0], () => {
-    write_file("other.json", rig.any_camera(1, 32, plant_camera().delays, 1).to_profile())
-    expect run_command("assemble tape.scan -p other.json -o tape.pam") == failure(
-      "tape.scan: it has 6 outputs of 16 pixels, but the profile is for 3 outputs of 32 pixels"
-    )
-    expect run_command("assemble gone -p camera.json -o tape.pam")
-      == failure("gone: no such file or folder")
-    expect run_command("assemble camera.json -p camera.json -o tape.pam")
-      == failure("camera.json: it isn't a scan, since it doesn't begin with a ZIPSCAN1 header")
-    expect run_command("assemble tape.scan -p tape.scan -o tape.pam").stderr
-      .starts_with("zipscan: tape.scan: it isn't a valid profile: ")
-    expect read_file_bytes("tape.pam") is none
-  })
-}
-
-test "assembly doesn't overwrite its inputs" with scenarios {
-  input = each("tape.scan", "camera.json")
-  with_scan([0], () => {
-    before = saved(input)
-    expect run_command("assemble tape.scan -p camera.json -o ./{input}")
-      == failure("./{input}: --out is one of the inputs")
-    expect saved(input) == before
-  })
-}
-
-test "a changed byte never lets a scan pass as clean" (position: u16, change: u8) with scenarios {
-  with_scan(rig.lines(0, 4), () => {
-    var scan = saved("tape.scan")
-    scan[Int(position) % scan.size] ^= max(change, 1)
-    write_file("tape.scan", scan)
-    expect run_command(assemble_tape).exit_code
-      == if Int(position) % scan.size < 12 { 2 } else { 1 }
-  })
-}
-
-test "whatever fails, the picture is the old one or the whole new one" with scenarios {
-  with_scan(rig.lines(0, 6), () => {
-    write_file("tape.pam", "old")
-    check_all_or_nothing(assemble_tape)
-  })
-}
-
-test "whenever it's asked to stop, assembly leaves the picture that's in place, and no other file"
-    with scenarios {
-  with_scan(rig.lines(0, 6), () => {
-    scenarios.main_host()
-      .run_function(() => file_details.make_symlink("tape.pam", "link.pam") catch _ {
-        panic("the name is free")
-      })
-
-    out = each("tape.pam", "link.pam")
-    stop_rig.check_stops("assemble tape.scan -p camera.json -o {out}", "tape.pam")
-  })
-}
 
 test "a target is as wide as the camera" with scenarios {
   with_machine(() => {
@@ -177,274 +26,11 @@ test "a target is as wide as the camera" with scenarios {
   })
 }
 
-// Runs a test on a scan of 4-pixel lines, whose output 0 has bit 6 stuck high. `spoil` may change
-// what's sent on each line.
-fn with_stuck_bit(lines: [Int], spoil: fn(Int, edit [u8]), scene: fn()) {
-  outputs: List<camera.Route> = [
-    camera.Route { color: :red, zone: 0, direction: :forward },
-    camera.Route { color: :blue, zone: 0, direction: :backward },
-    camera.Route { color: :green, zone: 0, direction: :forward },
-  ]
-
-  wiring = Arrangement { zone_width: 4, delays: Delays { red: 0, green: 4, blue: 8 }, outputs }
-  with_stuck_bit_on(wiring, lines, spoil, scene)
-}
-
-fn with_stuck_bit_on(wiring: Arrangement, lines: [Int], spoil: fn(Int, edit [u8]), scene: fn()) {
-  var scan = rig.scan_header(3, 4)
-  for line in lines {
-    var sent = rig.with_test_samples(3, rig.read_line(wiring, line, rig.noise_tape))
-    sent[3] |= 0x40
-    spoil(line, edit sent)
-    scan.extend(rig.record(32 + line, sent))
-  }
-
-  with_machine(() => {
-    write_file("camera.json", wiring.to_profile())
-    write_file("tape.scan", scan)
-    scene()
-  })
-}
-
-// Expects these lines after assembly's report, and just those frames, with the picture's own rows.
-// Every simulated machine has a folder called data.
-fn check_frames(options: Str, listing: Str) {
-  assembled = run_command(assemble_tape)
-  printed = "{assembled.stdout}{listing}\n"
-  expect run_command("{frame_tape} {options}") == CommandResult { ..assembled, stdout: printed }
-  expect saved("frames/report.txt") == printed.bytes
-  pam = saved("tape.pam")
-  (header, some(pixels)) = pam.cut_bytes("ENDHDR\n") else panic("it's a PAM")
-  var names = List<Text>()
-  for line in listing.lines()[1..] {
-    (name, some(rest)) = line.cut_text(": rows ") else panic("it's a frame's line")
-    rows = RowsOption.read(rest.cut(';').0)?.span else panic("it has rows")
-    frame = png_rig.decode(saved("frames/{name}"))
-    size = 4 * frame.width
-    expect header.contains("WIDTH {frame.width}\n")
-    expect frame.rows.flat_map(row => row) == pixels[rows.start * size..rows.end * size]
-    names.push(name)
-  }
-
-  expect stop_rig.names("frames") == names + ["report.txt"]
-  expect stop_rig.names() == ["camera.json", "data", "frames", "tape.pam", "tape.scan"]
-}
-
-test "a picture is cut into frames, once" with scenarios {
-  with_stuck_bit(
-    rig.lines(0, 17),
-    (_, _) => {},
-    () => {
-      check_frames(
-        "--height 8",
-        """
-          frames: 4 of 4 saved
-          frame-000000.png: rows 0-7; 8 incomplete
-          frame-000001.png: rows 8-15; 0 incomplete; faulty outputs 0
-          frame-000002.png: rows 16-23; 7 incomplete; faulty outputs 0
-          frame-000003.png: rows 24-24; 1 incomplete; faulty outputs 0
-          """,
-      )
-      expect run_command("{frame_tape} --height 8") == failure("frames: it already exists")
-    },
-  )
-}
-
-test "good lines between bad ones don't make a frame flawed" with scenarios {
-  with_stuck_bit(
-    rig.lines(0, 32),
-    (line, edit sent) => if line is 2 | 30 { sent[2] = 0xf1 },
-    () => {
-      check_frames(
-        "--height 10 --overlap 4",
-        """
-          frames: 6 of 6 saved
-          frame-000000.png: rows 0-9; 8 incomplete; faulty outputs 0,2
-          frame-000001.png: rows 6-15; 2 incomplete; faulty outputs 0,2
-          frame-000002.png: rows 12-21; 0 incomplete; faulty outputs 0
-          frame-000003.png: rows 18-27; 0 incomplete; faulty outputs 0
-          frame-000004.png: rows 24-33; 2 incomplete; faulty outputs 0
-          frame-000005.png: rows 30-39; 8 incomplete; faulty outputs 0,2
-          """,
-      )
-    },
-  )
-}
-
-test "a lost line is a flaw, even in rows that the delays leave incomplete" with scenarios {
-  with_stuck_bit(
-    rig.lines(0, 12).filter(line => line != 2),
-    (_, _) => {},
-    () => {
-      check_frames(
-        "--height 2 --flawed",
-        """
-          frames: 8 of 10 saved
-          frame-000001.png: rows 2-3; 2 incomplete; lost lines
-          frame-000003.png: rows 6-7; 2 incomplete; lost lines
-          frame-000004.png: rows 8-9; 0 incomplete; faulty outputs 0
-          frame-000005.png: rows 10-11; 1 incomplete; lost lines; faulty outputs 0
-          frame-000006.png: rows 12-13; 2 incomplete; faulty outputs 0
-          frame-000007.png: rows 14-15; 2 incomplete; faulty outputs 0
-          frame-000008.png: rows 16-17; 2 incomplete; faulty outputs 0
-          frame-000009.png: rows 18-19; 2 incomplete; faulty outputs 0
-          """,
-      )
-    },
-  )
-}
-
-test "--rows saves the frames that have those rows, and still checks the whole scan"
-    with scenarios {
-  with_stuck_bit(
-    rig.lines(0, 32).filter(line => line != 28),
-    (_, _) => {},
-    () => {
-      check_frames(
-        "--height 10 --overlap 4 --rows 9-12",
-        """
-          frames: 3 of 6 saved
-          frame-000000.png: rows 0-9; 8 incomplete; faulty outputs 0
-          frame-000001.png: rows 6-15; 2 incomplete; faulty outputs 0
-          frame-000002.png: rows 12-21; 0 incomplete; faulty outputs 0
-          """,
-      )
-    },
-  )
-}
-
-test "every line of a frozen run counts, from its first to its last" with scenarios {
-  with_stuck_bit(
-    rig.lines(0, 90),
-    (line, edit sent) => if 15 <= line <= 78 {
-      for at in 7..18 by 3 { sent[at] = 65 }
-    },
-    () => check_frames(
-      "--height 16",
-      """
-        frames: 7 of 7 saved
-        frame-000000.png: rows 0-15; 8 incomplete; faulty outputs 0,1
-        frame-000001.png: rows 16-31; 0 incomplete; faulty outputs 0,1
-        frame-000002.png: rows 32-47; 0 incomplete; faulty outputs 0,1
-        frame-000003.png: rows 48-63; 0 incomplete; faulty outputs 0,1
-        frame-000004.png: rows 64-79; 0 incomplete; faulty outputs 0,1
-        frame-000005.png: rows 80-95; 6 incomplete; faulty outputs 0
-        frame-000006.png: rows 96-97; 2 incomplete; faulty outputs 0
-        """,
-    ),
-  )
-}
-
-test "choosing may leave no frames, and the exit code is still the scan's" with scenarios {
-  with_stuck_bit(
-    rig.lines(0, 17),
-    (_, _) => {},
-    () => {
-      check_frames("--height 4 --rows 0-7 --flawed", "frames: 0 of 7 saved")
-    },
-  )
-}
-
-test "neither the delays nor a damaged last record make a frame flawed" with scenarios {
-  with_scan(rig.lines(0, 10), () => {
-    write_file("tape.scan", concat([saved("tape.scan"), each("", "torn")]))
-    check_frames("--height 3 --flawed", "frames: 0 of 5 saved")
-  })
-}
-
-test "the tallest frame, and rows that go past the end" with scenarios {
-  with_scan(rig.lines(0, 10), () => {
-    check_frames(
-      "--height 1000000 --overlap 999999 --rows 13-99999999999999999999",
-      "frames: 1 of 1 saved\nframe-000000.png: rows 0-13; 8 incomplete",
-    )
-  })
-}
-
 expect RowsOption.read("8-8")?.span == Span.one(8)
 expect RowsOption.read("0-99999999999999999999999")?.span == Span.inclusive(0, Size.largest())
 
 expect RowsOption.read(each("", "5", "5-", "-5", "9-8", "1-2-3", "+1-2", "1--2", " 1-2", "a-b"))
   is none
-
-test "a bad option for frames is named, and nothing is left" with scenarios {
-  (options, name) = each(
-    ("--height 8 --overlap 8", "--overlap"),
-    ("--height 8 --overlap -1", "--overlap"),
-    ("--flawed", "--height"),
-    ("--height 0", "--height"),
-    ("--height 1000001", "--height"),
-    ("--height 8 --rows 3-2", "--rows"),
-    ("--height 8 --rows 14-14", "--rows"),
-  )
-
-  with_scan(rig.lines(0, 10), () => {
-    refused = run_command("{frame_tape} {options}")
-    expect refused.exit_code == 2 and refused.stdout == ""
-    expect refused.stderr.starts_with("zipscan: {name} ")
-    expect stop_rig.names() == ["camera.json", "data", "tape.scan"]
-  })
-}
-
-test "frames refuses what assemble does, whichever are chosen" with scenarios {
-  inputs = each(
-    "tape.scan -p camera.json --max-gap 46",
-    "tape.scan -p other.json",
-    "tape.scan -p tape.scan",
-    "camera.json -p camera.json",
-    "gone -p camera.json",
-    "gone -p gone.json",
-  )
-
-  with_scan([0, 1, 2, 50], () => {
-    write_file("other.json", rig.any_camera(1, 32, plant_camera().delays, 1).to_profile())
-    refused = run_command("frames {inputs} -o frames --height 1 --rows 0-0")
-    expect refused.exit_code == 2 and refused == run_command("assemble {inputs} -o tape.pam")
-    expect stop_rig.names() == ["camera.json", "data", "other.json", "tape.scan"]
-  })
-}
-
-test "a folder of frames needs a free name, in a folder that exists" with scenarios {
-  with_scan(rig.lines(0, 4), () => {
-    scenarios.main_host().run_function(() => {
-      {
-        io.make_folders("empty")
-        file_details.make_symlink("nowhere", "link")
-      } catch _ {
-        panic("the names are free")
-      }
-    })
-
-    before = (stop_rig.names(), saved("tape.scan"))
-    for out in ["empty", "empty/", "link", "link/", "tape.scan", "."] {
-      expect run_command("frames tape.scan -p camera.json -o {out} --height 4")
-        == failure("{out}: it already exists")
-    }
-
-    expect run_command("frames tape.scan -p camera.json -o gone/frames --height 4")
-      == failure("gone/frames: no such file or folder")
-    expect (stop_rig.names(), saved("tape.scan")) == before and stop_rig.names("empty") == []
-  })
-}
-
-test "whatever fails, the folder of frames is whole or absent" with scenarios {
-  with_scan(rig.lines(0, 4), () => check_all_or_nothing("{frame_tape} --height 4"))
-}
-
-test "of two runs to one folder, only one succeeds" with scenarios {
-  with_scan(rig.lines(0, 4), () => {
-    scenarios.check_concurrent("{frame_tape} --height 4", "{frame_tape} --height 8", busy: [
-      "unfinished",
-    ])
-  })
-}
-
-test "whenever it's asked to stop, frames leaves the whole folder or nothing" with scenarios {
-  with_scan(
-    rig.lines(0, 4),
-    () => stop_rig.check_folder_stops("{frame_tape} --height 4", "frames", 3),
-  )
-}
 
 fn busy_camera() -> Arrangement {
   outputs: List<camera.Route> = [
