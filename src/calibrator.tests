@@ -333,13 +333,17 @@ test "whatever the tape's pattern, an accepted delay is the line nearest to the 
   }
 }
 
+fn delays_if_accepted(pass: Pass) -> Delays? {
+  delays_of(pass, spare_lines: 20) catch Refusal(_) { return none }
+}
+
 test "a row and then a plain dark one don't get a delay of 4.2 saved as 5" {
   standard = standard_target()
   print =
     rig.picture_of(32, 2, (y, x, color) => if y == 0 { standard.value(x, 0, color) } else { 32 })
   for start in 400..500 {
     pass = Pass { print, starts: [start, start + 420, start + 800], tape: 20 }
-    found = delays_of(pass, spare_lines: 20) catch Refusal(_) { continue }
+    found = delays_if_accepted(pass) else continue
     expect found == Delays { red: 0, green: 4, blue: 8 }
   }
 }
@@ -374,7 +378,7 @@ fn check_banded_targets(max_rows: Int, exposure: fn(edit random.Rng) -> Exposure
       red = 400 + rng.below(100)
       starts = [red, green + rng.below(10), red + 800]
       pass = Pass { print, starts, tape, exposures }
-      found = delays_of(pass, spare_lines: 20) catch Refusal(_) { continue }
+      found = delays_if_accepted(pass) else continue
       expect are_nearest(found, starts)
       accepted += 1
     }
@@ -397,8 +401,8 @@ test "bars that clip one way don't get a delay of 4.3 or 4.4 saved as 5" {
   for start in 400..500 {
     starts = [start, start + delay, start + 800]
     pass = Pass { print, starts, tape, exposures }
-    found = delays_of(pass, spare_lines: 20) catch Refusal(_) { continue }
-    expect found == Delays { red: 0, green: 4, blue: 8 }
+    found = delays_if_accepted(pass)
+    expect found is none or found == Delays { red: 0, green: 4, blue: 8 }
   }
 }
 
@@ -434,7 +438,7 @@ test "scattered dots that clip get no wrong delay, though every row is different
   for start in 400..500 by 2 {
     starts = [start, start + delay, start + 800]
     pass = Pass { print, starts, exposures: [Exposure { tenths: 15, black: 85 }; 3] }
-    found = delays_of(pass, spare_lines: 20) catch Refusal(_) { continue }
-    expect found == Delays { red: 0, green: 4, blue: 8 }
+    found = delays_if_accepted(pass)
+    expect found is none or found == Delays { red: 0, green: 4, blue: 8 }
   }
 }
