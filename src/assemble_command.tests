@@ -3,7 +3,7 @@ import file_details
 import server/scenarios {
   CommandResult, check_all_or_nothing, read_file_bytes, run_command, start_command, write_file,
 }
-import ./camera { Arrangement, Color, Delays, Route }
+import ./camera { Arrangement, Color, Delays }
 import ./command_rig { assemble_tape, failure, saved, with_scan }
 import ./main { with_machine }
 import ./rig { plant_camera }
@@ -27,8 +27,9 @@ test "a clean scan is assembled" with scenarios {
     expect pam.starts_with(header) and pam.size == header.size + 32 * 14 * 4
 
     // Row 4 is the first that's complete, and has the place that red saw on line 0.
-    at = header.size + 4 * (4 * 32 + 21)
-    expect pam[at..at + 4] == Color.all.map(color => rig.noise_tape(0, 21, color)) + [255]
+    (row, column) = (4, 21)
+    at = header.size + 4 * (row * 32 + column)
+    expect pam[at..at + 4] == Color.all.map(color => rig.noise_tape(0, column, color)) + [255]
   })
 }
 
@@ -58,14 +59,12 @@ test "lost lines are reported, and the picture is still saved" with scenarios {
 
 test "faulty outputs are reported, and their values are kept" with scenarios {
   with_machine(() => {
-    outputs: List<Route> = [
-      Route { color: :blue, zone: 0, direction: :forward },
-      Route { color: :red, zone: 0, direction: :backward },
-      Route { color: :green, zone: 0, direction: :forward },
-    ]
-
     delays = Delays { red: 0, green: 0, blue: 0 }
-    write_file("camera.json", Arrangement { zone_width: 2, delays, outputs }.to_profile())
+    wiring =
+      rig.camera_of([(:blue, 0, :forward), (:red, 0, :backward), (:green, 0, :forward)], 2, delays)
+    write_file("camera.json", wiring.to_profile())
+
+    // The three outputs take turns: two test samples each, and then two pixels.
     sent: [u8] = [0x55, 0x51, 0x55, 0xaa, 0xaa, 0xaa, 1, 2, 77, 3, 8, 77]
     records = rig.lines(0, 64).flat_map(line => rig.record(line, sent))
     write_file("tape.scan", rig.scan_header(3, 2) + records)
@@ -89,7 +88,7 @@ test "a changed byte never lets a scan pass as clean" (position: u16, change: u8
     scan[Int(position) % scan.size] ^= max(change, 1)
     write_file("tape.scan", scan)
     expect run_command(assemble_tape).exit_code
-      == if Int(position) % scan.size < 12 { 2 } else { 1 }
+      == if Int(position) % scan.size < rig.header_size { 2 } else { 1 }
   })
 }
 

@@ -1,7 +1,7 @@
 // Runs `calibrate` on a simulated machine.
 import codec
 import server/scenarios { CommandResult, check_all_or_nothing, run_command, write_file }
-import ./camera { Arrangement, Color, Delays, Direction, Layout, Route }
+import ./camera { Arrangement, Color, Delays, Direction, Layout }
 import ./command_rig { failure, saved, stall }
 import ./main { with_machine }
 import ./picture { Picture }
@@ -85,19 +85,6 @@ fn scan_of(pass: Pass, outputs: [(Color, Int, Direction)], lines: Int) -> List<u
   scan_by(outputs, zone_width, lines, (y, x, color) => pass.sample(y, x, color))
 }
 
-// Returns the scan with what's sent on each line changed by `spoil`, and its records still intact.
-fn spoiled(scan: [u8], spoil: fn(Int, edit [u8])) -> List<u8> {
-  size = 8 + Int(scan.load_le16(8)) * (2 + scan.load_le16(10))
-  var bytes = copy scan[..12]
-  for record in scan[12..].chunks(size) {
-    var sent = copy record[4..size - 4]
-    spoil(record.load_le32(0) - scan.load_le32(12), edit sent)
-    bytes.extend(rig.record(record.load_le32(0), sent))
-  }
-
-  bytes
-}
-
 // Runs a test on a machine that has this target, a scan of it, and an old profile.
 fn with_target(wiring: Arrangement, print: Picture, lines: [Int], scene: fn()) {
   with_machine(() => {
@@ -129,8 +116,8 @@ fn calibrate_once(print: Picture, scan: [u8]) -> CommandResult {
 // This also tries the scan with letters for its second test samples. Any other refusal has to come
 // first, and otherwise every output has to be named.
 fn calibrate_from(print: Picture, scan: [u8]) -> CommandResult {
-  outputs = Int(scan.load_le16(8))
-  lettered = spoiled(scan, (_, edit sent) => for at in outputs..2 * outputs { sent[at] = 'a' })
+  lettered =
+    rig.spoiled(scan, (_, edit outputs) => for edit sent in outputs { sent.second_test = 'a' })
   (outcome, faulty) = (calibrate_once(print, scan), calibrate_once(print, lettered))
   if outcome.exit_code == 0 {
     expect faulty.exit_code == 3 and faulty.stdout == ""
@@ -155,13 +142,11 @@ fn calibrate_pass(
 // The command's files.
 
 test "calibration saves a profile, and prints it" with scenarios {
-  outputs: List<Route> = [
-    Route { color: :green, zone: 0, direction: :backward },
-    Route { color: :blue, zone: 0, direction: :forward },
-    Route { color: :red, zone: 0, direction: :backward },
-  ]
-
-  wiring = Arrangement { zone_width: 16, delays: Delays { red: 4, green: 2, blue: 0 }, outputs }
+  wiring = camera_of(
+    [(:green, 0, :backward), (:blue, 0, :forward), (:red, 0, :backward)],
+    16,
+    Delays { red: 4, green: 2, blue: 0 },
+  )
   with_target(wiring, target.standard(wiring.layout()), rig.lines(-2, 70), () => {
     expect run_command(calibrate_camera) == CommandResult {
       stdout: """
@@ -533,7 +518,11 @@ test "bars that clip one way are told what to change, and are accepted once they
 test "a stuck bit doesn't get a delay of 4 saved as 5" with scenarios {
   print = target.standard(Layout { zones: 1, zone_width: 2048 })
   sound = scan_of(Pass { print, starts: [430, 830, 1230] }, three_outputs, lines: 84)
-  scan = spoiled(sound, (_, edit sent) => for at in 1..sent.size by 3 { sent[at] |= 0x80 })
+  scan = rig.spoiled(sound, (_, edit outputs) => {
+    outputs[1].first_test |= 0x80  // The second test sample has that bit already.
+    for edit pixel in outputs[1].pixels { pixel |= 0x80 }
+  })
+
   with_machine(() => {
     expect calibrate_once(print, scan)
       == refusal("output 1 (green, columns 0-2047) has bit 7 stuck high on lines 0-83")
@@ -548,7 +537,7 @@ test "one wrong test sample is refused, even on the last line" with scenarios {
     30,
     (y, x, color) => rig.tape_with(print, y - 3, x, color, :plain(gray)),
   )
-  scan = spoiled(sound, (line, edit sent) => if line == 29 { sent[2] = 0xf1 })
+  scan = rig.spoiled(sound, (line, edit outputs) => if line == 29 { outputs[2].first_test = 0xf1 })
   with_machine(() => {
     expect calibrate_once(print, scan) == refusal(
       "output 2 (blue, columns 0-15) has bit 2 stuck low and bits 5,7 stuck high on line 29"
@@ -562,13 +551,11 @@ test "calibration passes over repeats, and doesn't mention them" with scenarios 
     12e8c3939326 b45a4bfac6c7 416ae64ce97c 8f65eb0c4093 549bda1b78f2 54d79ead9c4e
     """
 
-  outputs: List<Route> = [
-    Route { color: :green, zone: 0, direction: :forward },
-    Route { color: :blue, zone: 0, direction: :backward },
-    Route { color: :red, zone: 0, direction: :backward },
-  ]
-
-  wiring = Arrangement { zone_width: 16, delays: Delays { red: 0, green: 2, blue: 4 }, outputs }
+  wiring = camera_of(
+    [(:green, 0, :forward), (:blue, 0, :backward), (:red, 0, :backward)],
+    16,
+    Delays { red: 0, green: 2, blue: 4 },
+  )
   print = cell_target(cells)
   lines = (rig.lines(0, 36) + [1, 14, 14]).sorted()
   scan =

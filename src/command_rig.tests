@@ -9,13 +9,24 @@ import ./stop_rig
 pub const assemble_tape = "assemble tape.scan -p camera.json -o tape.pam"
 pub const frame_tape = "frames tape.scan -p camera.json -o frames"
 
-// Runs a test on a machine that has the camera's profile, and a scan with these lines.
-pub fn with_scan(lines: [Int], scene: fn()) {
+// Runs a test on a machine that has a camera's profile and a scan.
+pub fn with_files(wiring: Arrangement, scan: [u8], scene: fn()) {
   with_machine(() => {
-    write_file("camera.json", plant_camera().to_profile())
-    write_file("tape.scan", rig.scan(plant_camera(), lines, rig.noise_tape))
+    write_file("camera.json", wiring.to_profile())
+    write_file("tape.scan", scan)
     scene()
   })
+}
+
+// The same, for a sound scan of these lines by `plant_camera`.
+pub fn with_scan(lines: [Int], scene: fn()) {
+  with_files(plant_camera(), rig.scan(plant_camera(), lines, rig.noise_tape), scene)
+}
+
+// A scan of these lines, counted from 32, in whose test samples output 0 has bit 6 stuck high.
+pub fn scan_with_stuck_bit(wiring: Arrangement, lines: [Int]) -> List<u8> {
+  sound = rig.scan(wiring, lines, first_counter: 32, tape: rig.noise_tape)
+  rig.spoiled(sound, (_, edit outputs) => { outputs[0].second_test |= 0x40 })
 }
 
 pub fn saved(path: Str) -> List<u8> { read_file_bytes(path) else panic("{path} should be there") }
@@ -26,27 +37,6 @@ pub fn failure(message: Str) -> CommandResult {
 
 pub fn stall(scan: Str, counter: Int) -> CommandResult {
   failure("{scan}: the line counter stays at {counter}, but the samples differ")
-}
-
-pub fn with_stuck_bit_on(
-  wiring: Arrangement,
-  lines: [Int],
-  spoil: fn(Int, edit [u8]),
-  scene: fn(),
-) {
-  var scan = rig.scan_header(3, 4)
-  for line in lines {
-    var sent = rig.with_test_samples(3, rig.read_line(wiring, line, rig.noise_tape))
-    sent[3] |= 0x40
-    spoil(line, edit sent)
-    scan.extend(rig.record(32 + line, sent))
-  }
-
-  with_machine(() => {
-    write_file("camera.json", wiring.to_profile())
-    write_file("tape.scan", scan)
-    scene()
-  })
 }
 
 // Expects these lines after assembly's report, and just those frames, with the picture's own rows.

@@ -2,22 +2,25 @@
 import file_details
 import io
 import server/scenarios { check_all_or_nothing, run_command, write_file }
-import ./camera { Arrangement, Delays, Route }
-import ./command_rig { check_frames, failure, frame_tape, saved, with_scan, with_stuck_bit_on }
+import ./camera { Arrangement, Delays }
+import ./command_rig {
+  check_frames, failure, frame_tape, saved, scan_with_stuck_bit, with_files, with_scan,
+}
 import ./rig { plant_camera }
 import ./stop_rig
 
-// Runs a test on a scan of 4-pixel lines, whose output 0 has bit 6 stuck high. `spoil` may change
-// what's sent on each line.
-fn with_stuck_bit(lines: [Int], spoil: fn(Int, edit [u8]), scene: fn()) {
-  outputs: List<Route> = [
-    Route { color: :red, zone: 0, direction: :forward },
-    Route { color: :blue, zone: 0, direction: :backward },
-    Route { color: :green, zone: 0, direction: :forward },
-  ]
+fn narrow_camera() -> Arrangement {
+  delays = Delays { red: 0, green: 4, blue: 8 }
+  rig.camera_of([(:red, 0, :forward), (:blue, 0, :backward), (:green, 0, :forward)], 4, delays)
+}
 
-  wiring = Arrangement { zone_width: 4, delays: Delays { red: 0, green: 4, blue: 8 }, outputs }
-  with_stuck_bit_on(wiring, lines, spoil, scene)
+// Runs a test on that camera's scan with a stuck bit. `spoil` may change what's sent on each line.
+fn with_stuck_bit(lines: [Int], spoil: fn(Int, edit [rig.Sent]), scene: fn()) {
+  with_files(
+    narrow_camera(),
+    rig.spoiled(scan_with_stuck_bit(narrow_camera(), lines), spoil),
+    scene,
+  )
 }
 
 // Cutting frames, and finding their flaws.
@@ -54,7 +57,7 @@ test "the tallest frame, and rows that go past the end" with scenarios {
 test "good lines between bad ones don't make a frame flawed" with scenarios {
   with_stuck_bit(
     rig.lines(0, 32),
-    (line, edit sent) => if line is 2 | 30 { sent[2] = 0xf1 },
+    (line, edit outputs) => if line is 2 | 30 { outputs[2].first_test = 0xf1 },
     () => {
       check_frames(
         "--height 10 --overlap 4",
@@ -98,9 +101,7 @@ test "a lost line is a flaw, even in rows that the delays leave incomplete" with
 test "every line of a frozen run counts, from its first to its last" with scenarios {
   with_stuck_bit(
     rig.lines(0, 90),
-    (line, edit sent) => if 15 <= line <= 78 {
-      for at in 7..18 by 3 { sent[at] = 65 }
-    },
+    (line, edit outputs) => if 15 <= line <= 78 { outputs[1].pixels = [65, 65, 65, 65] },
     () => check_frames(
       "--height 16",
       """

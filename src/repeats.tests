@@ -1,28 +1,28 @@
 // Runs `assemble` and `frames` on scans whose counter stays the same from one record to the next.
 import server/scenarios { CommandResult, run_command, write_file }
-import ./camera { Arrangement, Delays, Route }
+import ./camera { Arrangement, Delays }
 import ./command_rig {
-  assemble_tape, check_frames, failure, frame_tape, saved, stall, with_scan, with_stuck_bit_on,
+  assemble_tape, check_frames, failure, frame_tape, saved, scan_with_stuck_bit, stall, with_files,
+  with_scan,
 }
 import ./rig { plant_camera }
 import ./stop_rig
 
-fn busy_camera() -> Arrangement {
-  outputs: List<Route> = [
-    Route { color: :blue, zone: 0, direction: :backward },
-    Route { color: :red, zone: 0, direction: :forward },
-    Route { color: :green, zone: 0, direction: :backward },
-  ]
-
-  Arrangement { zone_width: 4, delays: Delays { red: 0, green: 1, blue: 2 }, outputs }
+fn four_pixel_camera() -> Arrangement {
+  rig.camera_of([(:blue, 0, :backward), (:red, 0, :forward), (:green, 0, :backward)], 4, Delays {
+    red: 0,
+    green: 1,
+    blue: 2,
+  })
 }
 
-fn with_busy_link(lines: [Int], scene: fn()) {
-  with_stuck_bit_on(busy_camera(), lines, (_, _) => {}, scene)
+// Runs a test on that camera's scan with a stuck bit, which has a record for each of `lines`.
+fn with_records_of(lines: [Int], scene: fn()) {
+  with_files(four_pixel_camera(), scan_with_stuck_bit(four_pixel_camera(), lines), scene)
 }
 
-// What's printed for that camera if no line was lost. `entries` follow the one for its stuck bit.
-fn busy_report(lines: Int, entries: Str) -> CommandResult {
+// What's printed for such a scan if no line was lost. `entries` follow the one for its stuck bit.
+fn report_without_losses(lines: Int, entries: Str) -> CommandResult {
   CommandResult {
     exit_code: 1,
     stdout: """
@@ -39,14 +39,15 @@ fn busy_report(lines: Int, entries: Str) -> CommandResult {
 }
 
 test "a line that's sent twice is reported" with scenarios {
-  with_busy_link([0, 1, 2, 3, 3, 4, 5, 6, 7], () => {
-    expect run_command(assemble_tape) == busy_report(8, "repeated: 1 record")
+  with_records_of([0, 1, 2, 3, 3, 4, 5, 6, 7], () => {
+    expect run_command(assemble_tape) == report_without_losses(8, "repeated: 1 record")
   })
 }
 
 test "the first and last lines may be repeated, even if no gap is allowed" with scenarios {
-  with_busy_link([0, 0, 1, 2, 2, 2, 3, 4, 5, 5], () => {
-    expect run_command("{assemble_tape} --max-gap 0") == busy_report(6, "repeated: 4 records")
+  with_records_of([0, 0, 1, 2, 2, 2, 3, 4, 5, 5], () => {
+    expect run_command("{assemble_tape} --max-gap 0")
+      == report_without_losses(6, "repeated: 4 records")
   })
 }
 
@@ -72,9 +73,9 @@ test "a scan with only repeats is clean, and has each line once" with scenarios 
 }
 
 test "a damaged record between two copies of a line isn't a repeat" with scenarios {
-  with_busy_link([0, 1, 2, 3, 3, 3, 4, 5, 6, 7, 9, 10, 11], () => {
+  with_records_of([0, 1, 2, 3, 3, 3, 4, 5, 6, 7, 9, 10, 11], () => {
     var scan = saved("tape.scan")
-    scan[12 + 4 * 26 + 20] ^= 1
+    rig.damage_record(edit scan, 4)
     write_file("tape.scan", scan)
     expect run_command(assemble_tape) == CommandResult {
       exit_code: 1,
@@ -103,16 +104,15 @@ test "repeats don't count toward a frozen run's 64 lines" with scenarios {
     (66, "faulty: output 1 (red, columns 0-3) is frozen at 65 on lines 3-66\nrepeated: 2 records"),
   )
 
-  with_stuck_bit_on(
-    busy_camera(),
-    (rig.lines(0, 70) + [30, 66].filter(line => line <= last_steady)).sorted(),
-    (line, edit sent) => if 3 <= line <= last_steady {
-      for at in 7..18 by 3 { sent[at] = 65 }
-    },
-    () => {
-      expect run_command(assemble_tape) == busy_report(70, entries)
-    },
-  )
+  lines = (rig.lines(0, 70) + [30, 66].filter(line => line <= last_steady)).sorted()
+  with_records_of(lines, () => {
+    scan = rig.spoiled(saved("tape.scan"), (line, edit outputs) => {
+      if 3 <= line <= last_steady { outputs[1].pixels = [65, 65, 65, 65] }
+    })
+
+    write_file("tape.scan", scan)
+    expect run_command(assemble_tape) == report_without_losses(70, entries)
+  })
 }
 
 test "a repeated line counts once in a fault's entry, and frames reports it too" with scenarios {
@@ -122,45 +122,45 @@ test "a repeated line counts once in a fault's entry, and frames reports it too"
     repeated: 2 records
     """
 
-  with_stuck_bit_on(
-    busy_camera(),
-    (rig.lines(0, 14) + [2, 6]).sorted(),
-    (line, edit sent) => if line is 6 | 12 { (sent[2], sent[3]) = (0xf1, 0xaa) },
-    () => {
-      assembled = run_command(assemble_tape)
-      expect assembled.exit_code == 1 and assembled.stdout.contains("rows\n{entries}\nincomplete")
-      check_frames(
-        "--height 4",
-        """
-          frames: 4 of 4 saved
-          frame-000000.png: rows 0-3; 2 incomplete; faulty outputs 0
-          frame-000001.png: rows 4-7; 0 incomplete; faulty outputs 0,2
-          frame-000002.png: rows 8-11; 0 incomplete; faulty outputs 0
-          frame-000003.png: rows 12-15; 2 incomplete; faulty outputs 0,2
-          """,
-      )
-    },
-  )
+  with_records_of((rig.lines(0, 14) + [2, 6]).sorted(), () => {
+    scan = rig.spoiled(saved("tape.scan"), (line, edit outputs) => if line is 6 | 12 {
+      outputs[0].second_test = 0xaa
+      outputs[2].first_test = 0xf1
+    })
+
+    write_file("tape.scan", scan)
+    assembled = run_command(assemble_tape)
+    expect assembled.exit_code == 1 and assembled.stdout.contains("rows\n{entries}\nincomplete")
+    check_frames(
+      "--height 4",
+      """
+        frames: 4 of 4 saved
+        frame-000000.png: rows 0-3; 2 incomplete; faulty outputs 0
+        frame-000001.png: rows 4-7; 0 incomplete; faulty outputs 0,2
+        frame-000002.png: rows 8-11; 0 incomplete; faulty outputs 0
+        frame-000003.png: rows 12-15; 2 incomplete; faulty outputs 0,2
+        """,
+    )
+  })
 }
 
 test "a line that's sent again after a later one is refused" with scenarios {
-  with_busy_link([0, 1, 2, 3, 4, 3, 4, 5, 6, 7], () => {
+  with_records_of([0, 1, 2, 3, 4, 3, 4, 5, 6, 7], () => {
     expect run_command(assemble_tape)
       == failure("tape.scan: the line counter goes from 36 to 35, out of order")
   })
 }
 
 test "a repeat has to have the same test samples too, even after a damaged record" with scenarios {
-  with_busy_link([0, 1, 2, 3, 3, 3, 3, 4, 5, 6, 7], () => {
+  with_records_of([0, 1, 2, 3, 3, 3, 3, 4, 5, 6, 7], () => {
     var scan = saved("tape.scan")
-    scan[12 + 5 * 26 + 12] ^= 1
+    rig.damage_record(edit scan, 5)
     write_file("tape.scan", scan)
-    expect run_command(assemble_tape) == busy_report(8, "damaged: 1 record\nrepeated: 2 records")
+    expect run_command(assemble_tape)
+      == report_without_losses(8, "damaged: 1 record\nrepeated: 2 records")
 
-    at = 12 + 6 * 26
-    var sent = copy scan[at + 4..at + 22]
-    sent[5] = 0x90
-    write_file("tape.scan", concat([scan[..at], rig.record(35, sent), scan[at + 26..]]))
+    rig.spoil_record(edit scan, 6, (_, edit outputs) => { outputs[2].second_test = 0x90 })
+    write_file("tape.scan", scan)
     expect run_command(assemble_tape) == stall("tape.scan", 35)
   })
 }

@@ -95,6 +95,57 @@ pub fn scan(
   bytes
 }
 
+pub const header_size = 12
+const counter_size = 4
+const checksum_size = 4
+
+// The header ends with the number of outputs and the zone width. Each output sends two test
+// samples, and then its pixels.
+fn record_size(file: [u8]) -> Size {
+  (outputs, zone_width) = (Int(file.load_le16(8)), Int(file.load_le16(10)))
+  counter_size + outputs * (2 + zone_width) + checksum_size
+}
+
+// Flips a bit of a record's last pixel, so that its checksum is wrong.
+pub fn damage_record(edit file: [u8], index: Int) {
+  file[header_size + (index + 1) * record_size(file) - checksum_size - 1] ^= 1
+}
+
+// One output's samples on a line. A sound output's test samples are 0x55 and 0xAA.
+pub data Sent { first_test: u8, second_test: u8, pixels: List<u8> }
+
+// Lets `spoil` change what each output sent in a record, and leaves it intact. It's also given the
+// line, counted from the first record's.
+pub fn spoil_record(edit file: [u8], index: Int, spoil: fn(Int, edit [Sent])) {
+  (outputs, size) = (Int(file.load_le16(8)), record_size(file))
+  first_counter = file.load_le32(header_size)
+  edit bytes = file[header_size + index * size..][..size]
+  var samples = copy bytes[counter_size..size - checksum_size]
+  var by_output = List.filled_by(outputs, output => {
+    own = samples.chunks(outputs).map(clock => clock[output])
+    Sent { first_test: own[0], second_test: own[1], pixels: own[2..] }
+  })
+
+  counter = bytes.load_le32(0)
+  spoil(counter - first_counter, edit by_output)
+  for output, sent in by_output {
+    for clock, sample in concat([[sent.first_test, sent.second_test], sent.pixels]) {
+      samples[clock * outputs + output] = sample
+    }
+  }
+
+  for i, byte in record(counter, samples) { bytes[i] = byte }
+}
+
+// Returns the scan with that done to every record.
+pub fn spoiled(take file: List<u8>, spoil: fn(Int, edit [Sent])) -> List<u8> {
+  for index in 0..(file.size - header_size) / record_size(file) {
+    spoil_record(edit file, index, spoil)
+  }
+
+  file
+}
+
 // Returns a scan with a record for each event. Most are the next line, and the rest have a trouble.
 pub fn troubled_scan(camera: Arrangement, events: [u8]) -> List<u8> {
   var bytes = scan_header(camera.outputs.size, camera.zone_width), line = -3
@@ -112,7 +163,7 @@ pub fn troubled_scan(camera: Arrangement, events: [u8]) -> List<u8> {
     line += step
     sent = with_test_samples(camera.outputs.size, read_line(camera, line, noise_tape))
     bytes.extend(record(line, sent))
-    if is_damaged { bytes[bytes.size - 5] ^= 1 }
+    if is_damaged { bytes[bytes.size - checksum_size - 1] ^= 1 }
   }
 
   bytes
