@@ -4,10 +4,18 @@ import server/scenarios {
   CommandResult, check_all_or_nothing, read_file_bytes, run_command, start_command, write_file,
 }
 import ./camera { Arrangement, Color, Delays }
-import ./command_rig { assemble_tape, failure, saved, with_scan }
+import ./command_rig {
+  assemble_tape, failure, handwritten_camera, saved, scan_with_stuck_bit, with_files, with_scan,
+}
 import ./main { with_machine }
 import ./rig { plant_camera }
 import ./stop_rig
+
+fn long_gap(before: Int, after: Int) -> CommandResult {
+  failure(
+    "tape.scan: the line counter jumps from {before} to {after}, so the camera may have restarted. If that many lines were lost, raise --max-gap"
+  )
+}
 
 test "a clean scan is assembled" with scenarios {
   with_scan(rig.lines(0, 10), () => {
@@ -111,12 +119,57 @@ test "inputs that can't be assembled" with scenarios {
 test "a scan that's refused partway leaves the old picture" with scenarios {
   with_scan([0, 1, 2, 50], () => {
     write_file("tape.pam", "old")
-    expect run_command("{assemble_tape} --max-gap 46") == failure(
-      "tape.scan: the line counter jumps from 2 to 50, so the camera may have restarted. If that many lines were lost, raise --max-gap"
-    )
-
+    expect run_command("{assemble_tape} --max-gap 46") == long_gap(2, 50)
     expect saved("tape.pam") == "old".bytes
     expect run_command("{assemble_tape} --max-gap 47").exit_code == 1
+  })
+}
+
+test "a gap of three lines needs a --max-gap of 3, and is then reported with the other flaws"
+    with scenarios {
+  var scan = scan_with_stuck_bit(handwritten_camera(), rig.lines(0, 4) + rig.lines(7, 12))
+  scan.truncate(scan.size - 5)  // The last record is cut short.
+  with_files(handwritten_camera(), scan, () => {
+    expect run_command("{assemble_tape} --max-gap 2") == long_gap(35, 39)
+    expect stop_rig.names() == ["camera.json", "data", "tape.scan"]
+    expect run_command("{assemble_tape} --max-gap 3") == CommandResult {
+      exit_code: 1,
+      stdout: """
+        picture: 4 x 13, with 9 incomplete rows
+        faulty: output 0 (green, columns 0-3) has bit 6 stuck high on 8 of lines 0-10
+        lost: lines 4-6
+        damaged: 1 record
+        incomplete: row 0, without green, blue
+        incomplete: row 1, without green
+        incomplete: row 4, without red
+        incomplete: row 5, without red, blue
+        incomplete: row 6, without red, green, blue
+        incomplete: row 7, without green, blue
+        incomplete: row 8, without green
+        incomplete: row 11, without red
+        incomplete: row 12, without red, blue
+
+        """,
+    }
+  })
+}
+
+test "a counter that goes back to before the first line is taken for a gap" with scenarios {
+  scan = scan_with_stuck_bit(handwritten_camera(), [1, 2, 3, 4, 5, 6, 0])
+  with_files(handwritten_camera(), scan, () => {
+    expect run_command(assemble_tape) == long_gap(38, 32)
+    expect stop_rig.names() == ["camera.json", "data", "tape.scan"]
+  })
+}
+
+test "a profile that reads a zone twice is refused" with scenarios {
+  with_files(handwritten_camera(), scan_with_stuck_bit(handwritten_camera(), [0]), () => {
+    profile = handwritten_camera().to_profile()
+    write_file("camera.json", profile.replace(`"color": "red"`, `"color": "green"`))
+    write_file("tape.pam", "old")
+    refused = run_command(assemble_tape)
+    expect refused.exit_code == 2 and refused.stdout == ""
+    expect refused.stderr.contains("exactly once") and saved("tape.pam") == "old".bytes
   })
 }
 

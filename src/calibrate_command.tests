@@ -2,7 +2,7 @@
 import codec
 import server/scenarios { CommandResult, check_all_or_nothing, run_command, write_file }
 import ./camera { Arrangement, Color, Delays, Direction, Layout }
-import ./command_rig { failure, saved, stall }
+import ./command_rig { failure, saved, scan_with_stuck_bit, stall }
 import ./main { with_machine }
 import ./picture { Picture }
 import ./report
@@ -178,6 +178,17 @@ test "inputs that can't be calibrated from" with scenarios {
     expect run_command(calibrate_camera)
       == failure("target.scan: it's 32 pixels wide, but the target is 31")
     expect saved("camera.json") == "old".bytes
+  })
+}
+
+test "a lost line is named, even if the scan is too short for the standard target" with scenarios {
+  with_machine(() => {
+    expect run_command("target --outputs 3 --zone-width 4 -o target.ppm") == CommandResult {}
+    print = picture.from_ppm(saved("target.ppm"))
+    expect (print.width, print.height) == (4, 64) and print.pixels.all(value => value is 32 | 224)
+    lines = rig.lines(0, 9).filter(line => line != 5)
+    scan = scan_with_stuck_bit(camera_of(three_outputs, 4), lines)
+    expect calibrate_once(print, scan) == refusal("line 5 of the scan is lost")
   })
 }
 

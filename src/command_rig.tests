@@ -1,6 +1,6 @@
 // What the commands' tests share. They run the real main on a simulated machine.
 import server/scenarios { CommandResult, read_file_bytes, run_command, write_file }
-import ./camera { Arrangement }
+import ./camera { Arrangement, Delays }
 import ./main { with_machine }
 import ./png_rig
 import ./rig { plant_camera }
@@ -27,6 +27,12 @@ pub fn with_scan(lines: [Int], scene: fn()) {
 pub fn scan_with_stuck_bit(wiring: Arrangement, lines: [Int]) -> List<u8> {
   sound = rig.scan(wiring, lines, first_counter: 32, tape: rig.noise_tape)
   rig.spoiled(sound, (_, edit outputs) => { outputs[0].second_test |= 0x40 })
+}
+
+// A profile that was written by hand needn't have a delay of 0.
+pub fn handwritten_camera() -> Arrangement {
+  delays = Delays { red: 7, green: 5, blue: 6 }
+  rig.camera_of([(:green, 0, :backward), (:blue, 0, :forward), (:red, 0, :backward)], 4, delays)
 }
 
 pub fn saved(path: Str) -> List<u8> { read_file_bytes(path) else panic("{path} should be there") }

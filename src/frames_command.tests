@@ -1,10 +1,11 @@
 // Runs `frames` on a simulated machine.
 import file_details
 import io
-import server/scenarios { check_all_or_nothing, run_command, write_file }
+import server/scenarios { CommandResult, check_all_or_nothing, run_command, write_file }
 import ./camera { Arrangement, Delays }
 import ./command_rig {
-  check_frames, failure, frame_tape, saved, scan_with_stuck_bit, with_files, with_scan,
+  assemble_tape, check_frames, failure, frame_tape, handwritten_camera, saved, scan_with_stuck_bit,
+  with_files, with_scan,
 }
 import ./rig { plant_camera }
 import ./stop_rig
@@ -122,6 +123,37 @@ test "neither the delays nor a damaged last record make a frame flawed" with sce
   with_scan(rig.lines(0, 10), () => {
     write_file("tape.scan", concat([saved("tape.scan"), each("", "torn")]))
     check_frames("--height 3 --flawed", "frames: 0 of 5 saved")
+  })
+}
+
+test "a byte that's missing from the middle ends the picture early, which is no frame's flaw"
+    with scenarios {
+  var scan = scan_with_stuck_bit(handwritten_camera(), rig.lines(0, 12))
+  seventh_record = scan_with_stuck_bit(handwritten_camera(), rig.lines(0, 6)).size
+  _ = scan.remove(seventh_record)
+  with_files(handwritten_camera(), scan, () => {
+    expect run_command(assemble_tape) == CommandResult {
+      exit_code: 1,
+      stdout: """
+        picture: 4 x 8, with 4 incomplete rows
+        faulty: output 0 (green, columns 0-3) has bit 6 stuck high on lines 0-5
+        damaged: 6 records
+        incomplete: row 0, without green, blue
+        incomplete: row 1, without green
+        incomplete: row 6, without red
+        incomplete: row 7, without red, blue
+
+        """,
+    }
+
+    check_frames(
+      "--height 4 --flawed",
+      """
+        frames: 2 of 2 saved
+        frame-000000.png: rows 0-3; 2 incomplete; faulty outputs 0
+        frame-000001.png: rows 4-7; 2 incomplete; faulty outputs 0
+        """,
+    )
   })
 }
 
