@@ -1,7 +1,6 @@
 #!/usr/bin/env python3
 """Cuts frames at real sizes with the built program, and stops it, kills it and races it."""
 
-import json
 import os
 import random
 import re
@@ -10,16 +9,11 @@ import shutil
 import signal
 import struct
 import subprocess
-import sys
-import time
 import zlib
 
-sys.path.insert(0, os.path.join(os.path.dirname(__file__), "..", "demo"))
-from camera import COLORS, Camera, record
+from harness import PERIOD, PROGRAM, STOPS, finish, pause_when, write_profile
+from camera import Camera, record
 
-PROGRAM = os.environ["PROGRAM"]
-STOPS = [signal.SIGINT, signal.SIGTERM, signal.SIGHUP]
-PERIOD = 61  # The tape repeats, so that a long scan is quick to make.
 OUT = "cut/frames"
 
 
@@ -29,13 +23,7 @@ def write_inputs(zones, zone_width, delays, lines):
     with open("tape.scan", "wb") as file:
         file.write(camera.header())
         file.writelines(record(n, sent[n % PERIOD]) for n in lines)
-    outputs = [
-        {"color": COLORS[color], "zone": zone, "direction": "backward" if back else "forward"}
-        for color, zone, back in camera.outputs
-    ]
-    with open("camera.json", "w") as file:
-        delays = dict(zip(COLORS, delays))
-        json.dump({"zone_width": zone_width, "delays": delays, "outputs": outputs}, file)
+    write_profile(camera)
 
 
 def start(options, cores=4, max_file_size=None):
@@ -53,17 +41,6 @@ def start(options, cores=4, max_file_size=None):
         text=True,
         preexec_fn=prepare,
     )
-
-
-def finish(process, *signals):
-    """Returns the exit code and all that was printed."""
-    for number in signals:
-        process.send_signal(number)
-    try:
-        printed, _ = process.communicate(timeout=120)
-    finally:
-        process.kill()
-    return process.returncode, printed
 
 
 def read(path):
@@ -113,13 +90,7 @@ def check_frames(height, overlap):
 
 
 def pause_while_drawing(process):
-    while True:
-        os.kill(process.pid, signal.SIGSTOP)
-        assert os.WIFSTOPPED(os.waitpid(process.pid, os.WUNTRACED)[1]), "it ended too soon"
-        if any("frame-000000.png" in names for _, _, names in os.walk("cut")):
-            return process
-        process.send_signal(signal.SIGCONT)
-        time.sleep(0.001)
+    return pause_when(process, lambda: any("frame-000000.png" in names for _, _, names in os.walk("cut")))
 
 
 os.mkdir("cut")

@@ -10,16 +10,13 @@ import json
 import os
 import random
 import subprocess
-import sys
 
-sys.path.insert(0, os.path.join(os.path.dirname(__file__), "..", "demo"))
-from camera import COLORS, Camera, record, target_tape
-
-PERIOD = 61  # The tape repeats, so that a long scan is quick to make.
+from harness import PERIOD, PROGRAM, profile_of
+from camera import Camera, record, target_tape
 
 
 def run(expected_code, arguments):
-    done = subprocess.run([os.environ["PROGRAM"], *arguments.split()], capture_output=True, text=True)
+    done = subprocess.run([PROGRAM, *arguments.split()], capture_output=True, text=True)
     assert done.returncode == expected_code, done
     return done.stdout + done.stderr
 
@@ -51,14 +48,7 @@ def calibrate(camera, hundredths=None, lines=range(-10, 100), is_fine=False):
         file.writelines(record(line, camera.send(line, tape)) for line in lines)
     run(0, "calibrate target.scan -t target.ppm -o camera.json")
     with open("camera.json") as file:
-        assert json.load(file) == {
-            "zone_width": camera.zone_width,
-            "delays": dict(zip(COLORS, camera.delays)),
-            "outputs": [
-                {"color": COLORS[color], "zone": zone, "direction": "backward" if back else "forward"}
-                for color, zone, back in camera.outputs
-            ],
-        }
+        assert json.load(file) == profile_of(camera)
 
 
 def assemble(camera, lines, lost, repeats=()):

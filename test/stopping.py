@@ -6,14 +6,11 @@ import os
 import resource
 import signal
 import subprocess
-import sys
 import time
 
-sys.path.insert(0, os.path.join(os.path.dirname(__file__), "..", "demo"))
+from harness import PROGRAM, STOPS, finish, pause_when, write_profile
 from camera import Camera, record
 
-PROGRAM = os.environ["PROGRAM"]
-STOPS = [signal.SIGINT, signal.SIGTERM, signal.SIGHUP]
 LINES = 40_000
 CAMERA = Camera(1, 2048, (0, 0, 0))
 SENT = CAMERA.send(0, lambda _: bytes(range(256)) * 24)
@@ -49,24 +46,12 @@ def start(scan, out, cores, ignored=None):
 
 def pause_while_saving(process, size=1 << 20):
     """Suspends an assembly once its hidden file is over `size`, and returns that file's name."""
-    while True:
-        os.kill(process.pid, signal.SIGSTOP)
-        assert os.WIFSTOPPED(os.waitpid(process.pid, os.WUNTRACED)[1]), "it ended too soon"
-        if hidden_files() and os.path.getsize(hidden_files()[0]) > size:
-            return hidden_files()[0]
-        process.send_signal(signal.SIGCONT)
-        time.sleep(0.001)
+    pause_when(process, lambda: hidden_files() and os.path.getsize(hidden_files()[0]) > size)
+    return hidden_files()[0]
 
 
 def resume_with(process, stop):
-    """Returns the exit code and all that was printed."""
-    process.send_signal(stop)
-    process.send_signal(signal.SIGCONT)
-    try:
-        printed, _ = process.communicate(timeout=30)
-    finally:
-        process.kill()
-    return process.returncode, printed
+    return finish(process, stop, signal.SIGCONT, timeout=30)
 
 
 def expect_stop(scan, out, cores, stop, size=1 << 20):
@@ -84,15 +69,7 @@ def expect_stop(scan, out, cores, stop, size=1 << 20):
 
 os.mkdir("pictures")
 os.symlink("pictures/tape.pam", "link.pam")
-with open("camera.json", "w") as file:
-    file.write(
-        '{"zone_width": 2048, "delays": {"red": 0, "green": 0, "blue": 0}, "outputs": [%s]}'
-        % ", ".join(
-            '{"color": "%s", "zone": 0, "direction": "forward"}' % color
-            for color in ["red", "green", "blue"]
-        )
-    )
-
+write_profile(CAMERA)
 write_scan("tape.scan", range(LINES))
 WAYS = [("pictures/tape.pam", 1), ("pictures/tape.pam", 2), ("pictures/tape.pam", 4), ("link.pam", 4)]
 for out, cores in WAYS:
