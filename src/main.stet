@@ -19,11 +19,14 @@ import ./target
 
 // Rebuilds true pictures from a line camera's interleaved outputs.
 type Command =
-  | target(TargetOptions)  // draw a calibration target for a camera
+  // draw a calibration target for a camera
+  | target(TargetOptions)
   // find a camera's arrangement from a scan of a target
   | calibrate(scan: cli.File, CalibrateOptions)
-  | assemble(scan: cli.File, AssembleOptions)  // turn a scan into a picture
-  | frames(scan: cli.File, FramesOptions)  // cut that picture into frames, and say which are flawed
+  // turn a scan into a picture
+  | assemble(scan: cli.File, AssembleOptions)
+  // cut that picture into frames, and say which are flawed
+  | frames(scan: cli.File, FramesOptions)
 
 data TargetOptions {
   outputs: Outputs,       // how many outputs the camera has, in all three colors
@@ -55,7 +58,7 @@ data FramesOptions {
 } where overlap < height, "--overlap must be less than --height"
 
 // How `--rows` spells a span: its first row and its last.
-data RowsOption { span: Span }
+data RowsOption { span: Span } where span.start < span.end
 
 RowsOption is Shown {
   fn text(self) -> Text { "{@span.start}-{@span.last()}" }
