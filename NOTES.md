@@ -20,27 +20,39 @@
 ### Calibrating
 - Each output has to be placed by its own samples. A target that would only settle an output by elimination is refused.
 - A refusal gives a fit's start as its nearest line.
+- A target is refused as ambiguous if its rows are nearly the negatives of their neighbors (a correlation below -72%), since a pass between two lines would look like plain gray.
+- A pass that's cut off by an end of the scan is scored as if its missing rows were plain tape. A refusal for a second pass only says that the target may have passed twice.
+- Between two lines, each line is taken to see a blend of two rows. A color's start is the average of its outputs' starts.
 - If several delays are too near halfway, the refusal names them all.
 - A scan is too noisy if, in any zone, halfway between two lines is within about 4.2 standard errors of the measured delay.
 - Once every output has a fit, the refusals come in this order: clipping both ways, outputs or delays that can't be settled, a pass that's cut off, other distortion, too few different rows, and wrong test samples.
 - An output that clips both ways is refused by its color. Its samples are counted on the lines nearest to the target's rows.
+- A delay is refused as distorted if clipping could have moved it to another line.
+- An output counts as clipped one way if two of its samples on a line of the target are 0 or 255, or an eighth of those on the line before or after it. Its start is then uncertain by half a line, halved for each full change of pattern from one row to the next. The standard target has about 20.
+- A target that's very short, or whose rows hardly change, is measured by its ends. It's refused as distorted if a pattern on the tape there could have moved a delay. It's also measured with the line before it and the line after, and refused for too few different rows if the two disagree by enough to change a delay.
 - A refusal for a target with too few different rows names the first color whose start is in doubt, which may be the one with no delay.
-- Another pass goes unseen if less than about a quarter of it is in the scan. That only matters when a delay is nearly as long as the target, or longer.
+- A refusal for wrong test samples names every such output, as `assemble` does. Frozen runs don't count, since plain tape can cause them, and repeats aren't mentioned.
 - A target of one row is usually refused unless it begins on a line. Since gain doesn't matter, it fits both lines equally well.
 - A target file that changes while it's being read is an error, with exit code 2.
 
 ### Reading a scan
 - A scan has to be a file, and a picture has to go to one. Pipes are refused.
 - A profile may be written by hand. Only the differences between its delays matter, and each delay is at most 65,535 lines.
+- If an intact record has the last one's counter but differs in any sample, even a test sample, every command refuses the scan with exit code 2.
 - A faulty output doesn't make its rows incomplete.
 - A damaged record before the first intact line or after the last is counted, but gets no rows, since its place on the tape is unknown. Like any damaged record that stands for no lost line, it makes no frame flawed, though the exit code is 1.
-- Records have a fixed size, and there's no search for the next one. If bytes are missing from the middle of a file, all the records after them are reported as damaged.
 - Lost lines don't end an output's frozen run, and don't count toward its 64 lines. They give a frame lost lines, but not that faulty output, since none of its pixels are there.
-- `frames` reads a scan twice: once to check it, and once to draw. It's refused as changed if the two disagree.
 - A scan that's found to have changed is refused for that, in place of any flaw that was found in it. If only its modification time shows that, it first gets a quarter of a second to grow.
-- `--rows` that begins past the picture's last row is a bad option. If the scan is refused too, that refusal is given.
+
+### Frames
+- A frame has from 1 to 1,000,000 rows, and its overlap is 0 by default. The last frame is the first that reaches the picture's last row.
+- Frames are uncompressed 8-bit RGBA.
+- Given both `--rows` and `--flawed`, a frame has to meet both.
+- `--rows` may end past the picture's last row, but is a bad option if it begins there. If the scan is refused too, that refusal is given.
 
 ### Saving and stopping
+- The parent of a folder of frames has to exist.
+- If `--out` is a link, an unfinished picture is beside the file that it leads to. An unfinished folder with a very long name has numbers after `.partial-tree-`.
 - While one run is saving a folder, another to the same name fails at once with exit code 2.
 - A folder can't be named like an unfinished one, such as `.partial-tree-of-frames`.
 - The exit code is 2 if the report can't be printed, or if a folder's last sync fails once it has its name. What was saved then stays.
