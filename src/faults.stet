@@ -282,6 +282,7 @@ pub fn Monitor.append(edit self, later: Monitor) {
   spec outputs = @watches.size
   spec seen = @seen + later.seen
   for output, edit watch in @watches {
+    // The watches before this one have taken in the later lines.
     invariant every i, one in @watches {
       one.has_seen(if i < output { seen } else { @seen }, i, outputs)
     }
@@ -291,8 +292,6 @@ pub fn Monitor.append(edit self, later: Monitor) {
     prove watch.has_followed(levels) and later.watches[output].has_followed(more)
     watch.append(later.watches[output])
     prove watch.has_followed(levels + more)
-    prove levels_of(seen, output, outputs) == levels + more
-    prove watch.has_seen(seen, output, outputs)
   }
 
   @seen = proof_only(seen)

@@ -55,6 +55,7 @@ pub fn Search.winners(self, near_fits: [Fits]) -> List<Fit> {
 
   var found = List<Fit>()
   for output, near in near_fits {
+    // Each earlier output has been judged once, and has its winner.
     invariant found.size == output and Fits.winner.calls.size == output
 
     // An output with no near fit is about to be refused, and its best score may be anywhere.
