@@ -292,6 +292,10 @@ pub fn Monitor.append(edit self, later: Monitor) {
     prove watch.has_followed(levels) and later.watches[output].has_followed(more)
     watch.append(later.watches[output])
     prove watch.has_followed(levels + more)
+
+    // Joining the lines joins their levels. Without these steps, the proof takes a long search.
+    prove levels_of(seen, output, outputs) == levels + more
+    prove watch.has_seen(seen, output, outputs)
   }
 
   @seen = proof_only(seen)
