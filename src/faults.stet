@@ -293,7 +293,7 @@ pub fn Monitor.append(edit self, later: Monitor) {
     watch.append(later.watches[output])
     prove watch.has_followed(levels + more)
 
-    // Joining the lines joins their levels. Without these steps, the proof takes a long search.
+    // Joining the lines joins their levels.
     prove levels_of(seen, output, outputs) == levels + more
     prove watch.has_seen(seen, output, outputs)
   }
